@@ -1,0 +1,11 @@
+# Notes
+
+## Open questions
+- SPEC.md doesn't say which bone decides between a quaternion and its negative. Here it's each vertex's heaviest bone, since a blend can then never cancel to nothing. A program that goes by the first bone listed can differ where three or more bones are far apart.
+
+## Rules that must always hold
+1. Each vertex comes back in the place where I put it, with the position and normal that a plain vertex-by-vertex version gives. Its neighbors make no difference.
+2. A vertex that's tied to one bone follows that bone rigidly.
+3. A joint keeps its fullness, however far I bend or twist it.
+4. Negating a quaternion changes nothing, and a blend takes the short way around.
+5. A skeleton, mesh or pose that makes no sense is refused, and my last results are left alone. One that's accepted never gives a NaN or an infinity.

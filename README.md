@@ -1,0 +1,3 @@
+# skinning
+
+Bends a character's mesh around its posed skeleton, by dual-quaternion skinning.

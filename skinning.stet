@@ -1,0 +1,3 @@
+// Bends a character's mesh around its posed skeleton, by dual-quaternion skinning.
+
+pub module
