@@ -1,0 +1,31 @@
+// Why a skeleton, a mesh or a pose is refused.
+
+import vectors { Vec3 }
+
+// Larger coordinates could overflow an F32 as they're added along a chain of bones and blended.
+pub const max_coordinate: F32 = 1e18
+
+// Each number is the index of the bone or the vertex that's at fault.
+pub type Problem =
+  | unknown_parent(Int)
+  | no_root(Int)  // The bone's ancestors form a loop.
+  | bad_rotation(Int)
+  | bad_translation(Int)
+  | wrong_pose_size
+
+Problem is Shown {
+  fn text(self) -> Text {
+    match self {
+      :unknown_parent(bone) => "bone {bone}'s parent isn't in the skeleton"
+      :no_root(bone) => "bone {bone}'s ancestors form a loop"
+      :bad_rotation(bone) => "bone {bone}'s rotation is zero or isn't finite"
+      :bad_translation(bone) => "bone {bone}'s translation isn't within 1e18 of zero"
+      :wrong_pose_size => "the pose doesn't have one transform for each bone"
+    }
+  }
+}
+
+// This is false for a NaN too.
+pub fn is_in_range(v: Vec3<F32>) -> Bool {
+  v.x.abs() <= max_coordinate and v.y.abs() <= max_coordinate and v.z.abs() <= max_coordinate
+}

@@ -1,0 +1,77 @@
+// Works out how far a pose has moved each bone from its rest.
+//
+// There are few bones, so this is done in F64, where a long chain doesn't pile up rounding errors.
+
+import extra/space { Pose, Quat }
+import ./problem { Problem, is_in_range }
+
+// Rotates by the quaternion `turn`, and then moves the origin to `at`.
+pub type Transform = Pose<F32>
+
+// `rest` is where the bone is when the mesh is undeformed, relative to its parent if it has one.
+pub data Bone { parent: Int?, rest: Transform }
+
+pub type Skeleton {
+  pub readonly bones: List<Bone>,
+  parents_first: List<Int>,
+  inverse_rest: List<Pose<F64>>,
+}
+
+// The bones may be in any order, and may have several roots.
+pub fn Skeleton.new(take bones: List<Bone>) -> Skeleton fails Problem {
+  parents_first = order_parents_first(bones)
+  rest = place_bones(bones, parents_first, bones.map(bone => bone.rest))
+  Skeleton { bones, parents_first, inverse_rest: rest.map(place => place.inverse()) }
+}
+
+// Returns the pose that leaves the mesh as it is, for the caller to change.
+pub fn Skeleton.rest_pose(self) -> List<Transform> { @bones.map(bone => bone.rest) }
+
+// Returns, for each bone, the transform that carries a point on it from the rest pose to this one.
+pub fn motions(skeleton: Skeleton, pose: [Transform]) -> List<Pose<F64>> fails Problem {
+  if pose.size != skeleton.bones.size { fail :wrong_pose_size }
+
+  places = place_bones(skeleton.bones, skeleton.parents_first, pose)
+  List.filled_by(places.size, bone => places[bone].times(skeleton.inverse_rest[bone]))
+}
+
+fn order_parents_first(bones: [Bone]) -> List<Int> fails Problem {
+  var order = List<Int>(), children = List.filled(bones.size, List<Int>())
+  for index, bone in bones {
+    if bone.parent is some(parent) {
+      if not (0 <= parent < bones.size) { fail :unknown_parent(index) }
+      children[parent].push(index)
+    } else {
+      order.push(index)
+    }
+  }
+
+  var is_reached = List.filled(bones.size, false)
+  for next in 0..bones.size {
+    bone = order.get(next) else break
+    is_reached[bone] = true
+    order.extend(children[bone])
+  }
+
+  if is_reached.find(false) is some(bone) { fail :no_root(bone) }
+  order
+}
+
+// Turns transforms that are relative to each bone's parent into ones in the mesh's space.
+fn place_bones(bones: [Bone], parents_first: [Int], pose: [Transform]) -> List<Pose<F64>> {
+  var places = List.filled_by(pose.size, bone => checked(pose[bone], bone))
+  for bone in parents_first {
+    if bones[bone].parent is some(parent) { places[bone] = places[parent].times(places[bone]) }
+  }
+
+  places
+}
+
+// Normalizes the rotation, so that a quaternion whose length has drifted can't scale the mesh.
+fn checked(transform: Transform, bone: Int) -> Pose<F64> fails Problem {
+  [x, y, z, w] = transform.turn.parts
+  widened = Quat { parts: [F64(x), F64(y), F64(z), F64(w)] }
+  turn = widened.normalize() else fail :bad_rotation(bone)
+  if not is_in_range(transform.at) { fail :bad_translation(bone) }
+  Pose { turn, at: transform.at.to_f64() }
+}

@@ -1,0 +1,56 @@
+import vectors { Vec3, vec3 }
+
+fn shift(x: F32) -> Transform { Pose { turn: Quat.identity(), at: vec3(x, 0.0, 0.0) } }
+
+fn with_parents(parents: [Int?]) -> Skeleton {
+  Skeleton(parents.map(parent => Bone { parent, rest: shift(1.0) }))
+}
+
+fn is_near(a: Vec3<F64>, b: Vec3<F64>) -> Bool { (a - b).length() < 1e-12 }
+
+// Each is a quarter turn about z. Only its direction matters, and not its length.
+fn quarter_turn(size: F32) -> Quat<F32> { Quat { parts: [0.0, 0.0, size, size] } }
+
+test "turning a bone carries its children, even those that are listed before it" {
+  arm = with_parents([2, none, 1])  // The joints are at x = 3, 1 and 2.
+  var pose = arm.rest_pose()
+  pose[2].turn = quarter_turn(each(1.0, -1.0, 1e-44, 3e38))
+
+  moved = motions(arm, pose).map(motion => motion.transform_point(vec3(4.0, 0.0, 0.0)))
+  expect is_near(moved[1], vec3(4.0, 0.0, 0.0))
+  expect is_near(moved[2], vec3(2.0, 2.0, 0.0))
+  expect is_near(moved[0], vec3(2.0, 2.0, 0.0))
+}
+
+test "the rest pose moves nothing, even where bones rest at an angle" {
+  rest = Pose { turn: quarter_turn(1.0), at: vec3(F32(1), 2.0, 3.0) }
+  arm = Skeleton([Bone { parent: none, rest }, Bone { parent: 0, rest }])
+  point = vec3(4.0, 5.0, 6.0)
+  expect motions(arm, arm.rest_pose()).all(motion => is_near(motion.transform_point(point), point))
+}
+
+test "a skeleton's parents have to lead to a root" {
+  expect with_parents([]) succeeds
+  expect with_parents([none, none, 1]) succeeds
+  expect with_parents([none, 2]) fails :unknown_parent(1)
+  expect with_parents([none, -1]) fails :unknown_parent(1)
+  expect with_parents([none, 1]) fails :no_root(1)
+  expect with_parents([none, 2, 3, 2]) fails :no_root(1)
+}
+
+test "a rotation that means nothing is refused, at rest and in a pose" {
+  bad = Pose { ..shift(1.0), turn: quarter_turn(each(0.0, F32.nan(), F32.infinity())) }
+  expect Skeleton([Bone { parent: none, rest: bad }]) fails :bad_rotation(0)
+  expect motions(with_parents([none, 0]), [shift(1.0), bad]) fails :bad_rotation(1)
+}
+
+test "a translation that's out of range is refused, at rest and in a pose" {
+  bad = shift(each(-2e18, F32.nan(), F32.infinity()))
+  expect Skeleton([Bone { parent: none, rest: bad }]) fails :bad_translation(0)
+  expect motions(with_parents([none, 0]), [shift(1e18), bad]) fails :bad_translation(1)
+}
+
+test "a pose needs one transform for each bone" {
+  pose = List.filled(each(0, 1, 3), shift(1.0))
+  expect motions(with_parents([none, 0]), pose) fails :wrong_pose_size
+}
