@@ -9,3 +9,6 @@
 3. A joint keeps its fullness, however far I bend or twist it.
 4. Negating a quaternion changes nothing, and a blend takes the short way around.
 5. A skeleton, mesh or pose that makes no sense is refused, and my last results are left alone. One that's accepted never gives a NaN or an infinity.
+
+## Other rules
+- Of a vertex's bones that tie as the heaviest, the one with the lowest index counts.

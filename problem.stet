@@ -12,6 +12,10 @@ pub type Problem =
   | bad_rotation(Int)
   | bad_translation(Int)
   | wrong_pose_size
+  | bad_vertex(Int)
+  | unknown_bone(Int)
+  | bad_weight(Int)
+  | unweighted(Int)
 
 Problem is Shown {
   fn text(self) -> Text {
@@ -21,6 +25,10 @@ Problem is Shown {
       :bad_rotation(bone) => "bone {bone}'s rotation is zero or isn't finite"
       :bad_translation(bone) => "bone {bone}'s translation isn't within 1e18 of zero"
       :wrong_pose_size => "the pose doesn't have one transform for each bone"
+      :bad_vertex(vertex) => "vertex {vertex}'s position or normal isn't within 1e18 of zero"
+      :unknown_bone(vertex) => "vertex {vertex} is weighted to a bone that isn't in the skeleton"
+      :bad_weight(vertex) => "vertex {vertex} has a weight that's negative or isn't finite"
+      :unweighted(vertex) => "vertex {vertex} isn't weighted to any bone"
     }
   }
 }

@@ -2,6 +2,7 @@
 
 pub module
 
+import ./mesh
 import ./problem
 import ./skeleton
 
@@ -9,3 +10,6 @@ pub type Problem = problem.Problem
 pub type Transform = skeleton.Transform
 pub type Bone = skeleton.Bone
 pub type Skeleton = skeleton.Skeleton
+pub type Influence = mesh.Influence
+pub type WeightedVertex = mesh.WeightedVertex
+pub type Vertex = mesh.Vertex

@@ -1,0 +1,60 @@
+// The caller's vertices, and how their weights are checked and put in a standard form.
+
+import vectors { Vec3, vec3 }
+import ./problem { Problem, is_in_range }
+
+// A position and then a normal, laid out as in a vertex buffer. They're in one array so that a
+// vertex can be written with two stores, where two Vec3s would take six.
+pub data Vertex { parts: [F32; 6] }
+
+pub fn Vertex.new(position: Vec3<F32>, normal: Vec3<F32>) -> Vertex {
+  Vertex { parts: [position.x, position.y, position.z, normal.x, normal.y, normal.z] }
+}
+
+pub fn Vertex.position(self) -> Vec3<F32> { vec3(@parts[0], @parts[1], @parts[2]) }
+
+pub fn Vertex.normal(self) -> Vec3<F32> { vec3(@parts[3], @parts[4], @parts[5]) }
+
+pub data Influence { bone: Int, weight: F32 }
+
+// A vertex as it is in the rest pose. Its influences may be in any order, and only the ratios of
+// their weights matter.
+pub data WeightedVertex { position: Vec3<F32>, normal: Vec3<F32>, influences: List<Influence> }
+
+// A vertex that has been checked. `shares` has each of its bones once, in rising order, with
+// weights that add up to 1. Of bones that tie as the heaviest, `heaviest` is the first.
+pub data BoundVertex { rest: Vertex, shares: List<Influence>, heaviest: Int }
+
+// `index` is the vertex's place in the mesh, which a failure names.
+pub fn bind(vertex: WeightedVertex, index: Int, bone_count: Size) -> BoundVertex fails Problem {
+  if not is_in_range(vertex.position) or not is_in_range(vertex.normal) { fail :bad_vertex(index) }
+
+  // Exporters fill unused slots with a weight of 0, and with any bone at all.
+  used = vertex.influences.filter(influence => influence.weight != 0.0)
+  for influence in used {
+    if not (0.0 < influence.weight < F32.infinity()) { fail :bad_weight(index) }
+    if not (0 <= influence.bone < bone_count) { fail :unknown_bone(index) }
+  }
+
+  shares = shares_of(used)
+  heaviest = shares.min_by(share => -share.weight) else fail :unweighted(index)
+  BoundVertex { rest: Vertex(vertex.position, vertex.normal), heaviest: heaviest.bone, shares }
+}
+
+fn shares_of(take influences: List<Influence>) -> List<Influence> {
+  // Sorting by weight too makes the sums round alike, whatever order the caller used.
+  influences.sort_by(influence => (influence.bone, influence.weight))
+  total = total_weight(influences)
+
+  influences.chunks_by(influence => influence.bone).map(same_bone => Influence {
+    bone: same_bone[0].bone,
+    weight: F32(total_weight(same_bone) / total),
+  })
+}
+
+// An F64 holds any sum of F32s without overflowing.
+fn total_weight(influences: [Influence]) -> F64 {
+  var total = 0.0
+  for influence in influences { total += F64(influence.weight) }
+  total
+}
