@@ -1,0 +1,47 @@
+import ./mesh { Influence, Vertex }
+
+// The first of the bones is the heaviest.
+fn on_bones(bones: [Int]) -> BoundVertex {
+  BoundVertex {
+    rest: Vertex { parts: [0.0; 6] },
+    shares: bones.sorted().map(bone => Influence { bone, weight: 1.0 / F32(bones.size) }),
+    heaviest: bones[0],
+  }
+}
+
+fn packed(vertices: [BoundVertex]) -> Section {
+  var links = LinkNumbers()
+  pack(vertices, edit links)
+}
+
+test "vertices that share their bones come together, wherever they are in the mesh" {
+  section =
+    packed(List.filled_by(32, i => if i % 2 == 0 { on_bones([0, 1]) } else { on_bones([0]) }))
+  expect section.blocks.map(block => block.term_count) == [1, 2]
+  expect section.blocks[0].targets[..] == List.filled_by(16, i => u32(2 * i + 1))
+  expect section.blocks[1].targets[..] == List.filled_by(16, i => u32(2 * i))
+}
+
+test "small groups share a block, with no weight on each other's bones" {
+  var links = LinkNumbers()
+  section = pack([on_bones([1, 2]), on_bones([1, 0])], edit links)
+  expect section.blocks.size == 1
+  expect section.blocks[0].targets[..3] == [1, 0, 0]
+  expect section.terms.map(term => links.keys()[term.link].bone) == [0, 1, 2]
+  expect section.terms.map(term => term.weights[0]) == [0.5, 0.5, 0.0]
+  expect section.terms.map(term => term.weights[1]) == [0.0, 0.5, 0.5]
+}
+
+type BoneNumber = Int where 0 <= it < 3
+
+test "no vertex is left out, and each heaviest bone wastes less than a block" (
+  pairs: List<(BoneNumber, BoneNumber)>,
+) {
+  vertices = pairs.map(((heaviest, other)) => on_bones([heaviest, other + 3]))
+  section = packed(vertices)
+  targets = section.blocks.flat_map(block => copy block.targets[..])
+  expect Set.of(targets) == Set.of(List.filled_by(vertices.size, i => u32(i)))
+
+  sizes = [0, 1, 2].map(bone => vertices.count(vertex => vertex.heaviest == bone))
+  expect section.blocks.size == sizes.sum(size => size.ceil_div(lanes))
+}
