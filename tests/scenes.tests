@@ -1,0 +1,63 @@
+// Random skeletons, meshes and poses for the other tests.
+
+import random { Rng }
+import skinning { Bone, Influence, Skeleton, Skin, Transform, Vertex, WeightedVertex }
+import vectors { Vec3, vec3 }
+import extra/space { Pose, Quat }
+import ./plain
+
+pub data Scene { bones: List<Bone>, vertices: List<WeightedVertex>, pose: List<Transform> }
+
+// Few bones make large groups, and many make small ones.
+pub fn Scene.random(seed: u64) -> Scene {
+  var rng = random.new(seed)
+  bone_count = 1 + rng.below(12)
+  most_influences = 1 + rng.below(10)
+  Scene {
+    bones: random_bones(edit rng, bone_count),
+    vertices: List.filled_by(rng.below(150), _ => {
+      random_vertex(edit rng, bone_count, 1 + rng.below(most_influences))
+    }),
+    pose: List.filled_by(bone_count, _ => random_transform(edit rng)),
+  }
+}
+
+pub fn Scene.deformed(self) -> List<Vertex> { Skin(Skeleton(@bones), @vertices).deform(@pose) }
+
+pub fn Scene.deformed_plainly(self) -> List<Vertex> {
+  var out = List<Vertex>()
+  plain.Model(@bones, @vertices).deform_into(@pose, edit out)
+  out
+}
+
+// A parent is as likely to come after its child as before it.
+fn random_bones(edit rng: Rng, count: Size) -> List<Bone> {
+  var order = List.filled_by(count, bone => bone)
+  rng.shuffle(edit order)
+
+  var bones = List.filled_by(count, _ => Bone { parent: none, rest: random_transform(edit rng) })
+  for i, bone in order {
+    if rng.chance(0.9) { bones[bone].parent = rng.choice(order[..i]) }
+  }
+
+  bones
+}
+
+// Bones may repeat, weights often tie, and some are zero.
+fn random_vertex(edit rng: Rng, bone_count: Size, influence_count: Size) -> WeightedVertex {
+  influences = List.filled_by(influence_count, i => {
+    weight = if rng.chance(0.5) { F32(1.0 - rng.float()) } else { F32(rng.below(2) + Int(i == 0)) }
+    Influence { bone: rng.below(bone_count), weight }
+  })
+
+  WeightedVertex { position: random_point(edit rng), normal: random_point(edit rng), influences }
+}
+
+fn random_transform(edit rng: Rng) -> Transform {
+  ((x, y), (z, w)) = (rng.normal32_pair(), rng.normal32_pair())
+  Pose { turn: Quat { parts: [x, y, z, w] }, at: random_point(edit rng) }
+}
+
+fn random_point(edit rng: Rng) -> Vec3<F32> {
+  vec3(rng.float() * 2.0 - 1.0, rng.float() * 2.0 - 1.0, rng.float() * 2.0 - 1.0).to_f32()
+}
