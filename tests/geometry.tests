@@ -1,0 +1,133 @@
+// What skinning should do to a shape. The plain version shares the package's formulas, so these
+// tests work their answers out in other ways.
+
+import skinning { Bone, Influence, Transform, Vertex, WeightedVertex }
+import vectors { Vec3, vec3 }
+import extra/space { Pose, Quat }
+import ./plain
+import ./scenes { Scene }
+
+const x_axis: Vec3<F32> = vec3(1.0, 0.0, 0.0)
+const y_axis: Vec3<F32> = vec3(0.0, 1.0, 0.0)
+const z_axis: Vec3<F32> = vec3(0.0, 0.0, 1.0)
+
+// The scenes reach some 10 units from the origin, where F32s are 1e-6 apart.
+fn is_near(actual: Vec3<F32>, expected: Vec3<F64>) -> Bool {
+  (actual.to_f64() - expected).length() < 1e-5
+}
+
+fn follows(moved: Vertex, vertex: WeightedVertex, motion: Pose<F64>) -> Bool {
+  is_near(moved.position(), motion.transform_point(vertex.position.to_f64()))
+    and is_near(moved.normal(), motion.turn.rotate(vertex.normal.to_f64()))
+}
+
+fn turned(axis: Vec3<F32>, degrees: F32) -> Transform {
+  turn = Quat.from_axis_angle(axis, degrees.to_radians()) else panic("no axis")
+  Pose { turn, at: Vec3<F32>.zero() }
+}
+
+// Moves one point among bones that all rest at the origin, and that each have one of the weights.
+fn blended(point: Vec3<F32>, weights: [F32], take pose: List<Transform>) -> Vertex {
+  influences = List.filled_by(weights.size, bone => Influence { bone, weight: weights[bone] })
+  bones = List.filled(weights.size, Bone { parent: none, rest: Pose.identity() })
+  vertex = WeightedVertex { position: point, normal: point, influences }
+  Scene { bones, vertices: [vertex], pose }.deformed()[0]
+}
+
+test "a vertex that's tied to one bone follows it rigidly" (seed: u64) {
+  var scene = Scene.random(seed)
+  for i in 0..scene.vertices.size by 2 { scene.vertices[i].influences.truncate(1) }
+
+  moved = scene.deformed()
+  for i in 0..moved.size by 2 {
+    motion = plain.moved_by(scene.bones, scene.pose, scene.vertices[i].influences[0].bone)
+    expect follows(moved[i], scene.vertices[i], motion)
+  }
+}
+
+test "the rest pose leaves the mesh as it was" (seed: u64) {
+  var scene = Scene.random(seed)
+  scene.pose = scene.bones.map(bone => bone.rest)
+  for i, moved in scene.deformed() { expect follows(moved, scene.vertices[i], Pose.identity()) }
+}
+
+// Averaging matrices would collapse this point onto the axis at 180 degrees.
+test "a joint keeps its full radius, however far it's bent or twisted" {
+  axis = each(x_axis, z_axis)
+  for degrees in -360..=360 by 15 {
+    for tenths in 0..=10 {
+      weight = F32(tenths) / 10.0
+      moved = blended(y_axis, [1.0 - weight, weight], [Pose.identity(), turned(axis, F32(degrees))])
+      expect moved.position().length().is_near(1.0, 1e-6)
+      expect moved.position().dot(axis).abs() < 1e-6
+      expect is_near(moved.normal(), moved.position().to_f64())
+    }
+  }
+}
+
+test "an even blend goes halfway along a screw motion" {
+  screw = Pose { ..turned(z_axis, 120.0), at: z_axis * 4.0 }
+  moved = blended(x_axis, [1.0, 1.0], [Pose.identity(), screw])
+  expect is_near(moved.position(), vec3(0.5, 0.75.sqrt(), 2.0))
+  expect is_near(moved.normal(), vec3(0.5, 0.75.sqrt(), 0.0))
+}
+
+test "a blend takes the short way around, even past a far bone with hardly any weight" {
+  pose: List<Transform> = [Pose.identity(), turned(z_axis, 170.0), turned(z_axis, -170.0)]
+  moved = blended(x_axis, [each(0.0, 1e-6), 1.0, 1.0], pose)
+  expect is_near(moved.position(), vec3(-1.0, 0.0, 0.0))
+}
+
+fn negate(edit transform: Transform) {
+  for edit part in transform.turn.parts { part = -part }
+}
+
+test "negating any of the quaternions changes nothing" (seed: u64, at_rest: u16, posed: u16) {
+  scene = Scene.random(seed)
+  var negated = copy scene
+  for bone in 0..scene.bones.size {
+    if ((at_rest >> bone) & 1) == 1 { negate(edit negated.bones[bone].rest) }
+    if ((posed >> bone) & 1) == 1 { negate(edit negated.pose[bone]) }
+  }
+
+  expect negated.deformed() == scene.deformed()
+}
+
+test "nor does negating exactly half a turn, where both ways around are as short" {
+  axis = each(x_axis, y_axis, z_axis)
+  var half_turn = Pose { turn: Quat { parts: [axis.x, axis.y, axis.z, 0.0] }, at: x_axis }
+  point: Vec3<F32> = vec3(1.0, 2.0, 3.0)
+  before = blended(point, [1.0, 1.0], [Pose.identity(), half_turn])
+  negate(edit half_turn)
+  expect blended(point, [1.0, 1.0], [Pose.identity(), half_turn]) == before
+}
+
+// Kavan et al.'s algorithm in F64: sum, normalize, and turn back into a rotation and a translation.
+fn textbook_blend(weights: [F64], motions: [Pose<F64>]) -> Pose<F64> {
+  heaviest = motions[weights.find_max_by(weight => weight) else panic("no bones")]
+  var real = Quat { parts: [0.0; 4] }, dual = Quat { parts: [0.0; 4] }
+  for bone, motion in motions {
+    is_far = motion.turn.times(heaviest.turn.inverse()).parts[3] < 0.0
+    weight = if is_far { -weights[bone] } else { weights[bone] }
+    product = Quat { parts: [motion.at.x, motion.at.y, motion.at.z, 0.0] }.times(motion.turn)
+    for part in 0..4 {
+      real.parts[part] += weight * motion.turn.parts[part]
+      dual.parts[part] += weight * product.parts[part] / 2.0
+    }
+  }
+
+  length = real.parts[0].hypot(real.parts[1]).hypot(real.parts[2].hypot(real.parts[3]))
+  turn = real.normalize() else panic("the blend is zero")
+  [x, y, z, _] = dual.times(turn.inverse()).parts
+  Pose { turn, at: vec3(x, y, z) * (2.0 / length) }
+}
+
+test "every vertex is near the textbook's answer" (seed: u64) {
+  scene = Scene.random(seed)
+  motions = List.filled_by(scene.bones.size, bone => plain.moved_by(scene.bones, scene.pose, bone))
+  for i, moved in scene.deformed() {
+    var weights = List.filled(motions.size, 0.0)
+    for influence in scene.vertices[i].influences { weights[influence.bone] += influence.weight }
+    expect follows(moved, scene.vertices[i], textbook_blend(weights, motions))
+  }
+}
