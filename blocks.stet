@@ -9,6 +9,10 @@ import ./mesh { BoundVertex }
 
 pub const lanes = 16
 
+// The mesh is cut into sections of consecutive vertices, which are grouped separately so that each
+// core writes its own part of the output. Smaller sections would break up more groups.
+pub const section_size = 8192
+
 // One number for each vertex of a block.
 pub type Row = [F32; lanes]
 
@@ -22,13 +26,15 @@ pub type LinkNumbers = Map<Link, u32>
 // One bone of one block.
 pub data Term { weights: Row, link: u32 }
 
-// `rest` has a row for each of a Vertex's parts, and `targets` says where each result goes.
-pub data Block { rest: [Row; 6], targets: [u32; lanes], term_count: u32 }
+// `rest` has a row for each of a Vertex's parts, and `targets` says where in the section each goes.
+pub data Block { rest: [Row; 6], targets: [u16; lanes], term_count: u32 }
 
 // Each block's terms follow those of the block before it, in rising order of their bones.
 pub data Section { blocks: List<Block> = [], terms: List<Term> = [] }
 
 pub fn pack(vertices: [BoundVertex], edit links: LinkNumbers) -> Section {
+  require vertices.size <= section_size
+
   var section = Section {}
   order = grouped_order(vertices)
 
@@ -56,12 +62,12 @@ fn grouped_order(vertices: [BoundVertex]) -> List<Int> {
 fn Section.add_block(edit self, vertices: [BoundVertex], members: [Int], edit links: LinkNumbers) {
   require 1 <= members.size <= lanes
 
-  var rest = [[F32(0); lanes]; 6], targets = [u32(0); lanes], weights = Map<Int, Row>()
+  var rest = [[F32(0); lanes]; 6], targets = [u16(0); lanes], weights = Map<Int, Row>()
   for lane in 0..lanes {
     // Spare lanes repeat the last vertex, and just write its result again.
     index = members[min(lane, members.size - 1)]
     vertex = vertices[index]
-    targets[lane] = u32(index)
+    targets[lane] = u16(index)
     for part in 0..6 { rest[part][lane] = vertex.rest.parts[part] }
     for share in vertex.shares {
       weights.get_or_insert(share.bone, [F32(0); lanes])[lane] = share.weight

@@ -18,8 +18,8 @@ test "vertices that share their bones come together, wherever they are in the me
   section =
     packed(List.filled_by(32, i => if i % 2 == 0 { on_bones([0, 1]) } else { on_bones([0]) }))
   expect section.blocks.map(block => block.term_count) == [1, 2]
-  expect section.blocks[0].targets[..] == List.filled_by(16, i => u32(2 * i + 1))
-  expect section.blocks[1].targets[..] == List.filled_by(16, i => u32(2 * i))
+  expect section.blocks[0].targets[..] == List.filled_by(16, i => u16(2 * i + 1))
+  expect section.blocks[1].targets[..] == List.filled_by(16, i => u16(2 * i))
 }
 
 test "small groups share a block, with no weight on each other's bones" {
@@ -40,7 +40,7 @@ test "no vertex is left out, and each heaviest bone wastes less than a block" (
   vertices = pairs.map(((heaviest, other)) => on_bones([heaviest, other + 3]))
   section = packed(vertices)
   targets = section.blocks.flat_map(block => copy block.targets[..])
-  expect Set.of(targets) == Set.of(List.filled_by(vertices.size, i => u32(i)))
+  expect Set.of(targets) == Set.of(List.filled_by(vertices.size, i => u16(i)))
 
   sizes = [0, 1, 2].map(bone => vertices.count(vertex => vertex.heaviest == bone))
   expect section.blocks.size == sizes.sum(size => size.ceil_div(lanes))

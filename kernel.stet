@@ -75,7 +75,7 @@ inline fn cross_add(a: Vec3<F32>, b: Vec3<F32>, plus: Vec3<F32>) -> Vec3<F32> {
 
 // Storing the numbers one by one would take longer than computing them. So this interleaves the
 // rows first, and then copies each vertex as a run of four numbers and a run of two.
-inline fn scatter(moved: [Row; 6], targets: [u32; lanes], edit out: [Vertex]) {
+inline fn scatter(moved: [Row; 6], targets: [u16; lanes], edit out: [Vertex]) {
   var fours = [F32(0); 4 * lanes], twos = [F32(0); 2 * lanes]
   for k in 0..lanes {
     for part in 0..4 { fours[4 * k + part] = moved[part][k] }

@@ -17,19 +17,27 @@ pub type Influence = mesh.Influence
 pub type WeightedVertex = mesh.WeightedVertex
 pub type Vertex = mesh.Vertex
 
+// A mesh with more vertices than this is deformed on several cores.
+pub const section_size = blocks.section_size
+
 // A mesh that's bound to a skeleton, with its vertices grouped and ready for any pose.
 pub type Skin {
   skeleton: Skeleton,
   pub readonly vertex_count: Size,
   links: List<Link>,
-  section: Section,
+  sections: List<Section>,
 }
 
 pub fn Skin.new(take skeleton: Skeleton, vertices: [WeightedVertex]) -> Skin fails Problem {
-  var links = LinkNumbers()
-  bound = List.filled_by(vertices.size, i => mesh.bind(vertices[i], i, skeleton.bones.size))
-  section = blocks.pack(bound, edit links)
-  Skin { skeleton, vertex_count: vertices.size, links: links.keys(), section }
+  var links = LinkNumbers(), sections = List<Section>()
+  for start in 0..vertices.size by section_size {
+    count = min(section_size, vertices.size - start)
+    bound =
+      List.filled_by(count, i => mesh.bind(vertices[start + i], start + i, skeleton.bones.size))
+    sections.push(blocks.pack(bound, edit links))
+  }
+
+  Skin { skeleton, vertex_count: vertices.size, links: links.keys(), sections }
 }
 
 // Returns the posed vertices, in their original order. The pose has a transform for each bone,
@@ -48,5 +56,7 @@ pub fn Skin.deform_into(self, pose: [Transform], edit out: List<Vertex>) fails P
 
   out.truncate(@vertex_count)
   out.grow_to(@vertex_count, Vertex { parts: [0.0; 6] })
-  kernel.deform_section(@section, palette, edit out)
+  out.parallel_chunks(section_size, (start, edit part) => {
+    kernel.deform_section(@sections[start / section_size], palette, edit part)
+  })
 }

@@ -1,6 +1,6 @@
 // The results are in the caller's order, and are exactly those of the plain version.
 
-import skinning { Skeleton, Skin, Vertex }
+import skinning { Skeleton, Skin, Vertex, section_size }
 import ./scenes { Scene }
 
 test "every vertex equals the plain version's" (seed: u64) {
@@ -13,6 +13,12 @@ test "a reused list ends up with just the results, whatever it held" (seed: u64,
   var out = List.filled(size, Vertex { parts: [F32.nan(); 6] })
   Skin(Skeleton(scene.bones), scene.vertices).deform_into(scene.pose, edit out)
   expect out == scene.deformed_plainly()
+}
+
+test "a mesh may end at or near the edge of a section" {
+  set_time_limit(120s)
+  scene = Scene.with_size(1, each(section_size - 1, section_size, 2 * section_size + 1))
+  expect scene.deformed() == scene.deformed_plainly()
 }
 
 test "an empty mesh needs no bones" {

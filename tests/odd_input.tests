@@ -1,6 +1,6 @@
 // Input is either refused, or gives finite results.
 
-import skinning { Bone, Influence, Skeleton, Skin, Transform, Vertex, WeightedVertex }
+import skinning { Bone, Influence, Skeleton, Skin, Transform, Vertex, WeightedVertex, section_size }
 import vectors { vec3 }
 import extra/space { Pose, Quat }
 import ./scenes { Scene }
@@ -24,6 +24,12 @@ test "a refused mesh names the vertex at fault" {
   }
 
   expect message == "vertex 1 is weighted to a bone that isn't in the skeleton"
+}
+
+test "a vertex in a later section is named by its place in the whole mesh" {
+  vertices = List.filled(section_size + 1, vertex_on(0)) + [vertex_on(1)]
+  skeleton = Skeleton([Bone { parent: none, rest: still }])
+  expect Skin(skeleton, vertices) fails :unknown_bone(section_size + 1)
 }
 
 test "a refused pose leaves the last results alone" {

@@ -8,14 +8,16 @@ import ./plain
 
 pub data Scene { bones: List<Bone>, vertices: List<WeightedVertex>, pose: List<Transform> }
 
+pub fn Scene.random(seed: u64) -> Scene { Scene.with_size(seed, Int(seed % 150)) }
+
 // Few bones make large groups, and many make small ones.
-pub fn Scene.random(seed: u64) -> Scene {
+pub fn Scene.with_size(seed: u64, vertex_count: Size) -> Scene {
   var rng = random.new(seed)
   bone_count = 1 + rng.below(12)
   most_influences = 1 + rng.below(10)
   Scene {
     bones: random_bones(edit rng, bone_count),
-    vertices: List.filled_by(rng.below(150), _ => {
+    vertices: List.filled_by(vertex_count, _ => {
       random_vertex(edit rng, bone_count, 1 + rng.below(most_influences))
     }),
     pose: List.filled_by(bone_count, _ => random_transform(edit rng)),
