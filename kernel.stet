@@ -4,17 +4,27 @@
 // the same order.
 
 import vectors { Vec3, vec3 }
-import ./blocks { Row, Section, Term, lanes }
+import ./blocks { Block, Row, Section, Term, lanes }
 import ./dual_quat { DualQuat }
 import ./mesh { Vertex }
 
 // `palette` has the pose's dual quaternion for each link, with its sign already settled.
 pub simd fn deform_section(section: Section, palette: [DualQuat], edit out: [Vertex]) {
   var first_term = 0
-  for block in section.blocks {
+  for index, block in section.blocks {
+    prefetch_after(index, section.blocks, out)
     terms = section.terms[first_term..first_term + block.term_count]
     first_term += block.term_count
     scatter(transform(blend(terms, palette), block.rest), block.targets, edit out)
+  }
+}
+
+// A large mesh mostly waits for memory, and the processor can't guess where results will go. The
+// distances were found by timing.
+inline fn prefetch_after(index: Size, blocks: [Block], out: [Vertex]) {
+  blocks.prefetch(index + 6)
+  if blocks.get(index + 2) is some(soon) {
+    for k in 0..lanes { out.prefetch(soon.targets[k]) }
   }
 }
 
