@@ -25,8 +25,23 @@ pub data WeightedVertex { position: Vec3<F32>, normal: Vec3<F32>, influences: Li
 // weights that add up to 1. Of bones that tie as the heaviest, `heaviest` is the first.
 pub data BoundVertex { rest: Vertex, shares: List<Influence>, heaviest: Int }
 
+// The vertices that a skeleton with this many bones should accept.
+pub spec fn is_valid(vertex: WeightedVertex, bone_count: Int) -> Bool {
+  [vertex.position, vertex.normal].all(
+    v => v.x.abs() <= 1e18 and v.y.abs() <= 1e18 and v.z.abs() <= 1e18
+  )
+    and (any influence in vertex.influences { influence.weight > 0.0 })
+    and every influence in vertex.influences {
+      influence.weight.is_finite()
+        and influence.weight >= 0.0
+        and (influence.weight == 0.0 or 0 <= influence.bone < bone_count)
+    }
+}
+
 // `index` is the vertex's place in the mesh, which a failure names.
 pub fn bind(vertex: WeightedVertex, index: Int, bone_count: Size) -> BoundVertex fails Problem {
+  claim succeeds == is_valid(vertex, bone_count)
+
   if not is_in_range(vertex.position) or not is_in_range(vertex.normal) { fail :bad_vertex(index) }
 
   // Exporters fill unused slots with a weight of 0, and with any bone at all.

@@ -27,6 +27,23 @@ pub fn Skeleton.new(take bones: List<Bone>) -> Skeleton fails Problem {
 // Returns the pose that leaves the mesh as it is, for the caller to change.
 pub fn Skeleton.rest_pose(self) -> List<Transform> { @bones.map(bone => bone.rest) }
 
+// The poses that a skeleton with this many bones should accept.
+pub spec fn is_valid_pose(pose: [Transform], bone_count: Int) -> Bool {
+  pose.size == bone_count and every transform in pose { is_valid_transform(transform) }
+}
+
+spec fn is_valid_transform(transform: Transform) -> Bool {
+  (q, at) = (transform.turn.parts, transform.at)
+  q[0].is_finite()
+    and q[1].is_finite()
+    and q[2].is_finite()
+    and q[3].is_finite()
+    and (q[0] != 0.0 or q[1] != 0.0 or q[2] != 0.0 or q[3] != 0.0)
+    and at.x.abs() <= 1e18
+    and at.y.abs() <= 1e18
+    and at.z.abs() <= 1e18
+}
+
 // Returns, for each bone, the transform that carries a point on it from the rest pose to this one.
 pub fn motions(skeleton: Skeleton, pose: [Transform]) -> List<Pose<F64>> fails Problem {
   if pose.size != skeleton.bones.size { fail :wrong_pose_size }
@@ -69,6 +86,9 @@ fn place_bones(bones: [Bone], parents_first: [Int], pose: [Transform]) -> List<P
 
 // Normalizes the rotation, so that a quaternion whose length has drifted can't scale the mesh.
 fn checked(transform: Transform, bone: Int) -> Pose<F64> fails Problem {
+  claim if succeeds { is_valid_transform(transform) }
+  tested claim if is_valid_transform(transform) { succeeds }
+
   [x, y, z, w] = transform.turn.parts
   widened = Quat { parts: [F64(x), F64(y), F64(z), F64(w)] }
   turn = widened.normalize() else fail :bad_rotation(bone)

@@ -29,6 +29,11 @@ pub type Skin {
 }
 
 pub fn Skin.new(take skeleton: Skeleton, vertices: [WeightedVertex]) -> Skin fails Problem {
+  spec bone_count = (old skeleton).bones.size
+
+  claim succeeds == every vertex in vertices { mesh.is_valid(vertex, bone_count) }
+  claim if succeeds { result.vertex_count == vertices.size }
+
   var links = LinkNumbers(), sections = List<Section>()
   for start in 0..vertices.size by section_size {
     count = min(section_size, vertices.size - start)
@@ -43,6 +48,9 @@ pub fn Skin.new(take skeleton: Skeleton, vertices: [WeightedVertex]) -> Skin fai
 // Returns the posed vertices, in their original order. The pose has a transform for each bone,
 // relative to its parent, which takes the place of the bone's `rest`.
 pub fn Skin.deform(self, pose: [Transform]) -> List<Vertex> fails Problem {
+  claim if succeeds { skeletons.is_valid_pose(pose, @skeleton.bones.size) }
+  claim if succeeds { result.size == @vertex_count }
+
   var out = List<Vertex>()
   @deform_into(pose, edit out)
   out
@@ -51,6 +59,9 @@ pub fn Skin.deform(self, pose: [Transform]) -> List<Vertex> fails Problem {
 // Like `deform`, but reuses the memory of `out`, whose contents it replaces. That's faster when
 // there are many poses. If the pose is refused, `out` is left as it was.
 pub fn Skin.deform_into(self, pose: [Transform], edit out: List<Vertex>) fails Problem {
+  claim if succeeds { skeletons.is_valid_pose(pose, @skeleton.bones.size) }
+  claim if succeeds { out.size == @vertex_count } else { identical(out, old out) }
+
   bones = skeletons.motions(@skeleton, pose).map(motion => DualQuat.of(motion))
   palette = @links.map(link => bones[link.bone].aligned_with(bones[link.heaviest]))
 
