@@ -12,3 +12,4 @@
 
 ## Other rules
 - Of a vertex's bones that tie as the heaviest, the one with the lowest index counts.
+- Between bones that are exactly half a turn apart, both ways around are as short. A blend then takes each quaternion with the first of its w, x, y and z that isn't zero made positive.
