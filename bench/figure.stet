@@ -94,8 +94,8 @@ fn Figure.transform(self, limb: Limb, turn: Quat<F64>) -> Transform {
 }
 
 // The vertices wind along each limb in turn, and cover the limbs about evenly.
-pub fn Figure.vertices(self, count: Size) -> List<WeightedVertex> {
-  var rng = random.new(1)
+pub fn Figure.vertices(self, count: Size, seed: u64 = 1) -> List<WeightedVertex> {
+  var rng = random.new(seed)
   areas = @limbs.map(limb => limb.radius * limb.height())
   var counts = List.filled(@limbs.size, 0)
   for _ in 0..count { counts[rng.weighted(areas) else panic("no limbs")] += 1 }
