@@ -23,27 +23,45 @@ pub data Link { heaviest: Int, bone: Int }
 // Numbers the links that a mesh uses, from 0, in the order that they're first seen.
 pub type LinkNumbers = Map<Link, u32>
 
-// One bone of one block.
-pub data Term { weights: Row, link: u32 }
+// Where in its section each of a block's vertices goes.
+pub type Targets = [u16; lanes]
 
-// `rest` has a row for each of a Vertex's parts, and `targets` says where in the section each goes.
-pub data Block { rest: [Row; 6], targets: [u16; lanes], term_count: u32 }
+// Rows are kept in lists of their own, where each fills one cache line and none straddles two.
+//
+// `rest`, `targets` and `term_counts` have an item for each block, and `rest` has a row for each of
+// a Vertex's parts. `weights` and `links` have an item for each term, which is one bone of one
+// block. A block's terms follow those of the block before it, in rising order of their bones.
+pub data Blocks {
+  rest: List<[Row; 6]> = [],
+  targets: List<Targets> = [],
+  term_counts: List<u32> = [],
+  weights: List<Row> = [],
+  links: List<u32> = [],
+}
 
-// Each block's terms follow those of the block before it, in rising order of their bones.
-pub data Section { blocks: List<Block> = [], terms: List<Term> = [] }
+// The indexes are checked once, as a section is made, so that they needn't be in every pose.
+pub data Section { size: Size, link_count: Size, blocks: Blocks }
+  where blocks.rest.size > 0,
+    blocks.targets.size == blocks.rest.size,
+    blocks.term_counts.size == blocks.rest.size,
+    blocks.links.size == blocks.weights.size,
+    every targets in blocks.targets {
+      every target in targets { target < size }
+    },
+    every link in blocks.links { link < link_count }
 
 pub fn pack(vertices: [BoundVertex], edit links: LinkNumbers) -> Section {
-  require vertices.size <= section_size
+  require 1 <= vertices.size <= section_size
 
-  var section = Section {}
+  var blocks = Blocks {}
   order = grouped_order(vertices)
 
   // Vertices with different heaviest bones may need different signs, so they never share a block.
   for run in order.chunks_by(index => vertices[index].heaviest) {
-    for members in run.chunks(lanes) { section.add_block(vertices, members, edit links) }
+    for members in run.chunks(lanes) { blocks.add(vertices, members, edit links) }
   }
 
-  section
+  Section { size: vertices.size, link_count: links.size, blocks }
 }
 
 // Returns the vertices' indexes, sorted by their heaviest bone and then by all of their bones.
@@ -59,7 +77,7 @@ fn grouped_order(vertices: [BoundVertex]) -> List<Int> {
   entries.flat_map(entry => entry.value)
 }
 
-fn Section.add_block(edit self, vertices: [BoundVertex], members: [Int], edit links: LinkNumbers) {
+fn Blocks.add(edit self, vertices: [BoundVertex], members: [Int], edit links: LinkNumbers) {
   require 1 <= members.size <= lanes
 
   var rest = [[F32(0); lanes]; 6], targets = [u16(0); lanes], weights = Map<Int, Row>()
@@ -77,9 +95,11 @@ fn Section.add_block(edit self, vertices: [BoundVertex], members: [Int], edit li
   heaviest = vertices[members[0]].heaviest
   for entry in weights.entry_list().sorted_by(entry => entry.key) {
     next_number = u32(links.size)
-    link = links.get_or_insert(Link { heaviest, bone: entry.key }, next_number)
-    @terms.push(Term { weights: entry.value, link })
+    @links.push(links.get_or_insert(Link { heaviest, bone: entry.key }, next_number))
+    @weights.push(entry.value)
   }
 
-  @blocks.push(Block { rest, targets, term_count: u32(weights.size) })
+  @rest.push(rest)
+  @targets.push(targets)
+  @term_counts.push(u32(weights.size))
 }

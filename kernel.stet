@@ -4,43 +4,58 @@
 // the same order.
 
 import vectors { Vec3, vec3 }
-import ./blocks { Block, Row, Section, Term, lanes }
+import ./blocks { Blocks, Row, Section, Targets, lanes }
 import ./dual_quat { DualQuat }
 import ./mesh { Vertex }
 
 // `palette` has the pose's dual quaternion for each link, with its sign already settled.
 pub simd fn deform_section(section: Section, palette: [DualQuat], edit out: [Vertex]) {
-  var first_term = 0
-  for index, block in section.blocks {
-    prefetch_after(index, section.blocks, out)
-    terms = section.terms[first_term..first_term + block.term_count]
-    first_term += block.term_count
-    scatter(transform(blend(terms, palette), block.rest), block.targets, edit out)
+  require section.link_count <= palette.size, section.size == out.size
+
+  blocks = section.blocks
+  var end = Int(blocks.term_counts[0])
+  var moved = transform(blend(blocks.weights[..end], blocks.links[..end], palette), blocks.rest[0])
+
+  // A block is stored after the next one is blended, so that its stores needn't wait for it.
+  for block in 1..blocks.rest.size {
+    prefetch_targets(blocks.targets[min(block + 1, blocks.targets.size - 1)], out)
+    start = end
+    end += blocks.term_counts[block]
+    sum = blend(blocks.weights[start..end], blocks.links[start..end], palette)
+    scatter(moved, blocks.targets[block - 1], edit out)
+    moved = transform(sum, blocks.rest[block])
   }
+
+  scatter(moved, blocks.targets[blocks.targets.size - 1], edit out)
 }
 
-// A large mesh mostly waits for memory, and the processor can't guess where results will go. The
-// distances were found by timing.
-inline fn prefetch_after(index: Size, blocks: [Block], out: [Vertex]) {
-  blocks.prefetch(index + 6)
-  if blocks.get(index + 2) is some(soon) {
-    for k in 0..lanes { out.prefetch(soon.targets[k]) }
-  }
+// The processor can't guess where results will go. Asking for just the middle of each vertex misses
+// a few cache lines, but is quicker than asking for both ends.
+inline fn prefetch_targets(targets: Targets, out: [Vertex]) {
+  for k in 0..lanes { out[targets[k]].parts.prefetch(2) }
 }
 
-// Returns a row for each part of the vertices' weighted sums.
-inline fn blend(terms: [Term], palette: [DualQuat]) -> [Row; 8] {
+// Returns a row for each part of the vertices' weighted sums. The first four terms are written out,
+// since most blocks have no more, and a loop would add a third to their instructions.
+inline fn blend(weights: [Row], links: [u32], palette: [DualQuat]) -> [Row; 8] {
   var sum = [[F32(0); lanes]; 8]
-  for term in terms {
-    bone = palette[term.link]
-    for part in 0..8 {
-      for k in 0..lanes {
-        sum[part][k] = term.weights[k].mul_add(bone.parts[part], sum[part][k])
-      }
+  add_term(edit sum, weights[0], palette[links[0]])
+  if weights.size == 1 { return sum }
+  add_term(edit sum, weights[1], palette[links[1]])
+  if weights.size == 2 { return sum }
+  add_term(edit sum, weights[2], palette[links[2]])
+  if weights.size == 3 { return sum }
+  add_term(edit sum, weights[3], palette[links[3]])
+  for term in 4..weights.size { add_term(edit sum, weights[term], palette[links[term]]) }
+  sum
+}
+
+inline fn add_term(edit sum: [Row; 8], weights: Row, bone: DualQuat) {
+  for part in 0..8 {
+    for k in 0..lanes {
+      sum[part][k] = weights[k].mul_add(bone.parts[part], sum[part][k])
     }
   }
-
-  sum
 }
 
 // Every product here has two factors from the sum, so dividing by its squared length normalizes it,
@@ -55,7 +70,7 @@ inline fn transform(sum: [Row; 8], rest: [Row; 6]) -> [Row; 6] {
 
     position = vec3(rest[0][k], rest[1][k], rest[2][k])
     lever = cross_add(axis, position, scale_add(position, w, dual))
-    shift = cross_add(axis, lever, scale_add(dual, w, axis * -dual_w))
+    shift = cross_add(axis, lever, scale_add(dual, w, -(axis * dual_w)))
     p = scale_add(shift, scale, position)
 
     normal = vec3(rest[3][k], rest[4][k], rest[5][k])
@@ -84,8 +99,8 @@ inline fn cross_add(a: Vec3<F32>, b: Vec3<F32>, plus: Vec3<F32>) -> Vec3<F32> {
 }
 
 // Storing the numbers one by one would take longer than computing them. So this interleaves the
-// rows first, and then copies each vertex as a run of four numbers and a run of two.
-inline fn scatter(moved: [Row; 6], targets: [u16; lanes], edit out: [Vertex]) {
+// rows first, and then writes each vertex with two stores.
+inline fn scatter(moved: [Row; 6], targets: Targets, edit out: [Vertex]) {
   var fours = [F32(0); 4 * lanes], twos = [F32(0); 2 * lanes]
   for k in 0..lanes {
     for part in 0..4 { fours[4 * k + part] = moved[part][k] }
