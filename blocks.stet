@@ -1,9 +1,12 @@
 // Groups the vertices that share the same bones, and lays them out in blocks for vector code.
 //
-// A block has one list of bones for all of its vertices. Groups are packed end to end, so a small
+// A block has one list of links for all of its vertices. Groups are packed end to end, so a small
 // group, or the tail of a large one, shares a block with the groups that are most like it. That
-// block lists the bones of them all, and a vertex has a weight of 0 for any that isn't its own,
+// block lists the links of them all, and a vertex has a weight of 0 for any that isn't its own,
 // which leaves its sum exactly as it was.
+//
+// The blocks are then put in the order of the places that they write to. Neighbors in the output
+// are then often written while their cache line is still at hand, though their groups differ.
 
 import ./mesh { BoundVertex }
 
@@ -12,6 +15,9 @@ pub const lanes = 16
 // The mesh is cut into sections of consecutive vertices, which are grouped separately so that each
 // core writes its own part of the output. Smaller sections would break up more groups.
 pub const section_size = 8192
+
+// Vertices that are at most this far apart in the output can be fetched by reading ahead.
+pub const nearby = 256
 
 // One number for each vertex of a block.
 pub type Row = [F32; lanes]
@@ -29,8 +35,8 @@ pub type Targets = [u16; lanes]
 // Rows are kept in lists of their own, where each fills one cache line and none straddles two.
 //
 // `rest`, `targets` and `term_counts` have an item for each block, and `rest` has a row for each of
-// a Vertex's parts. `weights` and `links` have an item for each term, which is one bone of one
-// block. A block's terms follow those of the block before it, in rising order of their bones.
+// a Vertex's parts. `weights` and `links` have an item for each term, which is one link of one
+// block. A block's terms follow those of the block before it, in rising order of their links.
 pub data Blocks {
   rest: List<[Row; 6]> = [],
   targets: List<Targets> = [],
@@ -39,8 +45,10 @@ pub data Blocks {
   links: List<u32> = [],
 }
 
+// `is_scattered` says that most blocks write to places that are far apart.
+//
 // The indexes are checked once, as a section is made, so that they needn't be in every pose.
-pub data Section { size: Size, link_count: Size, blocks: Blocks }
+pub data Section { size: Size, link_count: Size, blocks: Blocks, is_scattered: Bool }
   where blocks.rest.size > 0,
     blocks.targets.size == blocks.rest.size,
     blocks.term_counts.size == blocks.rest.size,
@@ -53,15 +61,21 @@ pub data Section { size: Size, link_count: Size, blocks: Blocks }
 pub fn pack(vertices: [BoundVertex], edit links: LinkNumbers) -> Section {
   require 1 <= vertices.size <= section_size
 
-  var blocks = Blocks {}
   order = grouped_order(vertices)
+  var runs = order.chunks(lanes).list()
+  runs.sort_by_int(members => members.sum() * lanes / members.size)
 
-  // Vertices with different heaviest bones may need different signs, so they never share a block.
-  for run in order.chunks_by(index => vertices[index].heaviest) {
-    for members in run.chunks(lanes) { blocks.add(vertices, members, edit links) }
-  }
+  var blocks = Blocks {}
+  for members in runs { blocks.add(vertices, members, edit links) }
 
-  Section { size: vertices.size, link_count: links.size, blocks }
+  is_scattered = 2 * blocks.targets.count(is_spread_out) > blocks.targets.size
+  Section { size: vertices.size, link_count: links.size, blocks, is_scattered }
+}
+
+fn is_spread_out(targets: Targets) -> Bool {
+  var least = targets[0], most = targets[0]
+  for target in targets { (least, most) = (min(least, target), max(most, target)) }
+  most - least > nearby
 }
 
 // Returns the vertices' indexes, sorted by their heaviest bone and then by all of their bones.
@@ -80,7 +94,7 @@ fn grouped_order(vertices: [BoundVertex]) -> List<Int> {
 fn Blocks.add(edit self, vertices: [BoundVertex], members: [Int], edit links: LinkNumbers) {
   require 1 <= members.size <= lanes
 
-  var rest = [[F32(0); lanes]; 6], targets = [u16(0); lanes], weights = Map<Int, Row>()
+  var rest = [[F32(0); lanes]; 6], targets = [u16(0); lanes], weights = Map<Link, Row>()
   for lane in 0..lanes {
     // Spare lanes repeat the last vertex, and just write its result again.
     index = members[min(lane, members.size - 1)]
@@ -88,14 +102,14 @@ fn Blocks.add(edit self, vertices: [BoundVertex], members: [Int], edit links: Li
     targets[lane] = u16(index)
     for part in 0..6 { rest[part][lane] = vertex.rest.parts[part] }
     for share in vertex.shares {
-      weights.get_or_insert(share.bone, [F32(0); lanes])[lane] = share.weight
+      link = Link { heaviest: vertex.heaviest, bone: share.bone }
+      weights.get_or_insert(link, [F32(0); lanes])[lane] = share.weight
     }
   }
 
-  heaviest = vertices[members[0]].heaviest
-  for entry in weights.entry_list().sorted_by(entry => entry.key) {
+  for entry in weights.entry_list().sorted_by(entry => (entry.key.heaviest, entry.key.bone)) {
     next_number = u32(links.size)
-    @links.push(links.get_or_insert(Link { heaviest, bone: entry.key }, next_number))
+    @links.push(links.get_or_insert(entry.key, next_number))
     @weights.push(entry.value)
   }
 

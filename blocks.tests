@@ -17,9 +17,9 @@ fn packed(vertices: [BoundVertex]) -> Section {
 test "vertices that share their bones come together, wherever they are in the mesh" {
   section =
     packed(List.filled_by(32, i => if i % 2 == 0 { on_bones([0, 1]) } else { on_bones([0]) }))
-  expect section.blocks.term_counts == [1, 2]
-  expect section.blocks.targets[0][..] == List.filled_by(16, i => u16(2 * i + 1))
-  expect section.blocks.targets[1][..] == List.filled_by(16, i => u16(2 * i))
+  expect section.blocks.term_counts == [2, 1]
+  expect section.blocks.targets[0][..] == List.filled_by(16, i => u16(2 * i))
+  expect section.blocks.targets[1][..] == List.filled_by(16, i => u16(2 * i + 1))
 }
 
 test "small groups share a block, with no weight on each other's bones" {
@@ -32,9 +32,28 @@ test "small groups share a block, with no weight on each other's bones" {
   expect section.blocks.weights.map(row => row[1]) == [0.0, 0.5, 0.5]
 }
 
+test "vertices with different heaviest bones share a block, with a link for each sign" {
+  var links = LinkNumbers()
+  section = pack([on_bones([1, 0]), on_bones([0, 1])], edit links)
+  expect section.blocks.targets.map(row => (row[0], row[1])) == [(1, 0)]
+  expect links.keys().map(link => (link.heaviest, link.bone)) == [(0, 0), (0, 1), (1, 0), (1, 1)]
+  expect section.blocks.weights.map(row => row[0]) == [0.5, 0.5, 0.0, 0.0]
+  expect section.blocks.weights.map(row => row[1]) == [0.0, 0.0, 0.5, 0.5]
+}
+
+test "blocks go in the order of the output, and not of their bones" {
+  section = packed(List.filled_by(48, i => on_bones([2 - i / lanes])))
+  expect section.blocks.targets.map(row => row[0]) == [0, 16, 32]
+}
+
+test "a section is scattered if its groups are spread thinly through it" {
+  expect not packed(List.filled_by(1024, i => on_bones([i / 32]))).is_scattered
+  expect packed(List.filled_by(1024, i => on_bones([i % 32]))).is_scattered
+}
+
 type BoneNumber = Int where 0 <= it < 3
 
-test "no vertex is left out, and each heaviest bone wastes less than a block" (
+test "no vertex is left out, and only one block has spare lanes" (
   pairs: List<(BoneNumber, BoneNumber)>,
 ) {
   if pairs.is_empty() { return }  // An empty mesh has no sections.
@@ -43,7 +62,5 @@ test "no vertex is left out, and each heaviest bone wastes less than a block" (
   section = packed(vertices)
   targets = section.blocks.targets.flat_map(row => copy row[..])
   expect Set.of(targets) == Set.of(List.filled_by(vertices.size, i => u16(i)))
-
-  sizes = [0, 1, 2].map(bone => vertices.count(vertex => vertex.heaviest == bone))
-  expect section.blocks.rest.size == sizes.sum(size => size.ceil_div(lanes))
+  expect section.blocks.rest.size == vertices.size.ceil_div(lanes)
 }

@@ -4,7 +4,7 @@
 // the same order.
 
 import vectors { Vec3, vec3 }
-import ./blocks { Blocks, Row, Section, Targets, lanes }
+import ./blocks { Blocks, Row, Section, Targets, lanes, nearby }
 import ./dual_quat { DualQuat }
 import ./mesh { Vertex }
 
@@ -18,7 +18,12 @@ pub simd fn deform_section(section: Section, palette: [DualQuat], edit out: [Ver
 
   // A block is stored after the next one is blended, so that its stores needn't wait for it.
   for block in 1..blocks.rest.size {
-    prefetch_targets(blocks.targets[min(block + 1, blocks.targets.size - 1)], out)
+    if section.is_scattered {
+      prefetch_targets(blocks.targets[min(block + 1, blocks.targets.size - 1)], out)
+    } else {
+      prefetch_run(block * lanes + nearby, out)
+    }
+
     start = end
     end += blocks.term_counts[block]
     sum = blend(blocks.weights[start..end], blocks.links[start..end], palette)
@@ -33,6 +38,12 @@ pub simd fn deform_section(section: Section, palette: [DualQuat], edit out: [Ver
 // a few cache lines, but is quicker than asking for both ends.
 inline fn prefetch_targets(targets: Targets, out: [Vertex]) {
   for k in 0..lanes { out[targets[k]].parts.prefetch(2) }
+}
+
+// Where the output is written roughly in order, it's enough to ask for a block's worth of it. A
+// prefetch may be out of range, so this counts in F32s, to ask for each cache line just once.
+inline fn prefetch_run(start: Size, out: [Vertex]) {
+  for line in 0..6 { out[0].parts.prefetch(6 * start + line * lanes) }
 }
 
 // Returns a row for each part of the vertices' weighted sums. The first four terms are written out,
