@@ -1,4 +1,4 @@
-// Groups the vertices that share the same bones, and lays them out in blocks for vector code.
+// Lays a section's groups out in blocks for vector code.
 //
 // A block has one list of links for all of its vertices. Groups are packed end to end, so a small
 // group, or the tail of a large one, shares a block with the groups that are most like it. That
@@ -8,13 +8,10 @@
 // The blocks are then put in the order of the places that they write to. Neighbors in the output
 // are then often written while their cache line is still at hand, though their groups differ.
 
-import ./mesh { BoundVertex }
+import ./groups { Groups, Link }
+import ./mesh { Vertex, WeightedVertex }
 
 pub const lanes = 16
-
-// The mesh is cut into sections of consecutive vertices, which are grouped separately so that each
-// core writes its own part of the output. Smaller sections would break up more groups.
-pub const section_size = 8192
 
 // Vertices that are at most this far apart in the output can be fetched by reading ahead.
 pub const nearby = 256
@@ -22,11 +19,7 @@ pub const nearby = 256
 // One number for each vertex of a block.
 pub type Row = [F32; lanes]
 
-// A bone, as it's blended into a vertex whose heaviest bone is `heaviest`. The pair decides whether
-// the bone's quaternion is negated, so that can be settled once for each pose.
-pub data Link { heaviest: Int, bone: Int }
-
-// Numbers the links that a mesh uses, from 0, in the order that they're first seen.
+// Numbers links from 0, in the order that they're first seen.
 pub type LinkNumbers = Map<Link, u32>
 
 // Where in its section each of a block's vertices goes.
@@ -38,11 +31,11 @@ pub type Targets = [u16; lanes]
 // a Vertex's parts. `weights` and `links` have an item for each term, which is one link of one
 // block. A block's terms follow those of the block before it, in rising order of their links.
 pub data Blocks {
-  rest: List<[Row; 6]> = [],
-  targets: List<Targets> = [],
-  term_counts: List<u32> = [],
-  weights: List<Row> = [],
-  links: List<u32> = [],
+  rest: List<[Row; 6]>,
+  targets: List<Targets>,
+  term_counts: List<u32>,
+  weights: List<Row>,
+  links: List<u32>,
 }
 
 // `is_scattered` says that most blocks write to places that are far apart.
@@ -58,62 +51,121 @@ pub data Section { size: Size, link_count: Size, blocks: Blocks, is_scattered: B
     },
     every link in blocks.links { link < link_count }
 
-pub fn pack(vertices: [BoundVertex], edit links: LinkNumbers) -> Section {
-  require 1 <= vertices.size <= section_size
+// A section's blocks, whose links are still numbered by their places in its own list of them.
+pub data Packed { size: Size, blocks: Blocks, links: List<Link>, is_scattered: Bool }
 
-  order = grouped_order(vertices)
-  var runs = order.chunks(lanes).list()
-  runs.sort_by_int(members => members.sum() * lanes / members.size)
+pub fn pack(vertices: [WeightedVertex], groups: Groups) -> Packed {
+  targets = cut_into_blocks(groups.order())
 
-  var blocks = Blocks {}
-  for members in runs { blocks.add(vertices, members, edit links) }
+  var terms = List<Link>(), spare = List<Link>()
+  term_counts = targets.map(members => add_terms(members, groups, edit terms, edit spare))
 
-  is_scattered = 2 * blocks.targets.count(is_spread_out) > blocks.targets.size
-  Section { size: vertices.size, link_count: links.size, blocks, is_scattered }
+  var numbers = LinkNumbers()
+  links = terms.map(link => number_of(link, edit numbers))
+  weights = weight_rows(targets, term_counts, terms, groups)
+  rest = targets.map(members => rest_rows(members, vertices))
+  is_scattered = 2 * targets.count(is_spread_out) > targets.size
+  blocks = Blocks { rest, targets, term_counts, weights, links }
+  Packed { size: vertices.size, blocks, links: numbers.keys(), is_scattered }
+}
+
+// Gives the links the numbers that they have in the whole mesh.
+pub fn Packed.into_section(take self, edit numbers: LinkNumbers) -> Section {
+  renumbered = @links.map(link => number_of(link, edit numbers))
+  for edit link in @blocks.links { link = renumbered[link] }
+  Section {
+    size: @size,
+    link_count: numbers.size,
+    blocks: take @blocks,
+    is_scattered: @is_scattered,
+  }
+}
+
+fn number_of(link: Link, edit numbers: LinkNumbers) -> u32 {
+  next = u32(numbers.size)
+  numbers.get_or_insert(link, next)
+}
+
+fn cut_into_blocks(order: [u16]) -> List<Targets> {
+  var blocks = List.filled(order.size.ceil_div(lanes), [u16(0); lanes])
+  for block, edit targets in blocks {
+    // Spare lanes repeat the last vertex, and just write its result again.
+    for lane in 0..lanes {
+      targets[lane] = order[min(block * lanes + lane, order.size - 1)]
+    }
+  }
+
+  blocks.sort_by_int(targets => targets.sum(target => Int(target)))
+  blocks
+}
+
+// Adds all the links that the members have between them, in rising order, and returns their number.
+fn add_terms(
+  members: Targets,
+  groups: Groups,
+  edit terms: List<Link>,
+  edit spare: List<Link>,
+) -> u32 {
+  first = terms.size
+  terms.extend(groups.links_of(groups.group_of[members[0]]))
+  for lane in 1..lanes {
+    group = groups.group_of[members[lane]]
+    if group == groups.group_of[members[lane - 1]] { continue }
+
+    merge(terms[first..], groups.links_of(group), edit spare)
+    terms.truncate(first)
+    terms.extend(spare)
+  }
+
+  u32(terms.size - first)
+}
+
+fn merge(old_links: [Link], new_links: [Link], edit both: List<Link>) {
+  both.clear()
+  var at = 0
+  for link in new_links {
+    while at < old_links.size and old_links[at].is_before(link) {
+      both.push(old_links[at])
+      at += 1
+    }
+
+    if at == old_links.size or old_links[at] != link { both.push(link) }
+  }
+
+  both.extend(old_links[at..])
+}
+
+fn weight_rows(targets: [Targets], term_counts: [u32], terms: [Link], groups: Groups) -> List<Row> {
+  var rows = List.filled(terms.size, [F32(0); lanes]), first = 0
+  for block, members in targets {
+    for lane, vertex in members {
+      weights = groups.weights_from(vertex)
+      var term = first
+      for i, link in groups.links_of(groups.group_of[vertex]) {
+        while terms[term] != link { term += 1 }
+        rows[term][lane] = weights[i]
+        term += 1
+      }
+    }
+
+    first += term_counts[block]
+  }
+
+  rows
+}
+
+fn rest_rows(members: Targets, vertices: [WeightedVertex]) -> [Row; 6] {
+  var rows = [[F32(0); lanes]; 6]
+  for lane, index in members {
+    rest = Vertex(vertices[index].position, vertices[index].normal)
+    for part in 0..6 { rows[part][lane] = rest.parts[part] }
+  }
+
+  rows
 }
 
 fn is_spread_out(targets: Targets) -> Bool {
   var least = targets[0], most = targets[0]
   for target in targets { (least, most) = (min(least, target), max(most, target)) }
   most - least > nearby
-}
-
-// Returns the vertices' indexes, sorted by their heaviest bone and then by all of their bones.
-fn grouped_order(vertices: [BoundVertex]) -> List<Int> {
-  var groups = Map<(Int, List<Int>), List<Int>>()
-  for index, vertex in vertices {
-    bones = vertex.shares.map(share => share.bone)
-    groups.get_or_insert((vertex.heaviest, bones), []).push(index)
-  }
-
-  var entries = groups.entry_list()
-  entries.sort_with((a, b) => a.key < b.key)
-  entries.flat_map(entry => entry.value)
-}
-
-fn Blocks.add(edit self, vertices: [BoundVertex], members: [Int], edit links: LinkNumbers) {
-  require 1 <= members.size <= lanes
-
-  var rest = [[F32(0); lanes]; 6], targets = [u16(0); lanes], weights = Map<Link, Row>()
-  for lane in 0..lanes {
-    // Spare lanes repeat the last vertex, and just write its result again.
-    index = members[min(lane, members.size - 1)]
-    vertex = vertices[index]
-    targets[lane] = u16(index)
-    for part in 0..6 { rest[part][lane] = vertex.rest.parts[part] }
-    for share in vertex.shares {
-      link = Link { heaviest: vertex.heaviest, bone: share.bone }
-      weights.get_or_insert(link, [F32(0); lanes])[lane] = share.weight
-    }
-  }
-
-  for entry in weights.entry_list().sorted_by(entry => (entry.key.heaviest, entry.key.bone)) {
-    next_number = u32(links.size)
-    @links.push(links.get_or_insert(entry.key, next_number))
-    @weights.push(entry.value)
-  }
-
-  @rest.push(rest)
-  @targets.push(targets)
-  @term_counts.push(u32(weights.size))
 }

@@ -1,17 +1,20 @@
-import ./mesh { Influence, Vertex }
+import vectors { Vec3 }
+import ./mesh { Influence }
 
-// The first of the bones is the heaviest.
-fn on_bones(bones: [Int]) -> BoundVertex {
-  BoundVertex {
-    rest: Vertex { parts: [0.0; 6] },
-    shares: bones.sorted().map(bone => Influence { bone, weight: 1.0 / F32(bones.size) }),
-    heaviest: bones[0],
-  }
+// The first of the bones is three times as heavy as each of the others.
+fn on_bones(bones: [Int]) -> WeightedVertex {
+  influences =
+    bones.map(bone => Influence { bone, weight: if bone == bones[0] { 3.0 } else { 1.0 } })
+  WeightedVertex { position: Vec3<F32>.zero(), normal: Vec3<F32>.zero(), influences }
 }
 
-fn packed(vertices: [BoundVertex]) -> Section {
+fn numbered(vertices: [WeightedVertex], edit links: LinkNumbers) -> Section {
+  pack(vertices, Groups.of(vertices, 0, 32)).into_section(edit links)
+}
+
+fn packed(vertices: [WeightedVertex]) -> Section {
   var links = LinkNumbers()
-  pack(vertices, edit links)
+  numbered(vertices, edit links)
 }
 
 test "vertices that share their bones come together, wherever they are in the mesh" {
@@ -24,21 +27,27 @@ test "vertices that share their bones come together, wherever they are in the me
 
 test "small groups share a block, with no weight on each other's bones" {
   var links = LinkNumbers()
-  section = pack([on_bones([1, 2]), on_bones([1, 0])], edit links)
+  section = numbered([on_bones([1, 2]), on_bones([1, 0])], edit links)
   expect section.blocks.rest.size == 1
   expect section.blocks.targets[0][..3] == [1, 0, 0]
   expect section.blocks.links.map(link => links.keys()[link].bone) == [0, 1, 2]
-  expect section.blocks.weights.map(row => row[0]) == [0.5, 0.5, 0.0]
-  expect section.blocks.weights.map(row => row[1]) == [0.0, 0.5, 0.5]
+  expect section.blocks.weights.map(row => row[0]) == [0.25, 0.75, 0.0]
+  expect section.blocks.weights.map(row => row[1]) == [0.0, 0.75, 0.25]
 }
 
 test "vertices with different heaviest bones share a block, with a link for each sign" {
   var links = LinkNumbers()
-  section = pack([on_bones([1, 0]), on_bones([0, 1])], edit links)
+  section = numbered([on_bones([1, 0]), on_bones([0, 1])], edit links)
   expect section.blocks.targets.map(row => (row[0], row[1])) == [(1, 0)]
   expect links.keys().map(link => (link.heaviest, link.bone)) == [(0, 0), (0, 1), (1, 0), (1, 1)]
-  expect section.blocks.weights.map(row => row[0]) == [0.5, 0.5, 0.0, 0.0]
-  expect section.blocks.weights.map(row => row[1]) == [0.0, 0.0, 0.5, 0.5]
+  expect section.blocks.weights.map(row => row[0]) == [0.75, 0.25, 0.0, 0.0]
+  expect section.blocks.weights.map(row => row[1]) == [0.0, 0.0, 0.25, 0.75]
+}
+
+test "sections share the numbers of the links that they have in common" {
+  var links = LinkNumbers()
+  expect numbered([on_bones([1, 2])], edit links).blocks.links == [0, 1]
+  expect numbered([on_bones([1, 0])], edit links).blocks.links == [2, 0]
 }
 
 test "blocks go in the order of the output, and not of their bones" {

@@ -21,10 +21,6 @@ pub data Influence { bone: Int, weight: F32 }
 // their weights matter.
 pub data WeightedVertex { position: Vec3<F32>, normal: Vec3<F32>, influences: List<Influence> }
 
-// A vertex that has been checked. `shares` has each of its bones once, in rising order, with
-// weights that add up to 1. Of bones that tie as the heaviest, `heaviest` is the first.
-pub data BoundVertex { rest: Vertex, shares: List<Influence>, heaviest: Int }
-
 // The vertices that a skeleton with this many bones should accept.
 pub spec fn is_valid(vertex: WeightedVertex, bone_count: Int) -> Bool {
   [vertex.position, vertex.normal].all(
@@ -38,38 +34,56 @@ pub spec fn is_valid(vertex: WeightedVertex, bone_count: Int) -> Bool {
     }
 }
 
-// `index` is the vertex's place in the mesh, which a failure names.
-pub fn bind(vertex: WeightedVertex, index: Int, bone_count: Size) -> BoundVertex fails Problem {
-  claim succeeds == is_valid(vertex, bone_count)
+// Checks a vertex, and replaces `shares` with each of its bones once, in rising order, with weights
+// that add up to 1. `index` is the vertex's place in the mesh, which a failure names.
+pub inline fn bind(
+  vertex: WeightedVertex,
+  index: Int,
+  bone_count: Size,
+  edit shares: List<Influence>,
+) fails Problem {
+  tested claim succeeds == is_valid(vertex, bone_count)
 
   if not is_in_range(vertex.position) or not is_in_range(vertex.normal) { fail :bad_vertex(index) }
 
-  // Exporters fill unused slots with a weight of 0, and with any bone at all.
-  used = vertex.influences.filter(influence => influence.weight != 0.0)
-  for influence in used {
+  shares.clear()
+  for influence in vertex.influences {
+    // Exporters fill unused slots with a weight of 0, and with any bone at all.
+    if influence.weight == 0.0 { continue }
     if not (0.0 < influence.weight < F32.infinity()) { fail :bad_weight(index) }
     if not (0 <= influence.bone < bone_count) { fail :unknown_bone(index) }
+    shares.push(influence)
   }
 
-  shares = shares_of(used)
-  heaviest = shares.min_by(share => -share.weight) else fail :unweighted(index)
-  BoundVertex { rest: Vertex(vertex.position, vertex.normal), heaviest: heaviest.bone, shares }
+  if shares.is_empty() { fail :unweighted(index) }
+  standardize(edit shares)
 }
 
-fn shares_of(take influences: List<Influence>) -> List<Influence> {
+fn standardize(edit shares: List<Influence>) {
   // Sorting by weight too makes the sums round alike, whatever order the caller used.
-  influences.sort_by(influence => (influence.bone, influence.weight))
-  total = total_weight(influences)
+  shares.sort_with((a, b) => a.bone < b.bone or (a.bone == b.bone and a.weight < b.weight))
 
-  influences.chunks_by(influence => influence.bone).map(same_bone => Influence {
-    bone: same_bone[0].bone,
-    weight: F32(total_weight(same_bone) / total),
-  })
+  // An F64 holds any sum of F32s without overflowing.
+  var total = 0.0
+  for share in shares { total += F64(share.weight) }
+
+  var kept = 0, sum = 0.0
+  for i in 0..shares.size {
+    sum += F64(shares[i].weight)
+    if i + 1 < shares.size and shares[i + 1].bone == shares[i].bone { continue }
+    shares[kept] = Influence { bone: shares[i].bone, weight: F32(sum / total) }
+    (kept, sum) = (kept + 1, 0.0)
+  }
+
+  shares.truncate(kept)
 }
 
-// An F64 holds any sum of F32s without overflowing.
-fn total_weight(influences: [Influence]) -> F64 {
-  var total = 0.0
-  for influence in influences { total += F64(influence.weight) }
-  total
+// Of bones that tie as the heaviest, this returns the first.
+pub inline fn heaviest(shares: [Influence]) -> Int {
+  var best = shares[0]
+  for share in shares {
+    if share.weight > best.weight { best = share }
+  }
+
+  best.bone
 }

@@ -11,25 +11,35 @@ fn weighted(pairs: [(Int, F32)]) -> WeightedVertex {
 }
 
 // Binds vertex 7 of a mesh whose skeleton has four bones.
-fn bound(pairs: [(Int, F32)]) -> BoundVertex { bind(weighted(pairs), 7, 4) }
+fn shares_of(vertex: WeightedVertex) -> List<Influence> {
+  var shares = influences([(3, 0.5)])  // This stands for what the last vertex left.
+  bind(vertex, 7, 4, edit shares)
+  shares
+}
+
+fn bound(pairs: [(Int, F32)]) -> List<Influence> { shares_of(weighted(pairs)) }
 
 test "weights are sorted, merged and scaled to add up to 1" {
-  vertex = bound([(3, 3.0), (1, 2.0), (0, 4.0), (3, 1.0), (1, 6.0)])
-  expect vertex.shares == influences([(0, 0.25), (1, 0.5), (3, 0.25)])
-  expect vertex.heaviest == 1
-  expect vertex.rest.position() == vec3(1.0, 2.0, 3.0)
-  expect vertex.rest.normal() == vec3(4.0, 5.0, 6.0)
+  shares = bound([(3, 3.0), (1, 2.0), (0, 4.0), (3, 1.0), (1, 6.0)])
+  expect shares == influences([(0, 0.25), (1, 0.5), (3, 0.25)])
+  expect heaviest(shares) == 1
+}
+
+test "a vertex gives back its position and its normal" {
+  vertex = Vertex(vec3(1.0, 2.0, 3.0), vec3(4.0, 5.0, 6.0))
+  expect vertex.position() == vec3(1.0, 2.0, 3.0)
+  expect vertex.normal() == vec3(4.0, 5.0, 6.0)
 }
 
 test "a tie goes to the first bone, however large or small the weights are" {
   weight: F32 = each(1.0, 3e38, 1e-45)
-  vertex = bound([(2, weight), (1, weight)])
-  expect vertex.shares == influences([(1, 0.5), (2, 0.5)])
-  expect vertex.heaviest == 1
+  shares = bound([(2, weight), (1, weight)])
+  expect shares == influences([(1, 0.5), (2, 0.5)])
+  expect heaviest(shares) == 1
 }
 
 test "a weight of zero is ignored, whichever bone it names" {
-  expect bound([(-1, 0.0), (2, 0.3), (0, -0.0), (255, 0.0)]).shares == influences([(2, 1.0)])
+  expect bound([(-1, 0.0), (2, 0.3), (0, -0.0), (255, 0.0)]) == influences([(2, 1.0)])
 }
 
 test "weights that mean nothing are refused" {
@@ -43,6 +53,6 @@ test "a position or a normal that's out of range is refused" {
   bad: F32 = each(2e18, F32.nan(), -F32.infinity())
   v: Vec3<F32> = each(vec3(bad, 0.0, 0.0), vec3(0.0, bad, 0.0), vec3(0.0, 0.0, bad))
   vertex = weighted([(0, 1.0)])
-  expect bind(WeightedVertex { ..vertex, position: v }, 7, 4) fails :bad_vertex(7)
-  expect bind(WeightedVertex { ..vertex, normal: v }, 7, 4) fails :bad_vertex(7)
+  expect shares_of(WeightedVertex { ..vertex, position: v }) fails :bad_vertex(7)
+  expect shares_of(WeightedVertex { ..vertex, normal: v }) fails :bad_vertex(7)
 }

@@ -2,8 +2,10 @@
 
 pub module
 
-import ./blocks { Link, LinkNumbers, Section }
+import parallel
+import ./blocks { LinkNumbers, Section }
 import ./dual_quat { DualQuat }
+import ./groups { Groups, Link }
 import ./kernel
 import ./mesh
 import ./problem
@@ -18,7 +20,7 @@ pub type WeightedVertex = mesh.WeightedVertex
 pub type Vertex = mesh.Vertex
 
 // A mesh with more vertices than this is deformed on several cores.
-pub const section_size = blocks.section_size
+pub const section_size = groups.section_size
 
 // A mesh that's bound to a skeleton, with its vertices grouped and ready for any pose.
 pub type Skin {
@@ -31,17 +33,16 @@ pub type Skin {
 pub fn Skin.new(take skeleton: Skeleton, vertices: [WeightedVertex]) -> Skin fails Problem {
   spec bone_count = (old skeleton).bones.size
 
-  claim succeeds == every vertex in vertices { mesh.is_valid(vertex, bone_count) }
+  tested claim succeeds == every vertex in vertices { mesh.is_valid(vertex, bone_count) }
   claim if succeeds { result.vertex_count == vertices.size }
 
-  var links = LinkNumbers(), sections = List<Section>()
-  for start in 0..vertices.size by section_size {
-    count = min(section_size, vertices.size - start)
-    bound =
-      List.filled_by(count, i => mesh.bind(vertices[start + i], start + i, skeleton.bones.size))
-    sections.push(blocks.pack(bound, edit links))
-  }
+  packed = parallel.filled_by(vertices.size.ceil_div(section_size), number => {
+    part = vertices.chunk_up_to(number, section_size)
+    blocks.pack(part, Groups.of(part, number * section_size, skeleton.bones.size))
+  })
 
+  var links = LinkNumbers(), sections = List<Section>()
+  for section in take packed { sections.push(section.into_section(edit links)) }
   Skin { skeleton, vertex_count: vertices.size, links: links.keys(), sections }
 }
 

@@ -32,6 +32,14 @@ test "a vertex in a later section is named by its place in the whole mesh" {
   expect Skin(skeleton, vertices) fails :unknown_bone(section_size + 1)
 }
 
+test "of several bad vertices, the first is named, though sections are checked at the same time" {
+  var vertices = List.filled(2 * section_size + 1, vertex_on(0))
+  vertices[section_size - 1] = vertex_on(1)
+  vertices[2 * section_size].influences.clear()
+  skeleton = Skeleton([Bone { parent: none, rest: still }])
+  expect Skin(skeleton, vertices) fails :unknown_bone(section_size - 1)
+}
+
 test "a refused pose leaves the last results alone" {
   skin = Skin(Skeleton([Bone { parent: none, rest: still }]), [vertex_on(0)])
   before = List.filled(3, Vertex { parts: [7.0; 6] })

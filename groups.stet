@@ -1,0 +1,124 @@
+// Checks a section's vertices, and finds the groups of them that share the same bones.
+//
+// Nothing here allocates for each vertex or each group, since that would take most of the time.
+
+import ./mesh { Influence, WeightedVertex }
+import ./problem { Problem }
+
+// The mesh is cut into sections of consecutive vertices, which are grouped separately so that each
+// core writes its own part of the output. Smaller sections would break up more groups.
+pub const section_size = 8192
+
+// A bone, as it's blended into a vertex whose heaviest bone is `heaviest`. The pair decides whether
+// the bone's quaternion is negated, so that can be settled once for each pose.
+pub data Link { heaviest: Int, bone: Int }
+
+pub fn Link.is_before(self, other: Link) -> Bool {
+  @heaviest < other.heaviest or (@heaviest == other.heaviest and @bone < other.bone)
+}
+
+// A group is the vertices that have the same links. Its links are in rising order, and each of its
+// vertices has a weight for each.
+pub type Groups {
+  // The groups' links, end to end, and where each group's start and the last one's end.
+  links: List<Link> = [],
+  link_starts: List<Size> = [0],
+
+  // Each vertex's group, and where its weights start.
+  pub readonly group_of: List<u16> = [],
+  weight_starts: List<Size> = [],
+  weights: List<F32> = [],
+
+  // A hash table of the groups' numbers, which is never more than half full.
+  slots: List<u16>,
+}
+
+const empty_slot: u16 = 0xffff
+
+// `first` is the first vertex's place in the mesh.
+pub fn Groups.of(vertices: [WeightedVertex], first: Size, bone_count: Size) -> Groups
+    fails Problem {
+  require 1 <= vertices.size <= section_size
+  tested claim succeeds == every vertex in vertices { mesh.is_valid(vertex, bone_count) }
+
+  var groups = Groups { slots: List.filled(2 << vertices.size.bit_width(), empty_slot) }
+  var shares = List<Influence>()
+  for i, vertex in vertices {
+    // Each vertex's influences are in a block of memory of their own, which could be anywhere.
+    if vertices.get(i + 8) is some(soon) { soon.influences.prefetch(0) }
+    mesh.bind(vertex, first + i, bone_count, edit shares)
+    groups.add(shares)
+  }
+
+  groups
+}
+
+inline fn Groups.add(edit self, shares: [Influence]) {
+  @group_of.push(@find_or_add(mesh.heaviest(shares), shares))
+  @weight_starts.push(@weights.size)
+  for share in shares { @weights.push(share.weight) }
+}
+
+inline fn Groups.find_or_add(edit self, heaviest: Int, shares: [Influence]) -> u16 {
+  var hash = u64(heaviest)
+  for share in shares {
+    hash = ((hash <<% 8) +% u64(share.bone) +% 1) *% 0x9e37_79b9_7f4a_7c15
+  }
+
+  var slot = Int(hash >> 48) & (@slots.size - 1)
+  while @slots[slot] != empty_slot {
+    if are_links_of(@links_of(@slots[slot]), heaviest, shares) { return @slots[slot] }
+    slot = (slot + 1) & (@slots.size - 1)
+  }
+
+  @slots[slot] = u16(@count())
+  for share in shares { @links.push(Link { heaviest, bone: share.bone }) }
+  @link_starts.push(@links.size)
+  @slots[slot]
+}
+
+inline fn are_links_of(links: [Link], heaviest: Int, shares: [Influence]) -> Bool {
+  if links.size != shares.size or links[0].heaviest != heaviest { return false }
+  for i, link in links {
+    if link.bone != shares[i].bone { return false }
+  }
+
+  true
+}
+
+fn Groups.count(self) -> Size { @link_starts.size - 1 }
+
+pub inline fn Groups.links_of(self, group: u16) -> [Link] {
+  @links[@link_starts[group]..@link_starts[Int(group) + 1]]
+}
+
+// Returns the vertex's weights, followed by those of the vertices after it.
+pub inline fn Groups.weights_from(self, vertex: u16) -> [F32] { @weights[@weight_starts[vertex]..] }
+
+// Returns the vertices' indexes, a group at a time. The groups are sorted by their links, so that
+// each is beside those that are most like it.
+pub fn Groups.order(self) -> List<u16> {
+  var sorted = List.filled_by(@count(), group => u16(group))
+  sorted.sort_with((a, b) => comes_before(@links_of(a), @links_of(b)))
+
+  // This holds each group's size at first, and then where its next vertex goes.
+  var next = List.filled(@count(), 0), end = 0
+  for group in @group_of { next[group] += 1 }
+  for group in sorted { (next[group], end) = (end, end + next[group]) }
+
+  var order = List.filled(@group_of.size, u16(0))
+  for vertex, group in @group_of {
+    order[next[group]] = u16(vertex)
+    next[group] += 1
+  }
+
+  order
+}
+
+fn comes_before(a: [Link], b: [Link]) -> Bool {
+  for i in 0..min(a.size, b.size) {
+    if a[i] != b[i] { return a[i].is_before(b[i]) }
+  }
+
+  a.size < b.size
+}
