@@ -6,8 +6,9 @@ import ./mesh { Influence, WeightedVertex }
 import ./problem { Problem }
 
 // The mesh is cut into sections of consecutive vertices, which are grouped separately so that each
-// core writes its own part of the output. Smaller sections would break up more groups.
-pub const section_size = 8192
+// core writes its own part of the output. This is the most vertices that one can have. Smaller
+// sections would break up more groups, and larger ones would be harder to share out evenly.
+pub const section_size = 4096
 
 // A bone, as it's blended into a vertex whose heaviest bone is `heaviest`. The pair decides whether
 // the bone's quaternion is negated, so that can be settled once for each pose.

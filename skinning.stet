@@ -36,14 +36,24 @@ pub fn Skin.new(take skeleton: Skeleton, vertices: [WeightedVertex]) -> Skin fai
   tested claim succeeds == every vertex in vertices { mesh.is_valid(vertex, bone_count) }
   claim if succeeds { result.vertex_count == vertices.size }
 
-  packed = parallel.filled_by(vertices.size.ceil_div(section_size), number => {
-    part = vertices.chunk_up_to(number, section_size)
-    blocks.pack(part, Groups.of(part, number * section_size, skeleton.bones.size))
+  size = even_section_size(vertices.size)
+  packed = parallel.filled_by(vertices.size.ceil_div(size), number => {
+    part = vertices.chunk_up_to(number, size)
+    blocks.pack(part, Groups.of(part, number * size, skeleton.bones.size))
   })
 
   var links = LinkNumbers(), sections = List<Section>()
   for section in take packed { sections.push(section.into_section(edit links)) }
   Skin { skeleton, vertex_count: vertices.size, links: links.keys(), sections }
+}
+
+// A pose takes as long as its busiest core, so this aims for a multiple of four sections that are
+// all about the same size. It's a whole number of blocks, so that no two share a cache line.
+fn even_section_size(vertex_count: Size) -> Size {
+  if vertex_count <= section_size { return section_size }
+
+  count = vertex_count.ceil_div(section_size).round_up(4)
+  vertex_count.ceil_div(count).round_up(blocks.lanes)
 }
 
 // Returns the posed vertices, in their original order. The pose has a transform for each bone,
@@ -68,7 +78,8 @@ pub fn Skin.deform_into(self, pose: [Transform], edit out: List<Vertex>) fails P
 
   out.truncate(@vertex_count)
   out.grow_to(@vertex_count, Vertex { parts: [0.0; 6] })
-  out.parallel_chunks(section_size, (start, edit part) => {
-    kernel.deform_section(@sections[start / section_size], palette, edit part)
+  size = even_section_size(@vertex_count)
+  out.parallel_chunks(size, (start, edit part) => {
+    kernel.deform_section(@sections[start / size], palette, edit part)
   })
 }
