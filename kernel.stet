@@ -19,7 +19,7 @@ pub simd fn deform_section(section: Section, palette: [DualQuat], edit out: [Ver
   // A block is stored after the next one is blended, so that its stores needn't wait for it.
   for block in 1..blocks.rest.size {
     if section.is_scattered {
-      prefetch_targets(blocks.targets[min(block + 1, blocks.targets.size - 1)], out)
+      prefetch_targets(blocks.targets[block], out)
     } else {
       prefetch_run(block * lanes + nearby, out)
     }
@@ -34,10 +34,9 @@ pub simd fn deform_section(section: Section, palette: [DualQuat], edit out: [Ver
   scatter(moved, blocks.targets[blocks.targets.size - 1], edit out)
 }
 
-// The processor can't guess where results will go. Asking for just the middle of each vertex misses
-// a few cache lines, but is quicker than asking for both ends.
+// The processor can't guess where results will go, and a store that misses holds up all the rest.
 inline fn prefetch_targets(targets: Targets, out: [Vertex]) {
-  for k in 0..lanes { out[targets[k]].parts.prefetch(2) }
+  for k in 0..lanes { out.prefetch(targets[k]) }
 }
 
 // Where the output is written roughly in order, it's enough to ask for a block's worth of it. A
