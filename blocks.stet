@@ -9,7 +9,7 @@
 // are then often written while their cache line is still at hand, though their groups differ.
 
 import ./groups { Groups, Link }
-import ./mesh { Vertex, WeightedVertex }
+import ./mesh { WeightedVertex }
 
 pub const lanes = 16
 
@@ -63,7 +63,7 @@ pub fn pack(vertices: [WeightedVertex], groups: Groups) -> Packed {
   var numbers = LinkNumbers()
   links = terms.map(link => number_of(link, edit numbers))
   weights = weight_rows(targets, term_counts, terms, groups)
-  rest = targets.map(members => rest_rows(members, vertices))
+  rest = rest_rows(targets, vertices)
   is_scattered = 2 * targets.count(is_spread_out) > targets.size
   blocks = Blocks { rest, targets, term_counts, weights, links }
   Packed { size: vertices.size, blocks, links: numbers.keys(), is_scattered }
@@ -136,32 +136,50 @@ fn merge(old_links: [Link], new_links: [Link], edit both: List<Link>) {
 }
 
 fn weight_rows(targets: [Targets], term_counts: [u32], terms: [Link], groups: Groups) -> List<Row> {
-  var rows = List.filled(terms.size, [F32(0); lanes]), first = 0
+  var rows = List.filled(terms.size, [F32(0); lanes]), start = 0
   for block, members in targets {
-    for lane, vertex in members {
-      weights = groups.weights_from(vertex)
-      var term = first
-      for i, link in groups.links_of(groups.group_of[vertex]) {
-        while terms[term] != link { term += 1 }
-        rows[term][lane] = weights[i]
-        term += 1
+    end = start + term_counts[block]
+    if is_one_group(members, groups) {
+      for term, edit row in rows[start..end] {
+        for lane, vertex in members { row[lane] = groups.weight(vertex, term) }
       }
+    } else {
+      fill_mixed_rows(members, groups, terms[start..end], edit rows[start..end])
     }
 
-    first += term_counts[block]
+    start = end
   }
 
   rows
 }
 
-fn rest_rows(members: Targets, vertices: [WeightedVertex]) -> [Row; 6] {
-  var rows = [[F32(0); lanes]; 6]
-  for lane, index in members {
-    rest = Vertex(vertices[index].position, vertices[index].normal)
-    for part in 0..6 { rows[part][lane] = rest.parts[part] }
+// A group's vertices are side by side, so it's enough to look at the two ends.
+inline fn is_one_group(members: Targets, groups: Groups) -> Bool {
+  groups.group_of[members[0]] == groups.group_of[members[lanes - 1]]
+}
+
+fn fill_mixed_rows(members: Targets, groups: Groups, terms: [Link], edit rows: [Row]) {
+  for lane, vertex in members {
+    var term = 0
+    for i, link in groups.links_of(groups.group_of[vertex]) {
+      while terms[term] != link { term += 1 }
+      rows[term][lane] = groups.weight(vertex, i)
+      term += 1
+    }
+  }
+}
+
+fn rest_rows(targets: [Targets], vertices: [WeightedVertex]) -> List<[Row; 6]> {
+  var rest = List.filled(targets.size, [[F32(0); lanes]; 6])
+  for block, edit rows in rest {
+    for lane, index in targets[block] {
+      (p, n) = (vertices[index].position, vertices[index].normal)
+      (rows[0][lane], rows[1][lane], rows[2][lane]) = (p.x, p.y, p.z)
+      (rows[3][lane], rows[4][lane], rows[5][lane]) = (n.x, n.y, n.z)
+    }
   }
 
-  rows
+  rest
 }
 
 fn is_spread_out(targets: Targets) -> Bool {

@@ -2,6 +2,7 @@
 //
 // Nothing here allocates for each vertex or each group, since that would take most of the time.
 
+import ./batches { Batch, batch_size, slot_count }
 import ./mesh { Influence, WeightedVertex }
 import ./problem { Problem }
 
@@ -25,14 +26,23 @@ pub type Groups {
   links: List<Link> = [],
   link_starts: List<Size> = [0],
 
-  // Each vertex's group, and where its weights start.
-  pub readonly group_of: List<u16> = [],
-  weight_starts: List<Size> = [],
-  weights: List<F32> = [],
+  // Each vertex's group, and where its weights start. There's room for four for each vertex, and
+  // those of unusual vertices come after that.
+  pub readonly group_of: List<u16>,
+  weight_starts: List<Size>,
+  weights: List<F32>,
 
   // A hash table of the groups' numbers, which is never more than half full.
   slots: List<u16>,
+
+  // A cache in front of that table, where a usual vertex finds its group without a loop.
+  recent: List<Recent>,
 }
+
+data Recent { key: u64, heaviest: u32, group: u16 }
+
+// 2^64 divided by the golden ratio, which spreads keys well.
+const golden: u64 = 0x9e37_79b9_7f4a_7c15
 
 const empty_slot: u16 = 0xffff
 
@@ -42,40 +52,99 @@ pub fn Groups.of(vertices: [WeightedVertex], first: Size, bone_count: Size) -> G
   require 1 <= vertices.size <= section_size
   tested claim succeeds == every vertex in vertices { mesh.is_valid(vertex, bone_count) }
 
-  var groups = Groups { slots: List.filled(2 << vertices.size.bit_width(), empty_slot) }
-  var shares = List<Influence>()
-  for i, vertex in vertices {
-    // Each vertex's influences are in a block of memory of their own, which could be anywhere.
-    if vertices.get(i + 8) is some(soon) { soon.influences.prefetch(0) }
-    mesh.bind(vertex, first + i, bone_count, edit shares)
-    groups.add(shares)
+  var groups = Groups.with_room(vertices.size), shares = List<Influence>()
+  for start in 0..vertices.size by batch_size {
+    end = min(start + batch_size, vertices.size)
+    var batch = Batch()
+    for i in start..end {
+      // Each vertex's influences are in a block of memory of their own, which could be anywhere.
+      if vertices.get(i + 2 * batch_size) is some(soon) {
+        soon.influences.prefetch(0)
+        soon.influences.prefetch(soon.influences.size - 1)
+      }
+
+      mesh.check(vertices[i], first + i, bone_count)
+      batch.put(i - start, vertices[i])
+    }
+
+    batch.standardize()
+    groups.add(start, vertices[start..end], batch, edit shares)
   }
 
   groups
 }
 
-inline fn Groups.add(edit self, shares: [Influence]) {
-  @group_of.push(@find_or_add(mesh.heaviest(shares), shares))
-  @weight_starts.push(@weights.size)
-  for share in shares { @weights.push(share.weight) }
+fn Groups.with_room(count: Size) -> Groups {
+  slots = 2 << (count - 1).bit_width()
+  nothing_yet = Recent { key: u64.max_value(), heaviest: 0, group: empty_slot }
+  Groups {
+    group_of: List.filled(count, u16(0)),
+    weight_starts: List.filled(count, Size(0)),
+    weights: List.filled(slot_count * count, F32(0)),
+    slots: List.filled(slots, empty_slot),
+    recent: List.filled(max(slots / 4, 1), nothing_yet),
+  }
 }
 
-inline fn Groups.find_or_add(edit self, heaviest: Int, shares: [Influence]) -> u16 {
+// `shares` is scratch space.
+fn Groups.add(
+  edit self,
+  start: Size,
+  vertices: [WeightedVertex],
+  batch: Batch,
+  edit shares: List<Influence>,
+) {
+  require vertices.size <= batch_size
+
+  for lane, vertex in vertices {
+    index = start + lane
+    if batch.is_usual(lane) {
+      @group_of[index] = @group_of_usual(batch, lane, edit shares)
+      @weight_starts[index] = slot_count * index
+      edit weights = @weights.chunk(index, slot_count)
+      for slot in 0..slot_count { weights[slot] = batch.weights[slot][lane] }
+    } else {
+      mesh.standardize(vertex.influences, edit shares)
+      @group_of[index] = @find_or_add(mesh.heaviest(shares), shares)
+      @weight_starts[index] = @weights.size
+      for share in shares { @weights.push(share.weight) }
+    }
+  }
+}
+
+inline fn Groups.group_of_usual(
+  edit self,
+  batch: Batch,
+  lane: Size,
+  edit shares: List<Influence>,
+) -> u16 {
+  (key, heaviest) = (batch.key(lane), batch.heaviest[lane])
+  at = Int((((key ^ (key >> 29)) +% u64(heaviest)) *% golden) >> 48) & (@recent.size - 1)
+  if @recent[at].key != key or @recent[at].heaviest != heaviest {
+    batch.get(lane, edit shares)
+    @recent[at] = Recent { key, heaviest, group: @find_or_add(heaviest, shares) }
+  }
+
+  @recent[at].group
+}
+
+fn Groups.find_or_add(edit self, heaviest: Int, shares: [Influence]) -> u16 {
   var hash = u64(heaviest)
-  for share in shares {
-    hash = ((hash <<% 8) +% u64(share.bone) +% 1) *% 0x9e37_79b9_7f4a_7c15
-  }
+  for share in shares { hash = ((hash <<% 8) +% u64(share.bone) +% 1) *% golden }
 
-  var slot = Int(hash >> 48) & (@slots.size - 1)
-  while @slots[slot] != empty_slot {
+  for probe in 0..@slots.size {
+    slot = (Int(hash >> 48) + probe) & (@slots.size - 1)
+    if @slots[slot] == empty_slot { @slots[slot] = @add_group(heaviest, shares) }
     if are_links_of(@links_of(@slots[slot]), heaviest, shares) { return @slots[slot] }
-    slot = (slot + 1) & (@slots.size - 1)
   }
 
-  @slots[slot] = u16(@count())
+  panic("the table of groups is full")
+}
+
+fn Groups.add_group(edit self, heaviest: Int, shares: [Influence]) -> u16 {
   for share in shares { @links.push(Link { heaviest, bone: share.bone }) }
   @link_starts.push(@links.size)
-  @slots[slot]
+  u16(@count() - 1)
 }
 
 inline fn are_links_of(links: [Link], heaviest: Int, shares: [Influence]) -> Bool {
@@ -93,8 +162,10 @@ pub inline fn Groups.links_of(self, group: u16) -> [Link] {
   @links[@link_starts[group]..@link_starts[Int(group) + 1]]
 }
 
-// Returns the vertex's weights, followed by those of the vertices after it.
-pub inline fn Groups.weights_from(self, vertex: u16) -> [F32] { @weights[@weight_starts[vertex]..] }
+// Returns the vertex's weight for its group's link number `i`.
+pub inline fn Groups.weight(self, vertex: u16, i: Size) -> F32 {
+  @weights[@weight_starts[vertex] + i]
+}
 
 // Returns the vertices' indexes, a group at a time. The groups are sorted by their links, so that
 // each is beside those that are most like it.

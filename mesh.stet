@@ -34,32 +34,34 @@ pub spec fn is_valid(vertex: WeightedVertex, bone_count: Int) -> Bool {
     }
 }
 
-// Checks a vertex, and replaces `shares` with each of its bones once, in rising order, with weights
-// that add up to 1. `index` is the vertex's place in the mesh, which a failure names.
-pub inline fn bind(
-  vertex: WeightedVertex,
-  index: Int,
-  bone_count: Size,
-  edit shares: List<Influence>,
-) fails Problem {
+// `index` is the vertex's place in the mesh, which a failure names.
+pub inline fn check(vertex: WeightedVertex, index: Int, bone_count: Size) fails Problem {
   tested claim succeeds == is_valid(vertex, bone_count)
 
   if not is_in_range(vertex.position) or not is_in_range(vertex.normal) { fail :bad_vertex(index) }
 
-  shares.clear()
+  var is_weighted = false
   for influence in vertex.influences {
-    // Exporters fill unused slots with a weight of 0, and with any bone at all.
-    if influence.weight == 0.0 { continue }
-    if not (0.0 < influence.weight < F32.infinity()) { fail :bad_weight(index) }
-    if not (0 <= influence.bone < bone_count) { fail :unknown_bone(index) }
-    shares.push(influence)
+    if 0.0 < influence.weight < F32.infinity() {
+      if not (0 <= influence.bone < bone_count) { fail :unknown_bone(index) }
+      is_weighted = true
+    } else if influence.weight != 0.0 {
+      // Exporters fill unused slots with a weight of 0, and with any bone at all.
+      fail :bad_weight(index)
+    }
   }
 
-  if shares.is_empty() { fail :unweighted(index) }
-  standardize(edit shares)
+  if not is_weighted { fail :unweighted(index) }
 }
 
-fn standardize(edit shares: List<Influence>) {
+// Replaces `shares` with each of a checked vertex's bones once, in rising order, with weights that
+// add up to 1.
+pub fn standardize(influences: [Influence], edit shares: List<Influence>) {
+  shares.clear()
+  for influence in influences {
+    if influence.weight != 0.0 { shares.push(influence) }
+  }
+
   // Sorting by weight too makes the sums round alike, whatever order the caller used.
   shares.sort_with((a, b) => a.bone < b.bone or (a.bone == b.bone and a.weight < b.weight))
 

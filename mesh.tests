@@ -13,7 +13,8 @@ fn weighted(pairs: [(Int, F32)]) -> WeightedVertex {
 // Binds vertex 7 of a mesh whose skeleton has four bones.
 fn shares_of(vertex: WeightedVertex) -> List<Influence> {
   var shares = influences([(3, 0.5)])  // This stands for what the last vertex left.
-  bind(vertex, 7, 4, edit shares)
+  check(vertex, 7, 4)
+  standardize(vertex.influences, edit shares)
   shares
 }
 

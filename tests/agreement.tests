@@ -1,6 +1,6 @@
 // The results are in the caller's order, and are exactly those of the plain version.
 
-import skinning { Skeleton, Skin, Vertex, section_size }
+import skinning { Bone, Skeleton, Skin, Vertex, section_size }
 import ./scenes { Scene }
 
 test "every vertex equals the plain version's" (seed: u64) {
@@ -23,4 +23,21 @@ test "a mesh may end at or near the edge of a section" {
 
 test "an empty mesh needs no bones" {
   expect Scene { bones: [], vertices: [], pose: [] }.deformed() == []
+}
+
+test "bones with large numbers aren't mixed up with those that have the same low bits" {
+  set_time_limit(120s)
+  var scene = Scene.with_size(5, 100)
+  few = scene.bones.size
+  scene.bones.extend(scene.pose.map(rest => Bone { parent: none, rest }))
+  scene.pose.extend(scene.bones[..few].map(bone => bone.rest))
+  for i in 0..scene.vertices.size by 2 { scene.vertices[i].influences[0].bone += few }
+  expected = scene.deformed_plainly()
+
+  // Unused bones push the second half up to 65,535 or 65,536.
+  gap = each(65_535, 65_536) - few
+  scene.bones.replace_range(few, few, List.filled(gap, scene.bones[few]))
+  scene.pose.replace_range(few, few, List.filled(gap, scene.pose[few]))
+  for i in 0..scene.vertices.size by 2 { scene.vertices[i].influences[0].bone += gap }
+  expect scene.deformed() == expected
 }
