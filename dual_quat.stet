@@ -14,17 +14,21 @@ pub fn DualQuat.of(motion: Pose<F64>) -> DualQuat {
 
   either = DualQuat { parts: [x, y, z, w, dx, dy, dz, dw] }
   leading = if w != 0.0 { w } else if x != 0.0 { x } else if y != 0.0 { y } else { z }
-  if leading < 0.0 { either.negated() } else { either }
+  either.negated_if(leading < 0.0)
 }
 
 // Returns the same motion, with the sign that makes a blend with `other` take the short way around.
 pub fn DualQuat.aligned_with(self, other: DualQuat) -> DualQuat {
   (a, b) = (@parts, other.parts)
-  if a[0] * b[0] + a[1] * b[1] + a[2] * b[2] + a[3] * b[3] < 0.0 { @negated() } else { self }
+  @negated_if(a[0] * b[0] + a[1] * b[1] + a[2] * b[2] + a[3] * b[3] < 0.0)
 }
 
-fn DualQuat.negated(self) -> DualQuat {
+const signs: [F32; 2] = [1.0, -1.0]
+
+// This takes no branch, since the signs of a pose are hard to predict.
+fn DualQuat.negated_if(self, is_negated: Bool) -> DualQuat {
+  sign = signs[Int(is_negated)]
   var parts = @parts
-  for edit part in parts { part = -part }
+  for edit part in parts { part *= sign }
   DualQuat { parts }
 }
