@@ -13,7 +13,8 @@ import ./mesh { WeightedVertex }
 
 pub const lanes = 16
 
-// Vertices that are at most this far apart in the output can be fetched by reading ahead.
+// The output is read this many vertices ahead, which covers a block that writes this near its
+// middle.
 pub const nearby = 256
 
 // One number for each vertex of a block.
@@ -185,5 +186,5 @@ fn rest_rows(targets: [Targets], vertices: [WeightedVertex]) -> List<[Row; 6]> {
 fn is_spread_out(targets: Targets) -> Bool {
   var least = targets[0], most = targets[0]
   for target in targets { (least, most) = (min(least, target), max(most, target)) }
-  most - least > nearby
+  most - least > 2 * nearby
 }

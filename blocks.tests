@@ -9,7 +9,7 @@ fn on_bones(bones: [Int]) -> WeightedVertex {
 }
 
 fn numbered(vertices: [WeightedVertex], edit links: LinkNumbers) -> Section {
-  pack(vertices, Groups.of(vertices, 0, 32)).into_section(edit links)
+  pack(vertices, Groups.of(vertices, 0, 64)).into_section(edit links)
 }
 
 fn packed(vertices: [WeightedVertex]) -> Section {
@@ -56,8 +56,8 @@ test "blocks go in the order of the output, and not of their bones" {
 }
 
 test "a section is scattered if its groups are spread thinly through it" {
-  expect not packed(List.filled_by(1024, i => on_bones([i / 32]))).is_scattered
-  expect packed(List.filled_by(1024, i => on_bones([i % 32]))).is_scattered
+  expect not packed(List.filled_by(2048, i => on_bones([i / 32]))).is_scattered
+  expect packed(List.filled_by(2048, i => on_bones([i % 64]))).is_scattered
 }
 
 type BoneNumber = Int where 0 <= it < 3
