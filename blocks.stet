@@ -5,16 +5,16 @@
 // block lists the links of them all, and a vertex has a weight of 0 for any that isn't its own,
 // which leaves its sum exactly as it was.
 //
-// The blocks are then put in the order of the places that they write to. Neighbors in the output
-// are then often written while their cache line is still at hand, though their groups differ.
+// The blocks are put in the order of the places that they write to. Neighbors in the output are
+// then often written while their cache line is still at hand, though their groups differ.
 
 import ./groups { Groups, Link }
 import ./mesh { WeightedVertex }
 
 pub const lanes = 16
 
-// The output is read this many vertices ahead, which covers a block that writes this near its
-// middle.
+// How far ahead the output is prefetched, in vertices. That's enough for a block that writes no
+// further than this from its middle.
 pub const nearby = 256
 
 // One number for each vertex of a block.

@@ -50,7 +50,7 @@ const empty_slot: u16 = 0xffff
 pub fn Groups.of(vertices: [WeightedVertex], first: Size, bone_count: Size) -> Groups
     fails Problem {
   require 1 <= vertices.size <= section_size
-  tested claim succeeds == every vertex in vertices { mesh.is_valid(vertex, bone_count) }
+  claim succeeds == every vertex in vertices { mesh.is_valid(vertex, bone_count) }
 
   var groups = Groups.with_room(vertices.size), shares = List<Influence>()
   for start in 0..vertices.size by batch_size {

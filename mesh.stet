@@ -36,7 +36,7 @@ pub spec fn is_valid(vertex: WeightedVertex, bone_count: Int) -> Bool {
 
 // `index` is the vertex's place in the mesh, which a failure names.
 pub inline fn check(vertex: WeightedVertex, index: Int, bone_count: Size) fails Problem {
-  tested claim succeeds == is_valid(vertex, bone_count)
+  claim succeeds == is_valid(vertex, bone_count)
 
   if not is_in_range(vertex.position) or not is_in_range(vertex.normal) { fail :bad_vertex(index) }
 

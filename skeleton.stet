@@ -46,6 +46,8 @@ spec fn is_valid_transform(transform: Transform) -> Bool {
 
 // Returns, for each bone, the transform that carries a point on it from the rest pose to this one.
 pub fn motions(skeleton: Skeleton, pose: [Transform]) -> List<Pose<F64>> fails Problem {
+  claim if succeeds { is_valid_pose(pose, skeleton.bones.size) }
+
   if pose.size != skeleton.bones.size { fail :wrong_pose_size }
 
   places = place_bones(skeleton.bones, skeleton.parents_first, pose)

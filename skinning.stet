@@ -33,7 +33,7 @@ pub type Skin {
 pub fn Skin.new(take skeleton: Skeleton, vertices: [WeightedVertex]) -> Skin fails Problem {
   spec bone_count = (old skeleton).bones.size
 
-  tested claim succeeds == every vertex in vertices { mesh.is_valid(vertex, bone_count) }
+  claim succeeds == every vertex in vertices { mesh.is_valid(vertex, bone_count) }
   claim if succeeds { result.vertex_count == vertices.size }
 
   size = even_section_size(vertices.size)

@@ -17,7 +17,8 @@ test "a reused list ends up with just the results, whatever it held" (seed: u64,
 
 test "a mesh may end at or near the edge of a section" {
   set_time_limit(120s)
-  scene = Scene.with_size(1, each(section_size - 1, section_size, 2 * section_size + 1))
+  extra = each(-1, 0, 1, section_size + 1, 3 * section_size + 1)
+  scene = Scene.with_size(1, section_size + extra)
   expect scene.deformed() == scene.deformed_plainly()
 }
 
