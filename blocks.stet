@@ -17,6 +17,9 @@ pub const lanes = 16
 // further than this from its middle.
 pub const nearby = 256
 
+// Few meshes need more terms than this for the average block. For those, the list grows.
+const usual_terms = 4
+
 // One number for each vertex of a block.
 pub type Row = [F32; lanes]
 
@@ -32,11 +35,11 @@ pub type Targets = [u16; lanes]
 // a Vertex's parts. `weights` and `links` have an item for each term, which is one link of one
 // block. A block's terms follow those of the block before it, in rising order of their links.
 pub data Blocks {
-  rest: List<[Row; 6]>,
-  targets: List<Targets>,
-  term_counts: List<u32>,
-  weights: List<Row>,
-  links: List<u32>,
+  rest: List<[Row; 6]> = [],
+  targets: List<Targets> = [],
+  term_counts: List<u32> = [],
+  weights: List<Row> = [],
+  links: List<u32> = [],
 }
 
 // `is_scattered` says that most blocks write to places that are far apart.
@@ -55,19 +58,29 @@ pub data Section { size: Size, link_count: Size, blocks: Blocks, is_scattered: B
 // A section's blocks, whose links are still numbered by their places in its own list of them.
 pub data Packed { size: Size, blocks: Blocks, links: List<Link>, is_scattered: Bool }
 
-pub fn pack(vertices: [WeightedVertex], groups: Groups) -> Packed {
+// Lets the caller's core allocate the rows that another will fill. When each core allocates its
+// own, a program that binds many meshes in turn holds on to more memory.
+pub fn Packed.with_room(size: Size) -> Packed {
+  var blocks = Blocks {}
+  blocks.rest.reserve_exact(size.ceil_div(lanes))
+  blocks.weights.reserve_exact(usual_terms * size.ceil_div(lanes))
+  Packed { size, blocks, links: [], is_scattered: false }
+}
+
+pub fn Packed.fill(edit self, vertices: [WeightedVertex], groups: Groups) {
   targets = cut_into_blocks(groups.order())
 
   var terms = List<Link>(), spare = List<Link>()
-  term_counts = targets.map(members => add_terms(members, groups, edit terms, edit spare))
+  @blocks.term_counts = targets.map(members => add_terms(members, groups, edit terms, edit spare))
 
   var numbers = LinkNumbers()
-  links = terms.map(link => number_of(link, edit numbers))
-  weights = weight_rows(targets, term_counts, terms, groups)
-  rest = rest_rows(targets, vertices)
-  is_scattered = 2 * targets.count(is_spread_out) > targets.size
-  blocks = Blocks { rest, targets, term_counts, weights, links }
-  Packed { size: vertices.size, blocks, links: numbers.keys(), is_scattered }
+  @blocks.links = terms.map(link => number_of(link, edit numbers))
+  @links = numbers.keys()
+
+  add_weight_rows(targets, @blocks.term_counts, terms, groups, edit @blocks.weights)
+  add_rest_rows(targets, vertices, edit @blocks.rest)
+  @is_scattered = 2 * targets.count(is_spread_out) > targets.size
+  @blocks.targets = targets
 }
 
 // Gives the links the numbers that they have in the whole mesh.
@@ -136,8 +149,16 @@ fn merge(old_links: [Link], new_links: [Link], edit both: List<Link>) {
   both.extend(old_links[at..])
 }
 
-fn weight_rows(targets: [Targets], term_counts: [u32], terms: [Link], groups: Groups) -> List<Row> {
-  var rows = List.filled(terms.size, [F32(0); lanes]), start = 0
+fn add_weight_rows(
+  targets: [Targets],
+  term_counts: [u32],
+  terms: [Link],
+  groups: Groups,
+  edit rows: List<Row>,
+) {
+  rows.reserve_exact(terms.size)
+  rows.grow_to(terms.size, [F32(0); lanes])
+  var start = 0
   for block, members in targets {
     end = start + term_counts[block]
     if is_one_group(members, groups) {
@@ -150,8 +171,6 @@ fn weight_rows(targets: [Targets], term_counts: [u32], terms: [Link], groups: Gr
 
     start = end
   }
-
-  rows
 }
 
 // A group's vertices are side by side, so it's enough to look at the two ends.
@@ -170,8 +189,8 @@ fn fill_mixed_rows(members: Targets, groups: Groups, terms: [Link], edit rows: [
   }
 }
 
-fn rest_rows(targets: [Targets], vertices: [WeightedVertex]) -> List<[Row; 6]> {
-  var rest = List.filled(targets.size, [[F32(0); lanes]; 6])
+fn add_rest_rows(targets: [Targets], vertices: [WeightedVertex], edit rest: List<[Row; 6]>) {
+  rest.grow_to(targets.size, [[F32(0); lanes]; 6])
   for block, edit rows in rest {
     for lane, index in targets[block] {
       (p, n) = (vertices[index].position, vertices[index].normal)
@@ -179,8 +198,6 @@ fn rest_rows(targets: [Targets], vertices: [WeightedVertex]) -> List<[Row; 6]> {
       (rows[3][lane], rows[4][lane], rows[5][lane]) = (n.x, n.y, n.z)
     }
   }
-
-  rest
 }
 
 fn is_spread_out(targets: Targets) -> Bool {

@@ -9,7 +9,9 @@ fn on_bones(bones: [Int]) -> WeightedVertex {
 }
 
 fn numbered(vertices: [WeightedVertex], edit links: LinkNumbers) -> Section {
-  pack(vertices, Groups.of(vertices, 0, 64)).into_section(edit links)
+  var section = Packed.with_room(vertices.size)
+  section.fill(vertices, Groups.of(vertices, 0, 64))
+  section.into_section(edit links)
 }
 
 fn packed(vertices: [WeightedVertex]) -> Section {

@@ -2,13 +2,13 @@
 
 pub module
 
-import parallel
 import ./blocks { LinkNumbers, Section }
 import ./dual_quat { DualQuat }
-import ./groups { Groups, Link }
+import ./groups { Link }
 import ./kernel
 import ./mesh
 import ./problem
+import ./sections { even_section_size, pack_sections }
 import ./skeleton as skeletons
 
 pub type Problem = problem.Problem
@@ -36,24 +36,10 @@ pub fn Skin.new(take skeleton: Skeleton, vertices: [WeightedVertex]) -> Skin fai
   claim succeeds == every vertex in vertices { mesh.is_valid(vertex, bone_count) }
   claim if succeeds { result.vertex_count == vertices.size }
 
-  size = even_section_size(vertices.size)
-  packed = parallel.filled_by(vertices.size.ceil_div(size), number => {
-    part = vertices.chunk_up_to(number, size)
-    blocks.pack(part, Groups.of(part, number * size, skeleton.bones.size))
-  })
-
+  packed = pack_sections(vertices, skeleton.bones.size)
   var links = LinkNumbers(), sections = List<Section>()
   for section in take packed { sections.push(section.into_section(edit links)) }
   Skin { skeleton, vertex_count: vertices.size, links: links.keys(), sections }
-}
-
-// A pose takes as long as its busiest core, so this aims for a multiple of four sections that are
-// all about the same size. It's a whole number of blocks, so that no two share a cache line.
-fn even_section_size(vertex_count: Size) -> Size {
-  if vertex_count <= section_size { return section_size }
-
-  count = vertex_count.ceil_div(section_size).round_up(4)
-  vertex_count.ceil_div(count).round_up(blocks.lanes)
 }
 
 // Returns the posed vertices, in their original order. The pose has a transform for each bone,

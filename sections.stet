@@ -1,0 +1,68 @@
+// Cuts a mesh into sections, and checks, groups and packs them on several cores.
+
+import parallel
+import ./blocks { Packed, lanes }
+import ./groups { Groups, section_size }
+import ./mesh { WeightedVertex }
+import ./problem { Problem }
+
+pub fn pack_sections(vertices: [WeightedVertex], bone_count: Size) -> List<Packed> fails Problem {
+  claim succeeds == every vertex in vertices { mesh.is_valid(vertex, bone_count) }
+
+  size = even_section_size(vertices.size)
+  var packed = List.filled_by(vertices.size.ceil_div(size), number => {
+    Packed.with_room(vertices.chunk_up_to(number, size).size)
+  })
+
+  // A proof can't follow a pass that fails, so each one returns its problem instead.
+  var problems = List<Problem?>.filled(packed.size, none)
+  parallel.each_index(packed.size, number => {
+    invariant every k in 0..number {
+      (problems[k] is none) == are_valid(vertices, k * size, size, bone_count)
+    }
+
+    problems[number] = pack_section(vertices, number * size, size, bone_count, edit packed[number])
+  })
+
+  for found in problems {
+    if found is some(refusal) { fail refusal }
+  }
+
+  prove every i in 0..vertices.size { mesh.is_valid(vertices[i], bone_count) } by {
+    prove i / size < problems.size and problems[i / size] is none
+    prove are_valid(vertices, i / size * size, size, bone_count)
+  }
+
+  packed
+}
+
+// Whether those of the `count` vertices from `first` that exist are all valid.
+spec fn are_valid(vertices: [WeightedVertex], first: Int, count: Int, bone_count: Int) -> Bool {
+  every i in 0..vertices.size {
+    i < first or i >= first + count or mesh.is_valid(vertices[i], bone_count)
+  }
+}
+
+fn pack_section(
+  vertices: [WeightedVertex],
+  first: Size,
+  size: Size,
+  bone_count: Size,
+  edit section: Packed,
+) -> Problem? {
+  claim (result is none) == are_valid(vertices, first, size, bone_count)
+
+  part = vertices[first..min(first + size, vertices.size)]
+  grouped = Groups.of(part, first, bone_count) catch refusal { return refusal }
+  section.fill(part, grouped)
+  none
+}
+
+// A pose takes as long as its busiest core, so this aims for a multiple of four sections that are
+// all about the same size. It's a whole number of blocks, so that no two share a cache line.
+pub fn even_section_size(vertex_count: Size) -> Size {
+  if vertex_count <= section_size { return section_size }
+
+  count = vertex_count.ceil_div(section_size).round_up(4)
+  vertex_count.ceil_div(count).round_up(lanes)
+}
