@@ -30,7 +30,6 @@ pub fn pack_sections(vertices: [WeightedVertex], bone_count: Size) -> List<Packe
 
   prove every i in 0..vertices.size { mesh.is_valid(vertices[i], bone_count) } by {
     prove i / size < problems.size and problems[i / size] is none
-    prove are_valid(vertices, i / size * size, size, bone_count)
   }
 
   packed
