@@ -40,23 +40,27 @@ demo/main.stet does the same for a whole arm: `stet build demo/main.stet -o tmp/
 | `skeleton.rest_pose()` | Returns the pose that moves nothing, for you to change. |
 | `Skin(skeleton, vertices)` | Checks and groups the vertices. |
 | `skin.deform(pose)` | Returns a `Vertex` for each of yours, in your order, with its `position()` and `normal()`. Its `parts` are those six F32s. |
-| `skin.deform_into(pose, edit out)` | Does the same in a list that you reuse, which is faster. |
+| `skin.deform_into(pose, edit out)` | Does the same in a list that you reuse, which is over twice as fast on a large mesh. |
 
 - **A pose** has a `Transform` for each bone, relative to its parent, in place of the bone's `rest`. That's extra/space's `Pose<F32>`. Its quaternion is normalized for you, and may have either sign.
 - **A vertex may have any number of bones.** Only the ratios of its weights matter. A weight of 0 is ignored, and a bone that's listed twice has its weights added. Normals are rotated, and keep their length.
-- **Small groups** share a block of 16 with others that have the same heaviest bone, so they run as vector code too.
+- **Small groups** share a block of 16 with the groups that are most like them, so they run as vector code too.
 - **Bad input fails with a `Problem`** that names the bone or vertex at fault: an unknown bone, a loop of parents, a zero quaternion, a negative weight, a vertex with no weight, a number that isn't finite, or a coordinate beyond 1e18, where F32s could overflow. So does a pose of the wrong size.
 
 ## Speed
-`stet build bench/main.stet -o tmp/bench && tmp/bench` takes a generated figure of 100,000 vertices and 60 bones through 500 poses. These are its median times for one pose, on a shared four-core Xeon with AVX-512. They vary by a fifth or more from run to run.
+`stet build bench/main.stet -o tmp/bench && tmp/bench` takes a generated figure of 100,000 vertices and 60 bones through 500 poses. These are its median times for one pose, on a shared four-core Xeon with AVX-512. They can double when the machine is busy.
 
 | Mesh | Plain version | One core | Four cores | Grouping, once |
 |-|-|-|-|-|
-| In order, limb by limb | 2.4 ms | 0.29 ms | 0.08 ms | 20 ms |
-| Shuffled | 2.8 ms | 0.36 ms | 0.11 ms | 30 ms |
-| Four random bones for each vertex | 2.8 ms | 0.9 ms | 0.3 ms | 100 ms |
+| In order, limb by limb | 2.2 ms | 0.26 ms | 0.045 ms | 2 ms |
+| Shuffled | 2.6 ms | 0.34 ms | 0.056 ms | 2.5 ms |
+| Four random bones for each vertex | 2.5 ms | 0.9 ms | 0.26 ms | 15 ms |
 
-With only AVX2, one core takes about a quarter longer. The arithmetic uses fused multiply-adds, so expect it to be far slower where those have to be emulated, as in a browser.
+Four cores are more than four times as fast as one, since each one's share of this figure fits in its own cache. A `Skin` takes about 43 bytes a vertex for either of the first two meshes.
+
+bench/load.stet times a whole posing program, which binds 100 such figures in turn and takes each through 500 poses. That takes about 3 s.
+
+With only AVX2, four cores take about half as long again. The arithmetic uses fused multiply-adds, so expect it to be far slower where those have to be emulated, as in a browser.
 
 ## What's proved and what's tested
 Proved, for calls that return:
@@ -69,4 +73,4 @@ Only tested:
 - They're close to the textbook algorithm's in F64. A vertex with one bone follows it rigidly, a joint keeps its radius, and negating a quaternion changes nothing.
 - Every valid pose is accepted, a bad skeleton is refused, and accepted input gives finite results.
 
-Indexes are checked at run time.
+Indexes that aren't proved are checked at run time. Where each result goes is checked once, as the mesh is bound.
