@@ -22,6 +22,12 @@ test "a mesh may end at or near the edge of a section" {
   expect scene.deformed() == scene.deformed_plainly()
 }
 
+test "a vertex may have any number of bones" {
+  set_time_limit(120s)
+  scene = Scene.with_many_bones(1, each(5, 16, 17, 33, 65, 256, 257, 600))
+  expect scene.deformed() == scene.deformed_plainly()
+}
+
 test "an empty mesh needs no bones" {
   expect Scene { bones: [], vertices: [], pose: [] }.deformed() == []
 }

@@ -78,6 +78,15 @@ test "a blend takes the short way around, even past a far bone with hardly any w
   expect is_near(moved.position(), vec3(-1.0, 0.0, 0.0))
 }
 
+test "each of a vertex's bones pulls on it, however many there are" {
+  set_time_limit(120s)
+  count = each(17, 300, 70_000)
+  var pose = List.filled(count, Transform.identity())
+  pose[each(0, count - 1)].at = z_axis * F32(count)
+  moved = blended(x_axis, List.filled(count, F32(1)), pose)
+  expect (moved.position() - (x_axis + z_axis)).length() < 0.01
+}
+
 fn negate(edit transform: Transform) {
   for edit part in transform.turn.parts { part = -part }
 }

@@ -24,6 +24,26 @@ pub fn Scene.with_size(seed: u64, vertex_count: Size) -> Scene {
   }
 }
 
+// The first vertex is weighted to every bone, and each of the others to about half as many as the
+// one before it.
+pub fn Scene.with_many_bones(seed: u64, bone_count: Size) -> Scene {
+  var rng = random.new(seed), all_bones = List.filled_by(bone_count, bone => bone)
+  vertices = List.filled_by(bone_count.bit_width(), i => {
+    rng.shuffle(edit all_bones)
+    influences = all_bones[..bone_count >> i].map(bone => {
+      Influence { bone, weight: F32(1.0 - rng.float()) }
+    })
+
+    WeightedVertex { position: random_point(edit rng), normal: random_point(edit rng), influences }
+  })
+
+  Scene {
+    bones: List.filled_by(bone_count, _ => Bone { parent: none, rest: random_transform(edit rng) }),
+    vertices,
+    pose: List.filled_by(bone_count, _ => random_transform(edit rng)),
+  }
+}
+
 pub fn Scene.deformed(self) -> List<Vertex> { Skin(Skeleton(@bones), @vertices).deform(@pose) }
 
 pub fn Scene.deformed_plainly(self) -> List<Vertex> {
