@@ -8,6 +8,13 @@ test "every vertex equals the plain version's" (seed: u64) {
   expect scene.deformed() == scene.deformed_plainly()
 }
 
+test "so does every vertex of an odd scene, and it's finite" (seed: u64, size: u8) {
+  scene = Scene.odd(seed, size % 50)
+  moved = scene.deformed()
+  expect moved == scene.deformed_plainly()
+  expect moved.all(vertex => vertex.parts.all(part => part.is_finite()))
+}
+
 test "a reused list ends up with just the results, whatever it held" (seed: u64, size: u8) {
   scene = Scene.random(seed)
   var out = List.filled(size, Vertex { parts: [F32.nan(); 6] })

@@ -1,4 +1,4 @@
-// Random skeletons, meshes and poses for the other tests.
+// Random skeletons, meshes and poses for the tests.
 
 import random { Rng }
 import skinning { Bone, Influence, Skeleton, Skin, Transform, Vertex, WeightedVertex }
@@ -22,6 +22,27 @@ pub fn Scene.with_size(seed: u64, vertex_count: Size) -> Scene {
     }),
     pose: List.filled_by(bone_count, _ => random_transform(edit rng)),
   }
+}
+
+// A valid scene with the numbers that are likeliest to go wrong: both zeros, the smallest and the
+// largest that are allowed, ties, and exact half turns. Its vertices come in runs that share their
+// bones, and the runs may be shuffled together.
+pub fn Scene.odd(seed: u64, vertex_count: Size) -> Scene {
+  var rng = random.new(seed)
+  bone_count = 1 + rng.below(one_of(edit rng, [2, 6, 20, 100]))
+  most_influences = one_of(edit rng, [1, 2, 4, 5, 8, 40])
+  longest_run = one_of(edit rng, [1, 3, 17, 100])
+
+  var bones = random_bones(edit rng, bone_count), vertices = List<WeightedVertex>()
+  for edit bone in bones { bone.rest = odd_transform(edit rng) }
+  while vertices.size < vertex_count {
+    listed = List.filled_by(1 + rng.below(most_influences), _ => rng.below(bone_count))
+    for _ in 0..=rng.below(longest_run) { vertices.push(odd_vertex(edit rng, listed)) }
+  }
+
+  vertices.truncate(vertex_count)
+  if rng.chance(0.5) { rng.shuffle(edit vertices) }
+  Scene { bones, vertices, pose: List.filled_by(bone_count, _ => odd_transform(edit rng)) }
 }
 
 // The first vertex is weighted to every bone, and each of the others to about half as many as the
@@ -83,3 +104,38 @@ fn random_transform(edit rng: Rng) -> Transform {
 fn random_point(edit rng: Rng) -> Vec3<F32> {
   vec3(rng.float() * 2.0 - 1.0, rng.float() * 2.0 - 1.0, rng.float() * 2.0 - 1.0).to_f32()
 }
+
+fn odd_vertex(edit rng: Rng, bones: [Int]) -> WeightedVertex {
+  var influences = bones.map(bone => {
+    weights: [F32; 8] = [1e-45, 1e-38, 1e-20, 1.0, 1.0, 1.0, F32(1.0 - rng.float()), 3.4e38]
+    Influence { bone, weight: one_of(edit rng, weights) }
+  })
+
+  // An unused slot may be anywhere, and may name any bone at all.
+  while rng.chance(0.2) {
+    bone = one_of(edit rng, [-1, bones[0], 65_535, 65_536, Int.max_value()])
+    unused = Influence { bone, weight: one_of(edit rng, [F32(0), -0.0]) }
+    influences.insert(rng.below(influences.size + 1), unused)
+  }
+
+  WeightedVertex { position: odd_point(edit rng), normal: odd_point(edit rng), influences }
+}
+
+fn odd_transform(edit rng: Rng) -> Transform {
+  if rng.chance(0.3) { return random_transform(edit rng) }
+
+  var parts = [F32(0); 4]
+  for edit part in parts {
+    part = one_of(edit rng, [F32(0), -0.0, 0.0, 1.0, -1.0, 1e-45, -1e-30])
+  }
+
+  parts[rng.below(4)] = one_of(edit rng, [F32(1), -1.0, 1e-45, -3.4e38])
+  Pose { turn: Quat { parts }, at: odd_point(edit rng) }
+}
+
+fn odd_point(edit rng: Rng) -> Vec3<F32> {
+  size = one_of(edit rng, [F32(0), -0.0, 1e-44, 1e-22, 1.0, 1.0, 1.0, 1e18])
+  if rng.chance(0.2) { vec3(size, -size, size) } else { random_point(edit rng) * size }
+}
+
+fn one_of<T: Plain>(edit rng: Rng, choices: [T]) -> T { choices[rng.below(choices.size)] }

@@ -1,0 +1,44 @@
+// Compares the package with the plain version on odd meshes and on very large ones. Tests run
+// vector code a lane at a time and on one core, so test/odd_meshes.sh builds this as a program.
+
+import skinning { Skeleton, Skin, Vertex, section_size }
+import ../scenes { Scene }
+
+data Disagreement { title: Text }
+
+Disagreement is Shown {
+  fn text(self) -> Text { "the results are wrong for {@title}" }
+}
+
+fn main() {
+  // These have every number of spare lanes, and from one block to ten.
+  for seed in 0..6000 {
+    compare("odd scene {seed}", Scene.odd(u64(seed), seed % 160))
+  }
+
+  for sections in [1, 2, 4, 5, 8, 9] {
+    for extra in [-17, -16, -1, 0, 1, 16, 17] {
+      size = sections * section_size + extra
+      compare("{size} odd vertices", Scene.odd(u64(size), size))
+    }
+  }
+
+  for size in [65_535, 65_536, 65_537, 200_001, 262_145, 1_048_577, 2_500_000] {
+    compare("{size} vertices", Scene.with_size(u64(size), size))
+  }
+
+  for count in [17, 255, 256, 257, 4097] {
+    compare("a vertex with {count} bones", Scene.with_many_bones(1, count))
+  }
+
+  Console.print("results equal")
+}
+
+fn compare(title: Str, scene: Scene) {
+  // A place that nothing wrote to would keep its NaNs, which equal nothing.
+  var actual = List.filled(scene.vertices.size, Vertex { parts: [F32.nan(); 6] })
+  Skin(Skeleton(scene.bones), scene.vertices).deform_into(scene.pose, edit actual)
+
+  is_finite = actual.all(vertex => vertex.parts.all(part => part.is_finite()))
+  if not is_finite or actual != scene.deformed_plainly() { fail Disagreement { title } }
+}
