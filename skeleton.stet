@@ -46,7 +46,7 @@ spec fn is_valid_transform(transform: Transform) -> Bool {
 
 // Returns, for each bone, the transform that carries a point on it from the rest pose to this one.
 pub fn motions(skeleton: Skeleton, pose: [Transform]) -> List<Pose<F64>> fails Problem {
-  claim if succeeds { is_valid_pose(pose, skeleton.bones.size) }
+  claim succeeds == is_valid_pose(pose, skeleton.bones.size)
 
   if pose.size != skeleton.bones.size { fail :wrong_pose_size }
 
@@ -77,7 +77,10 @@ fn order_parents_first(bones: [Bone]) -> List<Int> fails Problem {
 }
 
 // Turns transforms that are relative to each bone's parent into ones in the mesh's space.
-fn place_bones(bones: [Bone], parents_first: [Int], pose: [Transform]) -> List<Pose<F64>> {
+fn place_bones(bones: [Bone], parents_first: [Int], pose: [Transform]) -> List<Pose<F64>>
+    fails Problem {
+  claim succeeds == every transform in pose { is_valid_transform(transform) }
+
   var places = List.filled_by(pose.size, bone => checked(pose[bone], bone))
   for bone in parents_first {
     if bones[bone].parent is some(parent) { places[bone] = places[parent].times(places[bone]) }
@@ -88,12 +91,17 @@ fn place_bones(bones: [Bone], parents_first: [Int], pose: [Transform]) -> List<P
 
 // Normalizes the rotation, so that a quaternion whose length has drifted can't scale the mesh.
 fn checked(transform: Transform, bone: Int) -> Pose<F64> fails Problem {
-  claim if succeeds { is_valid_transform(transform) }
-  tested claim if is_valid_transform(transform) { succeeds }
+  claim succeeds == is_valid_transform(transform)
 
-  [x, y, z, w] = transform.turn.parts
-  widened = Quat { parts: [F64(x), F64(y), F64(z), F64(w)] }
-  turn = widened.normalize() else fail :bad_rotation(bone)
+  q = transform.turn.parts
+  is_finite = q[0].is_finite() and q[1].is_finite() and q[2].is_finite() and q[3].is_finite()
+  is_zero = q[0] == 0.0 and q[1] == 0.0 and q[2] == 0.0 and q[3] == 0.0
+  if is_zero or not is_finite { fail :bad_rotation(bone) }
   if not is_in_range(transform.at) { fail :bad_translation(bone) }
+
+  // An F32's square neither overflows nor underflows in an F64, so this is finite and above 0.
+  (x, y, z, w) = (F64(q[0]), F64(q[1]), F64(q[2]), F64(q[3]))
+  scale = 1.0 / (x * x + y * y + z * z + w * w).sqrt()
+  turn = Quat { parts: [x * scale, y * scale, z * scale, w * scale] }
   Pose { turn, at: transform.at.to_f64() }
 }

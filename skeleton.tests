@@ -1,3 +1,4 @@
+import arrays
 import vectors { Vec3, vec3 }
 
 fn shift(x: F32) -> Transform { Pose { turn: Quat.identity(), at: vec3(x, 0.0, 0.0) } }
@@ -53,4 +54,10 @@ test "a translation that's out of range is refused, at rest and in a pose" {
 test "a pose needs one transform for each bone" {
   pose = List.filled(each(0, 1, 3), shift(1.0))
   expect motions(with_parents([none, 0]), pose) fails :wrong_pose_size
+}
+
+test "a rotation is normalized just as extra/space would do it" (parts: [F32; 4]) {
+  expected = Quat { parts: arrays.map(parts, part => F64(part)) }.normalize()
+  actual = checked(Pose { ..shift(1.0), turn: Quat { parts } }, 0).turn catch _ { none }
+  expect actual == expected
 }

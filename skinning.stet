@@ -45,7 +45,7 @@ pub fn Skin.new(take skeleton: Skeleton, vertices: [WeightedVertex]) -> Skin fai
 // Returns the posed vertices, in their original order. The pose has a transform for each bone,
 // relative to its parent, which takes the place of the bone's `rest`.
 pub fn Skin.deform(self, pose: [Transform]) -> List<Vertex> fails Problem {
-  claim if succeeds { skeletons.is_valid_pose(pose, @skeleton.bones.size) }
+  claim succeeds == skeletons.is_valid_pose(pose, @skeleton.bones.size)
   claim if succeeds { result.size == @vertex_count }
 
   var out = List<Vertex>()
@@ -56,7 +56,7 @@ pub fn Skin.deform(self, pose: [Transform]) -> List<Vertex> fails Problem {
 // Like `deform`, but reuses the memory of `out`, whose contents it replaces. That's faster when
 // there are many poses. If the pose is refused, `out` is left as it was.
 pub fn Skin.deform_into(self, pose: [Transform], edit out: List<Vertex>) fails Problem {
-  claim if succeeds { skeletons.is_valid_pose(pose, @skeleton.bones.size) }
+  claim succeeds == skeletons.is_valid_pose(pose, @skeleton.bones.size)
   claim if succeeds { out.size == @vertex_count } else { identical(out, old out) }
 
   bones = skeletons.motions(@skeleton, pose).map(motion => DualQuat.of(motion))
