@@ -2,6 +2,10 @@
 //
 // There are few bones, so this is done in F64, where a long chain doesn't pile up rounding errors.
 
+must not panic
+
+part proofs/skeleton
+
 import extra/space { Pose, Quat }
 import ./problem { Problem, is_in_range }
 
@@ -16,9 +20,13 @@ pub type Skeleton {
   parents_first: List<Int>,
   inverse_rest: List<Pose<F64>>,
 }
+  claim is_parents_first(@bones, @parents_first), @inverse_rest.size == @bones.size
 
 // The bones may be in any order, and may have several roots.
 pub fn Skeleton.new(take bones: List<Bone>) -> Skeleton fails Problem {
+  claim succeeds == is_valid_skeleton(bones)
+  claim if succeeds { identical(result.bones, bones) }
+
   parents_first = order_parents_first(bones)
   rest = place_bones(bones, parents_first, bones.map(bone => bone.rest))
   Skeleton { bones, parents_first, inverse_rest: rest.map(place => place.inverse()) }
@@ -26,6 +34,20 @@ pub fn Skeleton.new(take bones: List<Bone>) -> Skeleton fails Problem {
 
 // Returns the pose that leaves the mesh as it is, for the caller to change.
 pub fn Skeleton.rest_pose(self) -> List<Transform> { @bones.map(bone => bone.rest) }
+
+// The skeletons that should be accepted.
+pub spec fn is_valid_skeleton(bones: [Bone]) -> Bool {
+  every index, bone in bones {
+    is_valid_transform(bone.rest) and has_root(bones, index, bones.size)
+  }
+}
+
+// Whether going from parent to parent gets to a root in at most `steps`, through bones that exist.
+spec fn has_root(bones: [Bone], bone: Int, steps: Int) -> Bool {
+  if not (0 <= bone < bones.size) { return false }
+  parent = bones[bone].parent else return true
+  steps > 0 and has_root(bones, parent, steps - 1)
+}
 
 // The poses that a skeleton with this many bones should accept.
 pub spec fn is_valid_pose(pose: [Transform], bone_count: Int) -> Bool {
@@ -55,10 +77,21 @@ pub fn motions(skeleton: Skeleton, pose: [Transform]) -> List<Pose<F64>> fails P
 }
 
 fn order_parents_first(bones: [Bone]) -> List<Int> fails Problem {
+  claim succeeds == every bone in 0..bones.size { has_root(bones, bone, bones.size) }
+  claim if succeeds { is_parents_first(bones, result) }
+
   var order = List<Int>(), children = List.filled(bones.size, List<Int>())
   for index, bone in bones {
+    invariant children.size == bones.size
+    invariant are_children(order, bones, none, index)
+    invariant every parent in 0..bones.size { are_children(children[parent], bones, parent, index) }
+
     if bone.parent is some(parent) {
-      if not (0 <= parent < bones.size) { fail :unknown_parent(index) }
+      if not (0 <= parent < bones.size) {
+        prove not has_root(bones, index, bones.size)
+        fail :unknown_parent(index)
+      }
+
       children[parent].push(index)
     } else {
       order.push(index)
@@ -66,20 +99,47 @@ fn order_parents_first(bones: [Bone]) -> List<Int> fails Problem {
   }
 
   var is_reached = List.filled(bones.size, false)
+  spec var done = 0
   for next in 0..bones.size {
+    invariant done == next,
+      next <= order.size,
+      is_orderly(bones, order, next),
+      is_reached.size == bones.size
+    invariant every bone in 0..bones.size {
+      is_reached[bone] == any j in 0..next { order[j] == bone }
+    }
+
+    invariant every bone in 0..bones.size {
+      if is_due(bones[bone], is_reached) { order.has(bone) }
+    }
+
     bone = order.get(next) else break
     is_reached[bone] = true
     order.extend(children[bone])
+    spec done += 1
   }
 
-  if is_reached.find(false) is some(bone) { fail :no_root(bone) }
+  proof pigeonhole_in_range(order, bone => bone, 0, bones.size)
+  prove done == order.size
+  prove every bone in 0..bones.size { is_reached[bone] == order.has(bone) }
+  if is_reached.find(false) is some(bone) {
+    proof rootless(bones, is_reached, bone, bones.size)
+    fail :no_root(bone)
+  }
+
+  prove every i in 0..order.size { has_root(bones, order[i], bones.size) } by {
+    rooted(bones, order, i, bones.size)
+  }
+
   order
 }
 
 // Turns transforms that are relative to each bone's parent into ones in the mesh's space.
 fn place_bones(bones: [Bone], parents_first: [Int], pose: [Transform]) -> List<Pose<F64>>
     fails Problem {
+  proved require is_parents_first(bones, parents_first), pose.size == bones.size
   claim succeeds == every transform in pose { is_valid_transform(transform) }
+  claim if succeeds { result.size == bones.size }
 
   var places = List.filled_by(pose.size, bone => checked(pose[bone], bone))
   for bone in parents_first {

@@ -1,0 +1,58 @@
+// Why the search from the roots reaches just the bones that have one.
+
+part of skeleton
+
+// Whether `order` has each bone once, and has it after its parent.
+spec fn is_parents_first(bones: [Bone], order: [Int]) -> Bool {
+  is_orderly(bones, order, order.size) and every bone in 0..bones.size { order.has(bone) }
+}
+
+// Whether `order` has no bone twice, and each one's parent is before it and among the first `done`.
+spec fn is_orderly(bones: [Bone], order: [Int], done: Int) -> Bool {
+  every i, bone in order {
+    0 <= bone < bones.size
+      and (every j in 0..i { order[j] != bone })
+      and if bones[bone].parent is some(parent) {
+        any j in 0..i { j < done and order[j] == parent }
+      }
+  }
+}
+
+// Whether `list` has those of the first `count` bones that have this parent, in rising order.
+spec fn are_children(list: [Int], bones: [Bone], parent: Int?, count: Int) -> Bool {
+  require count <= bones.size
+
+  (every i, bone in list {
+    0 <= bone < count and bones[bone].parent == parent and every j in 0..i { list[j] < bone }
+  }) and every bone in 0..count { bones[bone].parent != parent or list.has(bone) }
+}
+
+// Whether the bone is a root, or its parent has been reached.
+spec fn is_due(bone: Bone, is_reached: [Bool]) -> Bool {
+  parent = bone.parent else return true
+  0 <= parent < is_reached.size and is_reached[parent]
+}
+
+// The bone at place `i` of the order is at most `i` steps from a root.
+proof fn rooted(bones: [Bone], order: [Int], i: Int, steps: Int) {
+  require is_orderly(bones, order, order.size), 0 <= i < order.size, i <= steps
+  decreases i
+  claim has_root(bones, order[i], steps)
+
+  if bones[order[i]].parent is some(parent) {
+    prove every j in 0..i { has_root(bones, order[j], steps - 1) } by {
+      rooted(bones, order, j, steps - 1)
+    }
+  }
+}
+
+// A bone that the search ends without reaching has a parent that it didn't reach, and so on
+// forever.
+proof fn rootless(bones: [Bone], is_reached: [Bool], bone: Int, steps: Int) {
+  require is_reached.size == bones.size, 0 <= bone < bones.size, not is_reached[bone]
+  require every other in 0..bones.size {
+    if is_due(bones[other], is_reached) { is_reached[other] }
+  }
+
+  claim not has_root(bones, bone, steps)
+}
