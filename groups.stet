@@ -5,6 +5,7 @@
 import ./batches { Batch, batch_size, slot_count }
 import ./mesh { Influence, WeightedVertex }
 import ./problem { Problem }
+import ./proofs/shares as share_proofs { are_weights }
 
 // The mesh is cut into sections of consecutive vertices, which are grouped separately so that each
 // core writes its own part of the output. This is the most vertices that one can have. Smaller
@@ -95,6 +96,7 @@ fn Groups.add(
   edit shares: List<Influence>,
 ) {
   require vertices.size <= batch_size
+  proved require every vertex in vertices { are_weights(vertex.influences) }
 
   for lane, vertex in vertices {
     index = start + lane

@@ -1,6 +1,8 @@
 // The caller's vertices, and how their weights are checked and put in a standard form.
 
 import vectors { Vec3, vec3 }
+import ./model
+import ./proofs/shares as share_proofs { are_positive, are_weights, has_one_order, is_in_order }
 import ./problem { Problem, is_in_range }
 
 // A position and then a normal, laid out as in a vertex buffer. They're in one array so that a
@@ -57,33 +59,65 @@ pub inline fn check(vertex: WeightedVertex, index: Int, bone_count: Size) fails 
 // Replaces `shares` with each of a checked vertex's bones once, in rising order, with weights that
 // add up to 1.
 pub fn standardize(influences: [Influence], edit shares: List<Influence>) {
+  proved require are_weights(influences)
+  claim identical(shares, model.shares(influences))
+
   shares.clear()
-  for influence in influences {
+  for i, influence in influences {
+    invariant identical(shares, model.used(influences[..i]))
+
     if influence.weight != 0.0 { shares.push(influence) }
   }
 
+  prove are_positive(shares)
+
   // Sorting by weight too makes the sums round alike, whatever order the caller used.
   shares.sort_with((a, b) => a.bone < b.bone or (a.bone == b.bone and a.weight < b.weight))
+  spec listed = shares
+  proof has_one_order(listed, model.used(influences))
 
   // An F64 holds any sum of F32s without overflowing.
   var total = 0.0
-  for share in shares { total += F64(share.weight) }
+  for i, share in shares {
+    invariant identical(total, model.total(listed[..i]))
+
+    total += F64(share.weight)
+  }
 
   var kept = 0, sum = 0.0
   for i in 0..shares.size {
+    invariant 0 <= kept <= i, shares.size == listed.size
+    invariant every k in i..listed.size { identical(shares[k], listed[k]) }
+    invariant identical(shares[..kept], model.merged(listed, i))
+    invariant if i < listed.size {
+      identical(sum, model.total(model.on_bone(listed[..i], listed[i].bone)))
+    }
+
     sum += F64(shares[i].weight)
+    prove identical(
+      model.on_bone(listed[..i + 1], listed[i].bone),
+      model.on_bone(listed[..i], listed[i].bone) + [listed[i]],
+    )
+    prove identical(sum, model.total(model.on_bone(listed[..i + 1], listed[i].bone)))
     if i + 1 < shares.size and shares[i + 1].bone == shares[i].bone { continue }
+    prove if i + 1 < listed.size { model.on_bone(listed[..i + 1], listed[i + 1].bone).size == 0 }
     shares[kept] = Influence { bone: shares[i].bone, weight: F32(sum / total) }
     (kept, sum) = (kept + 1, 0.0)
   }
 
   shares.truncate(kept)
+  proof unfold model.shares(influences)
 }
 
 // Of bones that tie as the heaviest, this returns the first.
 pub inline fn heaviest(shares: [Influence]) -> Int {
+  require shares.size > 0
+  claim result == model.heaviest(shares).bone
+
   var best = shares[0]
-  for share in shares {
+  for i, share in shares {
+    invariant identical(best, model.heaviest(shares[..max(i, 1)]))
+
     if share.weight > best.weight { best = share }
   }
 
