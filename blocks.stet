@@ -8,7 +8,14 @@
 // The blocks are put in the order of the places that they write to. Neighbors in the output are
 // then often written while their cache line is still at hand, though their groups differ.
 
-import ./groups { Groups, Link }
+must not panic
+
+part proofs/blocks
+
+import vectors { Vec3, vec3 }
+import ./catalog { Link }
+import ./groups as grouping { Groups, is_order_of, is_rising, links_of_shares, weights_of }
+import ./model
 import ./mesh { WeightedVertex }
 
 pub const lanes = 16
@@ -31,15 +38,17 @@ pub type Targets = [u16; lanes]
 
 // Rows are kept in lists of their own, where each fills one cache line and none straddles two.
 //
-// `rest`, `targets` and `term_counts` have an item for each block, and `rest` has a row for each of
-// a Vertex's parts. `weights` and `links` have an item for each term, which is one link of one
-// block. A block's terms follow those of the block before it, in rising order of their links.
+// `rest` and `targets` have an item for each block, and `rest` has a row for each of a Vertex's
+// parts. `weights` and `links` have an item for each term, which is one link of one block. A
+// block's terms are in rising order of their links, and `term_starts` says where each block's start
+// and the last one's end. `terms` has the links that the numbers in `links` stand for.
 pub data Blocks {
   rest: List<[Row; 6]> = [],
   targets: List<Targets> = [],
-  term_counts: List<u32> = [],
+  term_starts: List<Size> = [0],
   weights: List<Row> = [],
   links: List<u32> = [],
+  terms: ProofOnly<List<Link>> = proof_only([]),
 }
 
 // `is_scattered` says that most blocks write to places that are far apart.
@@ -48,7 +57,7 @@ pub data Blocks {
 pub data Section { size: Size, link_count: Size, blocks: Blocks, is_scattered: Bool }
   where blocks.rest.size > 0,
     blocks.targets.size == blocks.rest.size,
-    blocks.term_counts.size == blocks.rest.size,
+    blocks.term_starts.size == blocks.rest.size + 1,
     blocks.links.size == blocks.weights.size,
     every targets in blocks.targets {
       every target in targets { target < size }
@@ -61,6 +70,8 @@ pub data Packed { size: Size, blocks: Blocks, links: List<Link>, is_scattered: B
 // Lets the caller's core allocate the rows that another will fill. When each core allocates its
 // own, a program that binds many meshes in turn holds on to more memory.
 pub fn Packed.with_room(size: Size) -> Packed {
+  claim result.size == size
+
   var blocks = Blocks {}
   blocks.rest.reserve_exact(size.ceil_div(lanes))
   blocks.weights.reserve_exact(usual_terms * size.ceil_div(lanes))
@@ -68,25 +79,56 @@ pub fn Packed.with_room(size: Size) -> Packed {
 }
 
 pub fn Packed.fill(edit self, vertices: [WeightedVertex], groups: Groups) {
-  targets = cut_into_blocks(groups.order())
+  proved require groups.is_sound(), groups.stand_for(vertices)
+  claim @size == old @size, @blocks.hold(vertices), name(@blocks.links, @links, @blocks.terms)
+  claim every link in @links { groups.have(link) }
 
-  var terms = List<Link>(), spare = List<Link>()
-  @blocks.term_counts = targets.map(members => add_terms(members, groups, edit terms, edit spare))
+  targets = cut_into_blocks(groups.order(), proof_only(groups.group_of))
+
+  var terms = List<Link>(), spare = List<Link>(), starts = List.filled(targets.size + 1, Size(0))
+  for block, members in targets {
+    invariant starts.size == targets.size + 1, starts[block] == terms.size
+    invariant are_terms(terms, starts, targets, groups, block)
+    invariant every link in terms { groups.have(link) }
+
+    spec (before, starts_before) = (terms, starts)
+    add_terms(members, groups, edit terms, edit spare)
+    starts[block + 1] = terms.size
+    prove every done in 0..block {
+      terms[starts[done]..starts[done + 1]] == before[starts_before[done]..starts_before[done + 1]]
+    }
+  }
 
   var numbers = LinkNumbers()
-  @blocks.links = terms.map(link => number_of(link, edit numbers))
+  @blocks.links = numbers_of(terms, edit numbers)
   @links = numbers.keys()
 
-  add_weight_rows(targets, @blocks.term_counts, terms, groups, edit @blocks.weights)
+  add_weight_rows(targets, starts, terms, groups, edit @blocks.weights)
   add_rest_rows(targets, vertices, edit @blocks.rest)
   @is_scattered = 2 * targets.count(is_spread_out) > targets.size
-  @blocks.targets = targets
+  (@blocks.targets, @blocks.term_starts, @blocks.terms) = (targets, starts, proof_only(terms))
 }
 
 // Gives the links the numbers that they have in the whole mesh.
 pub fn Packed.into_section(take self, edit numbers: LinkNumbers) -> Section {
-  renumbered = @links.map(link => number_of(link, edit numbers))
-  for edit link in @blocks.links { link = renumbered[link] }
+  proved require @blocks.have_shape(@size),
+    name(@blocks.links, @links, @blocks.terms),
+    is_numbering(numbers)
+  claim is_numbering(numbers), has_gained(keys(numbers), keys(old numbers), @links)
+  claim result.size == @size, result.link_count == numbers.size
+  claim identical(result.blocks, Blocks { ..@blocks, links: result.blocks.links })
+  claim name(result.blocks.links, keys(numbers), @blocks.terms)
+
+  renumbered = numbers_of(@links, edit numbers)
+  spec local = @blocks.links
+  for term, edit link in @blocks.links {
+    invariant every t in 0..local.size {
+      @blocks.links[t] == if t < term { renumbered[local[t]] } else { local[t] }
+    }
+
+    link = renumbered[link]
+  }
+
   Section {
     size: @size,
     link_count: numbers.size,
@@ -95,50 +137,98 @@ pub fn Packed.into_section(take self, edit numbers: LinkNumbers) -> Section {
   }
 }
 
+fn numbers_of(links: [Link], edit numbers: LinkNumbers) -> List<u32> {
+  proved require is_numbering(numbers)
+  claim is_numbering(numbers), has_gained(keys(numbers), keys(old numbers), links)
+  claim name(result, keys(numbers), links)
+
+  var named = List.filled(links.size, u32(0))
+  for i, link in links {
+    invariant is_numbering(numbers), has_gained(keys(numbers), keys(old numbers), links)
+    invariant named.size == links.size, name(named[..i], keys(numbers), links[..i])
+
+    named[i] = number_of(link, edit numbers)
+  }
+
+  named
+}
+
 fn number_of(link: Link, edit numbers: LinkNumbers) -> u32 {
+  proved require is_numbering(numbers)
+  claim is_numbering(numbers), result < numbers.size, keys(numbers)[result] == link
+  claim keys(numbers) == keys(old numbers) or keys(numbers) == keys(old numbers) + [link]
+
   next = u32(numbers.size)
   numbers.get_or_insert(link, next)
 }
 
-fn cut_into_blocks(order: [u16]) -> List<Targets> {
+fn cut_into_blocks(order: [u16], group_of: ProofOnly<List<u16>>) -> List<Targets> {
+  proved require order.size > 0, is_order_of(order, group_of)
+  claim result.size > 0, reach_all(result, order.size)
+  claim every members in result { is_run(members, group_of) }
+
   var blocks = List.filled(order.size.ceil_div(lanes), [u16(0); lanes])
   for block, edit targets in blocks {
+    invariant every done in 0..block { is_cut(blocks[done], order, done) }
+
     // Spare lanes repeat the last vertex, and just write its result again.
     for lane in 0..lanes {
       targets[lane] = order[min(block * lanes + lane, order.size - 1)]
     }
   }
 
+  spec unsorted = blocks
+  proof cuts_are_runs(unsorted, order, group_of)
   blocks.sort_by_int(targets => targets.sum(target => Int(target)))
+  proof permutation_has_same_items(blocks, unsorted)
   blocks
 }
 
-// Adds all the links that the members have between them, in rising order, and returns their number.
-fn add_terms(
-  members: Targets,
-  groups: Groups,
-  edit terms: List<Link>,
-  edit spare: List<Link>,
-) -> u32 {
-  first = terms.size
-  terms.extend(groups.links_of(groups.group_of[members[0]]))
-  for lane in 1..lanes {
-    group = groups.group_of[members[lane]]
-    if group == groups.group_of[members[lane - 1]] { continue }
+// Adds all the links that the members have between them, in rising order.
+fn add_terms(members: Targets, groups: Groups, edit terms: List<Link>, edit spare: List<Link>) {
+  proved require groups.is_sound(), is_run(members, groups.group_of)
+  claim terms.size > old terms.size, terms[..old terms.size] == old terms
+  claim cover(terms[old terms.size..], members, groups)
+  claim every link in terms[old terms.size..] { groups.have(link) }
 
-    merge(terms[first..], groups.links_of(group), edit spare)
+  first = terms.size
+  terms.extend(groups.links_of(members[0]))
+  for lane in 1..lanes {
+    invariant terms.size > first, terms[..first] == old terms, is_rising(terms[first..])
+    invariant every done in 0..lane { has_all(terms[first..], groups.links_at(members[done])) }
+    invariant every link in terms[first..] { groups.have(link) }
+    invariant if is_uniform(members, groups.group_of) {
+      terms[first..] == groups.links_at(members[0])
+    }
+
+    if groups.group_of[members[lane]] == groups.group_of[members[lane - 1]] { continue }
+
+    merge(terms[first..], groups.links_of(members[lane]), edit spare)
     terms.truncate(first)
     terms.extend(spare)
+    prove terms[first..] == spare
   }
-
-  u32(terms.size - first)
 }
 
 fn merge(old_links: [Link], new_links: [Link], edit both: List<Link>) {
+  proved require is_rising(old_links), is_rising(new_links)
+  claim is_rising(both), has_all(both, old_links), has_all(both, new_links)
+  claim every link in both { old_links.has(link) or new_links.has(link) }
+
   both.clear()
   var at = 0
-  for link in new_links {
+  for i, link in new_links {
+    invariant 0 <= at <= old_links.size, is_merged(both, old_links, at, new_links, i)
+    invariant every done in 0..i {
+      both.has(new_links[done]) or (at < old_links.size and old_links[at] == new_links[done])
+    }
+
     while at < old_links.size and old_links[at].is_before(link) {
+      invariant 0 <= at <= old_links.size, is_merged(both, old_links, at, new_links, i)
+      invariant every done in 0..i {
+        both.has(new_links[done]) or (at < old_links.size and old_links[at] == new_links[done])
+      }
+
       both.push(old_links[at])
       at += 1
     }
@@ -151,38 +241,107 @@ fn merge(old_links: [Link], new_links: [Link], edit both: List<Link>) {
 
 fn add_weight_rows(
   targets: [Targets],
-  term_counts: [u32],
+  starts: [Size],
   terms: [Link],
   groups: Groups,
   edit rows: List<Row>,
 ) {
+  proved require groups.is_sound(), starts.size == targets.size + 1
+  proved require are_terms(terms, starts, targets, groups, targets.size)
+  claim rows.size == terms.size
+  claim every block, members in targets {
+    (start, end) = (starts[block], starts[block + 1])
+    are_rows(rows[start..end], terms[start..end], members, groups)
+  }
+
+  rows.clear()
   rows.reserve_exact(terms.size)
   rows.grow_to(terms.size, [F32(0); lanes])
-  var start = 0
   for block, members in targets {
-    end = start + term_counts[block]
+    invariant rows.size == terms.size,
+      every term in starts[block]..rows.size { is_blank(rows[term]) }
+    invariant every done in 0..block {
+      (from, to) = (starts[done], starts[done + 1])
+      to <= starts[block] and are_rows(rows[from..to], terms[from..to], targets[done], groups)
+    }
+
+    (start, end) = (starts[block], starts[block + 1])
+    spec before = rows
     if is_one_group(members, groups) {
-      for term, edit row in rows[start..end] {
-        for lane, vertex in members { row[lane] = groups.weight(vertex, term) }
-      }
+      fill_rows(members, groups, proof_only(terms[start..end]), edit rows[start..end])
     } else {
       fill_mixed_rows(members, groups, terms[start..end], edit rows[start..end])
     }
 
-    start = end
+    prove every done in 0..block {
+      identical(rows[starts[done]..starts[done + 1]], before[starts[done]..starts[done + 1]])
+    }
   }
 }
 
 // A group's vertices are side by side, so it's enough to look at the two ends.
 inline fn is_one_group(members: Targets, groups: Groups) -> Bool {
+  proved require is_run(members, groups.group_of)
+  claim result == is_uniform(members, groups.group_of)
+
   groups.group_of[members[0]] == groups.group_of[members[lanes - 1]]
 }
 
+inline fn fill_rows(
+  members: Targets,
+  groups: Groups,
+  terms: ProofOnly<List<Link>>,
+  edit rows: [Row],
+) {
+  proved require groups.is_sound(), rows.size == terms.size
+  proved require every vertex in members {
+    vertex < groups.group_of.size and groups.links_at(vertex) == terms
+  }
+
+  claim are_rows(rows, terms, members, groups)
+
+  for term, edit row in rows {
+    invariant every done in 0..term {
+      every lane, vertex in members { identical(rows[done][lane], groups.weights_at(vertex)[done]) }
+    }
+
+    for lane, vertex in members { row[lane] = groups.weight(vertex, term) }
+  }
+}
+
 fn fill_mixed_rows(members: Targets, groups: Groups, terms: [Link], edit rows: [Row]) {
+  proved require groups.is_sound(), cover(terms, members, groups), rows.size == terms.size
+  proved require every row in rows { is_blank(row) }
+  claim are_rows(rows, terms, members, groups)
+
   for lane, vertex in members {
+    invariant every done in 0..lane {
+      is_column(rows, done, terms, groups.links_at(members[done]), groups.weights_at(members[done]))
+    }
+
+    invariant every row in rows {
+      every later in lane..lanes { row[later] == 0.0 }
+    }
+
+    spec before = rows
+    links = groups.links_of(vertex)
     var term = 0
-    for i, link in groups.links_of(groups.group_of[vertex]) {
-      while terms[term] != link { term += 1 }
+    for i, link in links {
+      invariant 0 <= term <= terms.size,
+        i == links.size or every t in 0..term { terms[t].is_before(links[i]) }
+      invariant every t in 0..rows.size {
+        every other in 0..lanes { other == lane or identical(rows[t][other], before[t][other]) }
+      }
+
+      invariant is_column(rows, lane, terms, links[..i], groups.weights_at(vertex)[..i])
+
+      while terms[term] != link {
+        invariant 0 <= term < terms.size, every t in 0..term { terms[t].is_before(link) }
+        decreases terms.size - term
+
+        term += 1
+      }
+
       rows[term][lane] = groups.weight(vertex, i)
       term += 1
     }
@@ -190,9 +349,25 @@ fn fill_mixed_rows(members: Targets, groups: Groups, terms: [Link], edit rows: [
 }
 
 fn add_rest_rows(targets: [Targets], vertices: [WeightedVertex], edit rest: List<[Row; 6]>) {
+  proved require every members in targets {
+    every index in members { index < vertices.size }
+  }
+
+  claim rest.size == targets.size
+  claim every block, members in targets {
+    every lane, index in members { is_at_rest(rest[block], lane, vertices[index]) }
+  }
+
+  rest.clear()
   rest.grow_to(targets.size, [[F32(0); lanes]; 6])
   for block, edit rows in rest {
+    invariant every done in 0..block {
+      every lane, index in targets[done] { is_at_rest(rest[done], lane, vertices[index]) }
+    }
+
     for lane, index in targets[block] {
+      invariant every done in 0..lane { is_at_rest(rows, done, vertices[targets[block][done]]) }
+
       (p, n) = (vertices[index].position, vertices[index].normal)
       (rows[0][lane], rows[1][lane], rows[2][lane]) = (p.x, p.y, p.z)
       (rows[3][lane], rows[4][lane], rows[5][lane]) = (n.x, n.y, n.z)

@@ -22,7 +22,7 @@ fn packed(vertices: [WeightedVertex]) -> Section {
 test "vertices that share their bones come together, wherever they are in the mesh" {
   section =
     packed(List.filled_by(32, i => if i % 2 == 0 { on_bones([0, 1]) } else { on_bones([0]) }))
-  expect section.blocks.term_counts == [2, 1]
+  expect section.blocks.term_starts == [0, 2, 3]
   expect section.blocks.targets[0][..] == List.filled_by(16, i => u16(2 * i))
   expect section.blocks.targets[1][..] == List.filled_by(16, i => u16(2 * i + 1))
 }

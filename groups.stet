@@ -2,62 +2,64 @@
 //
 // Nothing here allocates for each vertex or each group, since that would take most of the time.
 
-import ./batches { Batch, batch_size, slot_count }
+must not panic
+
+part proofs/groups
+
+import ./batches { Batch, batch_size, gets_its_shares, slot_count }
+import ./catalog as catalogs { Catalog, Link, bones_of, links_for }
 import ./mesh { Influence, WeightedVertex }
+import ./model
 import ./problem { Problem }
-import ./proofs/shares as share_proofs { are_weights }
+import ./proofs/shares as share_proofs {
+  are_shares, are_weights, heaviest_is_a_share, no_bone_is_lost,
+}
 
 // The mesh is cut into sections of consecutive vertices, which are grouped separately so that each
 // core writes its own part of the output. This is the most vertices that one can have. Smaller
 // sections would break up more groups, and larger ones would be harder to share out evenly.
 pub const section_size = 4096
 
-// A bone, as it's blended into a vertex whose heaviest bone is `heaviest`. The pair decides whether
-// the bone's quaternion is negated, so that can be settled once for each pose.
-pub data Link { heaviest: Int, bone: Int }
-
-pub fn Link.is_before(self, other: Link) -> Bool {
-  @heaviest < other.heaviest or (@heaviest == other.heaviest and @bone < other.bone)
-}
-
 // A group is the vertices that have the same links. Its links are in rising order, and each of its
 // vertices has a weight for each.
 pub type Groups {
-  // The groups' links, end to end, and where each group's start and the last one's end.
-  links: List<Link> = [],
-  link_starts: List<Size> = [0],
+  catalog: Catalog,
 
   // Each vertex's group, and where its weights start. There's room for four for each vertex, and
   // those of unusual vertices come after that.
   pub readonly group_of: List<u16>,
   weight_starts: List<Size>,
   weights: List<F32>,
-
-  // A hash table of the groups' numbers, which is never more than half full.
-  slots: List<u16>,
-
-  // A cache in front of that table, where a usual vertex finds its group without a loop.
-  recent: List<Recent>,
 }
-
-data Recent { key: u64, heaviest: u32, group: u16 }
-
-// 2^64 divided by the golden ratio, which spreads keys well.
-const golden: u64 = 0x9e37_79b9_7f4a_7c15
-
-const empty_slot: u16 = 0xffff
+  claim @weight_starts.size == @group_of.size, @catalog.room == @group_of.size
+  claim 1 <= @group_of.size <= section_size, @weights.size >= slot_count * @group_of.size
 
 // `first` is the first vertex's place in the mesh.
 pub fn Groups.of(vertices: [WeightedVertex], first: Size, bone_count: Size) -> Groups
     fails Problem {
   require 1 <= vertices.size <= section_size
   claim succeeds == every vertex in vertices { mesh.is_valid(vertex, bone_count) }
+  claim if succeeds { result.is_sound() and result.stand_for(vertices) }
+  claim if succeeds {
+    every link: Link {
+      if result.have(link) { link.is_within(bone_count) }
+    }
+  }
 
   var groups = Groups.with_room(vertices.size), shares = List<Influence>()
   for start in 0..vertices.size by batch_size {
+    invariant groups.hold(vertices, min(start, vertices.size))
+    invariant every i in 0..min(start, vertices.size) { mesh.is_valid(vertices[i], bone_count) }
+
     end = min(start + batch_size, vertices.size)
     var batch = Batch()
     for i in start..end {
+      invariant every lane in i - start..batch_size { batch.is_empty(lane) }
+      invariant every done in start..i {
+        mesh.is_valid(vertices[done], bone_count)
+          and batch.has_raw(done - start, vertices[done].influences)
+      }
+
       // Each vertex's influences are in a block of memory of their own, which could be anywhere.
       if vertices.get(i + 2 * batch_size) is some(soon) {
         soon.influences.prefetch(0)
@@ -68,120 +70,164 @@ pub fn Groups.of(vertices: [WeightedVertex], first: Size, bone_count: Size) -> G
       batch.put(i - start, vertices[i])
     }
 
+    spec raw = batch
     batch.standardize()
-    groups.add(start, vertices[start..end], batch, edit shares)
+    prove every i in start..end {
+      batch.has_shares(i - start, model.shares(vertices[i].influences))
+    } by {
+      gets_its_shares(raw, batch, i - start, vertices[i].influences)
+    }
+
+    groups.add(vertices, start, end, batch, edit shares)
+    prove groups.hold(vertices, end)
   }
 
+  proof are_finished(groups, vertices, bone_count)
   groups
 }
 
 fn Groups.with_room(count: Size) -> Groups {
-  slots = 2 << (count - 1).bit_width()
-  nothing_yet = Recent { key: u64.max_value(), heaviest: 0, group: empty_slot }
+  require 1 <= count <= section_size
+  claim result.group_of.size == count, result.catalog.lists.size == 0
+
   Groups {
+    catalog: Catalog.with_room(count),
     group_of: List.filled(count, u16(0)),
     weight_starts: List.filled(count, Size(0)),
     weights: List.filled(slot_count * count, F32(0)),
-    slots: List.filled(slots, empty_slot),
-    recent: List.filled(max(slots / 4, 1), nothing_yet),
   }
 }
 
-// `shares` is scratch space.
+// Adds the vertices from `start` to `end`, which are those of the batch. `shares` is scratch space.
 fn Groups.add(
   edit self,
-  start: Size,
   vertices: [WeightedVertex],
+  start: Size,
+  end: Size,
   batch: Batch,
   edit shares: List<Influence>,
 ) {
-  require vertices.size <= batch_size
-  proved require every vertex in vertices { are_weights(vertex.influences) }
+  require start <= end <= min(start + batch_size, vertices.size)
+  proved require @hold(vertices, start)
+  proved require every i in start..end {
+    is_weighted(vertices[i]) and batch.has_shares(i - start, model.shares(vertices[i].influences))
+  }
 
-  for lane, vertex in vertices {
-    index = start + lane
+  claim @hold(vertices, end)
+
+  for index in start..end {
+    invariant @hold(vertices, index)
+
+    lane = index - start
+    spec before = self
+    proof no_bone_is_lost(vertices[index].influences)
     if batch.is_usual(lane) {
-      @group_of[index] = @group_of_usual(batch, lane, edit shares)
+      @group_of[index] = @catalog.group_of_usual(batch, lane, edit shares)
       @weight_starts[index] = slot_count * index
       edit weights = @weights.chunk(index, slot_count)
       for slot in 0..slot_count { weights[slot] = batch.weights[slot][lane] }
     } else {
-      mesh.standardize(vertex.influences, edit shares)
-      @group_of[index] = @find_or_add(mesh.heaviest(shares), shares)
+      mesh.standardize(vertices[index].influences, edit shares)
+      @group_of[index] = @catalog.find_or_add(mesh.heaviest(shares), shares)
       @weight_starts[index] = @weights.size
-      for share in shares { @weights.push(share.weight) }
+      spec kept = @weights
+      for i, share in shares {
+        invariant identical(@weights, kept + shares[..i].map(each => each.weight))
+
+        @weights.push(share.weight)
+      }
+    }
+
+    prove @has_shares(index, model.shares(vertices[index].influences))
+    prove every i in 0..index { @has_shares(i, model.shares(vertices[i].influences)) } by {
+      prove before.has_shares(i, model.shares(vertices[i].influences))
     }
   }
 }
 
-inline fn Groups.group_of_usual(
-  edit self,
-  batch: Batch,
-  lane: Size,
-  edit shares: List<Influence>,
-) -> u16 {
-  (key, heaviest) = (batch.key(lane), batch.heaviest[lane])
-  at = Int((((key ^ (key >> 29)) +% u64(heaviest)) *% golden) >> 48) & (@recent.size - 1)
-  if @recent[at].key != key or @recent[at].heaviest != heaviest {
-    batch.get(lane, edit shares)
-    @recent[at] = Recent { key, heaviest, group: @find_or_add(heaviest, shares) }
-  }
+pub inline fn Groups.links_of(self, vertex: u16) -> [Link] {
+  proved require @is_sound(), vertex < @group_of.size
+  claim result == @links_at(vertex)
 
-  @recent[at].group
-}
-
-fn Groups.find_or_add(edit self, heaviest: Int, shares: [Influence]) -> u16 {
-  var hash = u64(heaviest)
-  for share in shares { hash = ((hash <<% 8) +% u64(share.bone) +% 1) *% golden }
-
-  for probe in 0..@slots.size {
-    slot = (Int(hash >> 48) + probe) & (@slots.size - 1)
-    if @slots[slot] == empty_slot { @slots[slot] = @add_group(heaviest, shares) }
-    if are_links_of(@links_of(@slots[slot]), heaviest, shares) { return @slots[slot] }
-  }
-
-  panic("the table of groups is full")
-}
-
-fn Groups.add_group(edit self, heaviest: Int, shares: [Influence]) -> u16 {
-  for share in shares { @links.push(Link { heaviest, bone: share.bone }) }
-  @link_starts.push(@links.size)
-  u16(@count() - 1)
-}
-
-inline fn are_links_of(links: [Link], heaviest: Int, shares: [Influence]) -> Bool {
-  if links.size != shares.size or links[0].heaviest != heaviest { return false }
-  for i, link in links {
-    if link.bone != shares[i].bone { return false }
-  }
-
-  true
-}
-
-fn Groups.count(self) -> Size { @link_starts.size - 1 }
-
-pub inline fn Groups.links_of(self, group: u16) -> [Link] {
-  @links[@link_starts[group]..@link_starts[Int(group) + 1]]
+  @catalog.links_of(@group_of[vertex])
 }
 
 // Returns the vertex's weight for its group's link number `i`.
 pub inline fn Groups.weight(self, vertex: u16, i: Size) -> F32 {
+  proved require @is_sound(), vertex < @group_of.size, i < @links_at(vertex).size
+  claim identical(result, @weights_at(vertex)[i])
+
   @weights[@weight_starts[vertex] + i]
 }
 
 // Returns the vertices' indexes, a group at a time. The groups are sorted by their links, so that
 // each is beside those that are most like it.
 pub fn Groups.order(self) -> List<u16> {
-  var sorted = List.filled_by(@count(), group => u16(group))
-  sorted.sort_with((a, b) => comes_before(@links_of(a), @links_of(b)))
+  proved require @is_sound()
+  claim is_order_of(result, @group_of)
+
+  var sorted = List.filled_by(@catalog.count(), group => u16(group))
+  spec numbers = sorted
+  sorted.sort_with((a, b) => comes_before(@catalog.links_of(a), @catalog.links_of(b)))
+  proof permutation_has_same_items(sorted, numbers)
+  proof permutation_distinct(sorted, numbers, group => group)
+  order_by_group(@group_of, sorted)
+}
+
+// This is a counting sort. `sorted` has each group's number once.
+fn order_by_group(group_of: [u16], sorted: [u16]) -> List<u16> {
+  require group_of.size <= section_size
+  proved require every group in group_of { group < sorted.size }, is_shuffle(sorted)
+  claim is_order_of(result, group_of)
 
   // This holds each group's size at first, and then where its next vertex goes.
-  var next = List.filled(@count(), 0), end = 0
-  for group in @group_of { next[group] += 1 }
-  for group in sorted { (next[group], end) = (end, end + next[group]) }
+  var next = List.filled(sorted.size, 0), end = 0
+  for vertex, group in group_of {
+    invariant next.size == sorted.size
+    invariant every other in 0..next.size { next[other] == members(group_of[..vertex], other) }
 
-  var order = List.filled(@group_of.size, u16(0))
-  for vertex, group in @group_of {
+    next[group] += 1
+  }
+
+  for i, group in sorted {
+    invariant next.size == sorted.size, end == members_of_any(group_of, sorted[..i])
+    invariant every later in i..sorted.size {
+      next[sorted[later]] == members(group_of, sorted[later])
+    }
+
+    invariant every done in 0..i {
+      next[sorted[done]] == members_of_any(group_of, sorted[..done])
+    }
+
+    proof one_more_group(group_of, sorted, i)
+    (next[group], end) = (end, end + next[group])
+  }
+
+  spec starts = next
+  proof runs_tile(group_of, sorted, starts)
+
+  var order = List.filled(group_of.size, u16(0))
+  for vertex, group in group_of {
+    invariant next.size == sorted.size, order.size == group_of.size
+    invariant every other in 0..next.size {
+      next[other] == starts[other] + members(group_of[..vertex], other)
+    }
+
+    invariant every other in 0..next.size {
+      next[other] <= starts[other] + members(group_of, other)
+    }
+
+    invariant every other in 0..next.size {
+      every place in starts[other]..next[other] {
+        order[place] < vertex and group_of[order[place]] == other
+      }
+    }
+
+    invariant every done in 0..vertex {
+      any place in starts[group_of[done]]..next[group_of[done]] { order[place] == done }
+    }
+
+    proof has_room(group_of, vertex)
     order[next[group]] = u16(vertex)
     next[group] += 1
   }

@@ -13,7 +13,7 @@ pub simd fn deform_section(section: Section, palette: [DualQuat], edit out: [Ver
   require section.link_count <= palette.size, section.size == out.size
 
   blocks = section.blocks
-  var end = Int(blocks.term_counts[0])
+  var end = blocks.term_starts[1]
   var moved = transform(blend(blocks.weights[..end], blocks.links[..end], palette), blocks.rest[0])
 
   // A block is stored after the next one is blended, so that its stores needn't wait for it.
@@ -25,7 +25,7 @@ pub simd fn deform_section(section: Section, palette: [DualQuat], edit out: [Ver
     }
 
     start = end
-    end += blocks.term_counts[block]
+    end = blocks.term_starts[block + 1]
     sum = blend(blocks.weights[start..end], blocks.links[start..end], palette)
     scatter(moved, blocks.targets[block - 1], edit out)
     moved = transform(sum, blocks.rest[block])

@@ -4,7 +4,8 @@ pub module
 
 import ./blocks { LinkNumbers, Section }
 import ./dual_quat { DualQuat }
-import ./groups { Link }
+import ./catalog { Link }
+import ./groups
 import ./kernel
 import ./mesh
 import ./problem

@@ -121,3 +121,8 @@ pub proof fn no_bone_is_lost(influences: [Influence]) {
   merging_keeps_bones(listed, listed.size)
   unfold shares(influences)
 }
+
+pub proof fn heaviest_is_a_share(list: [Influence]) {
+  require list.size > 0
+  claim any share in list { identical(share, heaviest(list)) }
+}
