@@ -70,17 +70,15 @@ pub data Packed { size: Size, blocks: Blocks, links: List<Link>, is_scattered: B
 // Lets the caller's core allocate the rows that another will fill. When each core allocates its
 // own, a program that binds many meshes in turn holds on to more memory.
 pub fn Packed.with_room(size: Size) -> Packed {
-  claim result.size == size
-
   var blocks = Blocks {}
   blocks.rest.reserve_exact(size.ceil_div(lanes))
   blocks.weights.reserve_exact(usual_terms * size.ceil_div(lanes))
-  Packed { size, blocks, links: [], is_scattered: false }
+  Packed { size: 0, blocks, links: [], is_scattered: false }
 }
 
 pub fn Packed.fill(edit self, vertices: [WeightedVertex], groups: Groups) {
   proved require groups.is_sound(), groups.stand_for(vertices)
-  claim @size == old @size, @blocks.hold(vertices), name(@blocks.links, @links, @blocks.terms)
+  claim @size == vertices.size, @blocks.hold(vertices), name(@blocks.links, @links, @blocks.terms)
   claim every link in @links { groups.have(link) }
 
   targets = cut_into_blocks(groups.order(), proof_only(groups.group_of))
@@ -105,6 +103,7 @@ pub fn Packed.fill(edit self, vertices: [WeightedVertex], groups: Groups) {
 
   add_weight_rows(targets, starts, terms, groups, edit @blocks.weights)
   add_rest_rows(targets, vertices, edit @blocks.rest)
+  @size = vertices.size
   @is_scattered = 2 * targets.count(is_spread_out) > targets.size
   (@blocks.targets, @blocks.term_starts, @blocks.terms) = (targets, starts, proof_only(terms))
 }

@@ -1,5 +1,7 @@
 // Cuts a mesh into sections, and checks, groups and packs them on several cores.
 
+must not panic
+
 import parallel
 import ./blocks { Packed, lanes }
 import ./groups { Groups, section_size }
@@ -8,6 +10,11 @@ import ./problem { Problem }
 
 pub fn pack_sections(vertices: [WeightedVertex], bone_count: Size) -> List<Packed> fails Problem {
   claim succeeds == every vertex in vertices { mesh.is_valid(vertex, bone_count) }
+  claim if succeeds {
+    result.size == section_count(vertices.size) and every number, section in result {
+      section.holds(section_of(vertices, number), bone_count)
+    }
+  }
 
   size = even_section_size(vertices.size)
   var packed = List.filled_by(vertices.size.ceil_div(size), number => {
@@ -19,6 +26,10 @@ pub fn pack_sections(vertices: [WeightedVertex], bone_count: Size) -> List<Packe
   parallel.each_index(packed.size, number => {
     invariant every k in 0..number {
       (problems[k] is none) == are_valid(vertices, k * size, size, bone_count)
+    }
+
+    invariant every k in 0..number {
+      problems[k] is not none or packed[k].holds(section_of(vertices, k), bone_count)
     }
 
     problems[number] = pack_section(vertices, number * size, size, bone_count, edit packed[number])
@@ -49,7 +60,11 @@ fn pack_section(
   bone_count: Size,
   edit section: Packed,
 ) -> Problem? {
+  require first < vertices.size, 1 <= size <= section_size
   claim (result is none) == are_valid(vertices, first, size, bone_count)
+  claim if result is none {
+    section.holds(vertices[first..min(first + size, vertices.size)], bone_count)
+  }
 
   part = vertices[first..min(first + size, vertices.size)]
   grouped = Groups.of(part, first, bone_count) catch refusal { return refusal }
@@ -60,8 +75,21 @@ fn pack_section(
 // A pose takes as long as its busiest core, so this aims for a multiple of four sections that are
 // all about the same size. It's a whole number of blocks, so that no two share a cache line.
 pub fn even_section_size(vertex_count: Size) -> Size {
+  claim lanes <= result <= section_size, result % lanes == 0
+
   if vertex_count <= section_size { return section_size }
 
   count = vertex_count.ceil_div(section_size).round_up(4)
   vertex_count.ceil_div(count).round_up(lanes)
+}
+
+pub spec fn section_count(vertex_count: Size) -> Int {
+  vertex_count.ceil_div(even_section_size(vertex_count))
+}
+
+// The vertices of the section that has this number.
+pub spec fn section_of(vertices: [WeightedVertex], number: Int) -> [WeightedVertex] {
+  if vertices.size > 1 << 56 or number < 0 { return [] }
+  size = even_section_size(vertices.size)
+  vertices[min(number * size, vertices.size)..min(number * size + size, vertices.size)]
 }

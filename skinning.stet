@@ -2,14 +2,14 @@
 
 pub module
 
-import ./blocks { LinkNumbers, Section }
+import ./blocks { LinkNumbers, Section, is_numbering, keys }
 import ./dual_quat { DualQuat }
 import ./catalog { Link }
 import ./groups
 import ./kernel
 import ./mesh
 import ./problem
-import ./sections { even_section_size, pack_sections }
+import ./sections { even_section_size, pack_sections, section_count, section_of }
 import ./skeleton as skeletons
 
 pub type Problem = problem.Problem
@@ -29,18 +29,41 @@ pub type Skin {
   pub readonly vertex_count: Size,
   links: List<Link>,
   sections: List<Section>,
+
+  // The mesh as the caller gave it. Only claims can read this, and it takes no memory.
+  pub readonly vertices: ProofOnly<List<WeightedVertex>>,
 }
+  claim @vertices.size == @vertex_count, @sections.size == section_count(@vertex_count)
+  claim every vertex in @vertices { mesh.is_valid(vertex, @skeleton.bones.size) }
+  claim every link in @links { link.is_within(@skeleton.bones.size) }
+  claim every number, section in @sections { section.holds(section_of(@vertices, number), @links) }
 
 pub fn Skin.new(take skeleton: Skeleton, vertices: [WeightedVertex]) -> Skin fails Problem {
   spec bone_count = (old skeleton).bones.size
 
   claim succeeds == every vertex in vertices { mesh.is_valid(vertex, bone_count) }
   claim if succeeds { result.vertex_count == vertices.size }
+  claim if succeeds {
+    identical(result.vertices, vertices) and identical(result.skeleton, skeleton)
+  }
 
   packed = pack_sections(vertices, skeleton.bones.size)
   var links = LinkNumbers(), sections = List<Section>()
-  for section in take packed { sections.push(section.into_section(edit links)) }
-  Skin { skeleton, vertex_count: vertices.size, links: links.keys(), sections }
+  for number, section in take packed {
+    invariant is_numbering(links), sections.size == number
+    invariant every link in keys(links) { link.is_within(bone_count) }
+    invariant every done, each in sections { each.holds(section_of(vertices, done), keys(links)) }
+
+    sections.push(section.into_section(edit links))
+  }
+
+  Skin {
+    skeleton,
+    vertex_count: vertices.size,
+    links: links.keys(),
+    sections,
+    vertices: proof_only(vertices),
+  }
 }
 
 // Returns the posed vertices, in their original order. The pose has a transform for each bone,

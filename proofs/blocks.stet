@@ -28,6 +28,21 @@ pub spec fn Blocks.hold(self, vertices: [WeightedVertex]) -> Bool {
     }
 }
 
+pub spec fn Packed.holds(self, vertices: [WeightedVertex], bone_count: Int) -> Bool {
+  @size == vertices.size
+    and @blocks.hold(vertices)
+    and name(@blocks.links, @links, @blocks.terms)
+    and every link in @links { link.is_within(bone_count) }
+}
+
+// `links` has all of the mesh's links, in the order of their numbers.
+pub spec fn Section.holds(self, vertices: [WeightedVertex], links: [Link]) -> Bool {
+  @size == vertices.size
+    and @link_count <= links.size
+    and @blocks.hold(vertices)
+    and name(@blocks.links, links, @blocks.terms)
+}
+
 pub spec fn reach_all(targets: [Targets], size: Int) -> Bool {
   every vertex in 0..size {
     any members in targets {
