@@ -1,16 +1,25 @@
 // The vector code, which blends, normalizes and transforms a block of vertices at a time.
 //
-// Its results equal those of tests/plain.stet exactly, so the two have to do the same operations in
-// the same order.
+// Its results equal those of model.stet and tests/plain.stet exactly, so all three have to do the
+// same operations in the same order.
+
+must not panic
+
+part proofs/kernel
 
 import vectors { Vec3, vec3 }
-import ./blocks { Blocks, Row, Section, Targets, lanes, nearby }
+import ./blocks { Blocks, Row, Section, Targets, lanes, nearby, reach_all }
 import ./dual_quat { DualQuat }
 import ./mesh { Vertex }
+import ./model { Motion }
 
 // `palette` has the pose's dual quaternion for each link, with its sign already settled.
 pub simd fn deform_section(section: Section, palette: [DualQuat], edit out: [Vertex]) {
   require section.link_count <= palette.size, section.size == out.size
+  proved require section.blocks.have_shape(out.size),
+    section.blocks.links.size == section.blocks.terms.size
+  proved require reach_all(section.blocks.targets, out.size)
+  claim every place, vertex in out { is_result(section.blocks, palette, place, vertex) }
 
   blocks = section.blocks
   var end = blocks.term_starts[1]
@@ -18,6 +27,9 @@ pub simd fn deform_section(section: Section, palette: [DualQuat], edit out: [Ver
 
   // A block is stored after the next one is blended, so that its stores needn't wait for it.
   for block in 1..blocks.rest.size {
+    invariant end == blocks.term_starts[block], are_results(moved, blocks, palette, block - 1)
+    invariant are_stored(out, blocks, palette, block - 1)
+
     if section.is_scattered {
       prefetch_targets(blocks.targets[block], out)
     } else {
@@ -27,11 +39,15 @@ pub simd fn deform_section(section: Section, palette: [DualQuat], edit out: [Ver
     start = end
     end = blocks.term_starts[block + 1]
     sum = blend(blocks.weights[start..end], blocks.links[start..end], palette)
+    spec before = out
     scatter(moved, blocks.targets[block - 1], edit out)
+    proof stores_block(before, out, moved, blocks, palette, block - 1)
     moved = transform(sum, blocks.rest[block])
   }
 
+  spec before = out
   scatter(moved, blocks.targets[blocks.targets.size - 1], edit out)
+  proof stores_block(before, out, moved, blocks, palette, blocks.targets.size - 1)
 }
 
 // The processor can't guess where results will go, and a store that misses holds up all the rest.
@@ -48,6 +64,11 @@ inline fn prefetch_run(start: Size, out: [Vertex]) {
 // Returns a row for each part of the vertices' weighted sums. The first four terms are written out,
 // since most blocks have no more, and a loop would add a third to their instructions.
 inline fn blend(weights: [Row], links: [u32], palette: [DualQuat]) -> [Row; 8] {
+  proved require weights.size > 0,
+    links.size == weights.size,
+    every link in links { link < palette.size }
+  claim are_sums(result, weights, links, palette, weights.size)
+
   var sum = [[F32(0); lanes]; 8]
   add_term(edit sum, weights[0], palette[links[0]])
   if weights.size == 1 { return sum }
@@ -56,11 +77,20 @@ inline fn blend(weights: [Row], links: [u32], palette: [DualQuat]) -> [Row; 8] {
   add_term(edit sum, weights[2], palette[links[2]])
   if weights.size == 3 { return sum }
   add_term(edit sum, weights[3], palette[links[3]])
-  for term in 4..weights.size { add_term(edit sum, weights[term], palette[links[term]]) }
+  for term in 4..weights.size {
+    invariant are_sums(sum, weights, links, palette, term)
+
+    add_term(edit sum, weights[term], palette[links[term]])
+  }
+
   sum
 }
 
 inline fn add_term(edit sum: [Row; 8], weights: Row, bone: DualQuat) {
+  claim every k in 0..lanes {
+    identical(motion_in(sum, k), model.plus(motion_in(old sum, k), weights[k], bone.parts))
+  }
+
   for part in 0..8 {
     for k in 0..lanes {
       sum[part][k] = weights[k].mul_add(bone.parts[part], sum[part][k])
@@ -72,8 +102,16 @@ inline fn add_term(edit sum: [Row; 8], weights: Row, bone: DualQuat) {
 // with no square root. That length is at least the heaviest bone's weight, since no other bone
 // points away from that one.
 inline fn transform(sum: [Row; 8], rest: [Row; 6]) -> [Row; 6] {
+  claim every k in 0..lanes {
+    identical(vertex_in(result, k), carried_in(motion_in(sum, k), rest, k))
+  }
+
   var moved = [[F32(0); lanes]; 6]
   for k in 0..lanes {
+    invariant every done in 0..k {
+      identical(vertex_in(moved, done), carried_in(motion_in(sum, done), rest, done))
+    }
+
     (axis, w) = (vec3(sum[0][k], sum[1][k], sum[2][k]), sum[3][k])
     (dual, dual_w) = (vec3(sum[4][k], sum[5][k], sum[6][k]), sum[7][k])
     scale = 2.0 / w.mul_add(w, axis.z.mul_add(axis.z, axis.y.mul_add(axis.y, axis.x * axis.x)))
@@ -111,15 +149,25 @@ inline fn cross_add(a: Vec3<F32>, b: Vec3<F32>, plus: Vec3<F32>) -> Vec3<F32> {
 // Storing the numbers one by one would take longer than computing them. So this interleaves the
 // rows first, and then writes each vertex with two stores.
 inline fn scatter(moved: [Row; 6], targets: Targets, edit out: [Vertex]) {
+  proved require every target in targets { target < out.size }
+  claim is_scattered(out, old out, moved, targets, lanes)
+
   var fours = [F32(0); 4 * lanes], twos = [F32(0); 2 * lanes]
   for k in 0..lanes {
+    invariant every done in 0..k {
+      identical(interleaved(fours, twos, done), vertex_in(moved, done))
+    }
+
     for part in 0..4 { fours[4 * k + part] = moved[part][k] }
     for part in 0..2 { twos[2 * k + part] = moved[4 + part][k] }
   }
 
   for k in 0..lanes {
+    invariant is_scattered(out, old out, moved, targets, k)
+
     edit parts = out[targets[k]].parts
     parts[..4].copy_from(fours[4 * k..4 * k + 4])
     parts[4..].copy_from(twos[2 * k..2 * k + 2])
+    prove identical(out[targets[k]], interleaved(fours, twos, k))
   }
 }

@@ -1,7 +1,156 @@
 // The plain vertex-by-vertex version that the claims compare the package with. It's never built,
 // and calls none of the package's code.
 
-import ./mesh { Influence }
+import vectors { Vec3, vec3 }
+import extra/space { Pose, Quat }
+import ./mesh { Influence, Vertex, WeightedVertex }
+import ./skeleton { Bone, Transform }
+
+// A dual quaternion: the x, y, z and w of the rotation, and then those of the dual part.
+pub type Motion = [F32; 8]
+
+// Whether `moved` is finite and equals the plain result, provided that the vertex is in scale.
+pub spec fn is_right(moved: Vertex, vertex: WeightedVertex, motions: [Motion]) -> Bool {
+  opaque
+  if is_in_scale(vertex, motions) {
+    moved == skinned(vertex, motions) and every part in moved.parts { part.is_finite() }
+  }
+}
+
+// Where the bones' motions take a vertex.
+pub spec fn skinned(vertex: WeightedVertex, motions: [Motion]) -> Vertex {
+  carried(blend(shares(vertex.influences), motions), vertex.position, vertex.normal)
+}
+
+// Whether F32s have room for this vertex's arithmetic. A blend's rotation is never much longer than
+// 1 or shorter than its heaviest share, and its dual part is at most half of how far a bone moves.
+pub spec fn is_in_scale(vertex: WeightedVertex, motions: [Motion]) -> Bool {
+  are_in_scale(motions) and is_normalizable(blend(shares(vertex.influences), motions))
+}
+
+pub spec fn are_in_scale(motions: [Motion]) -> Bool {
+  every motion in motions {
+    every part in motion { part.abs() <= 1e30 }
+  }
+}
+
+pub spec fn is_normalizable(sum: Motion) -> Bool {
+  (every part in 0..4 { sum[part].abs() <= 2.0 and sum[4 + part].abs() <= 1e24 })
+    and squared_length(sum) >= 1e-12
+}
+
+// Each bone's motion from its rest to the pose.
+pub spec fn motions(bones: [Bone], pose: [Transform]) -> [Motion] {
+  require pose.size == bones.size
+
+  range_list(0, bones.size).map(bone => as_motion(moved_by(bones, pose, bone)))
+}
+
+pub spec fn moved_by(bones: [Bone], pose: [Transform], bone: Int) -> Pose<F64> {
+  require pose.size == bones.size, 0 <= bone < bones.size
+
+  rest = place(bones, bones.map(each => each.rest), bone, bones.size)
+  place(bones, pose, bone, bones.size).times(rest.inverse())
+}
+
+// Where the pose puts a bone that's at most `steps` from its root.
+pub spec fn place(bones: [Bone], pose: [Transform], bone: Int, steps: Int) -> Pose<F64> {
+  require pose.size == bones.size, 0 <= bone < bones.size
+
+  if bones[bone].parent is some(parent) and 0 <= parent < bones.size and steps > 0 {
+    return place(bones, pose, parent, steps - 1).times(normalized(pose[bone]))
+  }
+
+  normalized(pose[bone])
+}
+
+pub spec fn normalized(transform: Transform) -> Pose<F64> {
+  opaque
+  q = transform.turn.parts
+  (x, y, z, w) = (F64(q[0]), F64(q[1]), F64(q[2]), F64(q[3]))
+  s = 1.0 / (x * x + y * y + z * z + w * w).sqrt()
+  Pose { turn: Quat { parts: [x * s, y * s, z * s, w * s] }, at: transform.at.to_f64() }
+}
+
+// Of the two signs, this has the one whose first part that isn't zero is positive, starting at w.
+pub spec fn as_motion(pose: Pose<F64>) -> Motion {
+  opaque
+  dual = Quat { parts: [pose.at.x * 0.5, pose.at.y * 0.5, pose.at.z * 0.5, 0.0] }.times(pose.turn)
+  (q, d) = (pose.turn.to_f32().parts, dual.to_f32().parts)
+  leading = if q[3] != 0.0 {
+    q[3]
+  } else if q[0] != 0.0 {
+    q[0]
+  } else if q[1] != 0.0 {
+    q[1]
+  } else {
+    q[2]
+  }
+
+  motion: Motion = [q[0], q[1], q[2], q[3], d[0], d[1], d[2], d[3]]
+  if leading < 0.0 { negated(motion) } else { motion }
+}
+
+pub spec fn negated(m: Motion) -> Motion {
+  [-m[0], -m[1], -m[2], -m[3], -m[4], -m[5], -m[6], -m[7]]
+}
+
+// The sign of `q` that's the short way around from `h`.
+pub spec fn aligned(q: Motion, h: Motion) -> Motion {
+  opaque
+  if q[0] * h[0] + q[1] * h[1] + q[2] * h[2] + q[3] * h[3] < 0.0 { negated(q) } else { q }
+}
+
+pub spec fn blend(shares: [Influence], motions: [Motion]) -> Motion {
+  weighted_sum(shares, motions, heaviest(shares).bone)
+}
+
+pub spec fn weighted_sum(shares: [Influence], motions: [Motion], heaviest: Int) -> Motion {
+  last = shares.last() else return [0.0; 8]
+  motion = aligned(motions.get(last.bone) else [0.0; 8], motions.get(heaviest) else [0.0; 8])
+  plus(weighted_sum(shares[..shares.size - 1], motions, heaviest), last.weight, motion)
+}
+
+pub spec fn plus(sum: Motion, weight: F32, motion: Motion) -> Motion {
+  [
+    weight.mul_add(motion[0], sum[0]),
+    weight.mul_add(motion[1], sum[1]),
+    weight.mul_add(motion[2], sum[2]),
+    weight.mul_add(motion[3], sum[3]),
+    weight.mul_add(motion[4], sum[4]),
+    weight.mul_add(motion[5], sum[5]),
+    weight.mul_add(motion[6], sum[6]),
+    weight.mul_add(motion[7], sum[7]),
+  ]
+}
+
+// With the rotation (r, w) and the dual part (d, e), a point p goes to
+// p + 2 (r x (r x p + w p + d) + w d - e r) / (r . r + w w), and a normal leaves out d and e.
+pub spec fn carried(sum: Motion, p: Vec3<F32>, n: Vec3<F32>) -> Vertex {
+  opaque
+  (r, w, d, e) = (vec3(sum[0], sum[1], sum[2]), sum[3], vec3(sum[4], sum[5], sum[6]), sum[7])
+  s = 2.0 / squared_length(sum)
+  new_p = fused(crossed(r, crossed(r, p, fused(p, w, d)), fused(d, w, -(r * e))), s, p)
+  new_n = fused(crossed(r, crossed(r, n, n * w), Vec3<F32>.zero()), s, n)
+  Vertex { parts: [new_p.x, new_p.y, new_p.z, new_n.x, new_n.y, new_n.z] }
+}
+
+pub spec fn squared_length(q: Motion) -> F32 {
+  q[3].mul_add(q[3], q[2].mul_add(q[2], q[1].mul_add(q[1], q[0] * q[0])))
+}
+
+// a s + b
+pub spec fn fused(a: Vec3<F32>, s: F32, b: Vec3<F32>) -> Vec3<F32> {
+  vec3(a.x.mul_add(s, b.x), a.y.mul_add(s, b.y), a.z.mul_add(s, b.z))
+}
+
+// a x b + c
+pub spec fn crossed(a: Vec3<F32>, b: Vec3<F32>, c: Vec3<F32>) -> Vec3<F32> {
+  x = a.y.mul_add(b.z, (-a.z).mul_add(b.y, c.x))
+  y = a.z.mul_add(b.x, (-a.x).mul_add(b.z, c.y))
+  z = a.x.mul_add(b.y, (-a.y).mul_add(b.x, c.z))
+  vec3(x, y, z)
+}
 
 // A vertex's bones, each once and in rising order, with weights that add up to 1.
 pub spec fn shares(influences: [Influence]) -> [Influence] {

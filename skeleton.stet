@@ -7,6 +7,7 @@ must not panic
 part proofs/skeleton
 
 import extra/space { Pose, Quat }
+import ./model
 import ./problem { Problem, is_in_range }
 
 // Rotates by the quaternion `turn`, and then moves the origin to `at`.
@@ -21,6 +22,12 @@ pub type Skeleton {
   inverse_rest: List<Pose<F64>>,
 }
   claim is_parents_first(@bones, @parents_first), @inverse_rest.size == @bones.size
+  claim every bone, inverse in @inverse_rest {
+    identical(
+      inverse,
+      model.place(@bones, @bones.map(each => each.rest), bone, @bones.size).inverse(),
+    )
+  }
 
 // The bones may be in any order, and may have several roots.
 pub fn Skeleton.new(take bones: List<Bone>) -> Skeleton fails Problem {
@@ -69,6 +76,11 @@ spec fn is_valid_transform(transform: Transform) -> Bool {
 // Returns, for each bone, the transform that carries a point on it from the rest pose to this one.
 pub fn motions(skeleton: Skeleton, pose: [Transform]) -> List<Pose<F64>> fails Problem {
   claim succeeds == is_valid_pose(pose, skeleton.bones.size)
+  claim if succeeds {
+    result.size == pose.size and every bone, motion in result {
+      identical(motion, model.moved_by(skeleton.bones, pose, bone))
+    }
+  }
 
   if pose.size != skeleton.bones.size { fail :wrong_pose_size }
 
@@ -139,19 +151,50 @@ fn place_bones(bones: [Bone], parents_first: [Int], pose: [Transform]) -> List<P
     fails Problem {
   proved require is_parents_first(bones, parents_first), pose.size == bones.size
   claim succeeds == every transform in pose { is_valid_transform(transform) }
-  claim if succeeds { result.size == bones.size }
+  claim if succeeds {
+    result.size == bones.size and every bone, place in result {
+      identical(place, model.place(bones, pose, bone, bones.size))
+    }
+  }
 
-  var places = List.filled_by(pose.size, bone => checked(pose[bone], bone))
-  for bone in parents_first {
+  var places = all_checked(pose)
+  for i, bone in parents_first {
+    invariant places.size == bones.size
+    invariant every j, each in parents_first {
+      identical(
+        places[each],
+        if j < i {
+          model.place(bones, pose, each, bones.size)
+        } else {
+          model.normalized(pose[each])
+        },
+      )
+    }
+
+    proof follows_its_parent(bones, pose, parents_first, i)
     if bones[bone].parent is some(parent) { places[bone] = places[parent].times(places[bone]) }
   }
 
   places
 }
 
+fn all_checked(pose: [Transform]) -> List<Pose<F64>> fails Problem {
+  claim succeeds == every transform in pose { is_valid_transform(transform) }
+  claim if succeeds {
+    result.size == pose.size
+      and every bone, local in result { identical(local, model.normalized(pose[bone])) }
+  }
+
+  var locals = List<Pose<F64>>()
+  locals.reserve_exact(pose.size)
+  for bone, transform in pose { locals.push(checked(transform, bone)) }
+  locals
+}
+
 // Normalizes the rotation, so that a quaternion whose length has drifted can't scale the mesh.
 fn checked(transform: Transform, bone: Int) -> Pose<F64> fails Problem {
   claim succeeds == is_valid_transform(transform)
+  claim if succeeds { identical(result, model.normalized(transform)) }
 
   q = transform.turn.parts
   is_finite = q[0].is_finite() and q[1].is_finite() and q[2].is_finite() and q[3].is_finite()

@@ -8,7 +8,9 @@ import ./catalog { Link }
 import ./groups
 import ./kernel
 import ./mesh
+import ./model { is_right }
 import ./problem
+import ./proofs/agreement { is_palette, section_is_right }
 import ./sections { even_section_size, pack_sections, section_count, section_of }
 import ./skeleton as skeletons
 
@@ -70,7 +72,7 @@ pub fn Skin.new(take skeleton: Skeleton, vertices: [WeightedVertex]) -> Skin fai
 // relative to its parent, which takes the place of the bone's `rest`.
 pub fn Skin.deform(self, pose: [Transform]) -> List<Vertex> fails Problem {
   claim succeeds == skeletons.is_valid_pose(pose, @skeleton.bones.size)
-  claim if succeeds { result.size == @vertex_count }
+  claim if succeeds { @is_deformed(pose, result) }
 
   var out = List<Vertex>()
   @deform_into(pose, edit out)
@@ -81,15 +83,34 @@ pub fn Skin.deform(self, pose: [Transform]) -> List<Vertex> fails Problem {
 // there are many poses. If the pose is refused, `out` is left as it was.
 pub fn Skin.deform_into(self, pose: [Transform], edit out: List<Vertex>) fails Problem {
   claim succeeds == skeletons.is_valid_pose(pose, @skeleton.bones.size)
-  claim if succeeds { out.size == @vertex_count } else { identical(out, old out) }
+  claim if succeeds { @is_deformed(pose, out) } else { identical(out, old out) }
 
   bones = skeletons.motions(@skeleton, pose).map(motion => DualQuat.of(motion))
   palette = @links.map(link => bones[link.bone].aligned_with(bones[link.heaviest]))
+
+  spec motions = model.motions(@skeleton.bones, pose)
+  prove bones.size == motions.size, every i, bone in bones { identical(bone.parts, motions[i]) }
+  prove is_palette(palette, @links, motions)
 
   out.truncate(@vertex_count)
   out.grow_to(@vertex_count, Vertex { parts: [0.0; 6] })
   size = even_section_size(@vertex_count)
   out.parallel_chunks(size, (start, edit part) => {
+    invariant out.size == @vertex_count
+    invariant every i in 0..min(start, out.size) { is_right(out[i], @vertices[i], motions) }
+
+    spec vertices = section_of(@vertices, start / size)
+    prove start / size < @sections.size, identical(vertices, @vertices[start..start + part.size])
+    prove @sections[start / size].holds(vertices, @links)
     kernel.deform_section(@sections[start / size], palette, edit part)
+    proof section_is_right(@sections[start / size], vertices, @links, palette, motions, part)
   })
+}
+
+// Whether `out` has a result for each vertex, in the caller's order. Each is finite and equals the
+// plain version's, wherever F32s have room for the plain version's arithmetic.
+pub spec fn Skin.is_deformed(self, pose: [Transform], out: [Vertex]) -> Bool {
+  out.size == @vertex_count and pose.size == @skeleton.bones.size and every i, vertex in @vertices {
+    is_right(out[i], vertex, model.motions(@skeleton.bones, pose))
+  }
 }

@@ -56,3 +56,28 @@ proof fn rootless(bones: [Bone], is_reached: [Bool], bone: Int, steps: Int) {
 
   claim not has_root(bones, bone, steps)
 }
+
+proof fn spare_steps_change_nothing(bones: [Bone], pose: [Transform], bone: Int, steps: Int) {
+  require pose.size == bones.size, 0 <= bone < bones.size, has_root(bones, bone, steps)
+  claim identical(model.place(bones, pose, bone, steps + 1), model.place(bones, pose, bone, steps))
+
+  if bones[bone].parent is some(parent) {
+    spare_steps_change_nothing(bones, pose, parent, steps - 1)
+  }
+}
+
+proof fn follows_its_parent(bones: [Bone], pose: [Transform], order: [Int], i: Int) {
+  require pose.size == bones.size, is_parents_first(bones, order), 0 <= i < order.size
+  claim if bones[order[i]].parent is some(parent) {
+    identical(
+      model.place(bones, pose, order[i], bones.size),
+      model.place(bones, pose, parent, bones.size).times(model.normalized(pose[order[i]])),
+    )
+  }
+
+  pigeonhole_in_range(order, bone => bone, 0, bones.size)
+  rooted(bones, order, i, bones.size)
+  if bones[order[i]].parent is some(parent) {
+    spare_steps_change_nothing(bones, pose, parent, bones.size - 1)
+  }
+}

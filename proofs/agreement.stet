@@ -1,0 +1,328 @@
+// Why a lane's result is the model's.
+//
+// A lane adds a term with a weight of 0 for each link that isn't its own. That can change the sign
+// of a zero, so the two sums are equal, but may not have the same bits.
+
+import vectors { Vec3, vec3 }
+import ../blocks { Row, Section, is_column, lanes }
+import ../catalog { Link }
+import ../dual_quat { DualQuat }
+import ../groups { is_rising, links_are_sound, links_of_shares, weights_of }
+import ../kernel { is_result, result_in, sum_in }
+import ../mesh { Influence, Vertex, WeightedVertex }
+import ../model {
+  Motion, are_in_scale, carried, crossed, fused, is_normalizable, is_right, plus, squared_length,
+  weighted_sum,
+}
+import ./shares as share_proofs { are_shares }
+
+// Whether the palette has the model's motion for each link.
+pub spec fn is_palette(palette: [DualQuat], links: [Link], motions: [Motion]) -> Bool {
+  palette.size == links.size and every i, link in links {
+    link.is_within(motions.size)
+      and identical(palette[i].parts, model.aligned(motions[link.bone], motions[link.heaviest]))
+  }
+}
+
+spec fn is_small(motion: Motion) -> Bool {
+  every part in motion { part.abs() <= 1e30 }
+}
+
+spec fn are_equal(a: Motion, b: Motion) -> Bool {
+  every i in 0..8 { a[i] == b[i] and a[i].is_finite() }
+}
+
+proof fn aligning_keeps_size(q: Motion, h: Motion) {
+  require is_small(q)
+  claim is_small(model.aligned(q, h))
+
+  unfold model.aligned(q, h)
+}
+
+proof fn adding_nothing(sum: F32, weight: F32, part: F32) {
+  require sum.is_finite(), weight == 0.0, part.abs() <= 1e30
+  claim weight.mul_add(part, sum) == sum
+}
+
+proof fn adding_alike(a: F32, b: F32, weight: F32, part: F32) {
+  require a == b, a.is_finite(), 0.0 <= weight <= 1.0, part.abs() <= 1e30
+  claim weight.mul_add(part, a).is_finite(), weight.mul_add(part, a) == weight.mul_add(part, b)
+
+  cases a == 0.0
+}
+
+proof fn padding_adds_nothing(a: Motion, b: Motion, weight: F32, motion: Motion) {
+  require are_equal(a, b), weight == 0.0, is_small(motion)
+  claim are_equal(plus(a, weight, motion), b)
+
+  prove every i in 0..8 { weight.mul_add(motion[i], a[i]) == a[i] } by {
+    adding_nothing(a[i], weight, motion[i])
+  }
+}
+
+proof fn a_share_adds_alike(a: Motion, b: Motion, weight: F32, motion: Motion) {
+  require are_equal(a, b), 0.0 <= weight <= 1.0, is_small(motion)
+  claim are_equal(plus(a, weight, motion), plus(b, weight, motion))
+
+  prove every i in 0..8 {
+    weight.mul_add(motion[i], a[i]).is_finite()
+      and weight.mul_add(motion[i], a[i]) == weight.mul_add(motion[i], b[i])
+  } by {
+    adding_alike(a[i], b[i], weight, motion[i])
+  }
+}
+
+// The first `own` of the links are the ones that are among the first `count` terms.
+spec fn are_level(terms: [Link], count: Int, links: [Link], own: Int) -> Bool {
+  0 <= count <= terms.size and 0 <= own <= links.size and every i, link in links {
+    (i < own) == any t in 0..count { terms[t] == link }
+  }
+}
+
+proof fn level_before(terms: [Link], count: Int, links: [Link], own: Int) {
+  require is_rising(terms), is_rising(links), are_level(terms, count, links, own), count > 0
+  claim if links.has(terms[count - 1]) {
+    own > 0 and links[own - 1] == terms[count - 1] and are_level(terms, count - 1, links, own - 1)
+  } else {
+    are_level(terms, count - 1, links, own)
+  }
+}
+
+proof fn sums_agree(
+  rows: [Row],
+  numbers: [u32],
+  palette: [DualQuat],
+  lane: Int,
+  terms: [Link],
+  count: Int,
+  shares: [Influence],
+  own: Int,
+  motions: [Motion],
+) {
+  spec links = links_of_shares(shares)
+
+  require 0 <= lane < lanes, are_shares(shares), are_in_scale(motions)
+  require is_rising(terms), is_rising(links), are_level(terms, count, links, own)
+  require is_column(rows, lane, terms, links, weights_of(shares))
+  require numbers.size == terms.size,
+    every t, number in numbers {
+      number < palette.size
+        and terms[t].is_within(motions.size)
+        and identical(
+          palette[number].parts,
+          model.aligned(motions[terms[t].bone], motions[terms[t].heaviest]),
+        )
+    }
+
+  decreases count
+
+  claim are_equal(
+    sum_in(rows, numbers, palette, count, lane),
+    weighted_sum(shares[..own], motions, model.heaviest(shares).bone),
+  )
+
+  if count == 0 {
+    prove own == 0 by {
+      if own > 0 {
+        prove not any t in 0..count { terms[t] == links[0] }
+      }
+    }
+
+    return
+  }
+
+  (term, weight, motion) =
+    (terms[count - 1], rows[count - 1][lane], palette[numbers[count - 1]].parts)
+  so_far = sum_in(rows, numbers, palette, count - 1, lane)
+  heaviest = model.heaviest(shares).bone
+  level_before(terms, count, links, own)
+  aligning_keeps_size(motions[term.bone], motions[term.heaviest])
+  if links.has(term) {
+    sums_agree(rows, numbers, palette, lane, terms, count - 1, shares, own - 1, motions)
+    prove identical(weight, shares[own - 1].weight)
+    plain = weighted_sum(shares[..own - 1], motions, heaviest)
+    prove identical(weighted_sum(shares[..own], motions, heaviest), plus(plain, weight, motion))
+    a_share_adds_alike(so_far, plain, weight, motion)
+  } else {
+    sums_agree(rows, numbers, palette, lane, terms, count - 1, shares, own, motions)
+    padding_adds_nothing(so_far, weighted_sum(shares[..own], motions, heaviest), weight, motion)
+  }
+}
+
+spec fn is_within(v: Vec3<F32>, limit: F32) -> Bool {
+  v.x.abs() <= limit and v.y.abs() <= limit and v.z.abs() <= limit
+}
+
+// Equal numbers give equal results, where one factor is small enough that nothing overflows.
+proof fn scales_alike(a: F32, other_a: F32, b: F32, other_b: F32, c: F32, other_c: F32) {
+  require a == other_a, b == other_b, c == other_c, a.abs() <= 2.0, b.abs() <= 1e30, c.abs() <= 1e31
+  claim a.mul_add(b, c) == other_a.mul_add(other_b, other_c)
+  claim b.mul_add(a, c) == other_b.mul_add(other_a, other_c)
+  claim b * a == other_b * other_a
+
+  cases a == 0.0, b == 0.0, c == 0.0
+}
+
+proof fn lengths_agree(a: Motion, b: Motion) {
+  require are_equal(a, b), is_normalizable(b)
+  claim identical(squared_length(a), squared_length(b))
+
+  (one, other_one) = (a[0] * a[0], b[0] * b[0])
+  (two, other_two) = (a[1].mul_add(a[1], one), b[1].mul_add(b[1], other_one))
+  (three, other_three) = (a[2].mul_add(a[2], two), b[2].mul_add(b[2], other_two))
+  scales_alike(b[0], a[0], b[0], a[0], 0.0, 0.0)
+  scales_alike(b[1], a[1], b[1], a[1], other_one, one)
+  scales_alike(b[2], a[2], b[2], a[2], other_two, two)
+  scales_alike(b[3], a[3], b[3], a[3], other_three, three)
+}
+
+type V = Vec3<F32>
+
+proof fn fuses_alike(a: V, other_a: V, s: F32, other_s: F32, b: V, other_b: V) {
+  require a == other_a,
+    s == other_s,
+    b == other_b,
+    is_within(a, 1e30),
+    s.abs() <= 2.0,
+    is_within(b, 1e30)
+  claim fused(a, s, b) == fused(other_a, other_s, other_b), a * s == other_a * other_s
+
+  scales_alike(s, other_s, a.x, other_a.x, b.x, other_b.x)
+  scales_alike(s, other_s, a.y, other_a.y, b.y, other_b.y)
+  scales_alike(s, other_s, a.z, other_a.z, b.z, other_b.z)
+}
+
+proof fn crosses_alike(a: V, other_a: V, b: V, other_b: V, c: V, other_c: V) {
+  require a == other_a,
+    b == other_b,
+    c == other_c,
+    is_within(a, 2.0),
+    is_within(b, 1e30),
+    is_within(c, 1e30)
+  claim crossed(a, b, c) == crossed(other_a, other_b, other_c)
+
+  scales_alike(-a.z, -other_a.z, b.y, other_b.y, c.x, other_c.x)
+  scales_alike(-a.x, -other_a.x, b.z, other_b.z, c.y, other_c.y)
+  scales_alike(-a.y, -other_a.y, b.x, other_b.x, c.z, other_c.z)
+  x = ((-a.z).mul_add(b.y, c.x), (-other_a.z).mul_add(other_b.y, other_c.x))
+  y = ((-a.x).mul_add(b.z, c.y), (-other_a.x).mul_add(other_b.z, other_c.y))
+  z = ((-a.y).mul_add(b.x, c.z), (-other_a.y).mul_add(other_b.x, other_c.z))
+  scales_alike(a.y, other_a.y, b.z, other_b.z, x.0, x.1)
+  scales_alike(a.z, other_a.z, b.x, other_b.x, y.0, y.1)
+  scales_alike(a.x, other_a.x, b.y, other_b.y, z.0, z.1)
+}
+
+proof fn shifts_alike(shift: V, other_shift: V, s: F32, p: V) {
+  require shift == other_shift, is_within(shift, 1e26), s.abs() <= 3e12, is_within(p, 1e18)
+  claim fused(shift, s, p) == fused(other_shift, s, p), is_within(fused(shift, s, p), 3.1e38)
+
+  prove shift.x.mul_add(s, p.x) == other_shift.x.mul_add(s, p.x) by { cases shift.x == 0.0 }
+  prove shift.y.mul_add(s, p.y) == other_shift.y.mul_add(s, p.y) by { cases shift.y == 0.0 }
+  prove shift.z.mul_add(s, p.z) == other_shift.z.mul_add(s, p.z) by { cases shift.z == 0.0 }
+}
+
+// Nothing overflows on the way, so equal sums give equal results.
+proof fn carries_alike(a: Motion, b: Motion, p: Vec3<F32>, n: Vec3<F32>) {
+  require are_equal(a, b), is_normalizable(b), is_within(p, 1e18), is_within(n, 1e18)
+  claim carried(a, p, n) == carried(b, p, n),
+    every part in carried(a, p, n).parts { part.is_finite() }
+
+  (r, w, d, e) = (vec3(b[0], b[1], b[2]), b[3], vec3(b[4], b[5], b[6]), b[7])
+  (r2, w2, d2, e2) = (vec3(a[0], a[1], a[2]), a[3], vec3(a[4], a[5], a[6]), a[7])
+  prove r == r2, w == w2, d == d2, e == e2
+  prove is_within(r, 2.0), w.abs() <= 2.0, is_within(d, 1e24), e.abs() <= 1e24
+  lengths_agree(a, b)
+  s = 2.0 / squared_length(b)
+  prove s.abs() <= 3e12
+
+  fuses_alike(p, p, w, w2, d, d2)
+  prove is_within(fused(p, w, d), 2e24)
+  crosses_alike(r, r2, p, p, fused(p, w, d), fused(p, w2, d2))
+  (lever, lever2) = (crossed(r, p, fused(p, w, d)), crossed(r2, p, fused(p, w2, d2)))
+  prove is_within(lever, 3e24)
+  prove -(r * e) == -(r2 * e2) by {
+    scales_alike(r.x, r2.x, e, e2, 0.0, 0.0)
+    scales_alike(r.y, r2.y, e, e2, 0.0, 0.0)
+    scales_alike(r.z, r2.z, e, e2, 0.0, 0.0)
+  }
+
+  prove is_within(-(r * e), 3e24)
+  fuses_alike(d, d2, w, w2, -(r * e), -(r2 * e2))
+  (slide, slide2) = (fused(d, w, -(r * e)), fused(d2, w2, -(r2 * e2)))
+  prove is_within(slide, 6e24)
+  crosses_alike(r, r2, lever, lever2, slide, slide2)
+  shifts_alike(crossed(r, lever, slide), crossed(r2, lever2, slide2), s, p)
+
+  zero = V.zero()
+  fuses_alike(n, n, w, w2, zero, zero)
+  prove is_within(n * w, 3e18)
+  crosses_alike(r, r2, n, n, n * w, n * w2)
+  (arm, arm2) = (crossed(r, n, n * w), crossed(r2, n, n * w2))
+  prove is_within(arm, 1e19)
+  crosses_alike(r, r2, arm, arm2, zero, zero)
+  shifts_alike(crossed(r, arm, zero), crossed(r2, arm2, zero), s, n)
+
+  unfold carried(a, p, n)
+  unfold carried(b, p, n)
+}
+
+proof fn lane_is_right(
+  section: Section,
+  vertices: [WeightedVertex],
+  links: [Link],
+  palette: [DualQuat],
+  motions: [Motion],
+  block: Int,
+  lane: Int,
+) {
+  require section.holds(vertices, links), is_palette(palette, links, motions)
+  require every vertex in vertices { mesh.is_valid(vertex, motions.size) }
+  require 0 <= block < section.blocks.targets.size, 0 <= lane < lanes
+
+  spec vertex = vertices[section.blocks.targets[block][lane]]
+  claim is_right(result_in(section.blocks, palette, block, lane), vertex, motions)
+
+  blocks = section.blocks
+  unfold is_right(result_in(blocks, palette, block, lane), vertex, motions)
+  if model.is_in_scale(vertex, motions) {
+    (start, end) = (blocks.term_starts[block], blocks.term_starts[block + 1])
+    (rows, numbers, terms) =
+      (blocks.weights[start..end], blocks.links[start..end], blocks.terms[start..end])
+    shares = model.shares(vertex.influences)
+    links_are_sound(vertex, motions.size)
+    sums_agree(rows, numbers, palette, lane, terms, end - start, shares, shares.size, motions)
+    sum = sum_in(rows, numbers, palette, end - start, lane)
+    prove identical(
+      result_in(blocks, palette, block, lane),
+      carried(sum, vertex.position, vertex.normal),
+    ) by {
+      unfold result_in(blocks, palette, block, lane)
+    }
+
+    carries_alike(sum, model.blend(shares, motions), vertex.position, vertex.normal)
+  }
+}
+
+pub proof fn section_is_right(
+  section: Section,
+  vertices: [WeightedVertex],
+  links: [Link],
+  palette: [DualQuat],
+  motions: [Motion],
+  out: [Vertex],
+) {
+  require section.holds(vertices, links),
+    is_palette(palette, links, motions),
+    out.size == vertices.size
+  require every vertex in vertices { mesh.is_valid(vertex, motions.size) }
+  require every place, vertex in out { is_result(section.blocks, palette, place, vertex) }
+  claim every place, moved in out { is_right(moved, vertices[place], motions) }
+
+  prove every block, targets in section.blocks.targets {
+    every lane in 0..lanes {
+      is_right(result_in(section.blocks, palette, block, lane), vertices[targets[lane]], motions)
+    }
+  } by {
+    lane_is_right(section, vertices, links, palette, motions, block, lane)
+  }
+}
