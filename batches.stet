@@ -1,8 +1,6 @@
 // Does what `mesh.standardize` and `mesh.heaviest` do, for 16 vertices at a time and with no
 // branches. It handles the usual vertex, which lists up to four bones and none of them twice.
 
-must not panic
-
 part proofs/batches
 
 import ./mesh { Influence, WeightedVertex }

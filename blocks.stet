@@ -8,8 +8,6 @@
 // The blocks are put in the order of the places that they write to. Neighbors in the output are
 // then often written while their cache line is still at hand, though their groups differ.
 
-must not panic
-
 part proofs/blocks
 
 import vectors { Vec3, vec3 }

@@ -1,7 +1,5 @@
 // Numbers a section's groups, each of which is the vertices that have the same list of links.
 
-must not panic
-
 import ./batches { Batch, Lane, bones_in }
 import ./mesh { Influence }
 

@@ -1,7 +1,5 @@
 // Rigid motions as unit dual quaternions, which can be blended by a weighted sum.
 
-must not panic
-
 import extra/space { Pose, Quat }
 import ./model
 

@@ -2,8 +2,6 @@
 //
 // Nothing here allocates for each vertex or each group, since that would take most of the time.
 
-must not panic
-
 part proofs/groups
 
 import ./batches { Batch, batch_size, gets_its_shares, slot_count }

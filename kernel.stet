@@ -3,8 +3,6 @@
 // Its results equal those of model.stet and tests/plain.stet exactly, so all three have to do the
 // same operations in the same order.
 
-must not panic
-
 part proofs/kernel
 
 import vectors { Vec3, vec3 }

@@ -1,7 +1,5 @@
 // Cuts a mesh into sections, and checks, groups and packs them on several cores.
 
-must not panic
-
 import parallel
 import ./blocks { Packed, lanes }
 import ./groups { Groups, section_size }

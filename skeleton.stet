@@ -2,8 +2,6 @@
 //
 // There are few bones, so this is done in F64, where a long chain doesn't pile up rounding errors.
 
-must not panic
-
 part proofs/skeleton
 
 import extra/space { Pose, Quat }
@@ -31,6 +29,8 @@ pub type Skeleton {
 
 // The bones may be in any order, and may have several roots.
 pub fn Skeleton.new(take bones: List<Bone>) -> Skeleton fails Problem {
+  claim never panics
+  claim terminates
   claim succeeds == is_valid_skeleton(bones)
   claim if succeeds { identical(result.bones, bones) }
 

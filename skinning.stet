@@ -2,6 +2,8 @@
 
 pub module
 
+must not panic
+
 import ./blocks { LinkNumbers, Section, is_numbering, keys }
 import ./dual_quat { DualQuat }
 import ./catalog { Link }
@@ -43,6 +45,8 @@ pub type Skin {
 pub fn Skin.new(take skeleton: Skeleton, vertices: [WeightedVertex]) -> Skin fails Problem {
   spec bone_count = (old skeleton).bones.size
 
+  claim never panics
+  claim terminates
   claim succeeds == every vertex in vertices { mesh.is_valid(vertex, bone_count) }
   claim if succeeds { result.vertex_count == vertices.size }
   claim if succeeds {
@@ -71,6 +75,8 @@ pub fn Skin.new(take skeleton: Skeleton, vertices: [WeightedVertex]) -> Skin fai
 // Returns the posed vertices, in their original order. The pose has a transform for each bone,
 // relative to its parent, which takes the place of the bone's `rest`.
 pub fn Skin.deform(self, pose: [Transform]) -> List<Vertex> fails Problem {
+  claim never panics
+  claim terminates
   claim succeeds == skeletons.is_valid_pose(pose, @skeleton.bones.size)
   claim if succeeds { @is_deformed(pose, result) }
 
@@ -82,6 +88,8 @@ pub fn Skin.deform(self, pose: [Transform]) -> List<Vertex> fails Problem {
 // Like `deform`, but reuses the memory of `out`, whose contents it replaces. That's faster when
 // there are many poses. If the pose is refused, `out` is left as it was.
 pub fn Skin.deform_into(self, pose: [Transform], edit out: List<Vertex>) fails Problem {
+  claim never panics
+  claim terminates
   claim succeeds == skeletons.is_valid_pose(pose, @skeleton.bones.size)
   claim if succeeds { @is_deformed(pose, out) } else { identical(out, old out) }
 
