@@ -31,6 +31,7 @@ fn main() {
     compare("a vertex with {count} bones", Scene.with_many_bones(1, count))
   }
 
+  check_refusal()
   Console.print("results equal")
 }
 
@@ -41,4 +42,22 @@ fn compare(title: Str, scene: Scene) {
 
   is_finite = actual.all(vertex => vertex.parts.all(part => part.is_finite()))
   if not is_finite or actual != scene.deformed_plainly() { fail Disagreement { title } }
+}
+
+// Of several bad vertices, the first is named, whichever core finds its own first.
+fn check_refusal() {
+  var scene = Scene.with_size(1, 50_000)
+  for first in reverse 0..scene.vertices.size by 997 {
+    scene.vertices[first].influences.clear()
+    named: Int? = {
+      _ = scene.deformed()
+      none
+    } catch :unweighted(vertex) {
+      vertex
+    }
+
+    if named != first {
+      fail Disagreement { title: "a mesh whose first bad vertex is {first}" }
+    }
+  }
 }
