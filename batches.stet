@@ -44,7 +44,6 @@ pub inline fn Batch.put(edit self, lane: Lane, vertex: WeightedVertex) {
   claim every other in 0..batch_size { other == lane or @has_same(old self, other) }
 
   for slot, influence in vertex.influences {
-    invariant every other in 0..batch_size { other == lane or @has_same(old self, other) }
     invariant every later in min(slot, slot_count)..slot_count {
       @bones[later][lane] == no_bone and @weights[later][lane] == 0.0
     }
@@ -85,11 +84,8 @@ pub simd fn Batch.standardize(edit self) {
 
   prove every k in 0..batch_size { @is_standardized_from(old self, k) } by {
     sorted = column(bones, weights, k)
-    prove identical(total_of(weights, k, slot_count), sum_of(sorted)) by {
-      unfold total_of(weights, k, slot_count) 5
-    }
+    prove identical(total_of(weights, k, slot_count), sum_of(sorted))
 
-    prove identical(sorted, network(cleared((old self).slots(k))))
     if @is_usual(k) {
       lane_is_standardized((old self).slots(k), sorted, @slots(k), @heaviest[k])
     }
@@ -174,13 +170,6 @@ inline fn heaviest_bones(bones: Bones, shares: Weights) -> [u32; batch_size] {
 
   var heaviest = bones[0], most = [F32(0); batch_size]
   for slot in 0..slot_count {
-    invariant every k in 0..batch_size {
-      identical(
-        Influence { bone: heaviest[k], weight: most[k] },
-        best_of(column(bones, shares, k), slot),
-      )
-    }
-
     for k in 0..batch_size {
       share = shares[slot][k]
       heaviest[k] = if share > most[k] { bones[slot][k] } else { heaviest[k] }
@@ -214,9 +203,6 @@ pub fn Batch.get(self, lane: Lane, edit shares: List<Influence>) {
 
   shares.clear()
   for slot in 0..slot_count {
-    invariant identical(shares, @slots(lane)[..slot]),
-      every done in 0..slot { @bones[done][lane] != no_bone }
-
     if @bones[slot][lane] == no_bone { break }
     shares.push(Influence { bone: @bones[slot][lane], weight: @weights[slot][lane] })
   }

@@ -84,15 +84,12 @@ pub fn Packed.fill(edit self, vertices: [WeightedVertex], groups: Groups) {
   var terms = List<Link>(), spare = List<Link>(), starts = List.filled(targets.size + 1, Size(0))
   for block, members in targets {
     invariant starts.size == targets.size + 1, starts[block] == terms.size
-    invariant are_terms(terms, starts, targets, groups, block)
-    invariant every link in terms { groups.have(link) }
 
-    spec (before, starts_before) = (terms, starts)
+    // Each block so far has the links of all its members.
+    invariant are_terms(terms, starts, targets, groups, block)
+
     add_terms(members, groups, edit terms, edit spare)
     starts[block + 1] = terms.size
-    prove every done in 0..block {
-      terms[starts[done]..starts[done + 1]] == before[starts_before[done]..starts_before[done + 1]]
-    }
   }
 
   var numbers = LinkNumbers()
@@ -117,14 +114,7 @@ pub fn Packed.into_section(take self, edit numbers: LinkNumbers) -> Section {
   claim name(result.blocks.links, keys(numbers), @blocks.terms)
 
   renumbered = numbers_of(@links, edit numbers)
-  spec local = @blocks.links
-  for term, edit link in @blocks.links {
-    invariant every t in 0..local.size {
-      @blocks.links[t] == if t < term { renumbered[local[t]] } else { local[t] }
-    }
-
-    link = renumbered[link]
-  }
+  for edit link in @blocks.links { link = renumbered[link] }
 
   Section {
     size: @size,
@@ -140,12 +130,7 @@ fn numbers_of(links: [Link], edit numbers: LinkNumbers) -> List<u32> {
   claim name(result, keys(numbers), links)
 
   var named = List.filled(links.size, u32(0))
-  for i, link in links {
-    invariant is_numbering(numbers), has_gained(keys(numbers), keys(old numbers), links)
-    invariant named.size == links.size, name(named[..i], keys(numbers), links[..i])
-
-    named[i] = number_of(link, edit numbers)
-  }
+  for i, link in links { named[i] = number_of(link, edit numbers) }
 
   named
 }
@@ -166,8 +151,6 @@ fn cut_into_blocks(order: [u16], group_of: ProofOnly<List<u16>>) -> List<Targets
 
   var blocks = List.filled(order.size.ceil_div(lanes), [u16(0); lanes])
   for block, edit targets in blocks {
-    invariant every done in 0..block { is_cut(blocks[done], order, done) }
-
     // Spare lanes repeat the last vertex, and just write its result again.
     for lane in 0..lanes {
       targets[lane] = order[min(block * lanes + lane, order.size - 1)]
@@ -177,7 +160,6 @@ fn cut_into_blocks(order: [u16], group_of: ProofOnly<List<u16>>) -> List<Targets
   spec unsorted = blocks
   proof cuts_are_runs(unsorted, order, group_of)
   blocks.sort_by_int(targets => targets.sum(target => Int(target)))
-  proof permutation_has_same_items(blocks, unsorted)
   blocks
 }
 
@@ -215,16 +197,8 @@ fn merge(old_links: [Link], new_links: [Link], edit both: List<Link>) {
   both.clear()
   var at = 0
   for i, link in new_links {
-    invariant 0 <= at <= old_links.size, is_merged(both, old_links, at, new_links, i)
-    invariant every done in 0..i {
-      both.has(new_links[done]) or (at < old_links.size and old_links[at] == new_links[done])
-    }
-
     while at < old_links.size and old_links[at].is_before(link) {
       invariant 0 <= at <= old_links.size, is_merged(both, old_links, at, new_links, i)
-      invariant every done in 0..i {
-        both.has(new_links[done]) or (at < old_links.size and old_links[at] == new_links[done])
-      }
 
       both.push(old_links[at])
       at += 1
@@ -263,15 +237,10 @@ fn add_weight_rows(
     }
 
     (start, end) = (starts[block], starts[block + 1])
-    spec before = rows
     if is_one_group(members, groups) {
       fill_rows(members, groups, proof_only(terms[start..end]), edit rows[start..end])
     } else {
       fill_mixed_rows(members, groups, terms[start..end], edit rows[start..end])
-    }
-
-    prove every done in 0..block {
-      identical(rows[starts[done]..starts[done + 1]], before[starts[done]..starts[done + 1]])
     }
   }
 }
@@ -298,10 +267,6 @@ inline fn fill_rows(
   claim are_rows(rows, terms, members, groups)
 
   for term, edit row in rows {
-    invariant every done in 0..term {
-      every lane, vertex in members { identical(rows[done][lane], groups.weights_at(vertex)[done]) }
-    }
-
     for lane, vertex in members { row[lane] = groups.weight(vertex, term) }
   }
 }
@@ -312,28 +277,19 @@ fn fill_mixed_rows(members: Targets, groups: Groups, terms: [Link], edit rows: [
   claim are_rows(rows, terms, members, groups)
 
   for lane, vertex in members {
-    invariant every done in 0..lane {
-      is_column(rows, done, terms, groups.links_at(members[done]), groups.weights_at(members[done]))
-    }
-
     invariant every row in rows {
       every later in lane..lanes { row[later] == 0.0 }
     }
 
-    spec before = rows
     links = groups.links_of(vertex)
     var term = 0
     for i, link in links {
       invariant 0 <= term <= terms.size,
         i == links.size or every t in 0..term { terms[t].is_before(links[i]) }
-      invariant every t in 0..rows.size {
-        every other in 0..lanes { other == lane or identical(rows[t][other], before[t][other]) }
-      }
 
       invariant is_column(rows, lane, terms, links[..i], groups.weights_at(vertex)[..i])
 
       while terms[term] != link {
-        invariant 0 <= term < terms.size, every t in 0..term { terms[t].is_before(link) }
         decreases terms.size - term
 
         term += 1
@@ -358,13 +314,7 @@ fn add_rest_rows(targets: [Targets], vertices: [WeightedVertex], edit rest: List
   rest.clear()
   rest.grow_to(targets.size, [[F32(0); lanes]; 6])
   for block, edit rows in rest {
-    invariant every done in 0..block {
-      every lane, index in targets[done] { is_at_rest(rest[done], lane, vertices[index]) }
-    }
-
     for lane, index in targets[block] {
-      invariant every done in 0..lane { is_at_rest(rows, done, vertices[targets[block][done]]) }
-
       (p, n) = (vertices[index].position, vertices[index].normal)
       (rows[0][lane], rows[1][lane], rows[2][lane]) = (p.x, p.y, p.z)
       (rows[3][lane], rows[4][lane], rows[5][lane]) = (n.x, n.y, n.z)

@@ -116,7 +116,6 @@ pub fn Catalog.find_or_add(edit self, heaviest: Int, shares: [Influence]) -> u16
 
   home = Int(hash >> 48) & (@slots.size - 1)
   for probe in home..home + @slots.size {
-    invariant identical(self, old self)
     invariant every slot, group in @slots {
       group != empty_slot or (if slot >= home { slot } else { slot + @slots.size }) >= probe
     }

@@ -35,15 +35,8 @@ fn DualQuat.negated_if(self, is_negated: Bool) -> DualQuat {
   claim identical(result.parts, if is_negated { model.negated(@parts) } else { @parts })
 
   sign = signs[Int(is_negated)]
-  prove identical(sign, if is_negated { -1.0 } else { 1.0 })
   var parts = @parts
-  for i, edit part in parts {
-    invariant every k in 0..8 {
-      identical(parts[k], if k < i { @parts[k] * sign } else { @parts[k] })
-    }
-
-    part *= sign
-  }
+  for edit part in parts { part *= sign }
 
   prove every k in 0..8 {
     identical(parts[k], if is_negated { -@parts[k] } else { @parts[k] })

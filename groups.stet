@@ -46,8 +46,8 @@ pub fn Groups.of(vertices: [WeightedVertex], first: Size, bone_count: Size) -> G
 
   var groups = Groups.with_room(vertices.size), shares = List<Influence>()
   for start in 0..vertices.size by batch_size {
+    // Each vertex of the earlier batches has its group and its weights.
     invariant groups.hold(vertices, min(start, vertices.size))
-    invariant every i in 0..min(start, vertices.size) { mesh.is_valid(vertices[i], bone_count) }
 
     end = min(start + batch_size, vertices.size)
     var batch = Batch()
@@ -77,7 +77,6 @@ pub fn Groups.of(vertices: [WeightedVertex], first: Size, bone_count: Size) -> G
     }
 
     groups.add(vertices, start, end, batch, edit shares)
-    prove groups.hold(vertices, end)
   }
 
   proof are_finished(groups, vertices, bone_count)
@@ -117,8 +116,6 @@ fn Groups.add(
     invariant @hold(vertices, index)
 
     lane = index - start
-    spec before = self
-    proof no_bone_is_lost(vertices[index].influences)
     if batch.is_usual(lane) {
       @group_of[index] = @catalog.group_of_usual(batch, lane, edit shares)
       @weight_starts[index] = slot_count * index
@@ -137,9 +134,7 @@ fn Groups.add(
     }
 
     prove @has_shares(index, model.shares(vertices[index].influences))
-    prove every i in 0..index { @has_shares(i, model.shares(vertices[i].influences)) } by {
-      prove before.has_shares(i, model.shares(vertices[i].influences))
-    }
+    prove every i in 0..index { @has_shares(i, model.shares(vertices[i].influences)) }
   }
 }
 
@@ -181,7 +176,6 @@ fn order_by_group(group_of: [u16], sorted: [u16]) -> List<u16> {
   // This holds each group's size at first, and then where its next vertex goes.
   var next = List.filled(sorted.size, 0), end = 0
   for vertex, group in group_of {
-    invariant next.size == sorted.size
     invariant every other in 0..next.size { next[other] == members(group_of[..vertex], other) }
 
     next[group] += 1
@@ -193,11 +187,11 @@ fn order_by_group(group_of: [u16], sorted: [u16]) -> List<u16> {
       next[sorted[later]] == members(group_of, sorted[later])
     }
 
+    // A group's run starts after the members of all the groups before it.
     invariant every done in 0..i {
       next[sorted[done]] == members_of_any(group_of, sorted[..done])
     }
 
-    proof one_more_group(group_of, sorted, i)
     (next[group], end) = (end, end + next[group])
   }
 
@@ -206,7 +200,6 @@ fn order_by_group(group_of: [u16], sorted: [u16]) -> List<u16> {
 
   var order = List.filled(group_of.size, u16(0))
   for vertex, group in group_of {
-    invariant next.size == sorted.size, order.size == group_of.size
     invariant every other in 0..next.size {
       next[other] == starts[other] + members(group_of[..vertex], other)
     }
@@ -225,7 +218,6 @@ fn order_by_group(group_of: [u16], sorted: [u16]) -> List<u16> {
       any place in starts[group_of[done]]..next[group_of[done]] { order[place] == done }
     }
 
-    proof has_room(group_of, vertex)
     order[next[group]] = u16(vertex)
     next[group] += 1
   }

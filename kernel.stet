@@ -37,15 +37,11 @@ pub simd fn deform_section(section: Section, palette: [DualQuat], edit out: [Ver
     start = end
     end = blocks.term_starts[block + 1]
     sum = blend(blocks.weights[start..end], blocks.links[start..end], palette)
-    spec before = out
     scatter(moved, blocks.targets[block - 1], edit out)
-    proof stores_block(before, out, moved, blocks, palette, block - 1)
     moved = transform(sum, blocks.rest[block])
   }
 
-  spec before = out
   scatter(moved, blocks.targets[blocks.targets.size - 1], edit out)
-  proof stores_block(before, out, moved, blocks, palette, blocks.targets.size - 1)
 }
 
 // The processor can't guess where results will go, and a store that misses holds up all the rest.
@@ -75,11 +71,7 @@ inline fn blend(weights: [Row], links: [u32], palette: [DualQuat]) -> [Row; 8] {
   add_term(edit sum, weights[2], palette[links[2]])
   if weights.size == 3 { return sum }
   add_term(edit sum, weights[3], palette[links[3]])
-  for term in 4..weights.size {
-    invariant are_sums(sum, weights, links, palette, term)
-
-    add_term(edit sum, weights[term], palette[links[term]])
-  }
+  for term in 4..weights.size { add_term(edit sum, weights[term], palette[links[term]]) }
 
   sum
 }
@@ -161,11 +153,11 @@ inline fn scatter(moved: [Row; 6], targets: Targets, edit out: [Vertex]) {
   }
 
   for k in 0..lanes {
+    // Only the targets of the lanes so far have changed.
     invariant is_scattered(out, old out, moved, targets, k)
 
     edit parts = out[targets[k]].parts
     parts[..4].copy_from(fours[4 * k..4 * k + 4])
     parts[4..].copy_from(twos[2 * k..2 * k + 2])
-    prove identical(out[targets[k]], interleaved(fours, twos, k))
   }
 }

@@ -86,7 +86,6 @@ pub fn standardize(influences: [Influence], edit shares: List<Influence>) {
 
   var kept = 0, sum = 0.0
   for i in 0..shares.size {
-    invariant 0 <= kept <= i, shares.size == listed.size
     invariant every k in i..listed.size { identical(shares[k], listed[k]) }
     invariant identical(shares[..kept], model.merged(listed, i))
     invariant if i < listed.size {
@@ -106,7 +105,6 @@ pub fn standardize(influences: [Influence], edit shares: List<Influence>) {
   }
 
   shares.truncate(kept)
-  proof unfold model.shares(influences)
 }
 
 // Of bones that tie as the heaviest, this returns the first.

@@ -94,15 +94,10 @@ fn order_parents_first(bones: [Bone]) -> List<Int> fails Problem {
 
   var order = List<Int>(), children = List.filled(bones.size, List<Int>())
   for index, bone in bones {
-    invariant children.size == bones.size
-    invariant are_children(order, bones, none, index)
     invariant every parent in 0..bones.size { are_children(children[parent], bones, parent, index) }
 
     if bone.parent is some(parent) {
-      if not (0 <= parent < bones.size) {
-        prove not has_root(bones, index, bones.size)
-        fail :unknown_parent(index)
-      }
+      if not (0 <= parent < bones.size) { fail :unknown_parent(index) }
 
       children[parent].push(index)
     } else {
@@ -132,8 +127,6 @@ fn order_parents_first(bones: [Bone]) -> List<Int> fails Problem {
   }
 
   proof pigeonhole_in_range(order, bone => bone, 0, bones.size)
-  prove done == order.size
-  prove every bone in 0..bones.size { is_reached[bone] == order.has(bone) }
   if is_reached.find(false) is some(bone) {
     proof rootless(bones, is_reached, bone, bones.size)
     fail :no_root(bone)

@@ -35,20 +35,11 @@ spec fn are_equal(a: Motion, b: Motion) -> Bool {
 proof fn aligning_keeps_size(q: Motion, h: Motion) {
   require is_small(q)
   claim is_small(model.aligned(q, h))
-
-  unfold model.aligned(q, h)
 }
 
 proof fn adding_nothing(sum: F32, weight: F32, part: F32) {
   require sum.is_finite(), weight == 0.0, part.abs() <= 1e30
   claim weight.mul_add(part, sum) == sum
-}
-
-proof fn adding_alike(a: F32, b: F32, weight: F32, part: F32) {
-  require a == b, a.is_finite(), 0.0 <= weight <= 1.0, part.abs() <= 1e30
-  claim weight.mul_add(part, a).is_finite(), weight.mul_add(part, a) == weight.mul_add(part, b)
-
-  cases a == 0.0
 }
 
 proof fn padding_adds_nothing(a: Motion, b: Motion, weight: F32, motion: Motion) {
@@ -67,8 +58,6 @@ proof fn a_share_adds_alike(a: Motion, b: Motion, weight: F32, motion: Motion) {
   prove every i in 0..8 {
     weight.mul_add(motion[i], a[i]).is_finite()
       and weight.mul_add(motion[i], a[i]) == weight.mul_add(motion[i], b[i])
-  } by {
-    adding_alike(a[i], b[i], weight, motion[i])
   }
 }
 
@@ -122,11 +111,7 @@ proof fn sums_agree(
   )
 
   if count == 0 {
-    prove own == 0 by {
-      if own > 0 {
-        prove not any t in 0..count { terms[t] == links[0] }
-      }
-    }
+    prove own == 0
 
     return
   }
@@ -139,9 +124,7 @@ proof fn sums_agree(
   aligning_keeps_size(motions[term.bone], motions[term.heaviest])
   if links.has(term) {
     sums_agree(rows, numbers, palette, lane, terms, count - 1, shares, own - 1, motions)
-    prove identical(weight, shares[own - 1].weight)
     plain = weighted_sum(shares[..own - 1], motions, heaviest)
-    prove identical(weighted_sum(shares[..own], motions, heaviest), plus(plain, weight, motion))
     a_share_adds_alike(so_far, plain, weight, motion)
   } else {
     sums_agree(rows, numbers, palette, lane, terms, count - 1, shares, own, motions)
@@ -159,8 +142,6 @@ proof fn scales_alike(a: F32, other_a: F32, b: F32, other_b: F32, c: F32, other_
   claim a.mul_add(b, c) == other_a.mul_add(other_b, other_c)
   claim b.mul_add(a, c) == other_b.mul_add(other_a, other_c)
   claim b * a == other_b * other_a
-
-  cases a == 0.0, b == 0.0, c == 0.0
 }
 
 proof fn lengths_agree(a: Motion, b: Motion) {
@@ -172,7 +153,7 @@ proof fn lengths_agree(a: Motion, b: Motion) {
   (three, other_three) = (a[2].mul_add(a[2], two), b[2].mul_add(b[2], other_two))
   scales_alike(b[0], a[0], b[0], a[0], 0.0, 0.0)
   scales_alike(b[1], a[1], b[1], a[1], other_one, one)
-  scales_alike(b[2], a[2], b[2], a[2], other_two, two)
+  scales_alike(b[2], a[2], b[2], a[2], other_two, two)  // Each square needs the same step.
   scales_alike(b[3], a[3], b[3], a[3], other_three, three)
 }
 
@@ -201,6 +182,7 @@ proof fn crosses_alike(a: V, other_a: V, b: V, other_b: V, c: V, other_c: V) {
     is_within(c, 1e30)
   claim crossed(a, b, c) == crossed(other_a, other_b, other_c)
 
+  // Each coordinate takes two steps, the inner one first.
   scales_alike(-a.z, -other_a.z, b.y, other_b.y, c.x, other_c.x)
   scales_alike(-a.x, -other_a.x, b.z, other_b.z, c.y, other_c.y)
   scales_alike(-a.y, -other_a.y, b.x, other_b.x, c.z, other_c.z)
@@ -283,7 +265,6 @@ proof fn lane_is_right(
   claim is_right(result_in(section.blocks, palette, block, lane), vertex, motions)
 
   blocks = section.blocks
-  unfold is_right(result_in(blocks, palette, block, lane), vertex, motions)
   if model.is_in_scale(vertex, motions) {
     (start, end) = (blocks.term_starts[block], blocks.term_starts[block + 1])
     (rows, numbers, terms) =
@@ -295,9 +276,7 @@ proof fn lane_is_right(
     prove identical(
       result_in(blocks, palette, block, lane),
       carried(sum, vertex.position, vertex.normal),
-    ) by {
-      unfold result_in(blocks, palette, block, lane)
-    }
+    )
 
     carries_alike(sum, model.blend(shares, motions), vertex.position, vertex.normal)
   }

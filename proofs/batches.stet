@@ -128,11 +128,6 @@ pub proof fn gets_its_shares(raw: Batch, batch: Batch, lane: Int, influences: [I
     batch.is_standardized_from(raw, lane)
   require any influence in influences { influence.weight > 0.0 }
   claim batch.has_shares(lane, model.shares(influences))
-
-  unfold is_standardized(raw.slots(lane), batch.slots(lane), batch.heaviest[lane])
-  unfold model.shares(influences)
-  unfold model.shares(raw.slots(lane))
-  prove model.used(influences).size > 0
 }
 
 spec fn cleared(slots: Slots) -> Slots {
@@ -235,9 +230,6 @@ proof fn merging_only_scales(listed: [Influence], count: Int) {
 
   if count > 0 {
     merging_only_scales(listed, count - 1)
-    prove model.on_bone(listed[..count - 1], listed[count - 1].bone).size == 0
-    prove identical(model.on_bone(listed[..count], listed[count - 1].bone), [listed[count - 1]])
-    prove identical(model.total([listed[count - 1]]), 0.0 + F64(listed[count - 1].weight))
     adding_to_zero(listed[count - 1].weight)
   }
 }
@@ -332,16 +324,12 @@ proof fn lane_is_standardized(raw: Slots, sorted: Slots, slots: Slots, heaviest:
   require heaviest == best_of(slots, slot_count).bone
   claim is_standardized(raw, slots, heaviest)
 
-  unfold is_standardized(raw, slots, heaviest)
   if fit(raw) and model.used(raw).size > 0 {
     count = used_count(sorted)
     sorting_tidies(raw, sorted)
     unused_slots_add_nothing(sorted, count)
     merging_only_scales(sorted[..count], count)
     no_bone_is_lost(raw)
-    prove identical(model.shares(raw), model.merged(sorted[..count], count)) by {
-      unfold model.shares(raw)
-    }
 
     prove every i in count..slot_count { slots[i].weight == 0.0 } by {
       dividing_zero(sorted[i].weight, sum_of(sorted))

@@ -136,10 +136,6 @@ proof fn cuts_are_runs(cuts: [Targets], order: [u16], group_of: [u16]) {
   claim reach_all(cuts, order.size), every members in cuts { is_run(members, group_of) }
 
   prove every place in 0..order.size { cuts[place / lanes][place % lanes] == order[place] }
-  prove every block in 0..cuts.size { is_run(cuts[block], group_of) } by {
-    prove cuts[block][0] == order[block * lanes]
-    prove cuts[block][lanes - 1] == order[min(block * lanes + lanes - 1, order.size - 1)]
-  }
 }
 
 // Whether the terms have all of the members' links, and nothing more if those are of one group.

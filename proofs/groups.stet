@@ -63,7 +63,6 @@ pub proof fn links_are_sound(vertex: WeightedVertex, bone_count: Int) {
 
   no_bone_is_lost(vertex.influences)
   heaviest_is_a_share(model.shares(vertex.influences))
-  prove every share in model.shares(vertex.influences) { 0 <= share.bone < bone_count }
 }
 
 proof fn are_finished(groups: Groups, vertices: [WeightedVertex], bone_count: Int) {
@@ -74,7 +73,6 @@ proof fn are_finished(groups: Groups, vertices: [WeightedVertex], bone_count: In
     if groups.have(link) { link.is_within(bone_count) }
   }
 
-  prove groups.stand_for(vertices)
   prove every i in 0..vertices.size {
     groups.links_at(i).size > 0
       and is_rising(groups.links_at(i))
@@ -139,20 +137,7 @@ proof fn one_more_group(group_of: [u16], sorted: [u16], i: Int) {
   claim members_of_any(group_of, sorted[..i + 1])
     == members_of_any(group_of, sorted[..i]) + members(group_of, sorted[i])
 
-  prove every each: u16 {
-    sorted[..i + 1].has(each) == (sorted[..i].has(each) or each == sorted[i])
-  }
-
-  prove not sorted[..i].has(sorted[i])
-
   if group_of.size > 0 { one_more_group(group_of[..group_of.size - 1], sorted, i) }
-}
-
-proof fn has_room(group_of: [u16], vertex: Int) {
-  require 0 <= vertex < group_of.size
-  claim members(group_of[..vertex], group_of[vertex]) < members(group_of, group_of[vertex])
-
-  count_join(group_of[..vertex], group_of[vertex..], each => each == group_of[vertex])
 }
 
 proof fn runs_follow(group_of: [u16], sorted: [u16], count: Int) {
@@ -200,12 +185,9 @@ proof fn runs_tile(group_of: [u16], sorted: [u16], starts: [Int]) {
 
   runs_follow(group_of, sorted, sorted.size)
   prove every group in group_of { sorted.has(group) }
-  prove members_of_any(group_of, sorted) == group_of.size
   prove every j in 0..sorted.size {
     every i in 0..j {
       starts[sorted[i]] + members(group_of, sorted[i]) <= starts[sorted[j]]
     }
-  } by {
-    runs_follow(group_of, sorted, j)
   }
 }

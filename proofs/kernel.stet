@@ -129,17 +129,3 @@ spec fn are_stored(out: [Vertex], blocks: Blocks, palette: [DualQuat], count: In
     }
   }
 }
-
-proof fn stores_block(
-  before: [Vertex],
-  out: [Vertex],
-  moved: [Row; 6],
-  blocks: Blocks,
-  palette: [DualQuat],
-  block: Int,
-) {
-  require blocks.have_shape(out.size), 0 <= block < blocks.targets.size
-  require are_stored(before, blocks, palette, block), are_results(moved, blocks, palette, block)
-  require is_scattered(out, before, moved, blocks.targets[block], lanes)
-  claim are_stored(out, blocks, palette, block + 1)
-}

@@ -119,7 +119,6 @@ pub proof fn no_bone_is_lost(influences: [Influence]) {
   listed = sorted(used(influences))
   permutation_has_same_items(listed, used(influences))
   merging_keeps_bones(listed, listed.size)
-  unfold shares(influences)
 }
 
 pub proof fn heaviest_is_a_share(list: [Influence]) {
