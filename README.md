@@ -63,14 +63,22 @@ bench/load.stet times a whole posing program, which binds 100 such figures in tu
 With only AVX2, four cores take about half as long again. The arithmetic uses fused multiply-adds, so expect it to be far slower where those have to be emulated, as in a browser.
 
 ## What's proved and what's tested
-Proved, for calls that return:
-- A mesh is accepted exactly when each vertex has coordinates in range, weights that are finite and not negative, and some weight above 0, all of it on bones that exist.
-- A pose is refused if it has the wrong size, a quaternion that's zero or isn't finite, or a translation that's out of range. `deform_into` then leaves your list as it was.
-- There are as many results as vertices.
+Proved, for meshes and skeletons of any size:
+- **No call panics or runs forever,** whatever you give it, unless memory runs out. So none can stop on a bad index.
+- **A skeleton is accepted exactly when** each bone's parents lead to a root through bones that exist, and its `rest` has a finite quaternion that isn't zero and a translation that's in range.
+- **A mesh is accepted exactly when** each vertex has coordinates in range, weights that are finite and not negative, and some weight above 0, all of it on bones that exist.
+- **A pose is accepted exactly when** it has one transform for each bone, each as a `rest` has to be. If it's refused, `deform_into` leaves your list as it was.
+- **There's one result for each vertex. If the vertex is in scale, its result is in its own place, is finite, and equals the plain version's,** with no difference in rounding, though a zero may have the other sign. So its neighbors make no difference. The plain version here is model.stet, which takes one vertex at a time, and sums its bones in the order of their indexes. Every bone that a vertex has any weight on is in that sum, however many there are.
+
+Where the proofs stop:
+- "In scale" means that F32s have room for the plain version's own arithmetic: no part of any bone's dual quaternion is beyond 1e30, and the vertex's blend has rotation parts within 2, a rotation at least 1e-6 long, and dual parts within 1e24. It should take hundreds of thousands of bones to break that, but that accepted input is in scale is only tested. So it's only tested that *all* accepted input gives finite results.
+- They show that the package does the model's arithmetic, and not that this arithmetic is good skinning. The model and the package both use extra/space to multiply and invert transforms.
+- They assume that std works as its authors say, as for sorting, and that a parallel loop gives the results of a plain one.
 
 Only tested:
-- The results are in your order, and equal those of the plain version in tests/plain.stet, with no difference in rounding. Both sum a vertex's bones in the order of their indexes. test/full_size.sh checks that on the whole figure, with and without AVX-512.
-- They're close to the textbook algorithm's in F64. A vertex with one bone follows it rigidly, a joint keeps its radius, and negating a quaternion changes nothing.
-- Every valid pose is accepted, a bad skeleton is refused, and accepted input gives finite results.
+- The results are close to the textbook algorithm's in F64. A vertex with one bone follows it rigidly, a joint keeps its radius, a blend takes the short way around, and negating a quaternion changes nothing.
+- A `Problem` is of the right kind and names the bone or vertex at fault, and `rest_pose()` moves nothing.
+- Vertices that share their bones end up side by side. Only the speed depends on that.
+- The built code equals a second plain version, tests/plain.stet, with and without AVX-512. test/full_size.sh checks that on the whole figure. test/odd_meshes.sh checks it on 6,000 odd scenes, at the edges of sections, on up to 2.5 million vertices, and on one core and several.
 
-Indexes that aren't proved are checked at run time. Where each result goes is checked once, as the mesh is bound.
+A build still tests some indexes at run time, though the proofs show that those tests can't fail.

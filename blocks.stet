@@ -13,8 +13,8 @@ part proofs/blocks
 import vectors { Vec3, vec3 }
 import ./catalog { Link }
 import ./groups as grouping { Groups, is_order_of, is_rising, links_of_shares, weights_of }
-import ./model
 import ./mesh { WeightedVertex }
+import ./model
 
 pub const lanes = 16
 
@@ -51,7 +51,8 @@ pub data Blocks {
 
 // `is_scattered` says that most blocks write to places that are far apart.
 //
-// The indexes are checked once, as a section is made, so that they needn't be in every pose.
+// This `where` is proved, but it's still tested once, as a section is made. A claim in its place
+// would cost nothing here, but the kernel would then test the indexes in every pose.
 pub data Section { size: Size, link_count: Size, blocks: Blocks, is_scattered: Bool }
   where blocks.rest.size > 0,
     blocks.targets.size == blocks.rest.size,

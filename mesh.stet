@@ -2,8 +2,8 @@
 
 import vectors { Vec3, vec3 }
 import ./model
-import ./proofs/shares as share_proofs { are_positive, are_weights, has_one_order, is_in_order }
 import ./problem { Problem, is_in_range }
+import ./proofs/shares as share_proofs { are_positive, are_weights, has_one_order }
 
 // A position and then a normal, laid out as in a vertex buffer. They're in one array so that a
 // vertex can be written with two stores, where two Vec3s would take six.

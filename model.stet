@@ -163,6 +163,7 @@ pub spec fn used(influences: [Influence]) -> [Influence] {
   influences.filter(influence => influence.weight != 0.0)
 }
 
+// By bone and then by weight, so that sums round alike whatever order the caller used.
 pub spec fn sorted(influences: [Influence]) -> [Influence] {
   last = influences.last() else return []
   inserted(sorted(influences[..influences.size - 1]), last)

@@ -5,8 +5,8 @@ pub module
 must not panic
 
 import ./blocks { LinkNumbers, Section, is_numbering, keys }
-import ./dual_quat { DualQuat }
 import ./catalog { Link }
+import ./dual_quat { DualQuat }
 import ./groups
 import ./kernel
 import ./mesh
