@@ -67,7 +67,7 @@ Proved, for meshes and skeletons of any size:
 - **No call panics or runs forever,** whatever you give it, unless memory runs out. So none can stop on a bad index.
 - **A skeleton is accepted exactly when** each bone's parents lead to a root through bones that exist, and its `rest` has a finite quaternion that isn't zero and a translation that's in range.
 - **A mesh is accepted exactly when** each vertex has coordinates in range, weights that are finite and not negative, and some weight above 0, all of it on bones that exist.
-- **A pose is accepted exactly when** it has one transform for each bone, each as a `rest` has to be. If it's refused, `deform_into` leaves your list as it was.
+- **A pose is accepted exactly when** it has one transform for each bone, each as a `rest` has to be. So `rest_pose()` always is. If a pose is refused, `deform_into` leaves your list as it was.
 - **There's one result for each vertex. If the vertex is in scale, its result is in its own place, is finite, and equals the plain version's,** with no difference in rounding, though a zero may have the other sign. So its neighbors make no difference. The plain version here is model.stet, which takes one vertex at a time, and sums its bones in the order of their indexes. Every bone that a vertex has any weight on is in that sum, however many there are.
 
 Where the proofs stop:

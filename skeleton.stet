@@ -19,6 +19,7 @@ pub type Skeleton {
   parents_first: List<Int>,
   inverse_rest: List<Pose<F64>>,
 }
+  claim every bone in @bones { is_valid_transform(bone.rest) }
   claim is_parents_first(@bones, @parents_first), @inverse_rest.size == @bones.size
   claim every bone, inverse in @inverse_rest {
     identical(
@@ -40,7 +41,13 @@ pub fn Skeleton.new(take bones: List<Bone>) -> Skeleton fails Problem {
 }
 
 // Returns the pose that leaves the mesh as it is, for the caller to change.
-pub fn Skeleton.rest_pose(self) -> List<Transform> { @bones.map(bone => bone.rest) }
+pub fn Skeleton.rest_pose(self) -> List<Transform> {
+  claim never panics
+  claim terminates
+  claim is_valid_pose(result, @bones.size)
+
+  @bones.map(bone => bone.rest)
+}
 
 // The skeletons that should be accepted.
 pub spec fn is_valid_skeleton(bones: [Bone]) -> Bool {
