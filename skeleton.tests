@@ -1,4 +1,3 @@
-import arrays
 import vectors { Vec3, vec3 }
 
 fn shift(x: F32) -> Transform { Pose { turn: Quat.identity(), at: vec3(x, 0.0, 0.0) } }
@@ -57,7 +56,8 @@ test "a pose needs one transform for each bone" {
 }
 
 test "a rotation is normalized just as extra/space would do it" (parts: [F32; 4]) {
-  expected = Quat { parts: arrays.map(parts, part => F64(part)) }.normalize()
+  [x, y, z, w] = parts
+  expected = Quat { parts: [F64(x), F64(y), F64(z), F64(w)] }.normalize()
   actual = checked(Pose { ..shift(1.0), turn: Quat { parts } }, 0).turn catch _ { none }
   expect actual == expected
 }
