@@ -1,0 +1,39 @@
+#!/bin/sh
+# Adds the package to new programs, as README.md says, and proves, releases and runs each one.
+#
+# Whatever an importer proves of the package, it proves by stricter rules than the project's own and
+# without proofs/found/, so the gate can pass while this fails. Run it after any change to the
+# package's code or proofs.
+set -eu
+
+package=$(cd "$(dirname "$0")/.." && pwd)
+folder=$(mktemp -d)
+trap 'rm -rf "$folder"' EXIT
+
+# The first program has no earlier proofs to lean on.
+export STET_CACHE="$folder/cache"
+mkdir "$STET_CACHE"
+
+# Takes a name and what the program should print, and reads its source from standard input.
+release() {
+  echo "== $1"
+  stet new "$folder/$1" tool empty > /dev/null
+  cd "$folder/$1"
+  sed 's|^import skinning|import figures/skinning|' > src/main.stet
+  stet add "$package" figures/skinning
+  stet prove
+  stet prove --thorough
+  stet release
+  out/main > printed
+  echo "$2" | diff - printed
+}
+
+sed -n '/^```stet$/,/^```$/p' "$package/README.md" | grep -v '^```' > "$folder/example.stet"
+release example "1.00 0.35 0.35" < "$folder/example.stet"
+
+release reused_list "1.000 1.000 0.000 0.000 1.000 0.000
+the pose doesn't have one transform for each bone
+1.000 1.000 0.000 0.000 1.000 0.000" < "$package/slow/importers/reused_list.stet"
+
+release heaviest_bone "0.000 -0.500 0.866
+0.000 1.000 0.000" < "$package/slow/importers/heaviest_bone.stet"
