@@ -9,6 +9,8 @@
 3. A joint keeps its fullness, however far I bend or twist it.
 4. Negating a quaternion changes nothing, and a blend takes the short way around.
 5. A skeleton, mesh or pose that makes no sense is refused, and my last results are left alone. One that's accepted never gives a NaN or an infinity.
+6. A program that adds the package as README.md says can be proved and released, whichever of its calls it uses, with no option, edit or cache. So a function that has a `proved require` is `internal` and never `pub`, or every importer would have to prove it again.
+7. What README.md calls proved is proved.
 
 ## Other rules
 - Of a vertex's bones that tie as the heaviest, the one with the lowest index counts.

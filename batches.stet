@@ -38,7 +38,7 @@ pub inline fn Batch.new() -> Batch {
 }
 
 // The vertex has to have been checked.
-pub inline fn Batch.put(edit self, lane: Lane, vertex: WeightedVertex) {
+internal inline fn Batch.put(edit self, lane: Lane, vertex: WeightedVertex) {
   proved require @is_empty(lane), are_weights(vertex.influences)
   claim @has_raw(lane, vertex.influences)
   claim every other in 0..batch_size { other == lane or @has_same(old self, other) }

@@ -75,7 +75,7 @@ pub fn Packed.with_room(size: Size) -> Packed {
   Packed { size: 0, blocks, links: [], is_scattered: false }
 }
 
-pub fn Packed.fill(edit self, vertices: [WeightedVertex], groups: Groups) {
+internal fn Packed.fill(edit self, vertices: [WeightedVertex], groups: Groups) {
   proved require groups.is_sound(), groups.stand_for(vertices)
   claim @size == vertices.size, @blocks.hold(vertices), name(@blocks.links, @links, @blocks.terms)
   claim every link in @links { groups.have(link) }
@@ -105,7 +105,7 @@ pub fn Packed.fill(edit self, vertices: [WeightedVertex], groups: Groups) {
 }
 
 // Gives the links the numbers that they have in the whole mesh.
-pub fn Packed.into_section(take self, edit numbers: LinkNumbers) -> Section {
+internal fn Packed.into_section(take self, edit numbers: LinkNumbers) -> Section {
   proved require @blocks.have_shape(@size),
     name(@blocks.links, @links, @blocks.terms),
     is_numbering(numbers)

@@ -87,7 +87,7 @@ pub spec fn Catalog.has_found(self, before: Catalog, group: Int, links: [Link]) 
 }
 
 // `shares` is scratch space.
-pub inline fn Catalog.group_of_usual(
+internal inline fn Catalog.group_of_usual(
   edit self,
   batch: Batch,
   lane: Lane,
@@ -106,7 +106,7 @@ pub inline fn Catalog.group_of_usual(
   @recent[at].group
 }
 
-pub fn Catalog.find_or_add(edit self, heaviest: Int, shares: [Influence]) -> u16 {
+internal fn Catalog.find_or_add(edit self, heaviest: Int, shares: [Influence]) -> u16 {
   proved require @lists.size < @room, shares.size > 0
   claim @has_found(old self, result, links_for(heaviest, bones_of(shares)))
   claim @recent == old @recent
@@ -166,7 +166,7 @@ pub fn Catalog.count(self) -> Size {
   @link_starts.size - 1
 }
 
-pub inline fn Catalog.links_of(self, group: u16) -> [Link] {
+internal inline fn Catalog.links_of(self, group: u16) -> [Link] {
   proved require group < @lists.size
   claim result == @lists[group]
 

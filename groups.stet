@@ -138,7 +138,7 @@ fn Groups.add(
   }
 }
 
-pub inline fn Groups.links_of(self, vertex: u16) -> [Link] {
+internal inline fn Groups.links_of(self, vertex: u16) -> [Link] {
   proved require @is_sound(), vertex < @group_of.size
   claim result == @links_at(vertex)
 
@@ -146,7 +146,7 @@ pub inline fn Groups.links_of(self, vertex: u16) -> [Link] {
 }
 
 // Returns the vertex's weight for its group's link number `i`.
-pub inline fn Groups.weight(self, vertex: u16, i: Size) -> F32 {
+internal inline fn Groups.weight(self, vertex: u16, i: Size) -> F32 {
   proved require @is_sound(), vertex < @group_of.size, i < @links_at(vertex).size
   claim identical(result, @weights_at(vertex)[i])
 
@@ -155,7 +155,7 @@ pub inline fn Groups.weight(self, vertex: u16, i: Size) -> F32 {
 
 // Returns the vertices' indexes, a group at a time. The groups are sorted by their links, so that
 // each is beside those that are most like it.
-pub fn Groups.order(self) -> List<u16> {
+internal fn Groups.order(self) -> List<u16> {
   proved require @is_sound()
   claim is_order_of(result, @group_of)
 

@@ -12,7 +12,7 @@ import ./mesh { Vertex }
 import ./model { Motion }
 
 // `palette` has the pose's dual quaternion for each link, with its sign already settled.
-pub simd fn deform_section(section: Section, palette: [DualQuat], edit out: [Vertex]) {
+internal simd fn deform_section(section: Section, palette: [DualQuat], edit out: [Vertex]) {
   require section.link_count <= palette.size, section.size == out.size
   proved require section.blocks.have_shape(out.size),
     section.blocks.links.size == section.blocks.terms.size

@@ -58,7 +58,7 @@ pub inline fn check(vertex: WeightedVertex, index: Int, bone_count: Size) fails 
 
 // Replaces `shares` with each of a checked vertex's bones once, in rising order, with weights that
 // add up to 1.
-pub fn standardize(influences: [Influence], edit shares: List<Influence>) {
+internal fn standardize(influences: [Influence], edit shares: List<Influence>) {
   proved require are_weights(influences)
   claim identical(shares, model.shares(influences))
 
