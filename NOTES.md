@@ -1,7 +1,7 @@
 # Notes
 
 ## Open questions
-- SPEC.md doesn't say which bone decides between a quaternion and its negative. Here it's each vertex's heaviest bone, since a blend can then never cancel to nothing. A program that goes by the first bone listed can differ where three or more bones are far apart.
+None.
 
 ## Rules that must always hold
 1. Each vertex comes back in the place where I put it, with the position and normal that a plain vertex-by-vertex version gives. Its neighbors make no difference.
@@ -13,5 +13,5 @@
 7. What README.md calls proved is proved.
 
 ## Other rules
-- Of a vertex's bones that tie as the heaviest, the one with the lowest index counts.
+- A vertex's heaviest bone decides between a quaternion and its negative. Of bones that tie, the one with the lowest index does, in whatever order they're listed.
 - Between bones that are exactly half a turn apart, both ways around are as short. A blend then takes each quaternion with the first of its w, x, y and z that isn't zero made positive.

@@ -78,6 +78,27 @@ test "a blend takes the short way around, even past a far bone with hardly any w
   expect is_near(moved.position(), vec3(-1.0, 0.0, 0.0))
 }
 
+// The bones are a third of a turn apart, so the blend lands where the one that decides would put
+// it.
+fn among_thirds(weights: [(Int, F32)]) -> Vec3<F32> {
+  influences = weights.map(((bone, weight)) => Influence { bone, weight })
+  bones = List.filled(3, Bone { parent: none, rest: Pose.identity() })
+  pose = List.filled_by(3, bone => turned(x_axis, F32(120 * bone)))
+  vertex = WeightedVertex { position: y_axis, normal: y_axis, influences }
+  Scene { bones, vertices: [vertex], pose }.deformed()[0].position()
+}
+
+test "the heaviest bone decides between a quaternion and its negative" {
+  expect is_near(among_thirds([(0, 1.0), (1, 2.0), (2, 1.0)]), vec3(0.0, -0.5, 0.75.sqrt()))
+}
+
+test "of bones that tie, the one with the lowest index decides, wherever it's listed" {
+  expect is_near(among_thirds([(2, 1.0), (1, 1.0), (0, 1.0)]), vec3(0.0, 1.0, 0.0))
+
+  // A vertex that lists a bone twice isn't handled in a batch.
+  expect is_near(among_thirds([(2, 1.0), (1, 0.5), (1, 0.5), (0, 1.0)]), vec3(0.0, 1.0, 0.0))
+}
+
 test "each of a vertex's bones pulls on it, however many there are" {
   set_time_limit(120s)
   count = each(17, 300, 70_000)
