@@ -1,7 +1,7 @@
 # Notes
 
 ## Open questions
-None.
+- Rule 6 isn't met yet for a program whose own proofs reach `Skin` (README.md, "A known limit"). If those proofs can't be mended, may the package give up claims for that, against rule 7?
 
 ## Rules that must always hold
 1. Each vertex comes back in the place where I put it, with the position and normal that a plain vertex-by-vertex version gives. Its neighbors make no difference.
