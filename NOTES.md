@@ -1,7 +1,7 @@
 # Notes
 
 ## Open questions
-- Rule 6 isn't met yet for a program whose own proofs reach `Skin` (README.md, "A known limit"). If those proofs can't be mended, may the package give up claims for that, against rule 7?
+None.
 
 ## Rules that must always hold
 1. Each vertex comes back in the place where I put it, with the position and normal that a plain vertex-by-vertex version gives. Its neighbors make no difference.
@@ -9,8 +9,8 @@
 3. A joint keeps its fullness, however far I bend or twist it.
 4. Negating a quaternion changes nothing, and a blend takes the short way around.
 5. A skeleton, mesh or pose that makes no sense is refused, and my last results are left alone. One that's accepted never gives a NaN or an infinity.
-6. A program that adds the package as README.md says can be proved and released, whichever of its calls it uses, with no option, edit or cache. So a function that has a `proved require` is `internal` and never `pub`, or every importer would have to prove it again.
-7. What README.md calls proved is proved.
+6. A program that adds the package as README.md says can be proved and released, whichever of its calls it uses, with no option, edit or cache. So a function that has a `proved require` is `internal` and never `pub`, or every importer would have to prove it again. This rule isn't met yet for a program whose own proofs reach `Skin` (README.md, "A known limit").
+7. What README.md calls proved is proved. If some part can't be while importers can release, the release comes first, and README.md says that the part is only tested.
 
 ## Other rules
 - A vertex's heaviest bone decides between a quaternion and its negative. Of bones that tie, the one with the lowest index does, in whatever order they're listed.
