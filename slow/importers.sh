@@ -37,3 +37,9 @@ the pose doesn't have one transform for each bone
 
 release heaviest_bone "0.000 -0.500 0.866
 0.000 1.000 0.000" < "$package/slow/importers/heaviest_bone.stet"
+
+# These have proofs of their own that reach `Skin`, so they prove the package's claims again.
+release own_claim "2" < "$package/slow/importers/own_claim.stet"
+
+{ echo "must not panic"; cat "$folder/example.stet"; } > "$folder/strict.stet"
+release strict_example "1.00 0.35 0.35" < "$folder/strict.stet"
