@@ -43,3 +43,5 @@ release own_claim "2" < "$package/slow/importers/own_claim.stet"
 
 { echo "must not panic"; cat "$folder/example.stet"; } > "$folder/strict.stet"
 release strict_example "1.00 0.35 0.35" < "$folder/strict.stet"
+
+release every_claim "5 true" < "$package/slow/importers/every_claim.stet"
