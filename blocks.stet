@@ -198,7 +198,7 @@ fn merge(old_links: [Link], new_links: [Link], edit both: List<Link>) {
   both.clear()
   var at = 0
   for i, link in new_links {
-    while at < old_links.size and old_links[at].is_before(link) {
+    while at < old_links.size and old_links[at] < link {
       invariant 0 <= at <= old_links.size, is_merged(both, old_links, at, new_links, i)
 
       both.push(old_links[at])
@@ -291,6 +291,8 @@ fn fill_mixed_rows(members: Targets, groups: Groups, terms: [Link], edit rows: [
       invariant is_column(rows, lane, terms, links[..i], groups.weights_at(vertex)[..i])
 
       while terms[term] != link {
+        // Importers need this to show that the search stays in range.
+        invariant 0 <= term, any t in term..terms.size { terms[t] == link }
         decreases terms.size - term
 
         term += 1

@@ -7,7 +7,10 @@ import ./mesh { Influence }
 // the bone's quaternion is negated, so that can be settled once for each pose.
 pub data Link { heaviest: Int, bone: Int }
 
-pub fn Link.is_before(self, other: Link) -> Bool {
+pub Link is Ordered
+
+// This is `<`, for claims.
+pub spec fn Link.is_before(self, other: Link) -> Bool {
   @heaviest < other.heaviest or (@heaviest == other.heaviest and @bone < other.bone)
 }
 
@@ -15,11 +18,18 @@ pub spec fn Link.is_within(self, bone_count: Int) -> Bool {
   0 <= @heaviest < bone_count and 0 <= @bone < bone_count
 }
 
-pub spec fn links_for(heaviest: Int, bones: [Int]) -> [Link] {
-  bones.map(bone => Link { heaviest, bone })
+// A proof's Ints have no limits and a Link's do, so importers need the `require`. Its limits are
+// written out for the same reason as model.is_finite's.
+pub spec fn links_for(heaviest: Int, shares: [Influence]) -> [Link] {
+  require -(1 << 63) <= heaviest < 1 << 63
+
+  shares.map(share => Link { heaviest, bone: share.bone })
 }
 
-pub spec fn bones_of(shares: [Influence]) -> [Int] { shares.map(share => share.bone) }
+spec fn are_links(links: [Link], heaviest: Int, bones: [Int]) -> Bool {
+  links.size == bones.size
+    and every i, link in links { link.heaviest == heaviest and link.bone == bones[i] }
+}
 
 pub type Catalog {
   // The groups' links, end to end, and where each group's start and the last one's end.
@@ -53,7 +63,7 @@ pub type Catalog {
   claim every entry in @recent {
     entry.key == no_key
       or (entry.group < @lists.size
-        and @lists[entry.group] == links_for(entry.heaviest, bones_in(entry.key)))
+        and are_links(@lists[entry.group], entry.heaviest, bones_in(entry.key)))
   }
 
 data Recent { key: u64, heaviest: u32, group: u16 }
@@ -94,7 +104,7 @@ internal inline fn Catalog.group_of_usual(
   edit shares: List<Influence>,
 ) -> u16 {
   proved require @lists.size < @room, batch.is_filled(lane)
-  claim @has_found(old self, result, links_for(batch.heaviest[lane], bones_of(batch.shares(lane))))
+  claim @has_found(old self, result, links_for(batch.heaviest[lane], batch.shares(lane)))
 
   (key, heaviest) = (batch.key(lane), batch.heaviest[lane])
   at = Int((((key ^ (key >> 29)) +% u64(heaviest)) *% golden) >> 48) & (@recent.size - 1)
@@ -108,7 +118,7 @@ internal inline fn Catalog.group_of_usual(
 
 internal fn Catalog.find_or_add(edit self, heaviest: Int, shares: [Influence]) -> u16 {
   proved require @lists.size < @room, shares.size > 0
-  claim @has_found(old self, result, links_for(heaviest, bones_of(shares)))
+  claim @has_found(old self, result, links_for(heaviest, shares))
   claim @recent == old @recent
 
   var hash = u64.wrap(heaviest)
@@ -134,23 +144,23 @@ internal fn Catalog.find_or_add(edit self, heaviest: Int, shares: [Influence]) -
 
 fn Catalog.add_group(edit self, heaviest: Int, shares: [Influence]) -> u16 {
   proved require @lists.size < @room, shares.size > 0
-  claim @lists == old @lists + [links_for(heaviest, bones_of(shares))], result == old @lists.size
+  claim @lists == old @lists + [links_for(heaviest, shares)], result == old @lists.size
   claim @slots == old @slots, @recent == old @recent, @room == old @room
 
   for i, share in shares {
-    invariant @links == old @links + links_for(heaviest, bones_of(shares[..i]))
+    invariant @links == old @links + links_for(heaviest, shares[..i])
 
     @links.push(Link { heaviest, bone: share.bone })
   }
 
   @link_starts.push(@links.size)
-  @lists = proof_only(@lists + [links_for(heaviest, bones_of(shares))])
+  @lists = proof_only(@lists + [links_for(heaviest, shares)])
   u16(@link_starts.size - 2)
 }
 
 inline fn are_links_of(links: [Link], heaviest: Int, shares: [Influence]) -> Bool {
   proved require links.size > 0, every link in links { link.heaviest == links[0].heaviest }
-  claim result == (links == links_for(heaviest, bones_of(shares)))
+  claim result == (links == links_for(heaviest, shares))
 
   if links.size != shares.size or links[0].heaviest != heaviest { return false }
   for i, link in links {

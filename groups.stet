@@ -5,7 +5,7 @@
 part proofs/groups
 
 import ./batches { Batch, batch_size, gets_its_shares, slot_count }
-import ./catalog as catalogs { Catalog, Link, bones_of, links_for }
+import ./catalog as catalogs { Catalog, Link, links_for }
 import ./mesh { Influence, WeightedVertex }
 import ./model
 import ./problem { Problem }
@@ -161,7 +161,9 @@ internal fn Groups.order(self) -> List<u16> {
 
   var sorted = List.filled_by(@catalog.count(), group => u16(group))
   spec numbers = sorted
-  sorted.sort_with((a, b) => comes_before(@catalog.links_of(a), @catalog.links_of(b)))
+
+  // With `sort_with`, importers couldn't prove this function's claim.
+  sorted.sort_by(group => @catalog.links_of(group))
   proof permutation_has_same_items(sorted, numbers)
   proof permutation_distinct(sorted, numbers, group => group)
   order_by_group(@group_of, sorted)
@@ -223,12 +225,4 @@ fn order_by_group(group_of: [u16], sorted: [u16]) -> List<u16> {
   }
 
   order
-}
-
-fn comes_before(a: [Link], b: [Link]) -> Bool {
-  for i in 0..min(a.size, b.size) {
-    if a[i] != b[i] { return a[i].is_before(b[i]) }
-  }
-
-  a.size < b.size
 }

@@ -30,7 +30,7 @@ pub spec fn is_valid(vertex: WeightedVertex, bone_count: Int) -> Bool {
   )
     and (any influence in vertex.influences { influence.weight > 0.0 })
     and every influence in vertex.influences {
-      influence.weight.is_finite()
+      model.is_finite(influence.weight)
         and influence.weight >= 0.0
         and (influence.weight == 0.0 or 0 <= influence.bone < bone_count)
     }

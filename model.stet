@@ -13,9 +13,13 @@ pub type Motion = [F32; 8]
 pub spec fn is_right(moved: Vertex, vertex: WeightedVertex, motions: [Motion]) -> Bool {
   opaque
   if is_in_scale(vertex, motions) {
-    moved == skinned(vertex, motions) and every part in moved.parts { part.is_finite() }
+    moved == skinned(vertex, motions) and every part in moved.parts { is_finite(part) }
   }
 }
+
+// This stands in for F32's own. If a spec function calls that, and a program runs it too, the
+// program can't prove the package's guards.
+pub spec fn is_finite(x: F32) -> Bool { x.abs() <= 3.4028235e38 }
 
 // Where the bones' motions take a vertex.
 pub spec fn skinned(vertex: WeightedVertex, motions: [Motion]) -> Vertex {

@@ -70,10 +70,10 @@ pub spec fn is_valid_pose(pose: [Transform], bone_count: Int) -> Bool {
 
 spec fn is_valid_transform(transform: Transform) -> Bool {
   (q, at) = (transform.turn.parts, transform.at)
-  q[0].is_finite()
-    and q[1].is_finite()
-    and q[2].is_finite()
-    and q[3].is_finite()
+  model.is_finite(q[0])
+    and model.is_finite(q[1])
+    and model.is_finite(q[2])
+    and model.is_finite(q[3])
     and (q[0] != 0.0 or q[1] != 0.0 or q[2] != 0.0 or q[3] != 0.0)
     and at.x.abs() <= 1e18
     and at.y.abs() <= 1e18

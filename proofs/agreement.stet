@@ -29,7 +29,7 @@ spec fn is_small(motion: Motion) -> Bool {
 }
 
 spec fn are_equal(a: Motion, b: Motion) -> Bool {
-  every i in 0..8 { a[i] == b[i] and a[i].is_finite() }
+  every i in 0..8 { a[i] == b[i] and model.is_finite(a[i]) }
 }
 
 proof fn aligning_keeps_size(q: Motion, h: Motion) {
@@ -38,7 +38,7 @@ proof fn aligning_keeps_size(q: Motion, h: Motion) {
 }
 
 proof fn adding_nothing(sum: F32, weight: F32, part: F32) {
-  require sum.is_finite(), weight == 0.0, part.abs() <= 1e30
+  require model.is_finite(sum), weight == 0.0, part.abs() <= 1e30
   claim weight.mul_add(part, sum) == sum
 }
 
@@ -56,7 +56,7 @@ proof fn a_share_adds_alike(a: Motion, b: Motion, weight: F32, motion: Motion) {
   claim are_equal(plus(a, weight, motion), plus(b, weight, motion))
 
   prove every i in 0..8 {
-    weight.mul_add(motion[i], a[i]).is_finite()
+    model.is_finite(weight.mul_add(motion[i], a[i]))
       and weight.mul_add(motion[i], a[i]) == weight.mul_add(motion[i], b[i])
   }
 }
@@ -207,7 +207,7 @@ proof fn shifts_alike(shift: V, other_shift: V, s: F32, p: V) {
 proof fn carries_alike(a: Motion, b: Motion, p: Vec3<F32>, n: Vec3<F32>) {
   require are_equal(a, b), is_normalizable(b), is_within(p, 1e18), is_within(n, 1e18)
   claim carried(a, p, n) == carried(b, p, n),
-    every part in carried(a, p, n).parts { part.is_finite() }
+    every part in carried(a, p, n).parts { model.is_finite(part) }
 
   (r, w, d, e) = (vec3(b[0], b[1], b[2]), b[3], vec3(b[4], b[5], b[6]), b[7])
   (r2, w2, d2, e2) = (vec3(a[0], a[1], a[2]), a[3], vec3(a[4], a[5], a[6]), a[7])

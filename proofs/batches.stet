@@ -208,6 +208,11 @@ proof fn adding_to_zero(weight: F32) {
   claim identical(0.0 + F64(weight), F64(weight))
 }
 
+proof fn adding_zero(total: F64, weight: F32) {
+  require weight == 0.0, 1e-46 <= total <= 1e59
+  claim identical(total + F64(weight), total)
+}
+
 proof fn dividing_zero(weight: F32, total: F64) {
   require weight == 0.0, 1e-46 <= total <= 1e59
   claim F32(F64(weight) / total) == 0.0
@@ -243,7 +248,7 @@ spec fn is_tidy(slots: Slots, count: Int) -> Bool {
   1 <= count <= slot_count and every i, slot in slots {
     if i < count {
       slot.weight > 0.0
-        and slot.weight.is_finite()
+        and model.is_finite(slot.weight)
         and 0 <= slot.bone < no_bone
         and every h in 0..i { slots[h].bone < slot.bone }
     } else {
@@ -296,6 +301,15 @@ proof fn unused_slots_add_nothing(slots: Slots, count: Int) {
   prove identical(model.total(slots[..2]), model.total(slots[..1]) + F64(slots[1].weight))
   prove identical(model.total(slots[..3]), model.total(slots[..2]) + F64(slots[2].weight))
   prove identical(model.total(slots[..4]), model.total(slots[..3]) + F64(slots[3].weight))
+
+  total_is_largest(slots[..count], 0, 0)  // Importers need this step and the next.
+
+  // An unused slot leaves the sum's bits as they are.
+  prove every i in count..slot_count {
+    identical(model.total(slots[..count]) + F64(slots[i].weight), model.total(slots[..count]))
+  } by {
+    adding_zero(model.total(slots[..count]), slots[i].weight)
+  }
 
   cases count
 }

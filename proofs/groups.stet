@@ -7,7 +7,7 @@ spec fn is_weighted(vertex: WeightedVertex) -> Bool {
 }
 
 pub spec fn links_of_shares(shares: [Influence]) -> [Link] {
-  links_for(model.heaviest(shares).bone, bones_of(shares))
+  links_for(model.heaviest(shares).bone, shares)
 }
 
 pub spec fn weights_of(shares: [Influence]) -> [F32] { shares.map(share => share.weight) }

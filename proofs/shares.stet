@@ -4,11 +4,13 @@ import ../mesh { Influence }
 import ../model { heaviest, inserted, is_before, merged, on_bone, shares, sorted, total, used }
 
 pub spec fn are_positive(influences: [Influence]) -> Bool {
-  every influence in influences { influence.weight > 0.0 and influence.weight.is_finite() }
+  every influence in influences { influence.weight > 0.0 and model.is_finite(influence.weight) }
 }
 
 pub spec fn are_weights(influences: [Influence]) -> Bool {
-  every influence in influences { influence.weight >= 0.0 and influence.weight.is_finite() }
+  every influence in influences {
+    influence.weight >= 0.0 and model.is_finite(influence.weight)
+  }
 }
 
 pub spec fn is_in_order(listed: [Influence]) -> Bool {
@@ -54,14 +56,14 @@ pub proof fn has_one_order(listed: [Influence], influences: [Influence]) {
 
 // No sum of F32s passes 1e59, since adding one to so large an F64 changes nothing.
 proof fn adding_keeps_order(part: F64, whole: F64, weight: F32) {
-  require 0.0 <= part <= whole <= 1e59, weight > 0.0, weight.is_finite()
+  require 0.0 <= part <= whole <= 1e59, weight > 0.0, model.is_finite(weight)
   claim 0.0 <= part + F64(weight) <= whole + F64(weight)
   claim whole <= whole + F64(weight)
   claim 1e-46 <= whole + F64(weight)
   claim whole + F64(weight) <= 1e59
 }
 
-proof fn total_is_largest(listed: [Influence], count: Int, bone: Int) {
+pub proof fn total_is_largest(listed: [Influence], count: Int, bone: Int) {
   require are_positive(listed), 0 <= count <= listed.size
   claim 0.0 <= total(on_bone(listed[..count], bone)) <= total(listed) <= 1e59
   claim if listed.size > 0 { total(listed) >= 1e-46 }
