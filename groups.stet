@@ -133,6 +133,7 @@ fn Groups.add(
       }
     }
 
+    // This vertex has its shares, and adding it has left the earlier ones theirs.
     prove @has_shares(index, model.shares(vertices[index].influences))
     prove every i in 0..index { @has_shares(i, model.shares(vertices[i].influences)) }
   }
@@ -160,12 +161,9 @@ internal fn Groups.order(self) -> List<u16> {
   claim is_order_of(result, @group_of)
 
   var sorted = List.filled_by(@catalog.count(), group => u16(group))
-  spec numbers = sorted
 
   // With `sort_with`, importers couldn't prove this function's claim.
   sorted.sort_by(group => @catalog.links_of(group))
-  proof permutation_has_same_items(sorted, numbers)
-  proof permutation_distinct(sorted, numbers, group => group)
   order_by_group(@group_of, sorted)
 }
 
@@ -177,11 +175,7 @@ fn order_by_group(group_of: [u16], sorted: [u16]) -> List<u16> {
 
   // This holds each group's size at first, and then where its next vertex goes.
   var next = List.filled(sorted.size, 0), end = 0
-  for vertex, group in group_of {
-    invariant every other in 0..next.size { next[other] == members(group_of[..vertex], other) }
-
-    next[group] += 1
-  }
+  for group in group_of { next[group] += 1 }
 
   for i, group in sorted {
     invariant next.size == sorted.size, end == members_of_any(group_of, sorted[..i])

@@ -310,8 +310,6 @@ proof fn unused_slots_add_nothing(slots: Slots, count: Int) {
   } by {
     adding_zero(model.total(slots[..count]), slots[i].weight)
   }
-
-  cases count
 }
 
 proof fn best_is_heaviest(slots: Slots, shares: [Influence], count: Int) {

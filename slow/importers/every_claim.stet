@@ -20,6 +20,8 @@ fn Figure.new(bones: List<Bone>, vertices: [WeightedVertex]) -> Figure {
 
   // The rest pose is always accepted.
   posed = skin.deform(skeleton.rest_pose()) catch _ { never }
+
+  // This relies on what `deform` claims of its result.
   prove skin.is_deformed(skeleton.rest_pose(), posed)
   Figure { skin, posed }
 }
