@@ -9,7 +9,7 @@ None.
 3. A joint keeps its fullness, however far I bend or twist it.
 4. Negating a quaternion changes nothing, and a blend takes the short way around.
 5. A skeleton, mesh or pose that makes no sense is refused, and my last results are left alone. One that's accepted never gives a NaN or an infinity.
-6. A program that adds the package as README.md says can be proved and released, whichever of its calls it uses, with no option, edit or cache. So a function that has a `proved require` is `internal` and never `pub`, or every importer would have to prove it again. This rule isn't met yet for a program whose own proofs reach `Skin` (README.md, "A known limit").
+6. A program that adds the package as README.md says can be proved and released, whichever of its calls it uses, with no option, edit or cache. That includes a program with claims of its own, or `must not panic`. So a function that has a `proved require` is `internal` and never `pub`, or every importer would have to prove it again, and the proofs have to hold by an importer's stricter rules too.
 7. What README.md calls proved is proved. If some part can't be while importers can release, the release comes first, and README.md says that the part is only tested.
 
 ## Other rules

@@ -2,9 +2,7 @@
 
 Bends a character's mesh around its posed skeleton, by dual-quaternion skinning, so that elbows and knees keep their fullness. Vertices that share the same bones are grouped once, and are then blended, normalized and transformed 16 at a time with SIMD, on several cores.
 
-Add it to a program with `stet add DIR figures/skinning`, where DIR is this folder. The first add on a machine takes about two minutes on four cores, since it proves that the package can't panic. Proving and releasing a program that just calls the package then takes seconds.
-
-**A known limit:** a program can't yet be released if its own proofs reach `Skin`, as with a `claim` on a function that calls it, or `must not panic`. Stet then proves the package's claims again, by stricter rules, and some of those proofs fail.
+Add it to a program with `stet add DIR figures/skinning`, where DIR is this folder. The first add on a machine takes one to two minutes on four cores, since it proves that the package can't panic. Proving and releasing a program that just calls the package then takes seconds. If the program's own proofs reach `Skin`, as with a `claim` on a function that calls it, or `must not panic`, the first proof or release takes up to a minute more, since Stet proves the package's claims again for it.
 
 ```stet
 import extra/space { Quat }
@@ -82,6 +80,6 @@ Only tested:
 - A `Problem` is of the right kind and names the bone or vertex at fault, and `rest_pose()` moves nothing.
 - Vertices that share their bones end up side by side. Only the speed depends on that.
 - The built code equals a second plain version, tests/plain.stet, with and without AVX-512. test/full_size.sh checks that on the whole figure. test/odd_meshes.sh checks it on 6,000 odd scenes, at the edges of sections, on up to 2.5 million vertices, and on one core and several.
-- A program that adds the package and calls it can be proved and released. test/importer.sh checks that for every call. slow/importers.sh checks it from an empty cache, with the example above. That takes minutes and isn't in the gate, so run it after any change to the code or the proofs.
+- A program that adds the package can be proved and released. test/importer.sh checks that for one that just makes every call. slow/importers.sh checks it from an empty cache, with the example above, and with programs that rely on the package's claims or say `must not panic`. That takes minutes and isn't in the gate, so run it after any change to the code or the proofs, including `stet prove --prune`.
 
 A build still tests some indexes at run time, though the proofs show that those tests can't fail.

@@ -4,6 +4,9 @@
 # Whatever an importer proves of the package, it proves by stricter rules than the project's own and
 # without proofs/found/, so the gate can pass while this fails. Run it after any change to the
 # package's code or proofs.
+#
+# A report may blame a caller for a helper's claim, or say only that a call "may panic". Suspect a
+# spec function that calls ordinary code, or a closure that calls a function with a `proved require`.
 set -eu
 
 package=$(cd "$(dirname "$0")/.." && pwd)

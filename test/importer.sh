@@ -7,7 +7,7 @@ package=$PWD
 folder=$(mktemp -d)
 trap 'rm -rf "$folder"' EXIT
 
-# `stet add` takes minutes to prove the `must` line, so this copy leaves it out, and
+# `stet add` takes over a minute to prove the `must` line, so this copy leaves it out, and
 # slow/importers.sh tries the package as it is.
 mkdir "$folder/package"
 cp -r ./*.stet proofs "$folder/package"
