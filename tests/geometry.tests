@@ -132,6 +132,29 @@ test "nor does negating exactly half a turn, where both ways around are as short
   expect blended(point, [1.0, 1.0], [Pose.identity(), half_turn]) == before
 }
 
+test "an elbow that's twisted half a turn keeps to one side of the arm as the shoulder turns" {
+  half_turn = each(Quat { parts: [F32(1), 0.0, 0.0, 0.0] }, turned(x_axis, 180.0).turn)
+  shoulder = each(Transform.identity(), turned(vec3(3.0, 2.0, -7.0), 45.0))
+  influences = List.filled_by(2, bone => Influence { bone, weight: 0.5 })
+  position = shoulder.transform_point(x_axis + y_axis)
+  var arm = Scene {
+    bones: [
+      Bone { parent: none, rest: shoulder },
+      Bone { parent: 0, rest: Pose { turn: Quat.identity(), at: x_axis } },
+    ],
+    vertices: [WeightedVertex { position, normal: y_axis, influences }],
+    pose: [shoulder, Pose { turn: half_turn, at: x_axis }],
+  }
+
+  // In an F32, 180 degrees is a little over half a turn, so the short way around is backward.
+  side = if half_turn.parts[3] < 0.0 { -1.0 } else { 1.0 }
+  for degrees in -180..=180 {
+    arm.pose[0] = turned(vec3(1.0, 2.0, 3.0), F32(degrees)).times(shoulder)
+    on_arm = arm.pose[0].inverse().transform_point(arm.deformed()[0].position())
+    expect is_near(on_arm, vec3(1.0, 0.0, side))
+  }
+}
+
 // Kavan et al.'s algorithm in F64: sum, normalize, and turn back into a rotation and a translation.
 fn textbook_blend(weights: [F64], motions: [Pose<F64>]) -> Pose<F64> {
   heaviest = motions[weights.find_max_by(weight => weight) else panic("no bones")]
