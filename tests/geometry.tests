@@ -155,6 +155,27 @@ test "an elbow that's twisted half a turn keeps to one side of the arm as the sh
   }
 }
 
+test "moving the whole figure changes no joint's shape" (seed: u64) {
+  var scene = Scene.with_round_turns(seed)
+  root = scene.bones.size
+  for edit bone in scene.bones { bone.parent = bone.parent else root }
+  scene.bones.push(Bone { parent: none, rest: Pose.identity() })
+  scene.pose.push(Pose.identity())
+  before = scene.deformed()
+
+  scene.pose[root] = Scene.random(seed +% 1).pose[0]
+  motion = plain.moved_by(scene.bones, scene.pose, root)
+  for i, moved in scene.deformed() {
+    still = WeightedVertex {
+      position: before[i].position(),
+      normal: before[i].normal(),
+      influences: [],
+    }
+
+    expect follows(moved, still, motion)
+  }
+}
+
 // Kavan et al.'s algorithm in F64: sum, normalize, and turn back into a rotation and a translation.
 fn textbook_blend(weights: [F64], motions: [Pose<F64>]) -> Pose<F64> {
   heaviest = motions[weights.find_max_by(weight => weight) else panic("no bones")]

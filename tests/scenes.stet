@@ -24,6 +24,17 @@ pub fn Scene.with_size(seed: u64, vertex_count: Size) -> Scene {
   }
 }
 
+// Its bones turn by round angles, as a person would choose, so many end up half a turn apart.
+pub fn Scene.with_round_turns(seed: u64) -> Scene {
+  var rng = random.new(seed), scene = Scene.random(seed)
+  for bone, edit transform in scene.pose {
+    scene.bones[bone].rest.turn = round_turn(edit rng)
+    transform.turn = round_turn(edit rng)
+  }
+
+  scene
+}
+
 // A valid scene with the numbers that are likeliest to go wrong: both zeros, the smallest and the
 // largest that are allowed, ties, and exact half turns. Its vertices come in runs that share their
 // bones, and the runs may be shuffled together.
@@ -99,6 +110,17 @@ fn random_vertex(edit rng: Rng, bone_count: Size, influence_count: Size) -> Weig
 fn random_transform(edit rng: Rng) -> Transform {
   ((x, y), (z, w)) = (rng.normal32_pair(), rng.normal32_pair())
   Pose { turn: Quat { parts: [x, y, z, w] }, at: random_point(edit rng) }
+}
+
+// The tiny part is what an F32 makes of the cosine of 90 degrees.
+fn round_turn(edit rng: Rng) -> Quat<F32> {
+  var parts = [F32(0); 4]
+  for edit part in parts {
+    part = one_of(edit rng, [F32(0), 0.0, 0.0, 1.0, -1.0, -4.371139e-8])
+  }
+
+  parts[rng.below(4)] = 1.0
+  Quat { parts }
 }
 
 fn random_point(edit rng: Rng) -> Vec3<F32> {
