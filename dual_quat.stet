@@ -6,32 +6,39 @@ import ./model
 // The x, y, z and w of the rotation, and then those of the dual part, which holds the translation.
 pub data DualQuat { parts: [F32; 8] }
 
-// A rotation's quaternion and its negative give the same result. Otherwise, the caller's choice of
-// sign would decide which way a blend goes between bones that are exactly half a turn apart.
 pub fn DualQuat.of(motion: Pose<F64>) -> DualQuat {
   claim identical(result.parts, model.as_motion(motion))
 
   half = motion.at * 0.5
   [x, y, z, w] = motion.turn.to_f32().parts
   [dx, dy, dz, dw] = Quat { parts: [half.x, half.y, half.z, 0.0] }.times(motion.turn).to_f32().parts
-
-  either = DualQuat { parts: [x, y, z, w, dx, dy, dz, dw] }
-  leading = if w != 0.0 { w } else if x != 0.0 { x } else if y != 0.0 { y } else { z }
-  either.negated_if(leading < 0.0)
+  DualQuat { parts: [x, y, z, w, dx, dy, dz, dw] }
 }
 
-// Returns the same motion, with the sign that makes a blend with `other` take the short way around.
-pub fn DualQuat.aligned_with(self, other: DualQuat) -> DualQuat {
-  claim identical(result.parts, model.aligned(@parts, other.parts))
+// This is far above the rounding errors of a chain of F64 rotations, and far below the 4e-8 by
+// which an F32's 180 degrees misses half a turn.
+const negligible = 1e-12
 
-  (a, b) = (@parts, other.parts)
-  @negated_if(a[0] * b[0] + a[1] * b[1] + a[2] * b[2] + a[3] * b[3] < 0.0)
+// Whether a blend of two bones takes the long way around, unless one's quaternion is negated.
+//
+// It goes by the turn from one to the other, which stays the same however their ancestors move. At
+// half a turn both ways are as short, and the turn's axis decides. The lower bone always comes
+// first, so that the two sides of a joint twist the same way.
+pub inline fn are_opposed(motions: [Pose<F64>], a: Int, b: Int) -> Bool {
+  require 0 <= a < motions.size, 0 <= b < motions.size
+  claim result == model.are_opposed(motions, a, b)
+
+  [x, y, z, w] = motions[min(a, b)].turn.inverse().times(motions[max(a, b)].turn).parts
+  if w.abs() > negligible { return w < 0.0 }
+  if x.abs() > negligible { return x < 0.0 }
+  if y.abs() > negligible { return y < 0.0 }
+  z < 0.0
 }
 
 const signs: [F32; 2] = [1.0, -1.0]
 
 // This takes no branch, since the signs of a pose are hard to predict.
-fn DualQuat.negated_if(self, is_negated: Bool) -> DualQuat {
+pub fn DualQuat.negated_if(self, is_negated: Bool) -> DualQuat {
   claim identical(result.parts, if is_negated { model.negated(@parts) } else { @parts })
 
   sign = signs[Int(is_negated)]

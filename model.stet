@@ -10,7 +10,7 @@ import ./skeleton { Bone, Transform }
 pub type Motion = [F32; 8]
 
 // Whether `moved` is finite and equals the plain result, provided that the vertex is in scale.
-pub spec fn is_right(moved: Vertex, vertex: WeightedVertex, motions: [Motion]) -> Bool {
+pub spec fn is_right(moved: Vertex, vertex: WeightedVertex, motions: [Pose<F64>]) -> Bool {
   opaque
   if is_in_scale(vertex, motions) {
     moved == skinned(vertex, motions) and every part in moved.parts { is_finite(part) }
@@ -22,19 +22,19 @@ pub spec fn is_right(moved: Vertex, vertex: WeightedVertex, motions: [Motion]) -
 pub spec fn is_finite(x: F32) -> Bool { x.abs() <= 3.4028235e38 }
 
 // Where the bones' motions take a vertex.
-pub spec fn skinned(vertex: WeightedVertex, motions: [Motion]) -> Vertex {
+pub spec fn skinned(vertex: WeightedVertex, motions: [Pose<F64>]) -> Vertex {
   carried(blend(shares(vertex.influences), motions), vertex.position, vertex.normal)
 }
 
 // Whether F32s have room for this vertex's arithmetic. A blend's rotation is never much longer than
 // 1 or shorter than its heaviest share, and its dual part is at most half of how far a bone moves.
-pub spec fn is_in_scale(vertex: WeightedVertex, motions: [Motion]) -> Bool {
+pub spec fn is_in_scale(vertex: WeightedVertex, motions: [Pose<F64>]) -> Bool {
   are_in_scale(motions) and is_normalizable(blend(shares(vertex.influences), motions))
 }
 
-pub spec fn are_in_scale(motions: [Motion]) -> Bool {
+pub spec fn are_in_scale(motions: [Pose<F64>]) -> Bool {
   every motion in motions {
-    every part in motion { part.abs() <= 1e30 }
+    every part in as_motion(motion) { part.abs() <= 1e30 }
   }
 }
 
@@ -44,10 +44,10 @@ pub spec fn is_normalizable(sum: Motion) -> Bool {
 }
 
 // Each bone's motion from its rest to the pose.
-pub spec fn motions(bones: [Bone], pose: [Transform]) -> [Motion] {
+pub spec fn motions(bones: [Bone], pose: [Transform]) -> [Pose<F64>] {
   require pose.size == bones.size
 
-  range_list(0, bones.size).map(bone => as_motion(moved_by(bones, pose, bone)))
+  range_list(0, bones.size).map(bone => moved_by(bones, pose, bone))
 }
 
 pub spec fn moved_by(bones: [Bone], pose: [Transform], bone: Int) -> Pose<F64> {
@@ -76,42 +76,54 @@ pub spec fn normalized(transform: Transform) -> Pose<F64> {
   Pose { turn: Quat { parts: [x * s, y * s, z * s, w * s] }, at: transform.at.to_f64() }
 }
 
-// Of the two signs, this has the one whose first part that isn't zero is positive, starting at w.
 pub spec fn as_motion(pose: Pose<F64>) -> Motion {
   opaque
   dual = Quat { parts: [pose.at.x * 0.5, pose.at.y * 0.5, pose.at.z * 0.5, 0.0] }.times(pose.turn)
   (q, d) = (pose.turn.to_f32().parts, dual.to_f32().parts)
-  leading = if q[3] != 0.0 {
-    q[3]
-  } else if q[0] != 0.0 {
-    q[0]
-  } else if q[1] != 0.0 {
-    q[1]
-  } else {
-    q[2]
-  }
-
-  motion: Motion = [q[0], q[1], q[2], q[3], d[0], d[1], d[2], d[3]]
-  if leading < 0.0 { negated(motion) } else { motion }
+  [q[0], q[1], q[2], q[3], d[0], d[1], d[2], d[3]]
 }
 
 pub spec fn negated(m: Motion) -> Motion {
   [-m[0], -m[1], -m[2], -m[3], -m[4], -m[5], -m[6], -m[7]]
 }
 
-// The sign of `q` that's the short way around from `h`.
-pub spec fn aligned(q: Motion, h: Motion) -> Motion {
+// The bone's motion, with the sign that's the short way around from the heaviest bone's.
+pub spec fn aligned(motions: [Pose<F64>], bone: Int, heaviest: Int) -> Motion {
   opaque
-  if q[0] * h[0] + q[1] * h[1] + q[2] * h[2] + q[3] * h[3] < 0.0 { negated(q) } else { q }
+  if not (0 <= bone < motions.size and 0 <= heaviest < motions.size) { return [0.0; 8] }
+  motion = as_motion(motions[bone])
+  if are_opposed(motions, bone, heaviest) { negated(motion) } else { motion }
 }
 
-pub spec fn blend(shares: [Influence], motions: [Motion]) -> Motion {
+// Whether the turn from the lower bone to the higher is negative, in the first of its w, x, y and z
+// that's more than a rounding error.
+pub spec fn are_opposed(motions: [Pose<F64>], a: Int, b: Int) -> Bool {
+  opaque
+
+  require 0 <= a < motions.size, 0 <= b < motions.size
+
+  (from, to) = if a < b { (motions[a], motions[b]) } else { (motions[b], motions[a]) }
+  q = from.turn.inverse().times(to.turn).parts
+  leading = if q[3].abs() > 1e-12 {
+    q[3]
+  } else if q[0].abs() > 1e-12 {
+    q[0]
+  } else if q[1].abs() > 1e-12 {
+    q[1]
+  } else {
+    q[2]
+  }
+
+  leading < 0.0
+}
+
+pub spec fn blend(shares: [Influence], motions: [Pose<F64>]) -> Motion {
   weighted_sum(shares, motions, heaviest(shares).bone)
 }
 
-pub spec fn weighted_sum(shares: [Influence], motions: [Motion], heaviest: Int) -> Motion {
+pub spec fn weighted_sum(shares: [Influence], motions: [Pose<F64>], heaviest: Int) -> Motion {
   last = shares.last() else return [0.0; 8]
-  motion = aligned(motions.get(last.bone) else [0.0; 8], motions.get(heaviest) else [0.0; 8])
+  motion = aligned(motions, last.bone, heaviest)
   plus(weighted_sum(shares[..shares.size - 1], motions, heaviest), last.weight, motion)
 }
 

@@ -6,7 +6,7 @@ must not panic
 
 import ./blocks { LinkNumbers, Section, is_numbering, keys }
 import ./catalog { Link }
-import ./dual_quat { DualQuat }
+import ./dual_quat { DualQuat, are_opposed }
 import ./groups
 import ./kernel
 import ./mesh
@@ -93,11 +93,13 @@ pub fn Skin.deform_into(self, pose: [Transform], edit out: List<Vertex>) fails P
   claim succeeds == skeletons.is_valid_pose(pose, @skeleton.bones.size)
   claim if succeeds { @is_deformed(pose, out) } else { identical(out, old out) }
 
-  bones = skeletons.motions(@skeleton, pose).map(motion => DualQuat.of(motion))
-  palette = @links.map(link => bones[link.bone].aligned_with(bones[link.heaviest]))
+  motions = skeletons.motions(@skeleton, pose)
+  bones = motions.map(motion => DualQuat.of(motion))
+  palette = @links.map(link => {
+    bones[link.bone].negated_if(are_opposed(motions, link.bone, link.heaviest))
+  })
 
-  spec motions = model.motions(@skeleton.bones, pose)
-  prove bones.size == motions.size, every i, bone in bones { identical(bone.parts, motions[i]) }
+  prove identical(motions, model.motions(@skeleton.bones, pose))
   prove is_palette(palette, @links, motions)
 
   out.truncate(@vertex_count)

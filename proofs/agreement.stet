@@ -4,6 +4,7 @@
 // of a zero, so the two sums are equal, but may not have the same bits.
 
 import vectors { Vec3, vec3 }
+import extra/space { Pose }
 import ../blocks { Row, Section, is_column, lanes }
 import ../catalog { Link }
 import ../dual_quat { DualQuat }
@@ -17,10 +18,10 @@ import ../model {
 import ./shares as share_proofs { are_shares }
 
 // Whether the palette has the model's motion for each link.
-pub spec fn is_palette(palette: [DualQuat], links: [Link], motions: [Motion]) -> Bool {
+pub spec fn is_palette(palette: [DualQuat], links: [Link], motions: [Pose<F64>]) -> Bool {
   palette.size == links.size and every i, link in links {
     link.is_within(motions.size)
-      and identical(palette[i].parts, model.aligned(motions[link.bone], motions[link.heaviest]))
+      and identical(palette[i].parts, model.aligned(motions, link.bone, link.heaviest))
   }
 }
 
@@ -32,9 +33,9 @@ spec fn are_equal(a: Motion, b: Motion) -> Bool {
   every i in 0..8 { a[i] == b[i] and model.is_finite(a[i]) }
 }
 
-proof fn aligning_keeps_size(q: Motion, h: Motion) {
-  require is_small(q)
-  claim is_small(model.aligned(q, h))
+proof fn aligning_keeps_size(motions: [Pose<F64>], bone: Int, heaviest: Int) {
+  require are_in_scale(motions)
+  claim is_small(model.aligned(motions, bone, heaviest))
 }
 
 proof fn adding_nothing(sum: F32, weight: F32, part: F32) {
@@ -86,7 +87,7 @@ proof fn sums_agree(
   count: Int,
   shares: [Influence],
   own: Int,
-  motions: [Motion],
+  motions: [Pose<F64>],
 ) {
   spec links = links_of_shares(shares)
 
@@ -99,7 +100,7 @@ proof fn sums_agree(
         and terms[t].is_within(motions.size)
         and identical(
           palette[number].parts,
-          model.aligned(motions[terms[t].bone], motions[terms[t].heaviest]),
+          model.aligned(motions, terms[t].bone, terms[t].heaviest),
         )
     }
 
@@ -121,7 +122,7 @@ proof fn sums_agree(
   so_far = sum_in(rows, numbers, palette, count - 1, lane)
   heaviest = model.heaviest(shares).bone
   level_before(terms, count, links, own)
-  aligning_keeps_size(motions[term.bone], motions[term.heaviest])
+  aligning_keeps_size(motions, term.bone, term.heaviest)
   if links.has(term) {
     sums_agree(rows, numbers, palette, lane, terms, count - 1, shares, own - 1, motions)
     plain = weighted_sum(shares[..own - 1], motions, heaviest)
@@ -253,7 +254,7 @@ proof fn lane_is_right(
   vertices: [WeightedVertex],
   links: [Link],
   palette: [DualQuat],
-  motions: [Motion],
+  motions: [Pose<F64>],
   block: Int,
   lane: Int,
 ) {
@@ -287,7 +288,7 @@ pub proof fn section_is_right(
   vertices: [WeightedVertex],
   links: [Link],
   palette: [DualQuat],
-  motions: [Motion],
+  motions: [Pose<F64>],
   out: [Vertex],
 ) {
   require section.holds(vertices, links),

@@ -15,6 +15,11 @@ test "so does every vertex of an odd scene, and it's finite" (seed: u64, size: u
   expect moved.all(vertex => vertex.parts.all(part => part.is_finite()))
 }
 
+test "and of a scene whose bones turn by round angles" (seed: u64) {
+  scene = Scene.with_round_turns(seed)
+  expect scene.deformed() == scene.deformed_plainly()
+}
+
 test "a reused list ends up with just the results, whatever it held" (seed: u64, size: u8) {
   scene = Scene.random(seed)
   var out = List.filled(size, Vertex { parts: [F32.nan(); 6] })

@@ -132,6 +132,17 @@ test "nor does negating exactly half a turn, where both ways around are as short
   expect blended(point, [1.0, 1.0], [Pose.identity(), half_turn]) == before
 }
 
+test "at exactly half a turn, both sides of a joint go forward about the axis" {
+  (axis, across) = each((x_axis, y_axis), (y_axis, z_axis), (z_axis, x_axis))
+  half_turn = Quat { parts: [axis.x, axis.y, axis.z, 0.0] }
+  pose: List<Transform> = [Pose.identity(), Pose { ..Pose.identity(), turn: half_turn }]
+
+  // The heavier bone differs, and the blends are 74 and 106 degrees around.
+  (weights, along) = each(([F32(4), 3.0], 0.28), ([F32(3), 4.0], -0.28))
+  expected = across.to_f64() * along + axis.cross(across).to_f64() * 0.96
+  expect is_near(blended(across, weights, pose).position(), expected)
+}
+
 test "an elbow that's twisted half a turn keeps to one side of the arm as the shoulder turns" {
   half_turn = each(Quat { parts: [F32(1), 0.0, 0.0, 0.0] }, turned(x_axis, 180.0).turn)
   shoulder = each(Transform.identity(), turned(vec3(3.0, 2.0, -7.0), 45.0))

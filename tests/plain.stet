@@ -29,9 +29,12 @@ fn tidy(influences: [Influence]) -> List<Influence> {
 
 // `simd` lets this use the processor's fused multiply-add, so that its time is a fair baseline.
 pub simd fn Model.deform_into(self, pose: [Transform], edit out: List<Vertex>) {
-  motions = List.filled_by(@bones.size, bone => as_motion(moved_by(@bones, pose, bone)))
+  moves = List.filled_by(@bones.size, bone => moved_by(@bones, pose, bone))
+  motions = moves.map(as_motion)
   out.clear()
-  for vertex in @vertices { out.push(apply(blend(vertex.influences, motions), vertex)) }
+  for vertex in @vertices {
+    out.push(apply(blend(vertex.influences, moves, motions), vertex))
+  }
 }
 
 // Returns what the pose does to a point that's fixed to the bone.
@@ -50,14 +53,16 @@ fn place(bones: [Bone], pose: [Transform], bone: Int) -> Pose<F64> {
 fn as_motion(pose: Pose<F64>) -> Motion {
   dual = Quat { parts: [pose.at.x / 2.0, pose.at.y / 2.0, pose.at.z / 2.0, 0.0] }.times(pose.turn)
   (q, d) = (pose.turn.to_f32().parts, dual.to_f32().parts)
-  leading = [q[3], q[0], q[1], q[2]].first_where(part => part != 0.0) else panic("no rotation")
-
-  var motion: Motion = [q[0], q[1], q[2], q[3], d[0], d[1], d[2], d[3]]
-  for edit part in motion { part *= leading.sign() }
-  motion
+  [q[0], q[1], q[2], q[3], d[0], d[1], d[2], d[3]]
 }
 
-inline fn blend(influences: [Influence], motions: [Motion]) -> Motion {
+// Goes by the turn from the lower bone to the higher, and at half a turn by that turn's axis.
+fn is_opposite(moves: [Pose<F64>], a: Int, b: Int) -> Bool {
+  [x, y, z, w] = moves[min(a, b)].turn.inverse().times(moves[max(a, b)].turn).parts
+  ([w, x, y, z].first_where(part => part.abs() > 1e-12) else panic("no rotation")) < 0.0
+}
+
+inline fn blend(influences: [Influence], moves: [Pose<F64>], motions: [Motion]) -> Motion {
   var heaviest = influences[0]
   for influence in influences {
     if influence.weight > heaviest.weight { heaviest = influence }
@@ -66,8 +71,16 @@ inline fn blend(influences: [Influence], motions: [Motion]) -> Motion {
   var sum = [F32(0); 8]
   for influence in influences {
     (q, h) = (motions[influence.bone], motions[heaviest.bone])
-    is_opposite = q[0] * h[0] + q[1] * h[1] + q[2] * h[2] + q[3] * h[3] < 0.0
-    weight = if is_opposite { -influence.weight } else { influence.weight }
+    dot = q[0] * h[0] + q[1] * h[1] + q[2] * h[2] + q[3] * h[3]
+
+    // F32s are quicker, and are good enough except near half a turn.
+    is_negated = if dot.abs() > 1e-5 {
+      dot < 0.0
+    } else {
+      is_opposite(moves, influence.bone, heaviest.bone)
+    }
+
+    weight = if is_negated { -influence.weight } else { influence.weight }
     for part in 0..8 { sum[part] = weight.mul_add(q[part], sum[part]) }
   }
 
