@@ -215,7 +215,7 @@ fn textbook_blend(weights: [F64], motions: [Pose<F64>]) -> Pose<F64> {
 }
 
 test "every vertex is near the textbook's answer" (seed: u64) {
-  scene = Scene.random(seed)
+  scene = each(Scene.random(seed), Scene.with_close_weights(seed))
   motions = List.filled_by(scene.bones.size, bone => plain.moved_by(scene.bones, scene.pose, bone))
   for i, moved in scene.deformed() {
     var weights = List.filled(motions.size, 0.0)

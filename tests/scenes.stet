@@ -35,6 +35,19 @@ pub fn Scene.with_round_turns(seed: u64) -> Scene {
   scene
 }
 
+// Each vertex's weights tie, or differ in just their last bits.
+pub fn Scene.with_close_weights(seed: u64) -> Scene {
+  var rng = random.new(seed), scene = Scene.random(seed)
+  for edit vertex in scene.vertices {
+    least = vertex.influences[0].weight.bits()
+    for edit influence in vertex.influences {
+      influence.weight = F32.from_bits(least + u32(rng.below(3)))
+    }
+  }
+
+  scene
+}
+
 // A valid scene with the numbers that are likeliest to go wrong: both zeros, the smallest and the
 // largest that are allowed, ties, and exact half turns. Its vertices come in runs that share their
 // bones, and the runs may be shuffled together.
