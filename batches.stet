@@ -1,5 +1,5 @@
-// Does what `mesh.standardize` and `mesh.heaviest` do, for 16 vertices at a time and with no
-// branches. It handles the usual vertex, which lists up to four bones and none of them twice.
+// Does what `mesh.standardize` does, for 16 vertices at a time and with no branches. It handles the
+// usual vertex, which lists up to four bones and none of them twice.
 
 part proofs/batches
 
@@ -80,7 +80,7 @@ pub simd fn Batch.standardize(edit self) {
 
   mark_repeats(bones, edit @is_unusual)
   @weights = scaled_to_one(weights)
-  (@bones, @heaviest) = (bones, heaviest_bones(bones, @weights))
+  (@bones, @heaviest) = (bones, heaviest_bones(bones, weights))
 
   prove every k in 0..batch_size { @is_standardized_from(old self, k) } by {
     sorted = column(bones, weights, k)
@@ -163,17 +163,17 @@ inline fn scaled_to_one(weights: Weights) -> Weights {
   shares
 }
 
-inline fn heaviest_bones(bones: Bones, shares: Weights) -> [u32; batch_size] {
+inline fn heaviest_bones(bones: Bones, weights: Weights) -> [u32; batch_size] {
   claim every k in 0..batch_size {
-    result[k] == best_of(column(bones, shares, k), slot_count).bone
+    result[k] == best_of(column(bones, weights, k), slot_count).bone
   }
 
   var heaviest = bones[0], most = [F32(0); batch_size]
   for slot in 0..slot_count {
     for k in 0..batch_size {
-      share = shares[slot][k]
-      heaviest[k] = if share > most[k] { bones[slot][k] } else { heaviest[k] }
-      most[k] = if share > most[k] { share } else { most[k] }
+      weight = weights[slot][k]
+      heaviest[k] = if weight > most[k] { bones[slot][k] } else { heaviest[k] }
+      most[k] = if weight > most[k] { weight } else { most[k] }
     }
   }
 

@@ -10,7 +10,7 @@ import ./mesh { Influence, WeightedVertex }
 import ./model
 import ./problem { Problem }
 import ./proofs/shares as share_proofs {
-  are_shares, are_weights, heaviest_is_a_share, no_bone_is_lost,
+  are_shares, are_weights, heaviest_has_weight, no_bone_is_lost,
 }
 
 // The mesh is cut into sections of consecutive vertices, which are grouped separately so that each
@@ -70,9 +70,7 @@ pub fn Groups.of(vertices: [WeightedVertex], first: Size, bone_count: Size) -> G
 
     spec raw = batch
     batch.standardize()
-    prove every i in start..end {
-      batch.has_shares(i - start, model.shares(vertices[i].influences))
-    } by {
+    prove every i in start..end { batch.has_shares(i - start, vertices[i].influences) } by {
       gets_its_shares(raw, batch, i - start, vertices[i].influences)
     }
 
@@ -107,7 +105,7 @@ fn Groups.add(
   require start <= end <= min(start + batch_size, vertices.size)
   proved require @hold(vertices, start)
   proved require every i in start..end {
-    is_weighted(vertices[i]) and batch.has_shares(i - start, model.shares(vertices[i].influences))
+    is_weighted(vertices[i]) and batch.has_shares(i - start, vertices[i].influences)
   }
 
   claim @hold(vertices, end)
@@ -122,8 +120,8 @@ fn Groups.add(
       edit weights = @weights.chunk(index, slot_count)
       for slot in 0..slot_count { weights[slot] = batch.weights[slot][lane] }
     } else {
-      mesh.standardize(vertices[index].influences, edit shares)
-      @group_of[index] = @catalog.find_or_add(mesh.heaviest(shares), shares)
+      heaviest = mesh.standardize(vertices[index].influences, edit shares)
+      @group_of[index] = @catalog.find_or_add(heaviest, shares)
       @weight_starts[index] = @weights.size
       spec kept = @weights
       for i, share in shares {
@@ -134,8 +132,8 @@ fn Groups.add(
     }
 
     // This vertex has its shares, and adding it has left the earlier ones theirs.
-    prove @has_shares(index, model.shares(vertices[index].influences))
-    prove every i in 0..index { @has_shares(i, model.shares(vertices[i].influences)) }
+    prove @has_shares(index, vertices[index].influences)
+    prove every i in 0..index { @has_shares(i, vertices[i].influences) }
   }
 }
 

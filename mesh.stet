@@ -57,10 +57,11 @@ pub inline fn check(vertex: WeightedVertex, index: Int, bone_count: Size) fails 
 }
 
 // Replaces `shares` with each of a checked vertex's bones once, in rising order, with weights that
-// add up to 1.
-internal fn standardize(influences: [Influence], edit shares: List<Influence>) {
+// add up to 1. Returns the heaviest bone, or the lowest of those that tie. The shares can't tell
+// which that is, since rounding can make two of them equal.
+internal fn standardize(influences: [Influence], edit shares: List<Influence>) -> Int {
   proved require are_weights(influences)
-  claim identical(shares, model.shares(influences))
+  claim identical(shares, model.shares(influences)), result == model.heaviest(influences).bone
 
   shares.clear()
   for i, influence in influences {
@@ -84,10 +85,11 @@ internal fn standardize(influences: [Influence], edit shares: List<Influence>) {
     total += F64(share.weight)
   }
 
-  var kept = 0, sum = 0.0
+  var kept = 0, sum = 0.0, heaviest = 0, most = 0.0
   for i in 0..shares.size {
     invariant every k in i..listed.size { identical(shares[k], listed[k]) }
     invariant identical(shares[..kept], model.merged(listed, i))
+    invariant identical(model.leader(listed, i), model.Load { bone: heaviest, weight: most })
     invariant if i < listed.size {
       identical(sum, model.total(model.on_bone(listed[..i], listed[i].bone)))
     }
@@ -98,6 +100,7 @@ internal fn standardize(influences: [Influence], edit shares: List<Influence>) {
       model.on_bone(listed[..i], listed[i].bone) + [listed[i]],
     )
     prove identical(sum, model.total(model.on_bone(listed[..i + 1], listed[i].bone)))
+    if sum > most { (heaviest, most) = (shares[i].bone, sum) }
     if i + 1 < shares.size and shares[i + 1].bone == shares[i].bone { continue }
     prove if i + 1 < listed.size { model.on_bone(listed[..i + 1], listed[i + 1].bone).size == 0 }
     shares[kept] = Influence { bone: shares[i].bone, weight: F32(sum / total) }
@@ -105,19 +108,5 @@ internal fn standardize(influences: [Influence], edit shares: List<Influence>) {
   }
 
   shares.truncate(kept)
-}
-
-// Of bones that tie as the heaviest, this returns the first.
-pub inline fn heaviest(shares: [Influence]) -> Int {
-  require shares.size > 0
-  claim result == model.heaviest(shares).bone
-
-  var best = shares[0]
-  for i, share in shares {
-    invariant identical(best, model.heaviest(shares[..max(i, 1)]))
-
-    if share.weight > best.weight { best = share }
-  }
-
-  best.bone
+  heaviest
 }

@@ -10,20 +10,20 @@ fn weighted(pairs: [(Int, F32)]) -> WeightedVertex {
   }
 }
 
-// Binds vertex 7 of a mesh whose skeleton has four bones.
-fn shares_of(vertex: WeightedVertex) -> List<Influence> {
+// Binds vertex 7 of a mesh whose skeleton has four bones, and returns its shares and heaviest bone.
+fn shares_of(vertex: WeightedVertex) -> (List<Influence>, Int) {
   var shares = influences([(3, 0.5)])  // This stands for what the last vertex left.
   check(vertex, 7, 4)
-  standardize(vertex.influences, edit shares)
-  shares
+  heaviest = standardize(vertex.influences, edit shares)
+  (shares, heaviest)
 }
 
-fn bound(pairs: [(Int, F32)]) -> List<Influence> { shares_of(weighted(pairs)) }
+fn bound(pairs: [(Int, F32)]) -> (List<Influence>, Int) { shares_of(weighted(pairs)) }
 
 test "weights are sorted, merged and scaled to add up to 1" {
-  shares = bound([(3, 3.0), (1, 2.0), (0, 4.0), (3, 1.0), (1, 6.0)])
+  (shares, heaviest) = bound([(3, 3.0), (1, 2.0), (0, 4.0), (3, 1.0), (1, 6.0)])
   expect shares == influences([(0, 0.25), (1, 0.5), (3, 0.25)])
-  expect heaviest(shares) == 1
+  expect heaviest == 1
 }
 
 test "a vertex gives back its position and its normal" {
@@ -34,13 +34,13 @@ test "a vertex gives back its position and its normal" {
 
 test "a tie goes to the first bone, however large or small the weights are" {
   weight: F32 = each(1.0, 3e38, 1e-45)
-  shares = bound([(2, weight), (1, weight)])
+  (shares, heaviest) = bound([(2, weight), (1, weight)])
   expect shares == influences([(1, 0.5), (2, 0.5)])
-  expect heaviest(shares) == 1
+  expect heaviest == 1
 }
 
 test "a weight of zero is ignored, whichever bone it names" {
-  expect bound([(-1, 0.0), (2, 0.3), (0, -0.0), (255, 0.0)]) == influences([(2, 1.0)])
+  expect bound([(-1, 0.0), (2, 0.3), (0, -0.0), (255, 0.0)]) == (influences([(2, 1.0)]), 2)
 }
 
 test "weights that mean nothing are refused" {

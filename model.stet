@@ -23,13 +23,13 @@ pub spec fn is_finite(x: F32) -> Bool { x.abs() <= 3.4028235e38 }
 
 // Where the bones' motions take a vertex.
 pub spec fn skinned(vertex: WeightedVertex, motions: [Pose<F64>]) -> Vertex {
-  carried(blend(shares(vertex.influences), motions), vertex.position, vertex.normal)
+  carried(blend(vertex.influences, motions), vertex.position, vertex.normal)
 }
 
 // Whether F32s have room for this vertex's arithmetic. A blend's rotation is never much longer than
 // 1 or shorter than its heaviest share, and its dual part is at most half of how far a bone moves.
 pub spec fn is_in_scale(vertex: WeightedVertex, motions: [Pose<F64>]) -> Bool {
-  are_in_scale(motions) and is_normalizable(blend(shares(vertex.influences), motions))
+  are_in_scale(motions) and is_normalizable(blend(vertex.influences, motions))
 }
 
 pub spec fn are_in_scale(motions: [Pose<F64>]) -> Bool {
@@ -117,8 +117,8 @@ pub spec fn are_opposed(motions: [Pose<F64>], a: Int, b: Int) -> Bool {
   leading < 0.0
 }
 
-pub spec fn blend(shares: [Influence], motions: [Pose<F64>]) -> Motion {
-  weighted_sum(shares, motions, heaviest(shares).bone)
+pub spec fn blend(influences: [Influence], motions: [Pose<F64>]) -> Motion {
+  weighted_sum(shares(influences), motions, heaviest(influences).bone)
 }
 
 pub spec fn weighted_sum(shares: [Influence], motions: [Pose<F64>], heaviest: Int) -> Motion {
@@ -218,10 +218,22 @@ pub spec fn total(influences: [Influence]) -> F64 {
   total(influences[..influences.size - 1]) + F64(last.weight)
 }
 
-// Of shares that tie, this is the first.
-pub spec fn heaviest(shares: [Influence]) -> Influence {
-  last = shares.last() else return Influence { bone: 0, weight: 0.0 }
-  if shares.size == 1 { return last }
-  best = heaviest(shares[..shares.size - 1])
-  if last.weight > best.weight { last } else { best }
+// A bone, and the sum of its weights before they're scaled.
+pub data Load { bone: Int, weight: F64 }
+
+// Of bones that tie, this is the lowest.
+pub spec fn heaviest(influences: [Influence]) -> Load {
+  opaque
+  listed = sorted(used(influences))
+  leader(listed, listed.size)
+}
+
+// The first bone that has the most weight in the first `count` influences.
+pub spec fn leader(listed: [Influence], count: Int) -> Load {
+  require 0 <= count <= listed.size
+
+  if count == 0 { return Load { bone: 0, weight: 0.0 } }
+  (best, bone) = (leader(listed, count - 1), listed[count - 1].bone)
+  weight = total(on_bone(listed[..count], bone))
+  if weight > best.weight { Load { bone, weight } } else { best }
 }

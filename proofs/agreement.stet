@@ -8,7 +8,7 @@ import extra/space { Pose }
 import ../blocks { Row, Section, is_column, lanes }
 import ../catalog { Link }
 import ../dual_quat { DualQuat }
-import ../groups { is_rising, links_are_sound, links_of_shares, weights_of }
+import ../groups { is_rising, links_are_sound, links_from, weights_of }
 import ../kernel { is_result, result_in, sum_in }
 import ../mesh { Influence, Vertex, WeightedVertex }
 import ../model {
@@ -85,11 +85,13 @@ proof fn sums_agree(
   lane: Int,
   terms: [Link],
   count: Int,
-  shares: [Influence],
+  influences: [Influence],
   own: Int,
   motions: [Pose<F64>],
 ) {
-  spec links = links_of_shares(shares)
+  spec shares = model.shares(influences)
+  spec heaviest = model.heaviest(influences).bone
+  spec links = links_from(influences)
 
   require 0 <= lane < lanes, are_shares(shares), are_in_scale(motions)
   require is_rising(terms), is_rising(links), are_level(terms, count, links, own)
@@ -108,7 +110,7 @@ proof fn sums_agree(
 
   claim are_equal(
     sum_in(rows, numbers, palette, count, lane),
-    weighted_sum(shares[..own], motions, model.heaviest(shares).bone),
+    weighted_sum(shares[..own], motions, heaviest),
   )
 
   if count == 0 {
@@ -120,15 +122,14 @@ proof fn sums_agree(
   (term, weight, motion) =
     (terms[count - 1], rows[count - 1][lane], palette[numbers[count - 1]].parts)
   so_far = sum_in(rows, numbers, palette, count - 1, lane)
-  heaviest = model.heaviest(shares).bone
   level_before(terms, count, links, own)
   aligning_keeps_size(motions, term.bone, term.heaviest)
   if links.has(term) {
-    sums_agree(rows, numbers, palette, lane, terms, count - 1, shares, own - 1, motions)
+    sums_agree(rows, numbers, palette, lane, terms, count - 1, influences, own - 1, motions)
     plain = weighted_sum(shares[..own - 1], motions, heaviest)
     a_share_adds_alike(so_far, plain, weight, motion)
   } else {
-    sums_agree(rows, numbers, palette, lane, terms, count - 1, shares, own, motions)
+    sums_agree(rows, numbers, palette, lane, terms, count - 1, influences, own, motions)
     padding_adds_nothing(so_far, weighted_sum(shares[..own], motions, heaviest), weight, motion)
   }
 }
@@ -270,16 +271,16 @@ proof fn lane_is_right(
     (start, end) = (blocks.term_starts[block], blocks.term_starts[block + 1])
     (rows, numbers, terms) =
       (blocks.weights[start..end], blocks.links[start..end], blocks.terms[start..end])
-    shares = model.shares(vertex.influences)
+    (influences, own) = (vertex.influences, model.shares(vertex.influences).size)
     links_are_sound(vertex, motions.size)
-    sums_agree(rows, numbers, palette, lane, terms, end - start, shares, shares.size, motions)
+    sums_agree(rows, numbers, palette, lane, terms, end - start, influences, own, motions)
     sum = sum_in(rows, numbers, palette, end - start, lane)
     prove identical(
       result_in(blocks, palette, block, lane),
       carried(sum, vertex.position, vertex.normal),
     )
 
-    carries_alike(sum, model.blend(shares, motions), vertex.position, vertex.normal)
+    carries_alike(sum, model.blend(influences, motions), vertex.position, vertex.normal)
   }
 }
 

@@ -68,21 +68,21 @@ spec fn bone_in(key: u64, slot: Int) -> Int {
 }
 
 // The slots have the shares, and then no more bones.
-spec fn hold(slots: Slots, heaviest: Int, shares: [Influence]) -> Bool {
-  1 <= shares.size <= slot_count
-    and heaviest == model.heaviest(shares).bone
-    and every i, slot in slots {
-      if i < shares.size {
-        identical(slot, shares[i]) and 0 <= slot.bone < no_bone
-      } else {
-        slot.bone == no_bone
-      }
+spec fn hold(slots: Slots, shares: [Influence]) -> Bool {
+  1 <= shares.size <= slot_count and every i, slot in slots {
+    if i < shares.size {
+      identical(slot, shares[i]) and 0 <= slot.bone < no_bone
+    } else {
+      slot.bone == no_bone
     }
+  }
 }
 
 spec fn is_standardized(raw: Slots, slots: Slots, heaviest: Int) -> Bool {
   opaque
-  if fit(raw) and model.used(raw).size > 0 { hold(slots, heaviest, model.shares(raw)) }
+  if fit(raw) and model.used(raw).size > 0 {
+    hold(slots, model.shares(raw)) and heaviest == model.heaviest(raw).bone
+  }
 }
 
 pub spec fn Batch.is_standardized_from(self, raw: Batch, lane: Int) -> Bool {
@@ -109,14 +109,15 @@ pub spec fn Batch.shares(self, lane: Int) -> [Influence] {
   @slots(lane)[..used_count(@slots(lane))]
 }
 
-// If the lane is usual, it has these shares.
-pub spec fn Batch.has_shares(self, lane: Int, shares: [Influence]) -> Bool {
+// If the lane is usual, it has the shares and the heaviest bone of these influences.
+pub spec fn Batch.has_shares(self, lane: Int, influences: [Influence]) -> Bool {
   require 0 <= lane < batch_size
 
+  shares = model.shares(influences)
   if @is_unusual[lane] == 0 {
     @is_filled(lane)
       and identical(@shares(lane), shares)
-      and @heaviest[lane] == model.heaviest(shares).bone
+      and @heaviest[lane] == model.heaviest(influences).bone
       and shares.size <= slot_count
       and every slot, share in shares { identical(@weights[slot][lane], share.weight) }
   }
@@ -127,7 +128,7 @@ pub proof fn gets_its_shares(raw: Batch, batch: Batch, lane: Int, influences: [I
     raw.has_raw(lane, influences),
     batch.is_standardized_from(raw, lane)
   require any influence in influences { influence.weight > 0.0 }
-  claim batch.has_shares(lane, model.shares(influences))
+  claim batch.has_shares(lane, influences)
 }
 
 spec fn cleared(slots: Slots) -> Slots {
@@ -312,18 +313,28 @@ proof fn unused_slots_add_nothing(slots: Slots, count: Int) {
   }
 }
 
-proof fn best_is_heaviest(slots: Slots, shares: [Influence], count: Int) {
-  require are_shares(shares), shares.size <= slot_count, 1 <= count <= slot_count
-  require every i, slot in slots {
-    if i < shares.size { identical(slot, shares[i]) } else { slot.weight == 0.0 }
+proof fn widening_keeps_order(a: F32, b: F32) {
+  require model.is_finite(a), model.is_finite(b)
+  claim (a > b) == (F64(a) > F64(b))
+}
+
+proof fn best_is_heaviest(slots: Slots, used: Int, count: Int) {
+  require is_tidy(slots, used), 1 <= count <= slot_count
+
+  spec leader = model.leader(slots[..used], min(count, used))
+  claim best_of(slots, count).bone == leader.bone,
+    F64(best_of(slots, count).weight) == leader.weight,
+    leader.weight > 0.0
+
+  if count > 1 { best_is_heaviest(slots, used, count - 1) }
+  if count <= used {
+    (listed, last) = (slots[..used], slots[count - 1])
+    prove model.on_bone(listed[..count - 1], last.bone).size == 0
+    prove identical(model.on_bone(listed[..count], last.bone), [last])
+    adding_to_zero(last.weight)
+    prove identical(model.total(model.on_bone(listed[..count], last.bone)), F64(last.weight))
+    widening_keeps_order(last.weight, best_of(slots, count - 1).weight)
   }
-
-  spec heaviest = model.heaviest(shares[..min(count, shares.size)])
-  claim best_of(slots, count).bone == heaviest.bone,
-    best_of(slots, count).weight == heaviest.weight,
-    heaviest.weight >= 0.0
-
-  if count > 1 { best_is_heaviest(slots, shares, count - 1) }
 }
 
 proof fn lane_is_standardized(raw: Slots, sorted: Slots, slots: Slots, heaviest: Int) {
@@ -333,7 +344,7 @@ proof fn lane_is_standardized(raw: Slots, sorted: Slots, slots: Slots, heaviest:
       and identical(slots[i].weight, F32(F64(sorted[i].weight) / sum_of(sorted)))
   }
 
-  require heaviest == best_of(slots, slot_count).bone
+  require heaviest == best_of(sorted, slot_count).bone
   claim is_standardized(raw, slots, heaviest)
 
   if fit(raw) and model.used(raw).size > 0 {
@@ -347,6 +358,6 @@ proof fn lane_is_standardized(raw: Slots, sorted: Slots, slots: Slots, heaviest:
       dividing_zero(sorted[i].weight, sum_of(sorted))
     }
 
-    best_is_heaviest(slots, model.shares(raw), slot_count)
+    best_is_heaviest(sorted, count, slot_count)
   }
 }

@@ -63,8 +63,8 @@ pub spec fn is_weighted_as(rows: [Row], lane: Int, terms: [Link], vertex: Weight
 
   shares = model.shares(vertex.influences)
   is_rising(terms)
-    and has_all(terms, links_of_shares(shares))
-    and is_column(rows, lane, terms, links_of_shares(shares), weights_of(shares))
+    and has_all(terms, links_from(vertex.influences))
+    and is_column(rows, lane, terms, links_from(vertex.influences), weights_of(shares))
 }
 
 // Whether the lane has each link's weight in that link's row, and 0 in every other row.

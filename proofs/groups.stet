@@ -6,8 +6,8 @@ spec fn is_weighted(vertex: WeightedVertex) -> Bool {
   are_weights(vertex.influences) and any influence in vertex.influences { influence.weight > 0.0 }
 }
 
-pub spec fn links_of_shares(shares: [Influence]) -> [Link] {
-  links_for(model.heaviest(shares).bone, shares)
+pub spec fn links_from(influences: [Influence]) -> [Link] {
+  links_for(model.heaviest(influences).bone, model.shares(influences))
 }
 
 pub spec fn weights_of(shares: [Influence]) -> [F32] { shares.map(share => share.weight) }
@@ -45,7 +45,7 @@ pub spec fn Groups.is_sound(self) -> Bool {
 pub spec fn Groups.stand_for(self, vertices: [WeightedVertex]) -> Bool {
   @group_of.size == vertices.size and every i, vertex in vertices {
     shares = model.shares(vertex.influences)
-    @links_at(i) == links_of_shares(shares) and identical(@weights_at(i), weights_of(shares))
+    @links_at(i) == links_from(vertex.influences) and identical(@weights_at(i), weights_of(shares))
   }
 }
 
@@ -56,13 +56,13 @@ pub spec fn Groups.have(self, link: Link) -> Bool {
 pub proof fn links_are_sound(vertex: WeightedVertex, bone_count: Int) {
   require mesh.is_valid(vertex, bone_count)
 
-  spec links = links_of_shares(model.shares(vertex.influences))
+  spec links = links_from(vertex.influences)
   claim are_shares(model.shares(vertex.influences)),
     is_rising(links),
     every link in links { link.is_within(bone_count) }
 
   no_bone_is_lost(vertex.influences)
-  heaviest_is_a_share(model.shares(vertex.influences))
+  heaviest_has_weight(vertex.influences)
 }
 
 proof fn are_finished(groups: Groups, vertices: [WeightedVertex], bone_count: Int) {
@@ -86,15 +86,15 @@ proof fn are_finished(groups: Groups, vertices: [WeightedVertex], bone_count: In
 spec fn Groups.hold(self, vertices: [WeightedVertex], count: Int) -> Bool {
   @group_of.size == vertices.size
     and @catalog.lists.size <= count <= vertices.size
-    and every i in 0..count { @has_shares(i, model.shares(vertices[i].influences)) }
+    and every i in 0..count { @has_shares(i, vertices[i].influences) }
 }
 
-spec fn Groups.has_shares(self, vertex: Int, shares: [Influence]) -> Bool {
+spec fn Groups.has_shares(self, vertex: Int, influences: [Influence]) -> Bool {
   if not (0 <= vertex < min(@group_of.size, @weight_starts.size)) { return false }
 
-  start = @weight_starts[vertex]
+  (start, shares) = (@weight_starts[vertex], model.shares(influences))
   @group_of[vertex] < @catalog.lists.size
-    and @catalog.lists[@group_of[vertex]] == links_of_shares(shares)
+    and @catalog.lists[@group_of[vertex]] == links_from(influences)
     and start + shares.size <= @weights.size
     and (start + shares.size <= slot_count * (vertex + 1) or start >= slot_count * @group_of.size)
     and every i, share in shares { identical(@weights[start + i], share.weight) }

@@ -1,7 +1,9 @@
 // What's true of the shares that the model gives a vertex.
 
 import ../mesh { Influence }
-import ../model { heaviest, inserted, is_before, merged, on_bone, shares, sorted, total, used }
+import ../model {
+  heaviest, inserted, is_before, leader, merged, on_bone, shares, sorted, total, used,
+}
 
 pub spec fn are_positive(influences: [Influence]) -> Bool {
   every influence in influences { influence.weight > 0.0 and model.is_finite(influence.weight) }
@@ -123,7 +125,21 @@ pub proof fn no_bone_is_lost(influences: [Influence]) {
   merging_keeps_bones(listed, listed.size)
 }
 
-pub proof fn heaviest_is_a_share(list: [Influence]) {
-  require list.size > 0
-  claim any share in list { identical(share, heaviest(list)) }
+proof fn leader_is_listed(listed: [Influence], count: Int) {
+  require are_positive(listed), 1 <= count <= listed.size
+  claim any influence in listed { influence.bone == leader(listed, count).bone }
+
+  if count > 1 { leader_is_listed(listed, count - 1) }
+}
+
+pub proof fn heaviest_has_weight(influences: [Influence]) {
+  require are_weights(influences), any influence in influences { influence.weight > 0.0 }
+  claim any influence in influences {
+    influence.weight > 0.0 and influence.bone == heaviest(influences).bone
+  }
+
+  sorting_sorts(used(influences))
+  listed = sorted(used(influences))
+  permutation_has_same_items(listed, used(influences))
+  leader_is_listed(listed, listed.size)
 }

@@ -15,8 +15,8 @@ test "so does every vertex of an odd scene, and it's finite" (seed: u64, size: u
   expect moved.all(vertex => vertex.parts.all(part => part.is_finite()))
 }
 
-test "and of a scene whose bones turn by round angles" (seed: u64) {
-  scene = Scene.with_round_turns(seed)
+test "and of a scene whose signs are close calls" (seed: u64) {
+  scene = each(Scene.with_round_turns(seed), Scene.with_close_weights(seed))
   expect scene.deformed() == scene.deformed_plainly()
 }
 

@@ -5,26 +5,37 @@ import skinning { Bone, Influence, Transform, Vertex, WeightedVertex }
 import vectors { Vec3, vec3 }
 import extra/space { Pose, Quat }
 
-pub type Model { bones: List<Bone>, vertices: List<WeightedVertex> }
+pub type Model { bones: List<Bone>, vertices: List<TidyVertex> }
+
+// Its influences have each bone once, in rising order, with weights that add up to 1.
+data TidyVertex {
+  position: Vec3<F32>,
+  normal: Vec3<F32>,
+  influences: List<Influence>,
+  heaviest: Int,
+}
 
 // The rotation, and then the dual part.
 type Motion = [F32; 8]
 
 pub fn Model.new(take bones: List<Bone>, vertices: [WeightedVertex]) -> Model {
-  tidied = vertices.map(vertex => WeightedVertex { ..vertex, influences: tidy(vertex.influences) })
-  Model { bones, vertices: tidied }
+  Model { bones, vertices: vertices.map(tidy) }
 }
 
-// Lists each bone once, in rising order, with weights that add up to 1.
-fn tidy(influences: [Influence]) -> List<Influence> {
+fn tidy(vertex: WeightedVertex) -> TidyVertex {
   var sums = Map<Int, F64>(), total = 0.0
-  for influence in influences.sorted_by(each => (each.bone, each.weight)) {
+  for influence in vertex.influences.sorted_by(each => (each.bone, each.weight)) {
     if influence.weight == 0.0 { continue }
     sums.get_or_insert(influence.bone, 0.0) += F64(influence.weight)
     total += F64(influence.weight)
   }
 
-  sums.map((bone, sum) => Influence { bone, weight: F32(sum / total) })
+  TidyVertex {
+    position: vertex.position,
+    normal: vertex.normal,
+    influences: sums.map((bone, sum) => Influence { bone, weight: F32(sum / total) }),
+    heaviest: sums.entry_list().max_by(entry => entry.value)?.key else panic("no weight"),
+  }
 }
 
 // `simd` lets this use the processor's fused multiply-add, so that its time is a fair baseline.
@@ -32,9 +43,7 @@ pub simd fn Model.deform_into(self, pose: [Transform], edit out: List<Vertex>) {
   moves = List.filled_by(@bones.size, bone => moved_by(@bones, pose, bone))
   motions = moves.map(as_motion)
   out.clear()
-  for vertex in @vertices {
-    out.push(apply(blend(vertex.influences, moves, motions), vertex))
-  }
+  for vertex in @vertices { out.push(apply(blend(vertex, moves, motions), vertex)) }
 }
 
 // Returns what the pose does to a point that's fixed to the bone.
@@ -62,22 +71,17 @@ fn is_opposite(moves: [Pose<F64>], a: Int, b: Int) -> Bool {
   ([w, x, y, z].first_where(part => part.abs() > 1e-12) else panic("no rotation")) < 0.0
 }
 
-inline fn blend(influences: [Influence], moves: [Pose<F64>], motions: [Motion]) -> Motion {
-  var heaviest = influences[0]
-  for influence in influences {
-    if influence.weight > heaviest.weight { heaviest = influence }
-  }
-
+inline fn blend(vertex: TidyVertex, moves: [Pose<F64>], motions: [Motion]) -> Motion {
   var sum = [F32(0); 8]
-  for influence in influences {
-    (q, h) = (motions[influence.bone], motions[heaviest.bone])
+  for influence in vertex.influences {
+    (q, h) = (motions[influence.bone], motions[vertex.heaviest])
     dot = q[0] * h[0] + q[1] * h[1] + q[2] * h[2] + q[3] * h[3]
 
     // F32s are quicker, and are good enough except near half a turn.
     is_negated = if dot.abs() > 1e-5 {
       dot < 0.0
     } else {
-      is_opposite(moves, influence.bone, heaviest.bone)
+      is_opposite(moves, influence.bone, vertex.heaviest)
     }
 
     weight = if is_negated { -influence.weight } else { influence.weight }
@@ -89,7 +93,7 @@ inline fn blend(influences: [Influence], moves: [Pose<F64>], motions: [Motion]) 
 
 // With the rotation (r, w) and the dual part (d, e), a point p goes to
 // p + 2 (r x (r x p + w p + d) + w d - e r) / (r . r + w w), and a normal leaves out d and e.
-inline fn apply(sum: Motion, vertex: WeightedVertex) -> Vertex {
+inline fn apply(sum: Motion, vertex: TidyVertex) -> Vertex {
   [x, y, z, w, dx, dy, dz, e] = sum
   (r, d, p, n) = (vec3(x, y, z), vec3(dx, dy, dz), vertex.position, vertex.normal)
   s = 2.0 / w.mul_add(w, z.mul_add(z, y.mul_add(y, x * x)))
