@@ -6,7 +6,7 @@ part proofs/batches
 import ./mesh { Influence, WeightedVertex }
 import ./model
 import ./proofs/shares as share_proofs {
-  are_positive, are_shares, are_weights, has_one_order, no_bone_is_lost, total_is_largest,
+  are_positive, are_weights, has_one_order, total_is_largest,
 }
 
 pub const batch_size = 16

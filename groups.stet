@@ -131,8 +131,10 @@ fn Groups.add(
       }
     }
 
-    // This vertex has its shares, and adding it has left the earlier ones theirs.
+    // This vertex has its shares.
     prove @has_shares(index, vertices[index].influences)
+
+    // Adding it has left the earlier ones theirs.
     prove every i in 0..index { @has_shares(i, vertices[i].influences) }
   }
 }

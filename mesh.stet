@@ -99,7 +99,6 @@ internal fn standardize(influences: [Influence], edit shares: List<Influence>) -
       model.on_bone(listed[..i + 1], listed[i].bone),
       model.on_bone(listed[..i], listed[i].bone) + [listed[i]],
     )
-    prove identical(sum, model.total(model.on_bone(listed[..i + 1], listed[i].bone)))
     if sum > most { (heaviest, most) = (shares[i].bone, sum) }
     if i + 1 < shares.size and shares[i + 1].bone == shares[i].bone { continue }
     prove if i + 1 < listed.size { model.on_bone(listed[..i + 1], listed[i + 1].bone).size == 0 }

@@ -113,11 +113,7 @@ proof fn sums_agree(
     weighted_sum(shares[..own], motions, heaviest),
   )
 
-  if count == 0 {
-    prove own == 0
-
-    return
-  }
+  if count == 0 { return }
 
   (term, weight, motion) =
     (terms[count - 1], rows[count - 1][lane], palette[numbers[count - 1]].parts)
@@ -153,7 +149,6 @@ proof fn lengths_agree(a: Motion, b: Motion) {
   (one, other_one) = (a[0] * a[0], b[0] * b[0])
   (two, other_two) = (a[1].mul_add(a[1], one), b[1].mul_add(b[1], other_one))
   (three, other_three) = (a[2].mul_add(a[2], two), b[2].mul_add(b[2], other_two))
-  scales_alike(b[0], a[0], b[0], a[0], 0.0, 0.0)
   scales_alike(b[1], a[1], b[1], a[1], other_one, one)  // Each square needs the same step.
   scales_alike(b[2], a[2], b[2], a[2], other_two, two)  // So does this one.
   scales_alike(b[3], a[3], b[3], a[3], other_three, three)

@@ -214,11 +214,6 @@ proof fn adding_zero(total: F64, weight: F32) {
   claim identical(total + F64(weight), total)
 }
 
-proof fn dividing_zero(weight: F32, total: F64) {
-  require weight == 0.0, 1e-46 <= total <= 1e59
-  claim F32(F64(weight) / total) == 0.0
-}
-
 // Where no bone is listed twice, there's nothing to merge.
 proof fn merging_only_scales(listed: [Influence], count: Int) {
   require are_positive(listed), 0 <= count <= listed.size
@@ -330,7 +325,6 @@ proof fn best_is_heaviest(slots: Slots, used: Int, count: Int) {
   if count <= used {
     (listed, last) = (slots[..used], slots[count - 1])
     prove model.on_bone(listed[..count - 1], last.bone).size == 0
-    prove identical(model.on_bone(listed[..count], last.bone), [last])
     adding_to_zero(last.weight)
     prove identical(model.total(model.on_bone(listed[..count], last.bone)), F64(last.weight))
     widening_keeps_order(last.weight, best_of(slots, count - 1).weight)
@@ -352,12 +346,6 @@ proof fn lane_is_standardized(raw: Slots, sorted: Slots, slots: Slots, heaviest:
     sorting_tidies(raw, sorted)
     unused_slots_add_nothing(sorted, count)
     merging_only_scales(sorted[..count], count)
-    no_bone_is_lost(raw)
-
-    prove every i in count..slot_count { slots[i].weight == 0.0 } by {
-      dividing_zero(sorted[i].weight, sum_of(sorted))
-    }
-
     best_is_heaviest(sorted, count, slot_count)
   }
 }

@@ -140,6 +140,5 @@ pub proof fn heaviest_has_weight(influences: [Influence]) {
 
   sorting_sorts(used(influences))
   listed = sorted(used(influences))
-  permutation_has_same_items(listed, used(influences))
   leader_is_listed(listed, listed.size)
 }
