@@ -8,6 +8,8 @@ Tried, in a built program:
 - The time for a pose at rest and away from it, with bones that rest at an angle. It hardly changes.
 
 ### Bugs
+Both have since been fixed. The first fix also replaced NOTES.md's rule for half a turn, which itself let a joint flip.
+
 1. **A joint that's twisted half a turn flickers when its parent moves.** Take README.md's arm and its vertex, give the forearm the quaternion (1, 0, 0, 0), and turn the shoulder about (1, 2, 3) from 0 to 90 degrees, a degree at a time. The elbow hasn't changed, so the vertex should just ride along. It jumped to the other side of the arm 33 times. With a twist of `F32(180).to_radians()`, which has a short way around, and a shoulder that rests at the rotation vector (0.3, 0.2, -0.7), it jumped 4 times. Nor did the results follow NOTES.md's rule for half a turn: two roots posed at (1, 1, 2, 5) and (-5, -2, 1, 1), with equal weights, should have taken (0, 1, 0) to (-0.452, 0.194, -0.871), and took it to the opposite point.
 2. **A lighter bone can decide the signs.** Pose three roots at 0, 120 and 240 degrees about x, and give a vertex at (0, 1, 0) the weights 0.42, 0.42000002 and 0.3. Bone 1 is the heaviest, so by NOTES.md the result is (0, -0.256, 0.967). It was (0, 0.965, 0.262), which is bone 0's choice.
 
