@@ -34,6 +34,7 @@ pub spec fn is_valid(vertex: WeightedVertex, bone_count: Int) -> Bool {
         and influence.weight >= 0.0
         and (influence.weight == 0.0 or 0 <= influence.bone < bone_count)
     }
+    and model.weighted_bones(vertex.influences).size <= 256
 }
 
 // `index` is the vertex's place in the mesh, which a failure names.

@@ -168,6 +168,15 @@ pub spec fn crossed(a: Vec3<F32>, b: Vec3<F32>, c: Vec3<F32>) -> Vec3<F32> {
   vec3(x, y, z)
 }
 
+// Each bone that has any weight above 0, once however often it's listed.
+pub spec fn weighted_bones(influences: [Influence]) -> [Int] {
+  claim result.size <= influences.size
+
+  last = influences.last() else return []
+  earlier = weighted_bones(influences[..influences.size - 1])
+  if last.weight > 0.0 and not earlier.has(last.bone) { earlier + [last.bone] } else { earlier }
+}
+
 // A vertex's bones, each once and in rising order, with weights that add up to 1.
 pub spec fn shares(influences: [Influence]) -> [Influence] {
   opaque

@@ -223,3 +223,24 @@ test "every vertex is near the textbook's answer" (seed: u64) {
     expect follows(moved, scene.vertices[i], textbook_blend(weights, motions))
   }
 }
+
+test "so is any vertex that's accepted, however many bones it has and however they cancel" (
+  seed: u64,
+) {
+  set_time_limit(120s)
+  count = each(3, 255, 256, 1 + Int(seed % 256), 257 + Int(seed % 8192))
+  scene = Scene.with_canceling_bones(seed, count)
+  moved = scene.deformed() catch _ {
+    expect count > 256
+    return
+  }
+
+  vertex = scene.vertices[0]
+  motions = scene.pose.map(transform => plain.moved_by(scene.bones[..1], [transform], 0))
+  motion = textbook_blend(vertex.influences.map(influence => F64(influence.weight)), motions)
+
+  // Each of 256 sums can be off by 3e-8, and what's left of them may be only 1/256 long.
+  (position, normal) = (vertex.position.to_f64(), vertex.normal.to_f64())
+  expect (moved[0].position().to_f64() - motion.transform_point(position)).length() < 0.01
+  expect (moved[0].normal().to_f64() - motion.turn.rotate(normal)).length() < 0.01
+}

@@ -89,6 +89,33 @@ pub fn Scene.with_many_bones(seed: u64, bone_count: Size) -> Scene {
   }
 }
 
+// One vertex that's weighted to every bone, where rounding does the most harm. The heaviest bone is
+// almost half a turn from the rest, which pull opposite ways in two long runs. So the sum grows
+// large, and then cancels down to the heaviest bone's small share.
+pub fn Scene.with_canceling_bones(seed: u64, bone_count: Size) -> Scene {
+  var rng = random.new(seed)
+  (frame, axis) = (random_transform(edit rng), random_point(edit rng))
+  heaviest = rng.below(bone_count)
+  pose = List.filled_by(bone_count, bone => {
+    if bone == heaviest { return frame }
+    is_early = bone - Int(bone > heaviest) < bone_count / 2
+    pull = if is_early { axis } else { -axis }
+    Pose { ..frame, turn: frame.turn.times(Quat { parts: [pull.x, pull.y, pull.z, 1e-6] }) }
+  })
+
+  weight = F32(1.0 - rng.float())
+  influences = List.filled_by(bone_count, bone => {
+    Influence { bone, weight: if bone == heaviest { weight * 1.001 } else { weight } }
+  })
+
+  (position, normal) = (random_point(edit rng), random_point(edit rng))
+  Scene {
+    bones: List.filled(bone_count, Bone { parent: none, rest: Pose.identity() }),
+    vertices: [WeightedVertex { position, normal, influences }],
+    pose,
+  }
+}
+
 pub fn Scene.deformed(self) -> List<Vertex> { Skin(Skeleton(@bones), @vertices).deform(@pose) }
 
 pub fn Scene.deformed_plainly(self) -> List<Vertex> {
