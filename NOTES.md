@@ -1,8 +1,5 @@
 # Notes
 
-## Open questions
-- **Should there be a limit on a vertex's bones?** Today there's none, and so rule 5 can be broken: a vertex with 16,000 bones that were chosen for the purpose is accepted, and gives NaNs (REVIEWS.md). No real mesh is like that, but a hostile file could be. By a rough count of rounding errors, refusing a vertex with over 1,000 bones would rule it out. README.md would then no longer promise any number, and the tests of up to 70,000 would go.
-
 ## Rules that must always hold
 1. Each vertex comes back in the place where I put it, with the position and normal that a plain vertex-by-vertex version gives. Its neighbors make no difference.
 2. A vertex that's tied to one bone follows that bone rigidly.
@@ -16,3 +13,4 @@
 - A vertex's heaviest bone decides between a quaternion and its negative. Of bones that tie, the one with the lowest index does, in whatever order they're listed.
 - Between bones that are exactly half a turn apart, both ways around are as short. A blend then goes from the bone with the lower index to the other, counterclockwise about their axis. That axis is taken as it lies in the mesh at rest, and points the way that makes the first of its x, y and z that isn't zero positive.
 - A loop of parents is reported by the first bone that has no root, which may only hang from the loop.
+- Of several vertices at fault, the first is named. One that has too many bones and another fault too may be refused for either.

@@ -43,9 +43,10 @@ demo/main.stet does the same for a whole arm: `stet build demo/main.stet -o tmp/
 | `skin.deform_into(pose, edit out)` | Does the same in a list that you reuse, which is over twice as fast on a large mesh. |
 
 - **A pose** has a `Transform` for each bone, relative to its parent, in place of the bone's `rest`. That's extra/space's `Pose<F32>`. Its quaternion is normalized for you, and may have either sign.
-- **A vertex may have any number of bones.** Only the ratios of its weights matter. A weight of 0 is ignored, and a bone that's listed twice has its weights added. Normals are rotated, and keep their length.
+- **A vertex may have weight on at most 256 different bones,** since a blend of thousands can be lost in rounding. With more, the mesh is refused, and no bone is ever dropped to make it fit. Any weight above 0 counts, however small. A skeleton may have any number of bones, and a mesh may use them all.
+- **Only the ratios of a vertex's weights matter.** A weight of 0 is ignored, and a bone that's listed twice counts once and has its weights added, so the list may be of any length. Normals are rotated, and keep their length.
 - **Small groups** share a block of 16 with the groups that are most like them, so they run as vector code too.
-- **Bad input fails with a `Problem`** that names the bone or vertex at fault: an unknown bone, a loop of parents, a zero quaternion, a negative weight, a vertex with no weight, a number that isn't finite, or a coordinate beyond 1e18, where F32s could overflow. So does a pose of the wrong size.
+- **Bad input fails with a `Problem`** that names the bone or vertex at fault: an unknown bone, a loop of parents, a zero quaternion, a negative weight, a vertex with no weight or too many bones, a number that isn't finite, or a coordinate beyond 1e18, where F32s could overflow. So does a pose of the wrong size.
 
 ## Speed
 `stet build bench/main.stet -o tmp/bench && tmp/bench` takes a generated figure of 100,000 vertices and 60 bones through 500 poses. These are its median times for one pose, on a shared four-core Xeon with AVX-512. They can double when the machine is busy.
@@ -66,16 +67,17 @@ With only AVX2, four cores take about half as long again. The arithmetic uses fu
 Proved, for meshes and skeletons of any size:
 - **No call panics or runs forever,** whatever you give it, unless memory runs out. So none can stop on a bad index.
 - **A skeleton is accepted exactly when** each bone's parents lead to a root through bones that exist, and its `rest` has a finite quaternion that isn't zero and a translation that's in range.
-- **A mesh is accepted exactly when** each vertex has coordinates in range, weights that are finite and not negative, and some weight above 0, all of it on bones that exist.
+- **A mesh is accepted exactly when** each vertex has coordinates in range, weights that are finite and not negative, and some weight above 0, all of it on bones that exist, and on at most 256 different ones.
 - **A pose is accepted exactly when** it has one transform for each bone, each as a `rest` has to be. So `rest_pose()` always is. If a pose is refused, `deform_into` leaves your list as it was.
-- **There's one result for each vertex. If the vertex is in scale, its result is in its own place, is finite, and equals the plain version's,** with no difference in rounding, though a zero may have the other sign. So its neighbors make no difference. The plain version here is model.stet, which takes one vertex at a time, and sums its bones in the order of their indexes. Every bone that a vertex has any weight on is in that sum, however many there are.
+- **There's one result for each vertex. If the vertex is in scale, its result is in its own place, is finite, and equals the plain version's,** with no difference in rounding, though a zero may have the other sign. So its neighbors make no difference. The plain version here is model.stet, which takes one vertex at a time, and sums its bones in the order of their indexes. Every bone that a vertex has any weight on is in that sum.
 
 Where the proofs stop:
-- **Accepted input isn't always in scale.** "In scale" means that F32s have room for the plain version's own arithmetic: no part of any bone's dual quaternion is beyond 1e30, and the vertex's blend has rotation parts within 2, a rotation at least 1e-6 long, and dual parts within 1e24. That ordinary meshes are in scale is only tested. A vertex with thousands of bones may not be, since its blend can be lost in rounding. One with 16,000 bones that were chosen for the purpose gave NaNs.
+- **That all accepted input gives finite results is still only tested, and not proved.** The proof covers vertices that are "in scale", which means that F32s have room for the plain version's own arithmetic: no part of any bone's dual quaternion is beyond 1e30, and the vertex's blend has rotation parts within 2, a rotation at least 1e-6 long, and dual parts within 1e24. That ordinary meshes are in scale is only tested. With 256 bones, a blend's rotation should be at least about 1/256 long, and rounding should cost under 1% of that, but this is a count by hand.
 - They show that the package does the model's arithmetic, and not that this arithmetic is good skinning. The model and the package both use extra/space to multiply and invert transforms.
 - They assume that std works as its authors say, as for sorting, and that a parallel loop gives the results of a plain one.
 
 Only tested:
+- A vertex whose 256 bones nearly cancel, which is where rounding does the most harm, lands within 0.01 of the textbook's answer on a mesh of unit size.
 - The results are close to the textbook algorithm's in F64. A vertex with one bone follows it rigidly, a joint keeps its radius, a blend takes the short way around, and negating a quaternion changes nothing.
 - Moving a bone doesn't change the shape of the joints below it, even of one that's twisted half a turn.
 - A `Problem` is of the right kind and names the bone or vertex at fault, and `rest_pose()` moves nothing.

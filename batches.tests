@@ -37,7 +37,7 @@ test "a usual vertex gets the shares that it would by itself" (
 
   var actual = List<Influence>(), expected = List<Influence>()
   batch.get(lane, edit actual)
-  heaviest = mesh.standardize(influences, edit expected)
+  heaviest = mesh.standardize(influences, 0, edit expected)
   expect actual == expected
   expect batch.heaviest[lane] == heaviest
 }

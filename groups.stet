@@ -10,7 +10,7 @@ import ./mesh { Influence, WeightedVertex }
 import ./model
 import ./problem { Problem }
 import ./proofs/shares as share_proofs {
-  are_shares, are_weights, heaviest_has_weight, no_bone_is_lost,
+  are_shares, are_weights, heaviest_has_weight, no_bone_is_lost, one_share_for_each_bone,
 }
 
 // The mesh is cut into sections of consecutive vertices, which are grouped separately so that each
@@ -48,13 +48,16 @@ pub fn Groups.of(vertices: [WeightedVertex], first: Size, bone_count: Size) -> G
   for start in 0..vertices.size by batch_size {
     // Each vertex of the earlier batches has its group and its weights.
     invariant groups.hold(vertices, min(start, vertices.size))
+    invariant every done in 0..min(start, vertices.size) {
+      mesh.is_valid(vertices[done], bone_count)
+    }
 
     end = min(start + batch_size, vertices.size)
     var batch = Batch()
     for i in start..end {
       invariant every lane in i - start..batch_size { batch.is_empty(lane) }
       invariant every done in start..i {
-        mesh.is_valid(vertices[done], bone_count)
+        mesh.is_well_formed(vertices[done], bone_count)
           and batch.has_raw(done - start, vertices[done].influences)
       }
 
@@ -64,7 +67,15 @@ pub fn Groups.of(vertices: [WeightedVertex], first: Size, bone_count: Size) -> G
         soon.influences.prefetch(soon.influences.size - 1)
       }
 
-      mesh.check(vertices[i], first + i, bone_count)
+      mesh.check(vertices[i], first + i, bone_count) catch problem {
+        // The first vertex at fault is named, and an earlier one may have too many bones.
+        for earlier in start..i {
+          _ = mesh.standardize(vertices[earlier].influences, first + earlier, edit shares)
+        }
+
+        fail problem
+      }
+
       batch.put(i - start, vertices[i])
     }
 
@@ -74,7 +85,7 @@ pub fn Groups.of(vertices: [WeightedVertex], first: Size, bone_count: Size) -> G
       gets_its_shares(raw, batch, i - start, vertices[i].influences)
     }
 
-    groups.add(vertices, start, end, batch, edit shares)
+    groups.add(vertices, first, start, end, batch, edit shares)
   }
 
   proof are_finished(groups, vertices, bone_count)
@@ -97,30 +108,34 @@ fn Groups.with_room(count: Size) -> Groups {
 fn Groups.add(
   edit self,
   vertices: [WeightedVertex],
+  first: Size,
   start: Size,
   end: Size,
   batch: Batch,
   edit shares: List<Influence>,
-) {
+) fails Problem {
   require start <= end <= min(start + batch_size, vertices.size)
   proved require @hold(vertices, start)
   proved require every i in start..end {
     is_weighted(vertices[i]) and batch.has_shares(i - start, vertices[i].influences)
   }
 
-  claim @hold(vertices, end)
+  claim succeeds == every i in start..end { mesh.are_few_enough(vertices[i].influences) }
+  claim if succeeds { @hold(vertices, end) }
 
   for index in start..end {
     invariant @hold(vertices, index)
+    invariant every i in start..index { mesh.are_few_enough(vertices[i].influences) }
 
     lane = index - start
     if batch.is_usual(lane) {
+      proof one_share_for_each_bone(vertices[index].influences)
       @group_of[index] = @catalog.group_of_usual(batch, lane, edit shares)
       @weight_starts[index] = slot_count * index
       edit weights = @weights.chunk(index, slot_count)
       for slot in 0..slot_count { weights[slot] = batch.weights[slot][lane] }
     } else {
-      heaviest = mesh.standardize(vertices[index].influences, edit shares)
+      heaviest = mesh.standardize(vertices[index].influences, first + index, edit shares)
       @group_of[index] = @catalog.find_or_add(heaviest, shares)
       @weight_starts[index] = @weights.size
       spec kept = @weights

@@ -2,8 +2,10 @@
 
 import vectors { Vec3, vec3 }
 import ./model
-import ./problem { Problem, is_in_range }
-import ./proofs/shares as share_proofs { are_positive, are_weights, has_one_order }
+import ./problem { Problem, is_in_range, max_bones_per_vertex }
+import ./proofs/shares as share_proofs {
+  are_positive, are_weights, has_one_order, one_share_for_each_bone,
+}
 
 // A position and then a normal, laid out as in a vertex buffer. They're in one array so that a
 // vertex can be written with two stores, where two Vec3s would take six.
@@ -25,6 +27,10 @@ pub data WeightedVertex { position: Vec3<F32>, normal: Vec3<F32>, influences: Li
 
 // The vertices that a skeleton with this many bones should accept.
 pub spec fn is_valid(vertex: WeightedVertex, bone_count: Int) -> Bool {
+  is_well_formed(vertex, bone_count) and are_few_enough(vertex.influences)
+}
+
+pub spec fn is_well_formed(vertex: WeightedVertex, bone_count: Int) -> Bool {
   [vertex.position, vertex.normal].all(
     v => v.x.abs() <= 1e18 and v.y.abs() <= 1e18 and v.z.abs() <= 1e18
   )
@@ -34,12 +40,16 @@ pub spec fn is_valid(vertex: WeightedVertex, bone_count: Int) -> Bool {
         and influence.weight >= 0.0
         and (influence.weight == 0.0 or 0 <= influence.bone < bone_count)
     }
-    and model.weighted_bones(vertex.influences).size <= 256
 }
 
-// `index` is the vertex's place in the mesh, which a failure names.
+pub spec fn are_few_enough(influences: [Influence]) -> Bool {
+  model.weighted_bones(influences).size <= 256
+}
+
+// `index` is the vertex's place in the mesh, which a failure names. This leaves the limit on its
+// bones to `standardize`, which counts them anyway.
 pub inline fn check(vertex: WeightedVertex, index: Int, bone_count: Size) fails Problem {
-  claim succeeds == is_valid(vertex, bone_count)
+  claim succeeds == is_well_formed(vertex, bone_count)
 
   if not is_in_range(vertex.position) or not is_in_range(vertex.normal) { fail :bad_vertex(index) }
 
@@ -60,9 +70,13 @@ pub inline fn check(vertex: WeightedVertex, index: Int, bone_count: Size) fails 
 // Replaces `shares` with each of a checked vertex's bones once, in rising order, with weights that
 // add up to 1. Returns the heaviest bone, or the lowest of those that tie. The shares can't tell
 // which that is, since rounding can make two of them equal.
-internal fn standardize(influences: [Influence], edit shares: List<Influence>) -> Int {
-  proved require are_weights(influences)
-  claim identical(shares, model.shares(influences)), result == model.heaviest(influences).bone
+internal fn standardize(influences: [Influence], index: Int, edit shares: List<Influence>) -> Int
+    fails Problem {
+  proved require are_weights(influences), any influence in influences { influence.weight > 0.0 }
+  claim succeeds == are_few_enough(influences)
+  claim if succeeds {
+    identical(shares, model.shares(influences)) and result == model.heaviest(influences).bone
+  }
 
   shares.clear()
   for i, influence in influences {
@@ -106,6 +120,9 @@ internal fn standardize(influences: [Influence], edit shares: List<Influence>) -
     shares[kept] = Influence { bone: shares[i].bone, weight: F32(sum / total) }
     (kept, sum) = (kept + 1, 0.0)
   }
+
+  proof one_share_for_each_bone(influences)
+  if kept > max_bones_per_vertex { fail :too_many_bones(index) }
 
   shares.truncate(kept)
   heaviest

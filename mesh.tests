@@ -14,7 +14,7 @@ fn weighted(pairs: [(Int, F32)]) -> WeightedVertex {
 fn shares_of(vertex: WeightedVertex) -> (List<Influence>, Int) {
   var shares = influences([(3, 0.5)])  // This stands for what the last vertex left.
   check(vertex, 7, 4)
-  heaviest = standardize(vertex.influences, edit shares)
+  heaviest = standardize(vertex.influences, 7, edit shares)
   (shares, heaviest)
 }
 

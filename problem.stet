@@ -5,6 +5,10 @@ import vectors { Vec3 }
 // Larger coordinates could overflow an F32 as they're added along a chain of bones and blended.
 pub const max_coordinate: F32 = 1e18
 
+// A blend of n bones can cancel down to a length of 1/n, while its rounding errors grow with n.
+// With this many they're under 1% of it, and with thousands they can be all that's left.
+pub const max_bones_per_vertex = 256
+
 // Each number is the index of the bone or the vertex that's at fault.
 pub type Problem =
   | unknown_parent(Int)
@@ -16,6 +20,7 @@ pub type Problem =
   | unknown_bone(Int)
   | bad_weight(Int)
   | unweighted(Int)
+  | too_many_bones(Int)
 
 Problem is Shown {
   fn text(self) -> Text {
@@ -29,6 +34,8 @@ Problem is Shown {
       :unknown_bone(vertex) => "vertex {vertex} is weighted to a bone that isn't in the skeleton"
       :bad_weight(vertex) => "vertex {vertex} has a weight that's negative or isn't finite"
       :unweighted(vertex) => "vertex {vertex} isn't weighted to any bone"
+      :too_many_bones(vertex) =>
+        "vertex {vertex} is weighted to more than {max_bones_per_vertex} bones"
     }
   }
 }

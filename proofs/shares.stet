@@ -3,6 +3,7 @@
 import ../mesh { Influence }
 import ../model {
   heaviest, inserted, is_before, leader, merged, on_bone, shares, sorted, total, used,
+  weighted_bones,
 }
 
 pub spec fn are_positive(influences: [Influence]) -> Bool {
@@ -123,6 +124,34 @@ pub proof fn no_bone_is_lost(influences: [Influence]) {
   listed = sorted(used(influences))
   permutation_has_same_items(listed, used(influences))
   merging_keeps_bones(listed, listed.size)
+}
+
+proof fn weighted_bones_are_listed_once(influences: [Influence]) {
+  spec bones = weighted_bones(influences)
+
+  claim bones.all_distinct(bone => bone)
+  claim every influence in influences {
+    if influence.weight > 0.0 { bones.has(influence.bone) }
+  }
+
+  claim every bone in bones {
+    any influence in influences { influence.weight > 0.0 and influence.bone == bone }
+  }
+
+  if influences.size > 0 {
+    weighted_bones_are_listed_once(influences[..influences.size - 1])
+  }
+}
+
+// So counting the shares counts the bones, even those whose shares round to 0.
+pub proof fn one_share_for_each_bone(influences: [Influence]) {
+  require are_weights(influences), any influence in influences { influence.weight > 0.0 }
+  claim shares(influences).size == weighted_bones(influences).size
+
+  no_bone_is_lost(influences)
+  weighted_bones_are_listed_once(influences)
+  pigeonhole(shares(influences), share => share.bone, weighted_bones(influences))
+  pigeonhole(weighted_bones(influences), bone => bone, shares(influences).map(share => share.bone))
 }
 
 proof fn leader_is_listed(listed: [Influence], count: Int) {

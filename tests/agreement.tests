@@ -34,7 +34,7 @@ test "a mesh may end at or near the edge of a section" {
   expect scene.deformed() == scene.deformed_plainly()
 }
 
-test "a vertex may have any number of bones" {
+test "a vertex may have up to 256 bones, and a mesh any number" {
   set_time_limit(120s)
   scene = Scene.with_many_bones(1, each(5, 16, 17, 33, 65, 256, 257, 600))
   expect scene.deformed() == scene.deformed_plainly()

@@ -106,12 +106,14 @@ test "of bones that tie, the one with the lowest index decides, wherever it's li
   expect is_near(among_thirds([(2, 1.0), (1, 0.5), (1, 0.5), (0, 1.0)]), vec3(0.0, 1.0, 0.0))
 }
 
-test "each of a vertex's bones pulls on it, however many there are" {
+test "each of a vertex's bones pulls on it, however large the skeleton is" {
   set_time_limit(120s)
   count = each(17, 300, 70_000)
-  var pose = List.filled(count, Transform.identity())
-  pose[each(0, count - 1)].at = z_axis * F32(count)
-  moved = blended(x_axis, List.filled(count, F32(1)), pose)
+  used = min(count, 256)
+  var weights = List.filled(count, F32(0)), pose = List.filled(count, Transform.identity())
+  for i in 0..used { weights[i * (count - 1) / (used - 1)] = 1.0 }
+  pose[each(0, count - 1)].at = z_axis * F32(used)
+  moved = blended(x_axis, weights, pose)
   expect (moved.position() - (x_axis + z_axis)).length() < 0.01
 }
 
@@ -230,7 +232,7 @@ test "so is any vertex that's accepted, however many bones it has and however th
   set_time_limit(120s)
   count = each(3, 255, 256, 1 + Int(seed % 256), 257 + Int(seed % 8192))
   scene = Scene.with_canceling_bones(seed, count)
-  moved = scene.deformed() catch _ {
+  moved = scene.deformed() catch :too_many_bones(0) {
     expect count > 256
     return
   }

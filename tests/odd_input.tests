@@ -70,14 +70,14 @@ test "any one number is refused, or gives finite results" (seed: u64, field: u8,
   expect moved == scene.deformed_plainly()
 }
 
-test "the largest coordinates stay finite, on a long chain that all pulls on one vertex" {
+test "the largest coordinates stay finite, on a long chain whose end pulls on one vertex" {
   far = vec3(F32(1e18), 1e18, 1e18)
   count = 1000
   bones = List.filled_by(count, bone => {
     Bone { parent: if bone > 0 { bone - 1 } else { none }, rest: Pose { ..still, at: -far } }
   })
 
-  influences = List.filled_by(count, bone => Influence { bone, weight: F32.max_value() })
+  influences = List.filled_by(256, i => Influence { bone: count - 1 - i, weight: F32.max_value() })
   pose = List.filled(count, Pose { turn: Quat { parts: [F32(1); 4] }, at: far })
   vertex = WeightedVertex { position: far, normal: -far, influences }
   expect is_finite(Scene { bones, vertices: [vertex], pose }.deformed()[0])

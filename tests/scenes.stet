@@ -69,13 +69,13 @@ pub fn Scene.odd(seed: u64, vertex_count: Size) -> Scene {
   Scene { bones, vertices, pose: List.filled_by(bone_count, _ => odd_transform(edit rng)) }
 }
 
-// The first vertex is weighted to every bone, and each of the others to about half as many as the
-// one before it.
+// The first vertex is weighted to every bone, the next to half of them, and so on, except that none
+// has more than the 256 that are allowed.
 pub fn Scene.with_many_bones(seed: u64, bone_count: Size) -> Scene {
   var rng = random.new(seed), all_bones = List.filled_by(bone_count, bone => bone)
   vertices = List.filled_by(bone_count.bit_width(), i => {
     rng.shuffle(edit all_bones)
-    influences = all_bones[..bone_count >> i].map(bone => {
+    influences = all_bones[..min(bone_count >> i, 256)].map(bone => {
       Influence { bone, weight: F32(1.0 - rng.float()) }
     })
 

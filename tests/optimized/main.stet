@@ -28,7 +28,7 @@ fn main() {
   }
 
   for count in [17, 255, 256, 257, 4097] {
-    compare("a vertex with {count} bones", Scene.with_many_bones(1, count))
+    compare("vertices with many of {count} bones", Scene.with_many_bones(1, count))
   }
 
   check_refusal()
