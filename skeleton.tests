@@ -35,7 +35,13 @@ test "a skeleton's parents have to lead to a root" {
   expect with_parents([none, 2]) fails :unknown_parent(1)
   expect with_parents([none, -1]) fails :unknown_parent(1)
   expect with_parents([none, 1]) fails :no_root(1)
-  expect with_parents([none, 2, 3, 2]) fails :no_root(1)
+  expect with_parents([none, 2, 3, 2]) fails :no_root(2)
+}
+
+test "a loop of parents is blamed on the lowest bone that's on one" {
+  expect with_parents([1, 2, 2]) fails :no_root(2)
+  expect with_parents([none, 3, 1, 4, 3]) fails :no_root(3)
+  expect with_parents([4, 2, 1, 4, 3]) fails :no_root(1)
 }
 
 test "a rotation that means nothing is refused, at rest and in a pose" {
