@@ -1,3 +1,4 @@
+import random
 import vectors { Vec3, vec3 }
 
 fn shift(x: F32) -> Transform { Pose { turn: Quat.identity(), at: vec3(x, 0.0, 0.0) } }
@@ -66,4 +67,35 @@ test "a rotation is normalized just as extra/space would do it" (parts: [F32; 4]
   expected = Quat { parts: [F64(x), F64(y), F64(z), F64(w)] }.normalize()
   actual = checked(Pose { ..shift(1.0), turn: Quat { parts } }, 0).turn catch _ { none }
   expect actual == expected
+}
+
+fn is_own_ancestor(parents: [Int?], bone: Int) -> Bool {
+  var ancestor = bone
+  for _ in parents {
+    ancestor = parents[ancestor] else return false
+    if ancestor == bone { return true }
+  }
+
+  false
+}
+
+test "any skeleton is refused just if a bone is its own ancestor, and the lowest is named" (
+  seed: u64,
+) {
+  var rng = random.new(seed)
+  count = 1 + rng.below(each(4, 9, 70))
+
+  // Parents that are drawn freely make short chains, so some skeletons start as one long one.
+  var order = List.filled_by(count, bone => bone), parents = List<Int?>.filled(count, none)
+  rng.shuffle(edit order)
+  for i in 1..count { parents[order[i - 1]] = order[i] }
+  for _ in 0..each(1, 3, 2 * count) {
+    parents[rng.below(count)] = if rng.chance(0.1) { none } else { rng.below(count) }
+  }
+
+  if order.filter(bone => is_own_ancestor(parents, bone)).min() is some(lowest) {
+    expect with_parents(parents) fails :no_root(lowest)
+  } else {
+    expect with_parents(parents) succeeds
+  }
 }
