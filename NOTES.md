@@ -12,5 +12,5 @@
 ## Other rules
 - A vertex's heaviest bone decides between a quaternion and its negative. Of bones that tie, the one with the lowest index does, in whatever order they're listed.
 - Between bones that are exactly half a turn apart, both ways around are as short. A blend then goes from the bone with the lower index to the other, counterclockwise about their axis. That axis is taken as it lies in the mesh at rest, and points the way that makes the first of its x, y and z that isn't zero positive.
-- A loop of parents is reported by the first bone that has no root, which may only hang from the loop.
+- A loop of parents is reported by the lowest-numbered bone that's on a loop, meaning one that's its own ancestor, and never by one that only hangs from it.
 - Of several vertices at fault, the first is named. One that has too many bones and another fault too may be refused for either.

@@ -14,7 +14,7 @@ Both have since been fixed. The first fix also replaced NOTES.md's rule for half
 2. **A lighter bone can decide the signs.** Pose three roots at 0, 120 and 240 degrees about x, and give a vertex at (0, 1, 0) the weights 0.42, 0.42000002 and 0.3. Bone 1 is the heaviest, so by NOTES.md the result is (0, -0.256, 0.967). It was (0, 0.965, 0.262), which is bone 0's choice.
 
 ### For the owner to decide
-The owner took both as faults. A vertex is now limited to 256 bones.
+The owner took both as faults. A vertex is now limited to 256 bones, and `no_root` names a bone that's on the loop.
 
 1. **A vertex with thousands of bones can give NaNs,** which NOTES.md's rule 5 rules out. README.md said that this should take hundreds of thousands of bones, and it took 15,962. They're all roots, and are chosen so that rounding wears the sum down to exactly zero:
    - One has the quaternion (0.6, 0, 0, 0.8) and a weight of 1.

@@ -12,7 +12,7 @@ pub const max_bones_per_vertex = 256
 // Each number is the index of the bone or the vertex that's at fault.
 pub type Problem =
   | unknown_parent(Int)
-  | no_root(Int)  // The bone's ancestors form a loop.
+  | no_root(Int)  // The lowest bone that's on a loop of parents.
   | bad_rotation(Int)
   | bad_translation(Int)
   | wrong_pose_size
@@ -26,7 +26,7 @@ Problem is Shown {
   fn text(self) -> Text {
     match self {
       :unknown_parent(bone) => "bone {bone}'s parent isn't in the skeleton"
-      :no_root(bone) => "bone {bone}'s ancestors form a loop"
+      :no_root(bone) => "bone {bone} is on a loop of parents, so it's its own ancestor"
       :bad_rotation(bone) => "bone {bone}'s rotation is zero or isn't finite"
       :bad_translation(bone) => "bone {bone}'s translation isn't within 1e18 of zero"
       :wrong_pose_size => "the pose doesn't have one transform for each bone"

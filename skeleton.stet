@@ -136,7 +136,7 @@ fn order_parents_first(bones: [Bone]) -> List<Int> fails Problem {
   proof pigeonhole_in_range(order, bone => bone, 0, bones.size)
   if is_reached.find(false) is some(bone) {
     proof rootless(bones, is_reached, bone, bones.size)
-    fail :no_root(bone)
+    fail :no_root(lowest_on_a_loop(bones, proof_only(is_reached)))
   }
 
   prove every i in 0..order.size { has_root(bones, order[i], bones.size) } by {
@@ -144,6 +144,25 @@ fn order_parents_first(bones: [Bone]) -> List<Int> fails Problem {
   }
 
   order
+}
+
+// Returns the lowest bone that's its own ancestor, in a skeleton that has one.
+//
+// After as many steps as there are bones, going from parent to parent has either passed a root or
+// got onto a loop. Every bone of a loop is reached in that way, from another of them.
+fn lowest_on_a_loop(bones: [Bone], is_reached: ProofOnly<List<Bool>>) -> Int {
+  proved require is_reached.has(false), stay_unreached(bones.map(bone => bone.parent), is_reached)
+
+  var ancestors = bones.map(bone => bone.parent)
+
+  // Each pass doubles the number of steps.
+  for _ in 0..bones.size.bit_width() {
+    invariant stay_unreached(ancestors, is_reached)
+
+    ancestors = ancestors.map(ancestor => ancestors[try ancestor])
+  }
+
+  ancestors.filter_map(ancestor => ancestor).min() else never
 }
 
 // Turns transforms that are relative to each bone's parent into ones in the mesh's space.

@@ -69,6 +69,16 @@ test "a rotation is normalized just as extra/space would do it" (parts: [F32; 4]
   expect actual == expected
 }
 
+test "the message says what's wrong with that bone" {
+  expect "{Problem.no_root(2)}" == "bone 2 is on a loop of parents, so it's its own ancestor"
+}
+
+test "a loop is found quickly at the end of a million bones" {
+  set_time_limit(60s)
+  parents = List<Int?>.filled_by(1_000_000, bone => min(bone + 1, 999_999))
+  expect with_parents(parents) fails :no_root(999_999)
+}
+
 fn is_own_ancestor(parents: [Int?], bone: Int) -> Bool {
   var ancestor = bone
   for _ in parents {

@@ -33,6 +33,17 @@ spec fn is_due(bone: Bone, is_reached: [Bool]) -> Bool {
   0 <= parent < is_reached.size and is_reached[parent]
 }
 
+// Whether each bone's ancestor exists, and a bone that wasn't reached has one that wasn't either.
+spec fn stay_unreached(ancestors: [Int?], is_reached: [Bool]) -> Bool {
+  ancestors.size == is_reached.size and every bone in 0..ancestors.size {
+    if ancestors[bone] is some(ancestor) {
+      0 <= ancestor < ancestors.size and (is_reached[bone] or not is_reached[ancestor])
+    } else {
+      is_reached[bone]
+    }
+  }
+}
+
 // The bone at place `i` of the order is at most `i` steps from a root.
 proof fn rooted(bones: [Bone], order: [Int], i: Int, steps: Int) {
   require is_orderly(bones, order, order.size), 0 <= i < order.size, i <= steps
