@@ -77,7 +77,7 @@ Where the proofs stop:
 - They assume that std works as its authors say, as for sorting, and that a parallel loop gives the results of a plain one.
 
 Only tested:
-- A vertex whose 256 bones nearly cancel, which is where rounding does the most harm, lands within 0.01 of the textbook's answer on a mesh of unit size.
+- A vertex with up to 256 bones that nearly cancel, which is where rounding does the most harm, lands within 0.01 of the textbook's answer on a mesh of unit size. It's finite even with coordinates of 1e18 along a chain of a million bones, which is out of scale.
 - The results are close to the textbook algorithm's in F64. A vertex with one bone follows it rigidly, a joint keeps its radius, a blend takes the short way around, and negating a quaternion changes nothing.
 - Moving a bone doesn't change the shape of the joints below it, even of one that's twisted half a turn.
 - A `Problem` is of the right kind and names the bone or vertex at fault, and `rest_pose()` moves nothing.

@@ -1,7 +1,8 @@
 // Compares the package with the plain version on odd meshes and on very large ones. Tests run
 // vector code a lane at a time and on one core, so test/odd_meshes.sh builds this as a program.
 
-import skinning { Skeleton, Skin, Vertex, section_size }
+import skinning { Bone, Skeleton, Skin, Transform, Vertex, section_size }
+import vectors { vec3 }
 import ../scenes { Scene }
 
 data Disagreement { title: Text }
@@ -31,6 +32,11 @@ fn main() {
     compare("vertices with many of {count} bones", Scene.with_many_bones(1, count))
   }
 
+  for seed in 0..2000 {
+    compare("canceling scene {seed}", Scene.with_canceling_bones(u64(seed), 256 - seed % 4))
+  }
+
+  check_largest_numbers()
   check_refusal()
   Console.print("results equal")
 }
@@ -42,6 +48,28 @@ fn compare(title: Str, scene: Scene) {
 
   is_finite = actual.all(vertex => vertex.parts.all(part => part.is_finite()))
   if not is_finite or actual != scene.deformed_plainly() { fail Disagreement { title } }
+}
+
+// This is beyond the scale that the proofs cover. A vertex's 255 bones nearly cancel, and half of
+// them hang from a chain of a million, each of which moves as far as it may.
+fn check_largest_numbers() {
+  far = Transform { ..Transform.identity(), at: vec3(1e18, 1e18, 1e18) }
+  for seed in 0..4 {
+    var scene = Scene.with_canceling_bones(u64(seed), 255)
+    (scene.vertices[0].position, scene.vertices[0].normal) = (far.at, -far.at)
+
+    root = scene.bones.size
+    for link in 0..1_000_000 {
+      parent: Int? = if link > 0 { root + link - 1 } else { none }
+      scene.bones.push(Bone { parent, rest: far.inverse() })
+      scene.pose.push(far)
+    }
+
+    for bone in 0..root / 2 { scene.bones[bone].parent = scene.bones.size - 1 }
+    if not scene.deformed()[0].parts.all(part => part.is_finite()) {
+      fail Disagreement { title: "the end of a long chain" }
+    }
+  }
 }
 
 // Of several bad vertices, the first is named, whichever core finds its own first.
