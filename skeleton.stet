@@ -103,6 +103,11 @@ fn order_parents_first(bones: [Bone]) -> List<Int> fails Problem {
   for index, bone in bones {
     invariant every parent in 0..bones.size { are_children(children[parent], bones, parent, index) }
 
+    // Importers need this to show that the search for a loop stays in range.
+    invariant every done in 0..index {
+      if bones[done].parent is some(parent) { 0 <= parent < bones.size }
+    }
+
     if bone.parent is some(parent) {
       if not (0 <= parent < bones.size) { fail :unknown_parent(index) }
 

@@ -34,6 +34,16 @@ fn Figure.pose(edit self, pose: [Transform]) {
   @skin.deform_into(pose, edit @posed)
 }
 
+// A short list can't have too many bones, and a caller can prove that without counting them.
+fn bind_rigidly(skeleton: Skeleton, bone: Int) -> Skin {
+  require 0 <= bone < skeleton.bones.size
+  claim succeeds
+
+  influences: List<Influence> = [Influence { bone, weight: 1.0 }]
+  zero = Vec3<F32>.zero()
+  Skin(skeleton, [WeightedVertex { position: zero, normal: zero, influences }])
+}
+
 // A guard of the package's may go unproved if the program runs a function that a spec function
 // calls too. So this runs those of the library that its claims could well use.
 fn is_ordinary(vertex: WeightedVertex, transform: Transform) -> Bool {
@@ -64,6 +74,7 @@ fn main() {
   moved = Transform { ..Transform.identity(), at: vec3(4.0, 0.0, 0.0) }
   var figure = Figure([Bone { parent: none, rest: Transform.identity() }], [vertex])
   figure.pose([moved])
+  _ = bind_rigidly(Skeleton([Bone { parent: none, rest: Transform.identity() }]), 0)
   for posed in figure.posed {
     Console.print("{posed.position().x} {is_ordinary(vertex, moved)}")
   }
