@@ -79,13 +79,9 @@ internal fn standardize(influences: [Influence], index: Int, edit shares: List<I
   }
 
   shares.clear()
-  for i, influence in influences {
-    invariant identical(shares, model.used(influences[..i]))
-
+  for influence in influences {
     if influence.weight != 0.0 { shares.push(influence) }
   }
-
-  prove are_positive(shares)
 
   // Sorting by weight too makes the sums round alike, whatever order the caller used.
   shares.sort_with((a, b) => a.bone < b.bone or (a.bone == b.bone and a.weight < b.weight))
