@@ -72,15 +72,15 @@ Proved, for meshes and skeletons of any size:
 - **There's one result for each vertex. If the vertex is in scale, its result is in its own place, is finite, and equals the plain version's,** with no difference in rounding, though a zero may have the other sign. So its neighbors make no difference. The plain version here is model.stet, which takes one vertex at a time, and sums its bones in the order of their indexes. Every bone that a vertex has any weight on is in that sum.
 
 Where the proofs stop:
-- **That all accepted input gives finite results is still only tested, and not proved.** The proof covers vertices that are "in scale", which means that F32s have room for the plain version's own arithmetic: no part of any bone's dual quaternion is beyond 1e30, and the vertex's blend has rotation parts within 2, a rotation at least 1e-6 long, and dual parts within 1e24. That ordinary meshes are in scale is only tested. With 256 bones, a blend's rotation should be at least about 1/256 long, and rounding should cost under 1% of that, but this is a count by hand.
+- **That all accepted input gives finite results is still only tested, and not proved.** The proof covers vertices that are "in scale", which means that F32s have room for the plain version's own arithmetic: no part of any bone's dual quaternion is beyond 1e30, and the vertex's blend has rotation parts within 2, a rotation at least 1e-6 long, and dual parts within 1e24. That ordinary meshes are in scale is only tested. With 256 bones, a blend's rotation should be at least about 1/256 long, and rounding should cost under 1% of that, but that's an estimate by hand.
 - They show that the package does the model's arithmetic, and not that this arithmetic is good skinning. The model and the package both use extra/space to multiply and invert transforms.
 - They assume that std works as its authors say, as for sorting, and that a parallel loop gives the results of a plain one.
 
 Only tested:
-- A vertex with up to 256 bones that nearly cancel, which is where rounding does the most harm, lands within 0.01 of the textbook's answer on a mesh of unit size. It's finite even with coordinates of 1e18 along a chain of a million bones, which is out of scale.
 - The results are close to the textbook algorithm's in F64. A vertex with one bone follows it rigidly, a joint keeps its radius, a blend takes the short way around, and negating a quaternion changes nothing.
+- A vertex with up to 256 bones that nearly cancel, which is where rounding does the most harm, lands within 0.01 of the textbook's answer on a mesh of unit size. It's finite even with coordinates of 1e18 along a chain of a million bones, which is out of scale.
 - Moving a bone doesn't change the shape of the joints below it, even of one that's twisted half a turn.
-- A `Problem` is of the right kind and names the bone or vertex at fault, and `rest_pose()` moves nothing.
+- A `Problem` is of the right kind and names the bone or vertex at fault, which for a loop of parents is the lowest bone on one. `rest_pose()` moves nothing.
 - Vertices that share their bones end up side by side. Only the speed depends on that.
 - The built code equals a second plain version, tests/plain.stet, with and without AVX-512. test/full_size.sh checks that on the whole figure. test/odd_meshes.sh checks it on 6,000 odd scenes, at the edges of sections, on up to 2.5 million vertices, and on one core and several.
 - A program that adds the package can be proved and released. test/importer.sh checks that for one that just makes every call. slow/importers.sh checks it from an empty cache, with the example above, and with programs that rely on the package's claims or say `must not panic`. That takes minutes and isn't in the gate, so run it after any change to the code or the proofs, including `stet prove --prune`.

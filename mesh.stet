@@ -30,6 +30,7 @@ pub spec fn is_valid(vertex: WeightedVertex, bone_count: Int) -> Bool {
   is_well_formed(vertex, bone_count) and are_few_enough(vertex.influences)
 }
 
+// All that a vertex has to be, apart from the limit on its bones.
 pub spec fn is_well_formed(vertex: WeightedVertex, bone_count: Int) -> Bool {
   [vertex.position, vertex.normal].all(
     v => v.x.abs() <= 1e18 and v.y.abs() <= 1e18 and v.z.abs() <= 1e18
@@ -69,7 +70,8 @@ pub inline fn check(vertex: WeightedVertex, index: Int, bone_count: Size) fails 
 
 // Replaces `shares` with each of a checked vertex's bones once, in rising order, with weights that
 // add up to 1. Returns the heaviest bone, or the lowest of those that tie. The shares can't tell
-// which that is, since rounding can make two of them equal.
+// which that is, since rounding can make two of them equal. Fails if there are too many bones, and
+// names the vertex by `index`.
 internal fn standardize(influences: [Influence], index: Int, edit shares: List<Influence>) -> Int
     fails Problem {
   proved require are_weights(influences), any influence in influences { influence.weight > 0.0 }
