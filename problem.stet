@@ -1,4 +1,4 @@
-// Why a skeleton, a mesh or a pose is refused.
+// Why a skeleton, a mesh, a morph or a pose is refused.
 
 import vectors { Vec3 }
 
@@ -9,7 +9,7 @@ pub const max_coordinate: F32 = 1e18
 // With this many they're under 1% of it, and with thousands they can be all that's left.
 pub const max_bones_per_vertex = 256
 
-// Each number is the index of the bone or the vertex that's at fault.
+// Each number is the index of the bone, the vertex or the morph that's at fault.
 pub type Problem =
   | unknown_parent(Int)
   | no_root(Int)  // The lowest bone that's on a loop of parents.
@@ -21,6 +21,8 @@ pub type Problem =
   | bad_weight(Int)
   | unweighted(Int)
   | too_many_bones(Int)
+  | unknown_morph_vertex(Int)
+  | bad_offset(Int)
 
 Problem is Shown {
   fn text(self) -> Text {
@@ -36,6 +38,8 @@ Problem is Shown {
       :unweighted(vertex) => "vertex {vertex} isn't weighted to any bone"
       :too_many_bones(vertex) =>
         "vertex {vertex} is weighted to more than {max_bones_per_vertex} bones"
+      :unknown_morph_vertex(morph) => "morph {morph} lists a vertex that isn't in the mesh"
+      :bad_offset(morph) => "morph {morph} has an offset that isn't within 1e18 of zero"
     }
   }
 }

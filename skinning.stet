@@ -11,6 +11,7 @@ import ./groups
 import ./kernel
 import ./mesh
 import ./model { is_right }
+import ./morphs as morphing { BoundMorph, bind_morphs, is_valid_morph }
 import ./problem
 import ./proofs/agreement { is_palette, section_is_right }
 import ./sections { even_section_size, pack_sections, section_count, section_of }
@@ -23,6 +24,8 @@ pub type Skeleton = skeletons.Skeleton
 pub type Influence = mesh.Influence
 pub type WeightedVertex = mesh.WeightedVertex
 pub type Vertex = mesh.Vertex
+pub type Morph = morphing.Morph
+pub type MorphEntry = morphing.MorphEntry
 
 // A mesh with more vertices than this is deformed on several cores.
 pub const section_size = groups.section_size
@@ -33,6 +36,7 @@ pub type Skin {
   pub readonly vertex_count: Size,
   links: List<Link>,
   sections: List<Section>,
+  bound_morphs: List<BoundMorph>,
 
   // The mesh as the caller gave it. Only claims can read this, and it takes no memory.
   pub readonly vertices: ProofOnly<List<WeightedVertex>>,
@@ -42,18 +46,23 @@ pub type Skin {
   claim every link in @links { link.is_within(@skeleton.bones.size) }
   claim every number, section in @sections { section.holds(section_of(@vertices, number), @links) }
 
-pub fn Skin.new(take skeleton: Skeleton, vertices: [WeightedVertex]) -> Skin fails Problem {
+// The morphs are numbered from 0, in the order that they're given.
+pub fn Skin.new(take skeleton: Skeleton, vertices: [WeightedVertex], morphs: [Morph] = []) -> Skin
+    fails Problem {
   spec bone_count = (old skeleton).bones.size
 
   claim never panics
   claim terminates
-  claim succeeds == every vertex in vertices { mesh.is_valid(vertex, bone_count) }
+  claim succeeds
+    == ((every vertex in vertices { mesh.is_valid(vertex, bone_count) })
+      and every morph in morphs { is_valid_morph(morph, vertices.size) })
   claim if succeeds { result.vertex_count == vertices.size }
   claim if succeeds {
     identical(result.vertices, vertices) and identical(result.skeleton, skeleton)
   }
 
   packed = pack_sections(vertices, skeleton.bones.size)
+  bound_morphs = bind_morphs(morphs, vertices.size, even_section_size(vertices.size))
   var links = LinkNumbers(), sections = List<Section>()
   for number, section in take packed {
     invariant is_numbering(links), sections.size == number
@@ -68,6 +77,7 @@ pub fn Skin.new(take skeleton: Skeleton, vertices: [WeightedVertex]) -> Skin fai
     vertex_count: vertices.size,
     links: links.keys(),
     sections,
+    bound_morphs,
     vertices: proof_only(vertices),
   }
 }

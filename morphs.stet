@@ -1,0 +1,64 @@
+// The caller's morphs, and how they're checked and cut up by section.
+
+import vectors { Vec3 }
+import ./problem { Problem, is_in_range }
+
+// What a morph adds to one vertex, at a strength of 1. `vertex` is its place in the caller's mesh.
+pub data MorphEntry {
+  vertex: Int,
+  position: Vec3<F32> = Vec3<F32>.zero(),
+  normal: Vec3<F32> = Vec3<F32>.zero(),
+}
+
+// The entries may be in any order, and a vertex that's listed twice gets both.
+pub data Morph { entries: List<MorphEntry> }
+
+// The morphs that a mesh with this many vertices should accept.
+pub spec fn is_valid_morph(morph: Morph, vertex_count: Int) -> Bool {
+  every entry in morph.entries {
+    0 <= entry.vertex < vertex_count
+      and [entry.position, entry.normal].all(
+        v => v.x.abs() <= 1e18 and v.y.abs() <= 1e18 and v.z.abs() <= 1e18
+      )
+  }
+}
+
+// A morph's entries in the caller's order, under the number of the section that each one is in.
+pub type Patches = Map<Int, List<MorphEntry>>
+
+pub data BoundMorph { patches: Patches }
+
+pub fn bind_morphs(morphs: [Morph], vertex_count: Size, section_size: Size) -> List<BoundMorph>
+    fails Problem {
+  require section_size > 0
+  claim succeeds == every morph in morphs { is_valid_morph(morph, vertex_count) }
+
+  var bound = List<BoundMorph>()
+  for number, morph in morphs {
+    check(morph, number, vertex_count)
+    bound.push(BoundMorph { patches: by_section(morph.entries, section_size) })
+  }
+
+  bound
+}
+
+// `number` is the morph's, which a failure names.
+fn check(morph: Morph, number: Int, vertex_count: Size) fails Problem {
+  claim succeeds == is_valid_morph(morph, vertex_count)
+
+  for entry in morph.entries {
+    if not (0 <= entry.vertex < vertex_count) { fail :unknown_morph_vertex(number) }
+    if not is_in_range(entry.position) or not is_in_range(entry.normal) { fail :bad_offset(number) }
+  }
+}
+
+fn by_section(entries: [MorphEntry], section_size: Size) -> Patches {
+  require section_size > 0
+
+  var patches = Patches()
+  for entry in entries {
+    patches.get_or_insert(entry.vertex / section_size, []).push(entry)
+  }
+
+  patches
+}
