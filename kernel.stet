@@ -11,22 +11,30 @@ import ./dual_quat { DualQuat }
 import ./mesh { Vertex }
 import ./model { Motion }
 
-// `palette` has the pose's dual quaternion for each link, with its sign already settled.
-internal simd fn deform_section(section: Section, palette: [DualQuat], edit out: [Vertex]) {
+// `shape` has each block's vertices as they are before the bones move them. `palette` has the
+// pose's dual quaternion for each link, with its sign already settled.
+internal simd fn deform_section(
+  section: Section,
+  shape: [[Row; 6]],
+  palette: [DualQuat],
+  edit out: [Vertex],
+) {
   require section.link_count <= palette.size, section.size == out.size
+  require shape.size == section.blocks.rest.size
   proved require section.blocks.have_shape(out.size),
     section.blocks.links.size == section.blocks.terms.size
   proved require reach_all(section.blocks.targets, out.size)
-  claim every place, vertex in out { is_result(section.blocks, palette, place, vertex) }
+  claim every place, vertex in out { is_result(section.blocks, shape, palette, place, vertex) }
 
   blocks = section.blocks
   var end = blocks.term_starts[1]
-  var moved = transform(blend(blocks.weights[..end], blocks.links[..end], palette), blocks.rest[0])
+  var moved = transform(blend(blocks.weights[..end], blocks.links[..end], palette), shape[0])
 
   // A block is stored after the next one is blended, so that its stores needn't wait for it.
   for block in 1..blocks.rest.size {
-    invariant end == blocks.term_starts[block], are_results(moved, blocks, palette, block - 1)
-    invariant are_stored(out, blocks, palette, block - 1)
+    invariant end == blocks.term_starts[block],
+      are_results(moved, blocks, shape, palette, block - 1)
+    invariant are_stored(out, blocks, shape, palette, block - 1)
 
     if section.is_scattered {
       prefetch_targets(blocks.targets[block], out)
@@ -38,7 +46,7 @@ internal simd fn deform_section(section: Section, palette: [DualQuat], edit out:
     end = blocks.term_starts[block + 1]
     sum = blend(blocks.weights[start..end], blocks.links[start..end], palette)
     scatter(moved, blocks.targets[block - 1], edit out)
-    moved = transform(sum, blocks.rest[block])
+    moved = transform(sum, shape[block])
   }
 
   scatter(moved, blocks.targets[blocks.targets.size - 1], edit out)

@@ -122,8 +122,9 @@ pub fn Skin.deform_into(self, pose: [Transform], edit out: List<Vertex>) fails P
     spec vertices = section_of(@vertices, start / size)
     prove start / size < @sections.size, identical(vertices, @vertices[start..start + part.size])
     prove @sections[start / size].holds(vertices, @links)
-    kernel.deform_section(@sections[start / size], palette, edit part)
-    proof section_is_right(@sections[start / size], vertices, @links, palette, motions, part)
+    section = @sections[start / size]
+    kernel.deform_section(section, section.blocks.rest, palette, edit part)
+    proof section_is_right(section, vertices, @links, palette, motions, part)
   })
 }
 

@@ -259,7 +259,11 @@ proof fn lane_is_right(
   require 0 <= block < section.blocks.targets.size, 0 <= lane < lanes
 
   spec vertex = vertices[section.blocks.targets[block][lane]]
-  claim is_right(result_in(section.blocks, palette, block, lane), vertex, motions)
+  claim is_right(
+    result_in(section.blocks, section.blocks.rest, palette, block, lane),
+    vertex,
+    motions,
+  )
 
   blocks = section.blocks
   if model.is_in_scale(vertex, motions) {
@@ -271,7 +275,7 @@ proof fn lane_is_right(
     sums_agree(rows, numbers, palette, lane, terms, end - start, influences, own, motions)
     sum = sum_in(rows, numbers, palette, end - start, lane)
     prove identical(
-      result_in(blocks, palette, block, lane),
+      result_in(blocks, blocks.rest, palette, block, lane),
       carried(sum, vertex.position, vertex.normal),
     )
 
@@ -291,12 +295,19 @@ pub proof fn section_is_right(
     is_palette(palette, links, motions),
     out.size == vertices.size
   require every vertex in vertices { mesh.is_valid(vertex, motions.size) }
-  require every place, vertex in out { is_result(section.blocks, palette, place, vertex) }
+  require every place, vertex in out {
+    is_result(section.blocks, section.blocks.rest, palette, place, vertex)
+  }
+
   claim every place, moved in out { is_right(moved, vertices[place], motions) }
 
   prove every block, targets in section.blocks.targets {
     every lane in 0..lanes {
-      is_right(result_in(section.blocks, palette, block, lane), vertices[targets[lane]], motions)
+      is_right(
+        result_in(section.blocks, section.blocks.rest, palette, block, lane),
+        vertices[targets[lane]],
+        motions,
+      )
     }
   } by {
     lane_is_right(section, vertices, links, palette, motions, block, lane)

@@ -3,20 +3,32 @@
 part of kernel
 
 // Whether `vertex` is what a lane that writes to `place` works out.
-pub spec fn is_result(blocks: Blocks, palette: [DualQuat], place: Int, vertex: Vertex) -> Bool {
+pub spec fn is_result(
+  blocks: Blocks,
+  shape: [[Row; 6]],
+  palette: [DualQuat],
+  place: Int,
+  vertex: Vertex,
+) -> Bool {
   any block, targets in blocks.targets {
     any lane in 0..lanes {
-      targets[lane] == place and identical(vertex, result_in(blocks, palette, block, lane))
+      targets[lane] == place and identical(vertex, result_in(blocks, shape, palette, block, lane))
     }
   }
 }
 
-pub spec fn result_in(blocks: Blocks, palette: [DualQuat], block: Int, lane: Int) -> Vertex {
+pub spec fn result_in(
+  blocks: Blocks,
+  shape: [[Row; 6]],
+  palette: [DualQuat],
+  block: Int,
+  lane: Int,
+) -> Vertex {
   opaque
 
   require 0 <= lane < lanes
 
-  if not (0 <= block < min(blocks.rest.size, blocks.term_starts.size - 1)) {
+  if not (0 <= block < min(shape.size, blocks.term_starts.size - 1)) {
     return Vertex { parts: [0.0; 6] }
   }
 
@@ -26,7 +38,7 @@ pub spec fn result_in(blocks: Blocks, palette: [DualQuat], block: Int, lane: Int
   }
 
   sum = sum_in(blocks.weights[start..end], blocks.links[start..end], palette, end - start, lane)
-  carried_in(sum, blocks.rest[block], lane)
+  carried_in(sum, shape[block], lane)
 }
 
 // The lane's sum of the first `count` terms, including those that it has no weight for.
@@ -95,9 +107,15 @@ spec fn are_sums(
   }
 }
 
-spec fn are_results(moved: [Row; 6], blocks: Blocks, palette: [DualQuat], block: Int) -> Bool {
+spec fn are_results(
+  moved: [Row; 6],
+  blocks: Blocks,
+  shape: [[Row; 6]],
+  palette: [DualQuat],
+  block: Int,
+) -> Bool {
   every k in 0..lanes {
-    identical(vertex_in(moved, k), result_in(blocks, palette, block, k))
+    identical(vertex_in(moved, k), result_in(blocks, shape, palette, block, k))
   }
 }
 
@@ -120,12 +138,18 @@ spec fn is_scattered(
 }
 
 // Whether every place that the first `count` blocks write to has its result.
-spec fn are_stored(out: [Vertex], blocks: Blocks, palette: [DualQuat], count: Int) -> Bool {
+spec fn are_stored(
+  out: [Vertex],
+  blocks: Blocks,
+  shape: [[Row; 6]],
+  palette: [DualQuat],
+  count: Int,
+) -> Bool {
   require 0 <= count <= blocks.targets.size
 
   every block in 0..count {
     every target in blocks.targets[block] {
-      target < out.size and is_result(blocks, palette, target, out[target])
+      target < out.size and is_result(blocks, shape, palette, target, out[target])
     }
   }
 }
