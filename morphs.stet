@@ -1,7 +1,7 @@
-// The caller's morphs, and how they're checked and cut up by section.
+// The caller's morphs, and how they're checked, cut up by section and picked out for a pose.
 
 import vectors { Vec3 }
-import ./problem { Problem, is_in_range }
+import ./problem { Problem, is_in_range, max_amount }
 
 // What a morph adds to one vertex, at a strength of 1. `vertex` is its place in the caller's mesh.
 pub data MorphEntry {
@@ -27,6 +27,9 @@ pub spec fn is_valid_morph(morph: Morph, vertex_count: Int) -> Bool {
 pub type Patches = Map<Int, List<MorphEntry>>
 
 pub data BoundMorph { patches: Patches }
+
+// One morph's entries in one section, and its strength in a pose.
+pub data Pull { strength: F64, entries: [MorphEntry] }
 
 pub fn bind_morphs(morphs: [Morph], vertex_count: Size, section_size: Size) -> List<BoundMorph>
     fails Problem {
@@ -61,4 +64,35 @@ fn by_section(entries: [MorphEntry], section_size: Size) -> Patches {
   }
 
   patches
+}
+
+// Returns each morph's strength in a pose.
+pub fn strengths(morphs: [BoundMorph], amounts: [F32]?) -> List<F64> fails Problem {
+  given = amounts else return List.filled(morphs.size, 0.0)
+  if given.size != morphs.size { fail :wrong_amount_count }
+  if given.find_where(amount => not (amount.abs() <= max_amount)) is some(morph) {
+    fail :bad_amount(morph)
+  }
+
+  given.map(amount => F64(amount))
+}
+
+// Returns each section's pulls, in the order of their morphs. Nothing of a morph at strength 0 is
+// read, however many sections it has entries in.
+pub fn pulls_by_section(
+  morphs: [BoundMorph],
+  strengths: [F64],
+  section_count: Size,
+) -> List<List<Pull>> {
+  require strengths.size == morphs.size
+
+  var pulls = List.filled_by(section_count, _ => List<Pull>())
+  for number, strength in strengths {
+    if strength == 0.0 { continue }
+    for section, entries in morphs[number].patches {
+      pulls[section].push(Pull { strength, entries })
+    }
+  }
+
+  pulls
 }

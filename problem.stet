@@ -9,6 +9,9 @@ pub const max_coordinate: F32 = 1e18
 // With this many they're under 1% of it, and with thousands they can be all that's left.
 pub const max_bones_per_vertex = 256
 
+// How far from zero a morph's amount may be.
+pub const max_amount: F32 = 1000.0
+
 // Each number is the index of the bone, the vertex or the morph that's at fault.
 pub type Problem =
   | unknown_parent(Int)
@@ -23,6 +26,8 @@ pub type Problem =
   | too_many_bones(Int)
   | unknown_morph_vertex(Int)
   | bad_offset(Int)
+  | wrong_amount_count
+  | bad_amount(Int)
 
 Problem is Shown {
   fn text(self) -> Text {
@@ -40,6 +45,8 @@ Problem is Shown {
         "vertex {vertex} is weighted to more than {max_bones_per_vertex} bones"
       :unknown_morph_vertex(morph) => "morph {morph} lists a vertex that isn't in the mesh"
       :bad_offset(morph) => "morph {morph} has an offset that isn't within 1e18 of zero"
+      :wrong_amount_count => "the pose doesn't have one amount for each morph"
+      :bad_amount(morph) => "morph {morph}'s amount isn't within 1,000 of zero"
     }
   }
 }

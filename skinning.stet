@@ -11,10 +11,11 @@ import ./groups
 import ./kernel
 import ./mesh
 import ./model { is_right }
-import ./morphs as morphing { BoundMorph, bind_morphs, is_valid_morph }
+import ./morphs as morphing { BoundMorph, bind_morphs, is_valid_morph, pulls_by_section }
 import ./problem
 import ./proofs/agreement { is_palette, section_is_right }
 import ./sections { even_section_size, pack_sections, section_count, section_of }
+import ./shape { morph_section }
 import ./skeleton as skeletons
 
 pub type Problem = problem.Problem
@@ -83,27 +84,31 @@ pub fn Skin.new(take skeleton: Skeleton, vertices: [WeightedVertex], morphs: [Mo
 }
 
 // Returns the posed vertices, in their original order. The pose has a transform for each bone,
-// relative to its parent, which takes the place of the bone's `rest`.
-pub fn Skin.deform(self, pose: [Transform]) -> List<Vertex> fails Problem {
+// relative to its parent, which takes the place of the bone's `rest`. `amounts` has a number for
+// each morph, from -1,000 to 1,000. With none, each has 0.
+pub fn Skin.deform(self, pose: [Transform], amounts: [F32]? = none) -> List<Vertex> fails Problem {
   claim never panics
   claim terminates
   claim succeeds == skeletons.is_valid_pose(pose, @skeleton.bones.size)
   claim if succeeds { @is_deformed(pose, result) }
 
   var out = List<Vertex>()
-  @deform_into(pose, edit out)
+  @deform_into(pose, edit out, amounts)
   out
 }
 
 // Like `deform`, but reuses the memory of `out`, whose contents it replaces. That's faster when
 // there are many poses. If the pose is refused, `out` is left as it was.
-pub fn Skin.deform_into(self, pose: [Transform], edit out: List<Vertex>) fails Problem {
+pub fn Skin.deform_into(self, pose: [Transform], edit out: List<Vertex>, amounts: [F32]? = none)
+    fails Problem {
   claim never panics
   claim terminates
   claim succeeds == skeletons.is_valid_pose(pose, @skeleton.bones.size)
   claim if succeeds { @is_deformed(pose, out) } else { identical(out, old out) }
 
   motions = skeletons.motions(@skeleton, pose)
+  strengths = morphing.strengths(@bound_morphs, amounts)
+  pulls = pulls_by_section(@bound_morphs, strengths, @sections.size)
   bones = motions.map(motion => DualQuat.of(motion))
   palette = @links.map(link => {
     bones[link.bone].negated_if(are_opposed(motions, link.bone, link.heaviest))
@@ -123,7 +128,13 @@ pub fn Skin.deform_into(self, pose: [Transform], edit out: List<Vertex>) fails P
     prove start / size < @sections.size, identical(vertices, @vertices[start..start + part.size])
     prove @sections[start / size].holds(vertices, @links)
     section = @sections[start / size]
-    kernel.deform_section(section, section.blocks.rest, palette, edit part)
+    if pulls[start / size].is_empty() {
+      kernel.deform_section(section, section.blocks.rest, palette, edit part)
+    } else {
+      shape = morph_section(section, start, pulls[start / size])
+      kernel.deform_section(section, shape, palette, edit part)
+    }
+
     proof section_is_right(section, vertices, @links, palette, motions, part)
   })
 }

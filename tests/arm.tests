@@ -1,7 +1,7 @@
 // An arm of two bones, for the tests of morphs.
 
 import skinning { Bone, Influence, Morph, MorphEntry, Skeleton, Skin, Transform, WeightedVertex }
-import vectors { vec3 }
+import vectors { Vec3, vec3 }
 import extra/space { Quat }
 
 pub fn arm() -> Skeleton {
@@ -17,4 +17,22 @@ pub fn elbow() -> WeightedVertex {
     normal: vec3(0.0, 1.0, 0.0),
     influences: [Influence { bone: 0, weight: 0.5 }, Influence { bone: 1, weight: 0.5 }],
   }
+}
+
+// The first morph raises the elbow, and the second lists it twice.
+pub fn with_two_morphs() -> Skin {
+  raise = MorphEntry { vertex: 0, position: vec3(0.0, 0.5, 0.0) }
+  push = MorphEntry { vertex: 0, position: vec3(0.2, 0.0, 0.0) }
+  Skin(arm(), [elbow()], [Morph { entries: [raise] }, Morph { entries: [push, push] }])
+}
+
+// The pose that turns bone 1 about z.
+pub fn bent(degrees: F32) -> List<Transform> {
+  var pose = arm().rest_pose()
+  pose[1].turn = Quat.from_rotation_vector(vec3(0.0, 0.0, degrees.to_radians()))
+  pose
+}
+
+pub fn is_near(actual: Vec3<F32>, x: F64, y: F64, z: F64) -> Bool {
+  (actual.to_f64() - vec3(x, y, z)).max_abs_component() <= 0.001 and actual.is_finite()
 }

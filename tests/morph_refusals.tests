@@ -2,7 +2,7 @@
 
 import skinning { Morph, MorphEntry, Problem, Skin, WeightedVertex }
 import vectors { Vec3, vec3 }
-import ./arm { arm, elbow }
+import ./arm { arm, bent, elbow, is_near, with_two_morphs }
 
 // Binds the morph as number 1, after one that's empty and before one that's at fault.
 fn refusal(take morph: Morph, vertex: WeightedVertex = elbow()) -> Problem {
@@ -38,4 +38,41 @@ test "a fault in the mesh is named first" {
   var vertex = elbow()
   vertex.influences[0].weight = -1.0
   expect refusal(listing(MorphEntry { vertex: 1 }), vertex) == :bad_weight(0)
+}
+
+test "a pose needs one amount for each morph, and leaves the last results alone without" {
+  skin = with_two_morphs()
+  var out = skin.deform(bent(30.0), [1.0, 1.0])
+  before = copy out
+  amounts = List.filled(each(0, 1, 3), F32(1))
+  expect skin.deform_into(bent(0.0), edit out, amounts) fails :wrong_amount_count
+  expect skin.deform(bent(0.0), amounts) fails :wrong_amount_count
+  expect out == before
+  expect "{Problem.wrong_amount_count}" == "the pose doesn't have one amount for each morph"
+}
+
+test "an amount has to be within 1,000, and the first that isn't is named" {
+  skin = with_two_morphs()
+  var out = skin.deform(bent(30.0), [1.0, 1.0])
+  before = copy out
+  bad = each(F32(1001), 1000.0001, -1000.0001, F32.nan(), F32.infinity(), -F32.infinity())
+  expect skin.deform_into(bent(0.0), edit out, [1.0, bad]) fails :bad_amount(1)
+  expect skin.deform_into(bent(0.0), edit out, [bad, bad]) fails :bad_amount(0)
+  expect out == before
+  expect "{Problem.bad_amount(1)}" == "morph 1's amount isn't within 1,000 of zero"
+}
+
+test "the largest amounts are accepted" {
+  moved = with_two_morphs().deform(bent(0.0), [1000.0, -1000.0])
+  expect is_near(moved[0].position(), -399.0, 500.5, 0.0)
+}
+
+test "a fault in the transforms is named before one in the amounts" {
+  expect with_two_morphs().deform([], [F32.nan()]) fails :wrong_pose_size
+}
+
+test "a mesh with no morphs takes an empty list of amounts, and no other" {
+  skin = Skin(arm(), [elbow()])
+  expect skin.deform(bent(90.0), []) == skin.deform(bent(90.0))
+  expect skin.deform(bent(90.0), [0.0]) fails :wrong_amount_count
 }

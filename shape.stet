@@ -1,0 +1,69 @@
+// Works out a section's morphed shape, which the bones then move.
+//
+// It starts from the rest shape in each pose, so that no pose leaves a trace in the next. It works
+// in F64, since a morphed normal's square can be far too large or too small for an F32.
+
+import vectors { vec3 }
+import ./blocks { Row, Section, Targets, lanes }
+import ./morphs { Pull }
+
+// What the morphs add to a vertex's position, and then to its normal.
+type Offset = [F64; 6]
+
+// Returns the rows of each block. `first` is the place in the mesh of the section's first vertex.
+internal simd fn morph_section(section: Section, first: Size, pulls: [Pull]) -> List<[Row; 6]> {
+  var offsets = List.filled(section.size, [0.0; 6])
+  for pull in pulls { add_pull(pull, first, edit offsets) }
+
+  var shape = List<[Row; 6]>()
+  shape.reserve_exact(section.blocks.rest.size)
+  for block, rest in section.blocks.rest {
+    shape.push(morph_block(rest, gather(offsets, section.blocks.targets[block])))
+  }
+
+  shape
+}
+
+inline fn add_pull(pull: Pull, first: Size, edit offsets: [Offset]) {
+  for entry in pull.entries {
+    (p, n) = (entry.position, entry.normal)
+    parts = [p.x, p.y, p.z, n.x, n.y, n.z]
+    edit offset = offsets[entry.vertex - first]
+    for part in 0..6 { offset[part] += F64(parts[part]) * pull.strength }
+  }
+}
+
+inline fn gather(offsets: [Offset], targets: Targets) -> [[F64; lanes]; 6] {
+  var rows = [[0.0; lanes]; 6]
+  for part in 0..6 {
+    for k in 0..lanes { rows[part][k] = offsets[targets[k]][part] }
+  }
+
+  rows
+}
+
+// Where there's nothing to add, this keeps the very bits that it was given, down to a zero's sign.
+inline fn morph_block(rest: [Row; 6], offsets: [[F64; lanes]; 6]) -> [Row; 6] {
+  var shape = [[F32(0); lanes]; 6]
+  for k in 0..lanes {
+    for part in 0..3 {
+      (own, offset) = (rest[part][k], offsets[part][k])
+      shape[part][k] = if offset == 0.0 { own } else { F32(F64(own) + offset) }
+    }
+
+    own = vec3(F64(rest[3][k]), F64(rest[4][k]), F64(rest[5][k]))
+    offset = vec3(offsets[3][k], offsets[4][k], offsets[5][k])
+    sum = own + offset
+    (own_square, sum_square) = (own.length_squared(), sum.length_squared())
+    scaled = sum * (own_square / sum_square).sqrt()
+
+    // A sum that's at most a thousandth as long as the normal has no direction to speak of.
+    is_still = (offset.x == 0.0) & (offset.y == 0.0) & (offset.z == 0.0)
+    is_kept = is_still | (sum_square * 1e6 <= own_square)
+    shape[3][k] = if is_kept { rest[3][k] } else { F32(scaled.x) }
+    shape[4][k] = if is_kept { rest[4][k] } else { F32(scaled.y) }
+    shape[5][k] = if is_kept { rest[5][k] } else { F32(scaled.z) }
+  }
+
+  shape
+}
