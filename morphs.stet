@@ -1,7 +1,9 @@
 // The caller's morphs, and how they're checked, cut up by section and picked out for a pose.
 
 import vectors { Vec3 }
+import ./drivers { Driver }
 import ./problem { Problem, is_in_range, max_amount }
+import ./skeleton { Bone, Transform }
 
 // What a morph adds to one vertex, at a strength of 1. `vertex` is its place in the caller's mesh.
 pub data MorphEntry {
@@ -10,49 +12,60 @@ pub data MorphEntry {
   normal: Vec3<F32> = Vec3<F32>.zero(),
 }
 
-// The entries may be in any order, and a vertex that's listed twice gets both.
-pub data Morph { entries: List<MorphEntry> }
+// The entries may be in any order, and a vertex that's listed twice gets both. A morph's
+// strength is its amount in a pose, times its driver's factor if it has one.
+pub data Morph { entries: List<MorphEntry>, driver: Driver? = none }
 
-// The morphs that a mesh with this many vertices should accept.
-pub spec fn is_valid_morph(morph: Morph, vertex_count: Int) -> Bool {
-  every entry in morph.entries {
-    0 <= entry.vertex < vertex_count
-      and [entry.position, entry.normal].all(
-        v => v.x.abs() <= 1e18 and v.y.abs() <= 1e18 and v.z.abs() <= 1e18
-      )
-  }
+// The morphs that a mesh with this many vertices and bones should accept.
+pub spec fn is_valid_morph(morph: Morph, vertex_count: Int, bone_count: Int) -> Bool {
+  (if morph.driver is some(driver) { drivers.is_valid(driver, bone_count) })
+    and every entry in morph.entries {
+      0 <= entry.vertex < vertex_count
+        and [entry.position, entry.normal].all(
+          v => v.x.abs() <= 1e18 and v.y.abs() <= 1e18 and v.z.abs() <= 1e18
+        )
+    }
 }
 
 // A morph's entries in the caller's order, under the number of the section that each one is in.
 pub type Patches = Map<Int, List<MorphEntry>>
 
-pub data BoundMorph { patches: Patches }
+pub data BoundMorph { patches: Patches, driver: Driver? }
 
 // One morph's entries in one section, and its strength in a pose.
 pub data Pull { strength: F64, entries: [MorphEntry] }
 
-pub fn bind_morphs(morphs: [Morph], vertex_count: Size, section_size: Size) -> List<BoundMorph>
-    fails Problem {
+pub fn bind_morphs(
+  morphs: [Morph],
+  vertex_count: Size,
+  bone_count: Size,
+  section_size: Size,
+) -> List<BoundMorph> fails Problem {
   require section_size > 0
-  claim succeeds == every morph in morphs { is_valid_morph(morph, vertex_count) }
+  claim succeeds == every morph in morphs { is_valid_morph(morph, vertex_count, bone_count) }
 
   var bound = List<BoundMorph>()
   for number, morph in morphs {
-    check(morph, number, vertex_count)
-    bound.push(BoundMorph { patches: by_section(morph.entries, section_size) })
+    check(morph, number, vertex_count, bone_count)
+    bound.push(BoundMorph {
+      patches: by_section(morph.entries, section_size),
+      driver: morph.driver,
+    })
   }
 
   bound
 }
 
 // `number` is the morph's, which a failure names.
-fn check(morph: Morph, number: Int, vertex_count: Size) fails Problem {
-  claim succeeds == is_valid_morph(morph, vertex_count)
+fn check(morph: Morph, number: Int, vertex_count: Size, bone_count: Size) fails Problem {
+  claim succeeds == is_valid_morph(morph, vertex_count, bone_count)
 
   for entry in morph.entries {
     if not (0 <= entry.vertex < vertex_count) { fail :unknown_morph_vertex(number) }
     if not is_in_range(entry.position) or not is_in_range(entry.normal) { fail :bad_offset(number) }
   }
+
+  if morph.driver is some(driver) { drivers.check(driver, number, bone_count) }
 }
 
 fn by_section(entries: [MorphEntry], section_size: Size) -> Patches {
@@ -66,15 +79,27 @@ fn by_section(entries: [MorphEntry], section_size: Size) -> Patches {
   patches
 }
 
-// Returns each morph's strength in a pose.
-pub fn strengths(morphs: [BoundMorph], amounts: [F32]?) -> List<F64> fails Problem {
-  given = amounts else return List.filled(morphs.size, 0.0)
-  if given.size != morphs.size { fail :wrong_amount_count }
-  if given.find_where(amount => not (amount.abs() <= max_amount)) is some(morph) {
-    fail :bad_amount(morph)
-  }
+// Returns each morph's strength in a pose that has been checked.
+pub fn strengths(
+  morphs: [BoundMorph],
+  bones: [Bone],
+  pose: [Transform],
+  amounts: [F32]?,
+) -> List<F64> fails Problem {
+  if amounts is some(given) { check_amounts(given, morphs.size) }
 
-  given.map(amount => F64(amount))
+  List.filled_by(morphs.size, number => {
+    amount: F64? = if amounts is some(given) { F64(given[number]) } else { none }
+    driver = morphs[number].driver else return amount else 0.0
+    (amount else 1.0) * drivers.factor(driver, bones[driver.bone].rest.turn, pose[driver.bone].turn)
+  })
+}
+
+fn check_amounts(amounts: [F32], morph_count: Size) fails Problem {
+  if amounts.size != morph_count { fail :wrong_amount_count }
+  for number, amount in amounts {
+    if not (amount.abs() <= max_amount) { fail :bad_amount(number) }
+  }
 }
 
 // Returns each section's pulls, in the order of their morphs. Nothing of a morph at strength 0 is

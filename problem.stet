@@ -26,6 +26,9 @@ pub type Problem =
   | too_many_bones(Int)
   | unknown_morph_vertex(Int)
   | bad_offset(Int)
+  | unknown_morph_bone(Int)
+  | bad_axis(Int)
+  | bad_angles(Int)
   | wrong_amount_count
   | bad_amount(Int)
 
@@ -45,6 +48,9 @@ Problem is Shown {
         "vertex {vertex} is weighted to more than {max_bones_per_vertex} bones"
       :unknown_morph_vertex(morph) => "morph {morph} lists a vertex that isn't in the mesh"
       :bad_offset(morph) => "morph {morph} has an offset that isn't within 1e18 of zero"
+      :unknown_morph_bone(morph) => "morph {morph} is driven by a bone that isn't in the skeleton"
+      :bad_axis(morph) => "morph {morph}'s axis is zero or isn't finite"
+      :bad_angles(morph) => "morph {morph}'s angles are equal or aren't finite"
       :wrong_amount_count => "the pose doesn't have one amount for each morph"
       :bad_amount(morph) => "morph {morph}'s amount isn't within 1,000 of zero"
     }

@@ -6,6 +6,7 @@ must not panic
 
 import ./blocks { LinkNumbers, Section, is_numbering, keys }
 import ./catalog { Link }
+import ./drivers
 import ./dual_quat { DualQuat, are_opposed }
 import ./groups
 import ./kernel
@@ -27,6 +28,7 @@ pub type WeightedVertex = mesh.WeightedVertex
 pub type Vertex = mesh.Vertex
 pub type Morph = morphing.Morph
 pub type MorphEntry = morphing.MorphEntry
+pub type Driver = drivers.Driver
 
 // A mesh with more vertices than this is deformed on several cores.
 pub const section_size = groups.section_size
@@ -56,14 +58,15 @@ pub fn Skin.new(take skeleton: Skeleton, vertices: [WeightedVertex], morphs: [Mo
   claim terminates
   claim succeeds
     == ((every vertex in vertices { mesh.is_valid(vertex, bone_count) })
-      and every morph in morphs { is_valid_morph(morph, vertices.size) })
+      and every morph in morphs { is_valid_morph(morph, vertices.size, bone_count) })
   claim if succeeds { result.vertex_count == vertices.size }
   claim if succeeds {
     identical(result.vertices, vertices) and identical(result.skeleton, skeleton)
   }
 
   packed = pack_sections(vertices, skeleton.bones.size)
-  bound_morphs = bind_morphs(morphs, vertices.size, even_section_size(vertices.size))
+  bound_morphs =
+    bind_morphs(morphs, vertices.size, skeleton.bones.size, even_section_size(vertices.size))
   var links = LinkNumbers(), sections = List<Section>()
   for number, section in take packed {
     invariant is_numbering(links), sections.size == number
@@ -85,7 +88,7 @@ pub fn Skin.new(take skeleton: Skeleton, vertices: [WeightedVertex], morphs: [Mo
 
 // Returns the posed vertices, in their original order. The pose has a transform for each bone,
 // relative to its parent, which takes the place of the bone's `rest`. `amounts` has a number for
-// each morph, from -1,000 to 1,000. With none, each has 0.
+// each morph, from -1,000 to 1,000. With none, a driven morph has 1 and any other has 0.
 pub fn Skin.deform(self, pose: [Transform], amounts: [F32]? = none) -> List<Vertex> fails Problem {
   claim never panics
   claim terminates
@@ -107,7 +110,7 @@ pub fn Skin.deform_into(self, pose: [Transform], edit out: List<Vertex>, amounts
   claim if succeeds { @is_deformed(pose, out) } else { identical(out, old out) }
 
   motions = skeletons.motions(@skeleton, pose)
-  strengths = morphing.strengths(@bound_morphs, amounts)
+  strengths = morphing.strengths(@bound_morphs, @skeleton.bones, pose, amounts)
   pulls = pulls_by_section(@bound_morphs, strengths, @sections.size)
   bones = motions.map(motion => DualQuat.of(motion))
   palette = @links.map(link => {

@@ -1,6 +1,6 @@
 // Morphs and amounts that make no sense are refused, in the name of the first one at fault.
 
-import skinning { Morph, MorphEntry, Problem, Skin, WeightedVertex }
+import skinning { Driver, Morph, MorphEntry, Problem, Skin, WeightedVertex }
 import vectors { Vec3, vec3 }
 import ./arm { arm, bent, elbow, is_near, with_two_morphs }
 
@@ -32,6 +32,33 @@ test "the largest offsets are accepted, so the next morph is named" {
   far: Vec3<F32> = vec3(1e18, -1e18, 1e18)
   entry = MorphEntry { vertex: 0, position: far, normal: -far }
   expect refusal(listing(entry)) == :unknown_morph_vertex(2)
+}
+
+const hinge = Driver { bone: 1, axis: vec3(0.0, 0.0, 1.0), start: 0.5, full: 1.5 }
+
+fn driven(driver: Driver) -> Morph { Morph { entries: [], driver } }
+
+test "a morph can't be driven by a bone that doesn't exist" {
+  expect refusal(driven(hinge)) == :unknown_morph_vertex(2)
+  problem = refusal(driven(Driver { ..hinge, bone: each(2, -1, Int.max_value()) }))
+  expect problem == :unknown_morph_bone(1)
+  expect "{problem}" == "morph 1 is driven by a bone that isn't in the skeleton"
+}
+
+test "an axis has to be finite, and not zero" {
+  bad = each(F32(0), -0.0, F32.nan(), F32.infinity())
+  axis: Vec3<F32> = each(vec3(bad, 0.0, 0.0), vec3(0.0, bad, 0.0), vec3(0.0, 0.0, bad))
+  problem = refusal(driven(Driver { ..hinge, axis }))
+  expect problem == :bad_axis(1)
+  expect "{problem}" == "morph 1's axis is zero or isn't finite"
+}
+
+test "the angles have to be finite, and different" {
+  (angle, bad) = (F32(30).to_radians(), each(F32.nan(), F32.infinity(), -F32.infinity()))
+  (start, full) = each((angle, angle), (0.0, -0.0), (bad, angle), (angle, bad))
+  problem = refusal(driven(Driver { ..hinge, start, full }))
+  expect problem == :bad_angles(1)
+  expect "{problem}" == "morph 1's angles are equal or aren't finite"
 }
 
 test "a fault in the mesh is named first" {

@@ -1,0 +1,131 @@
+// How a joint's angle turns a morph on.
+
+import random
+import skinning {
+  Bone, Driver, Influence, Morph, MorphEntry, Skeleton, Skin, Transform, WeightedVertex,
+}
+import vectors { Vec3, vec3 }
+import extra/space { Quat }
+import ./arm { arm, bent, is_near }
+
+fn about_z(start: F32, full: F32) -> Driver {
+  Driver { bone: 1, axis: vec3(0.0, 0.0, 2.0), start: start.to_radians(), full: full.to_radians() }
+}
+
+// Its one vertex is on bone 0, and has the morph's strength as its z.
+fn gauge(driver: Driver = about_z(30.0, 90.0), rest: [F32; 4] = [0.0, 0.0, 0.0, 1.0]) -> Skin {
+  var bones = arm().bones
+  bones[1].rest.turn.parts = rest
+  zero = Vec3<F32>.zero()
+  vertex = WeightedVertex {
+    position: zero,
+    normal: zero,
+    influences: [Influence { bone: 0, weight: 1.0 }],
+  }
+
+  entry = MorphEntry { vertex: 0, position: vec3(0.0, 0.0, 1.0) }
+  Skin(Skeleton(bones), [vertex], [Morph { entries: [entry], driver }])
+}
+
+fn turned(parts: [F32; 4]) -> List<Transform> {
+  var pose = bent(0.0)
+  pose[1].turn.parts = parts
+  pose
+}
+
+fn reads(skin: Skin, pose: [Transform], z: F64) -> Bool {
+  is_near(skin.deform(pose)[0].position(), 0.0, 0.0, z)
+}
+
+test "a driven morph rises from its start to its full angle, and is held there" {
+  for (degrees, z) in [(F32(0), 0.0), (60.0, 0.5), (90.0, 1.0), (150.0, 1.0), (-60.0, 0.0)] {
+    expect reads(gauge(), bent(degrees), z)
+  }
+}
+
+test "its amount multiplies its factor" {
+  expect is_near(gauge().deform(bent(60.0), [0.5])[0].position(), 0.0, 0.0, 0.25)
+}
+
+test "a bad amount is refused even where the factor is 0" {
+  expect gauge().deform(bent(0.0), [each(F32(1001), F32.nan())]) fails :bad_amount(0)
+}
+
+test "the start may be the larger angle" {
+  expect reads(gauge(about_z(-30.0, -90.0)), bent(-60.0), 0.5)
+  expect reads(gauge(about_z(-30.0, -90.0)), bent(60.0), 0.0)
+}
+
+test "a twist about another axis doesn't count, and nor does the quaternion's sign or length" {
+  s = each(F32(1), -1.0, 1e-30, -1e38)
+  expect reads(gauge(), turned([0.6124 * s, 0.3536 * s, 0.3536 * s, 0.6124 * s]), 0.5)
+}
+
+test "the axis may be of any length" {
+  axis: Vec3<F32> = vec3(0.0, 0.0, each(1e-45, 3.4e38))
+  expect reads(gauge(Driver { ..about_z(30.0, 90.0), axis }), bent(60.0), 0.5)
+}
+
+test "the angle is from the bone's rest, and the axis is in its own frame" {
+  skin = gauge(rest: [1.0, 0.0, 0.0, 1.0])
+  expect reads(skin, turned([1.0, 0.0, 0.0, 1.0]), 0.0)
+  expect reads(skin, turned([0.6124, -0.3536, 0.3536, 0.6124]), 0.5)
+}
+
+test "the parent's turn doesn't count" {
+  var pose = bent(60.0)
+  pose[0].turn = Quat.from_rotation_vector(vec3(0.0, F32(90).to_radians(), 0.0))
+  expect is_near(gauge().deform(pose)[0].position(), 0.5, 0.0, 0.0)
+}
+
+test "half a turn is +180 degrees with either sign, or 0 if it's about another axis" {
+  skin = gauge(about_z(-90.0, 90.0))
+  w = each(F32(0), 9e-7, -9e-7)
+  expect reads(skin, turned([0.0, 0.0, each(1.0, -1.0), w]), 1.0)
+  expect reads(skin, turned([1.0, 0.0, each(0.0, 9e-7, -9e-7), w]), 0.5)
+}
+
+test "just outside of 1e-6, the usual rule is back" {
+  skin = gauge(about_z(-90.0, 90.0))
+  expect reads(skin, turned([0.0, 0.0, -1.0, 1.1e-6]), 0.0)
+  expect reads(skin, turned([1.0, 0.0, -1.1e-6, 0.0]), 1.0)
+}
+
+test "angles may be as close together or as far apart as F32s can be" {
+  driver = about_z(0.0, 90.0)
+  expect reads(gauge(Driver { ..driver, full: 1e-45 }), bent(1.0), 1.0)
+  expect reads(gauge(Driver { ..driver, full: 1e-45 }), bent(0.0), 0.0)
+  expect reads(gauge(Driver { ..driver, start: -3.4e38, full: 3.4e38 }), bent(1.0), 0.5)
+}
+
+fn random_parts(edit rng: random.Rng) -> [F32; 4] {
+  ((x, y), (z, w)) = (rng.normal32_pair(), rng.normal32_pair())
+  [x, y, z, w]
+}
+
+test "a morph that starts at 0 is exactly off at rest, however the bone rests" (seed: u64) {
+  var rng = random.new(seed)
+  (rest, axis) = (random_parts(edit rng), random_parts(edit rng))
+  driver = Driver {
+    bone: 1,
+    axis: vec3(axis[0], axis[1], axis[2]),
+    start: 0.0,
+    full: each(1.0, -1.0),
+  }
+
+  expect gauge(driver, rest).deform(turned(rest))[0].position() == Vec3<F32>.zero()
+}
+
+// This builds the pose from its answer, so it shares no formula with the package.
+test "a bend about any axis is found under any swing across it, from any rest" (seed: u64) {
+  var rng = random.new(seed)
+  (rest, [x, y, z, _]) = (random_parts(edit rng), random_parts(edit rng))
+  axis = vec3(x, y, z)
+  (angle, swing) = (F32(rng.float() * 6.2 - 3.1), F32(rng.float() * 3.0))
+  across = axis.unit_perpendicular() else panic("no axis")
+  bend = Quat.from_axis_angle(axis, angle) else panic("no axis")
+  posed = Quat { parts: rest }.times(Quat.from_rotation_vector(across * swing)).times(bend)
+
+  skin = gauge(Driver { bone: 1, axis, start: -4.0, full: 4.0 }, rest)
+  expect reads(skin, turned(posed.parts), (F64(angle) + 4.0) / 8.0)
+}
