@@ -1,12 +1,21 @@
-// Random skeletons, meshes and poses for the tests.
+// Random skeletons, meshes, morphs and poses for the tests.
 
 import random { Rng }
-import skinning { Bone, Influence, Skeleton, Skin, Transform, Vertex, WeightedVertex }
+import skinning {
+  Bone, Driver, Influence, Morph, MorphEntry, Skeleton, Skin, Transform, Vertex, WeightedVertex,
+}
 import vectors { Vec3, vec3 }
 import extra/space { Pose, Quat }
 import ./plain
+import ./plain_morphs
 
-pub data Scene { bones: List<Bone>, vertices: List<WeightedVertex>, pose: List<Transform> }
+pub data Scene {
+  bones: List<Bone>,
+  vertices: List<WeightedVertex>,
+  pose: List<Transform>,
+  morphs: List<Morph> = [],
+  amounts: List<F32>? = none,
+}
 
 pub fn Scene.random(seed: u64) -> Scene { Scene.with_size(seed, Int(seed % 150)) }
 
@@ -116,11 +125,55 @@ pub fn Scene.with_canceling_bones(seed: u64, bone_count: Size) -> Scene {
   }
 }
 
-pub fn Scene.deformed(self) -> List<Vertex> { Skin(Skeleton(@bones), @vertices).deform(@pose) }
+// Adds a few morphs, of which some are driven and some are at strength 0.
+pub fn Scene.with_morphs(take self, seed: u64) -> Scene {
+  var rng = random.new(~seed)
+  morphs = List.filled_by(rng.below(8), _ => {
+    entries = listed_vertices(edit rng, @vertices.size).map(vertex => {
+      MorphEntry { vertex, position: random_point(edit rng), normal: random_point(edit rng) }
+    })
+
+    (bone, axis, angles) =
+      (rng.below(@bones.size), random_point(edit rng), random_point(edit rng) * 4.0)
+    driver = Driver { bone, axis, start: angles.x, full: angles.y }
+    Morph { entries, driver: if rng.chance(0.5) { driver } else { none } }
+  })
+
+  amounts = morphs.map(_ => one_of(edit rng, [F32(0), 1.0, F32(rng.float() * 4.0 - 2.0)]))
+  Scene { ..self, morphs, amounts: if rng.chance(0.8) { amounts } else { none } }
+}
+
+// Adds morphs with the numbers that are likeliest to go wrong, and offsets that cancel a normal.
+pub fn Scene.with_odd_morphs(take self, seed: u64) -> Scene {
+  var rng = random.new(~seed)
+  morphs = List.filled_by(rng.below(8), _ => {
+    entries = listed_vertices(edit rng, @vertices.size).map(vertex => {
+      canceling = @vertices[vertex].normal * one_of(edit rng, [F32(-1), -0.999, -0.9999])
+      normal = if rng.chance(0.3) { canceling } else { odd_point(edit rng) }
+      MorphEntry { vertex, position: odd_point(edit rng), normal }
+    })
+
+    driver = odd_driver(edit rng, @bones.size)
+    Morph { entries, driver: if rng.chance(0.5) { driver } else { none } }
+  })
+
+  amounts =
+    morphs.map(_ => one_of(edit rng, [F32(0), -0.0, 1e-45, 1.0, 1.0, -1.0, 1000.0, -1000.0]))
+  Scene { ..self, morphs, amounts: if rng.chance(0.8) { amounts } else { none } }
+}
+
+pub fn Scene.deformed(self) -> List<Vertex> {
+  Skin(Skeleton(@bones), @vertices, @morphs).deform(@pose, @amounts)
+}
+
+pub fn Scene.strengths(self) -> List<F64> {
+  plain_morphs.strengths(@morphs, @bones, @pose, @amounts)
+}
 
 pub fn Scene.deformed_plainly(self) -> List<Vertex> {
   var out = List<Vertex>()
-  plain.Model(@bones, @vertices).deform_into(@pose, edit out)
+  shaped = plain_morphs.morphed(@vertices, @morphs, @strengths())
+  plain.Model(@bones, shaped).deform_into(@pose, edit out)
   out
 }
 
@@ -193,6 +246,23 @@ fn odd_transform(edit rng: Rng) -> Transform {
 
   parts[rng.below(4)] = one_of(edit rng, [F32(1), -1.0, 1e-45, -3.4e38])
   Pose { turn: Quat { parts }, at: odd_point(edit rng) }
+}
+
+fn odd_driver(edit rng: Rng, bone_count: Size) -> Driver {
+  var axis = odd_point(edit rng)
+  axis.z = one_of(edit rng, [F32(1), -1e-45, 3.4e38])
+  var angles: [F32; 7] = [0.0, 1e-45, -1e-45, 1.0, -3.1415927, 3.4e38, -3.4e38]
+  rng.shuffle(edit angles)
+  Driver { bone: rng.below(bone_count), axis, start: angles[0], full: angles[1] }
+}
+
+// They're drawn from a run of the mesh, in any order and with repeats. Many runs reach its end,
+// where a block has spare lanes.
+fn listed_vertices(edit rng: Rng, vertex_count: Size) -> List<Int> {
+  if vertex_count == 0 { return [] }
+  first = rng.below(vertex_count)
+  span = min(1 + rng.below(vertex_count), vertex_count - first)
+  List.filled_by(rng.below(2 * span), _ => first + rng.below(span))
 }
 
 fn odd_point(edit rng: Rng) -> Vec3<F32> {
