@@ -2,6 +2,7 @@
 
 import vectors { Vec3 }
 import ./drivers { Driver }
+import ./mesh { Vertex }
 import ./problem { Problem, is_in_range, max_amount }
 import ./skeleton { Bone, Transform }
 
@@ -27,13 +28,16 @@ pub spec fn is_valid_morph(morph: Morph, vertex_count: Int, bone_count: Int) -> 
     }
 }
 
+// An entry with its offsets in one array, which vector code can load whole.
+pub data Nudge { vertex: Int, parts: [F32; 6] }
+
 // A morph's entries in the caller's order, under the number of the section that each one is in.
-pub type Patches = Map<Int, List<MorphEntry>>
+pub type Patches = Map<Int, List<Nudge>>
 
 pub data BoundMorph { patches: Patches, driver: Driver? }
 
 // One morph's entries in one section, and its strength in a pose.
-pub data Pull { strength: F64, entries: [MorphEntry] }
+pub data Pull { strength: F64, nudges: [Nudge] }
 
 pub fn bind_morphs(
   morphs: [Morph],
@@ -73,7 +77,8 @@ fn by_section(entries: [MorphEntry], section_size: Size) -> Patches {
 
   var patches = Patches()
   for entry in entries {
-    patches.get_or_insert(entry.vertex / section_size, []).push(entry)
+    nudge = Nudge { vertex: entry.vertex, parts: Vertex(entry.position, entry.normal).parts }
+    patches.get_or_insert(entry.vertex / section_size, []).push(nudge)
   }
 
   patches
@@ -114,9 +119,7 @@ pub fn pulls_by_section(
   var pulls = List.filled_by(section_count, _ => List<Pull>())
   for number, strength in strengths {
     if strength == 0.0 { continue }
-    for section, entries in morphs[number].patches {
-      pulls[section].push(Pull { strength, entries })
-    }
+    for section, nudges in morphs[number].patches { pulls[section].push(Pull { strength, nudges }) }
   }
 
   pulls

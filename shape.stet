@@ -10,6 +10,9 @@ import ./morphs { Pull }
 // What the morphs add to a vertex's position, and then to its normal.
 type Offset = [F64; 6]
 
+// Few morphs stay in the cache from one pose to the next, so they're prefetched this far ahead.
+const nudges_ahead = 64
+
 // Returns the rows of each block. `first` is the place in the mesh of the section's first vertex.
 internal simd fn morph_section(section: Section, first: Size, pulls: [Pull]) -> List<[Row; 6]> {
   var offsets = List.filled(section.size, [0.0; 6])
@@ -18,18 +21,18 @@ internal simd fn morph_section(section: Section, first: Size, pulls: [Pull]) -> 
   var shape = List<[Row; 6]>()
   shape.reserve_exact(section.blocks.rest.size)
   for block, rest in section.blocks.rest {
-    shape.push(morph_block(rest, gather(offsets, section.blocks.targets[block])))
+    rows = gather(offsets, section.blocks.targets[block])
+    if are_zero(rows) { shape.push(rest) } else { shape.push(morph_block(rest, rows)) }
   }
 
   shape
 }
 
 inline fn add_pull(pull: Pull, first: Size, edit offsets: [Offset]) {
-  for entry in pull.entries {
-    (p, n) = (entry.position, entry.normal)
-    parts = [p.x, p.y, p.z, n.x, n.y, n.z]
-    edit offset = offsets[entry.vertex - first]
-    for part in 0..6 { offset[part] += F64(parts[part]) * pull.strength }
+  for i, nudge in pull.nudges {
+    pull.nudges.prefetch(i + nudges_ahead)
+    edit offset = offsets[nudge.vertex - first]
+    for part in 0..6 { offset[part] += F64(nudge.parts[part]) * pull.strength }
   }
 }
 
@@ -40,6 +43,17 @@ inline fn gather(offsets: [Offset], targets: Targets) -> [[F64; lanes]; 6] {
   }
 
   rows
+}
+
+inline fn are_zero(rows: [[F64; lanes]; 6]) -> Bool {
+  var found: u32 = 0
+  for part in 0..6 {
+    for k in 0..lanes {
+      found |= if rows[part][k] != 0.0 { u32(1) << k } else { 0 }
+    }
+  }
+
+  found == 0
 }
 
 // Where there's nothing to add, this keeps the very bits that it was given, down to a zero's sign.
