@@ -5,6 +5,7 @@ import math { pi }
 import vectors { Vec3 }
 import extra/space { Quat }
 import ./model
+import ./morph_model
 import ./problem { Problem }
 
 // A morph is off when `bone` has turned by `start` from its rest, and fully on at `full`. Those are
@@ -41,6 +42,8 @@ pub fn check(driver: Driver, morph: Int, bone_count: Size) fails Problem {
 
 // Returns a number from 0 to 1. The quaternions are the bone's, relative to its parent.
 pub fn factor(driver: Driver, rest: Quat<F32>, posed: Quat<F32>) -> F64 {
+  claim identical(result, morph_model.factor(driver, rest.parts, posed.parts))
+
   (start, full) = (F64(driver.start), F64(driver.full))
   ((angle(turn_between(rest, posed), driver.axis.to_f64()) - start) / (full - start)).clamp(
     0.0,

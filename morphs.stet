@@ -1,8 +1,11 @@
 // The caller's morphs, and how they're checked, cut up by section and picked out for a pose.
 
+part proofs/morphs
+
 import vectors { Vec3 }
 import ./drivers { Driver }
 import ./mesh { Vertex }
+import ./morph_model { Offset, added, is_listed, offset_of, parts_of, plus }
 import ./problem { Problem, is_in_range, max_amount }
 import ./skeleton { Bone, Transform }
 
@@ -28,6 +31,13 @@ pub spec fn is_valid_morph(morph: Morph, vertex_count: Int, bone_count: Int) -> 
     }
 }
 
+// The amounts that this many morphs should accept.
+pub spec fn are_valid_amounts(amounts: [F32]?, morph_count: Int) -> Bool {
+  if amounts is some(given) {
+    given.size == morph_count and every amount in given { -1000.0 <= amount <= 1000.0 }
+  }
+}
+
 // An entry with its offsets in one array, which vector code can load whole.
 pub data Nudge { vertex: Int, parts: [F32; 6] }
 
@@ -47,12 +57,15 @@ pub fn bind_morphs(
 ) -> List<BoundMorph> fails Problem {
   require section_size > 0
   claim succeeds == every morph in morphs { is_valid_morph(morph, vertex_count, bone_count) }
+  claim if succeeds { are_bound(result, morphs, vertex_count, section_size) }
 
   var bound = List<BoundMorph>()
   for number, morph in morphs {
+    invariant are_bound(bound, morphs[..number], vertex_count, section_size)
+
     check(morph, number, vertex_count, bone_count)
     bound.push(BoundMorph {
-      patches: by_section(morph.entries, section_size),
+      patches: by_section(morph.entries, proof_only(vertex_count), section_size),
       driver: morph.driver,
     })
   }
@@ -72,11 +85,15 @@ fn check(morph: Morph, number: Int, vertex_count: Size, bone_count: Size) fails 
   if morph.driver is some(driver) { drivers.check(driver, number, bone_count) }
 }
 
-fn by_section(entries: [MorphEntry], section_size: Size) -> Patches {
+fn by_section(entries: [MorphEntry], vertex_count: ProofOnly<Size>, section_size: Size) -> Patches {
   require section_size > 0
+  proved require every entry in entries { 0 <= entry.vertex < vertex_count }
+  claim are_patches(result, entries, section_size, vertex_count.ceil_div(section_size))
 
   var patches = Patches()
-  for entry in entries {
+  for i, entry in entries {
+    invariant are_patches(patches, entries[..i], section_size, vertex_count.ceil_div(section_size))
+
     nudge = Nudge { vertex: entry.vertex, parts: Vertex(entry.position, entry.normal).parts }
     patches.get_or_insert(entry.vertex / section_size, []).push(nudge)
   }
@@ -85,12 +102,25 @@ fn by_section(entries: [MorphEntry], section_size: Size) -> Patches {
 }
 
 // Returns each morph's strength in a pose that has been checked.
-pub fn strengths(
+internal fn strengths(
   morphs: [BoundMorph],
   bones: [Bone],
   pose: [Transform],
   amounts: [F32]?,
 ) -> List<F64> fails Problem {
+  proved require pose.size == bones.size,
+    every morph in morphs {
+      if morph.driver is some(driver) { 0 <= driver.bone < bones.size }
+    }
+
+  claim succeeds == are_valid_amounts(amounts, morphs.size)
+  claim if succeeds {
+    result.size == morphs.size and every number, strength in result {
+      amount: F32? = if amounts is some(given) { given[number] } else { none }
+      identical(strength, morph_model.strength(morphs[number].driver, bones, pose, amount))
+    }
+  }
+
   if amounts is some(given) { check_amounts(given, morphs.size) }
 
   List.filled_by(morphs.size, number => {
@@ -101,6 +131,8 @@ pub fn strengths(
 }
 
 fn check_amounts(amounts: [F32], morph_count: Size) fails Problem {
+  claim succeeds == are_valid_amounts(amounts, morph_count)
+
   if amounts.size != morph_count { fail :wrong_amount_count }
   for number, amount in amounts {
     if not (amount.abs() <= max_amount) { fail :bad_amount(number) }
@@ -109,17 +141,40 @@ fn check_amounts(amounts: [F32], morph_count: Size) fails Problem {
 
 // Returns each section's pulls, in the order of their morphs. Nothing of a morph at strength 0 is
 // read, however many sections it has entries in.
-pub fn pulls_by_section(
+internal fn pulls_by_section(
   morphs: [BoundMorph],
   strengths: [F64],
   section_count: Size,
 ) -> List<List<Pull>> {
-  require strengths.size == morphs.size
+  proved require strengths.size == morphs.size,
+    every morph in morphs {
+      every section, _ in morph.patches { 0 <= section < section_count }
+    }
+
+  claim result.size == section_count
+  claim every section, pulls in result { are_pulls(pulls, morphs, strengths, morphs.size, section) }
 
   var pulls = List.filled_by(section_count, _ => List<Pull>())
   for number, strength in strengths {
+    invariant pulls.size == section_count
+    invariant every section, each in pulls { are_pulls(each, morphs, strengths, number, section) }
+
     if strength == 0.0 { continue }
-    for section, nudges in morphs[number].patches { pulls[section].push(Pull { strength, nudges }) }
+    patches = morphs[number].patches
+    for section, nudges in patches {
+      invariant pulls.size == section_count
+      invariant every other, each in pulls {
+        are_pulls(
+          each,
+          morphs,
+          strengths,
+          if _rest.has(other) { number } else { number + 1 },
+          other,
+        )
+      }
+
+      pulls[section].push(Pull { strength, nudges })
+    }
   }
 
   pulls

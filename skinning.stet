@@ -11,10 +11,17 @@ import ./dual_quat { DualQuat, are_opposed }
 import ./groups
 import ./kernel
 import ./mesh
-import ./model { is_right }
-import ./morphs as morphing { BoundMorph, bind_morphs, is_valid_morph, pulls_by_section }
+import ./model
+import ./morph_model { is_listed, is_right }
+import ./morphs as morphing {
+  BoundMorph, are_bound, are_valid_amounts, bind_morphs, is_valid_morph, pulls_are_right,
+  pulls_by_section, unlisted_has_no_offset,
+}
 import ./problem
-import ./proofs/agreement { is_palette, section_is_right }
+import ./proofs/agreement {
+  are_offsets, is_palette, morphing_shapes, no_offset_changes_nothing, rest_is_shaped,
+  section_is_right,
+}
 import ./sections { even_section_size, pack_sections, section_count, section_of }
 import ./shape { morph_section }
 import ./skeleton as skeletons
@@ -41,13 +48,17 @@ pub type Skin {
   sections: List<Section>,
   bound_morphs: List<BoundMorph>,
 
-  // The mesh as the caller gave it. Only claims can read this, and it takes no memory.
+  // The mesh and its morphs as the caller gave them. Only claims can read these, and they take no
+  // memory.
   pub readonly vertices: ProofOnly<List<WeightedVertex>>,
+  pub readonly morphs: ProofOnly<List<Morph>>,
 }
   claim @vertices.size == @vertex_count, @sections.size == section_count(@vertex_count)
   claim every vertex in @vertices { mesh.is_valid(vertex, @skeleton.bones.size) }
   claim every link in @links { link.is_within(@skeleton.bones.size) }
   claim every number, section in @sections { section.holds(section_of(@vertices, number), @links) }
+  claim every morph in @morphs { is_valid_morph(morph, @vertex_count, @skeleton.bones.size) }
+  claim are_bound(@bound_morphs, @morphs, @vertex_count, even_section_size(@vertex_count))
 
 // The morphs are numbered from 0, in the order that they're given.
 pub fn Skin.new(take skeleton: Skeleton, vertices: [WeightedVertex], morphs: [Morph] = []) -> Skin
@@ -63,6 +74,8 @@ pub fn Skin.new(take skeleton: Skeleton, vertices: [WeightedVertex], morphs: [Mo
   claim if succeeds {
     identical(result.vertices, vertices) and identical(result.skeleton, skeleton)
   }
+
+  claim if succeeds { identical(result.morphs, morphs) }
 
   packed = pack_sections(vertices, skeleton.bones.size)
   bound_morphs =
@@ -83,6 +96,7 @@ pub fn Skin.new(take skeleton: Skeleton, vertices: [WeightedVertex], morphs: [Mo
     sections,
     bound_morphs,
     vertices: proof_only(vertices),
+    morphs: proof_only(morphs),
   }
 }
 
@@ -92,8 +106,10 @@ pub fn Skin.new(take skeleton: Skeleton, vertices: [WeightedVertex], morphs: [Mo
 pub fn Skin.deform(self, pose: [Transform], amounts: [F32]? = none) -> List<Vertex> fails Problem {
   claim never panics
   claim terminates
-  claim succeeds == skeletons.is_valid_pose(pose, @skeleton.bones.size)
-  claim if succeeds { @is_deformed(pose, result) }
+  claim succeeds
+    == (skeletons.is_valid_pose(pose, @skeleton.bones.size)
+      and are_valid_amounts(amounts, @morphs.size))
+  claim if succeeds { @is_deformed_with(pose, amounts, result) }
 
   var out = List<Vertex>()
   @deform_into(pose, edit out, amounts)
@@ -106,8 +122,10 @@ pub fn Skin.deform_into(self, pose: [Transform], edit out: List<Vertex>, amounts
     fails Problem {
   claim never panics
   claim terminates
-  claim succeeds == skeletons.is_valid_pose(pose, @skeleton.bones.size)
-  claim if succeeds { @is_deformed(pose, out) } else { identical(out, old out) }
+  claim succeeds
+    == (skeletons.is_valid_pose(pose, @skeleton.bones.size)
+      and are_valid_amounts(amounts, @morphs.size))
+  claim if succeeds { @is_deformed_with(pose, amounts, out) } else { identical(out, old out) }
 
   motions = skeletons.motions(@skeleton, pose)
   strengths = morphing.strengths(@bound_morphs, @skeleton.bones, pose, amounts)
@@ -118,34 +136,78 @@ pub fn Skin.deform_into(self, pose: [Transform], edit out: List<Vertex>, amounts
   })
 
   prove identical(motions, model.motions(@skeleton.bones, pose))
+  prove identical(strengths, morph_model.strengths(@morphs, @skeleton.bones, pose, amounts))
   prove is_palette(palette, @links, motions)
 
   out.truncate(@vertex_count)
   out.grow_to(@vertex_count, Vertex { parts: [0.0; 6] })
   size = even_section_size(@vertex_count)
+  spec offsets = morph_model.offsets(@morphs, strengths, @vertex_count)
   out.parallel_chunks(size, (start, edit part) => {
     invariant out.size == @vertex_count
-    invariant every i in 0..min(start, out.size) { is_right(out[i], @vertices[i], motions) }
-
-    spec vertices = section_of(@vertices, start / size)
-    prove start / size < @sections.size, identical(vertices, @vertices[start..start + part.size])
-    prove @sections[start / size].holds(vertices, @links)
-    section = @sections[start / size]
-    if pulls[start / size].is_empty() {
-      kernel.deform_section(section, section.blocks.rest, palette, edit part)
-    } else {
-      shape = morph_section(section, start, pulls[start / size])
-      kernel.deform_section(section, shape, palette, edit part)
+    invariant every i in 0..min(start, out.size) {
+      is_right(out[i], @vertices[i], offsets[i], motions)
     }
 
-    proof section_is_right(section, vertices, @links, palette, motions, part)
+    number = start / size
+    spec vertices = section_of(@vertices, number)
+    spec own = offsets[start..start + part.size]
+    prove number < @sections.size, identical(vertices, @vertices[start..start + part.size])
+    prove @sections[number].holds(vertices, @links)
+    proof pulls_are_right(
+      pulls[number],
+      @bound_morphs,
+      @morphs,
+      strengths,
+      @morphs.size,
+      @vertex_count,
+      number,
+      size,
+    )
+    prove start == number * size, start + part.size == min(start + size, @vertex_count)
+    prove are_offsets(own, pulls[number], start)
+
+    section = @sections[number]
+    if pulls[number].is_empty() {
+      kernel.deform_section(section, section.blocks.rest, palette, edit part)
+      proof rest_is_shaped(section, vertices, own, @links)
+      proof section_is_right(
+        section, section.blocks.rest, vertices, own, @links, palette, motions, part,
+      )
+    } else {
+      shape = morph_section(section, start, pulls[number])
+      kernel.deform_section(section, shape, palette, edit part)
+      proof morphing_shapes(shape, section, vertices, own, @links, pulls[number], start)
+      proof section_is_right(section, shape, vertices, own, @links, palette, motions, part)
+    }
   })
+
+  prove every i, vertex in @vertices {
+    is_listed(@morphs, strengths, i) or model.is_right(out[i], vertex, motions)
+  } by {
+    if not is_listed(@morphs, strengths, i) {
+      unlisted_has_no_offset(@morphs, strengths, @morphs.size, i)
+      no_offset_changes_nothing(out[i], vertex, motions)
+    }
+  }
 }
 
 // Whether `out` has a result for each vertex, in the caller's order. Each is finite and equals the
-// plain version's, wherever F32s have room for the plain version's arithmetic.
-pub spec fn Skin.is_deformed(self, pose: [Transform], out: [Vertex]) -> Bool {
-  out.size == @vertex_count and pose.size == @skeleton.bones.size and every i, vertex in @vertices {
-    is_right(out[i], vertex, model.motions(@skeleton.bones, pose))
+// plain version's for the vertex's morphed shape, wherever F32s have room for the plain version's
+// arithmetic. For a vertex that no morph in use lists, that's the shape that it was bound in.
+pub spec fn Skin.is_deformed_with(self, pose: [Transform], amounts: [F32]?, out: [Vertex]) -> Bool {
+  if out.size != @vertex_count or pose.size != @skeleton.bones.size { return false }
+
+  motions = model.motions(@skeleton.bones, pose)
+  strengths = morph_model.strengths(@morphs, @skeleton.bones, pose, amounts)
+  offsets = morph_model.offsets(@morphs, strengths, @vertex_count)
+  every i, vertex in @vertices {
+    is_right(out[i], vertex, offsets[i], motions)
+      and (is_listed(@morphs, strengths, i) or model.is_right(out[i], vertex, motions))
   }
+}
+
+// The same, for a pose that's given no amounts.
+pub spec fn Skin.is_deformed(self, pose: [Transform], out: [Vertex]) -> Bool {
+  @is_deformed_with(pose, none, out)
 }

@@ -5,16 +5,19 @@
 
 import vectors { Vec3, vec3 }
 import extra/space { Pose }
-import ../blocks { Row, Section, is_column, lanes }
+import ../blocks { Row, Section, is_at_rest, is_column, lanes }
 import ../catalog { Link }
 import ../dual_quat { DualQuat }
 import ../groups { is_rising, links_are_sound, links_from, weights_of }
 import ../kernel { is_result, result_in, sum_in }
 import ../mesh { Influence, Vertex, WeightedVertex }
 import ../model {
-  Motion, are_in_scale, carried, crossed, fused, is_normalizable, is_right, plus, squared_length,
+  Motion, are_in_scale, carried, crossed, fused, is_normalizable, plus, squared_length,
   weighted_sum,
 }
+import ../morph_model { Offset, is_right, is_within, morphed }
+import ../morphs { Pull, pulled }
+import ../shape as shapes { is_morphed }
 import ./shares as share_proofs { are_shares }
 
 // Whether the palette has the model's motion for each link.
@@ -130,10 +133,6 @@ proof fn sums_agree(
   }
 }
 
-spec fn is_within(v: Vec3<F32>, limit: F32) -> Bool {
-  v.x.abs() <= limit and v.y.abs() <= limit and v.z.abs() <= limit
-}
-
 // Equal numbers give equal results, where one factor is small enough that nothing overflows.
 proof fn scales_alike(a: F32, other_a: F32, b: F32, other_b: F32, c: F32, other_c: F32) {
   require a == other_a, b == other_b, c == other_c, a.abs() <= 2.0, b.abs() <= 1e30, c.abs() <= 1e31
@@ -192,7 +191,7 @@ proof fn crosses_alike(a: V, other_a: V, b: V, other_b: V, c: V, other_c: V) {
 }
 
 proof fn shifts_alike(shift: V, other_shift: V, s: F32, p: V) {
-  require shift == other_shift, is_within(shift, 1e26), s.abs() <= 3e12, is_within(p, 1e18)
+  require shift == other_shift, is_within(shift, 1e26), s.abs() <= 3e12, is_within(p, 2e24)
   claim fused(shift, s, p) == fused(other_shift, s, p), is_within(fused(shift, s, p), 3.1e38)
 
   prove shift.x.mul_add(s, p.x) == other_shift.x.mul_add(s, p.x) by { cases shift.x == 0.0 }
@@ -202,7 +201,7 @@ proof fn shifts_alike(shift: V, other_shift: V, s: F32, p: V) {
 
 // Nothing overflows on the way, so equal sums give equal results.
 proof fn carries_alike(a: Motion, b: Motion, p: Vec3<F32>, n: Vec3<F32>) {
-  require are_equal(a, b), is_normalizable(b), is_within(p, 1e18), is_within(n, 1e18)
+  require are_equal(a, b), is_normalizable(b), is_within(p, 2e24), is_within(n, 2e18)
   claim carried(a, p, n) == carried(b, p, n),
     every part in carried(a, p, n).parts { model.is_finite(part) }
 
@@ -215,10 +214,10 @@ proof fn carries_alike(a: Motion, b: Motion, p: Vec3<F32>, n: Vec3<F32>) {
   prove s.abs() <= 3e12
 
   fuses_alike(p, p, w, w2, d, d2)
-  prove is_within(fused(p, w, d), 2e24)
+  prove is_within(fused(p, w, d), 6e24)
   crosses_alike(r, r2, p, p, fused(p, w, d), fused(p, w2, d2))
   (lever, lever2) = (crossed(r, p, fused(p, w, d)), crossed(r2, p, fused(p, w2, d2)))
-  prove is_within(lever, 3e24)
+  prove is_within(lever, 1.5e25)
   prove -(r * e) == -(r2 * e2) by {
     scales_alike(r.x, r2.x, e, e2, 0.0, 0.0)
     scales_alike(r.y, r2.y, e, e2, 0.0, 0.0)
@@ -234,10 +233,10 @@ proof fn carries_alike(a: Motion, b: Motion, p: Vec3<F32>, n: Vec3<F32>) {
 
   zero = V.zero()
   fuses_alike(n, n, w, w2, zero, zero)
-  prove is_within(n * w, 3e18)
+  prove is_within(n * w, 5e18)
   crosses_alike(r, r2, n, n, n * w, n * w2)
   (arm, arm2) = (crossed(r, n, n * w), crossed(r2, n, n * w2))
-  prove is_within(arm, 1e19)
+  prove is_within(arm, 2e19)
   crosses_alike(r, r2, arm, arm2, zero, zero)
   shifts_alike(crossed(r, arm, zero), crossed(r2, arm2, zero), s, n)
 
@@ -245,9 +244,58 @@ proof fn carries_alike(a: Motion, b: Motion, p: Vec3<F32>, n: Vec3<F32>) {
   unfold carried(b, p, n)
 }
 
-proof fn lane_is_right(
+// Whether each lane has its own vertex, as the morphs leave it.
+pub spec fn is_shaped(
+  shape: [[Row; 6]],
   section: Section,
   vertices: [WeightedVertex],
+  offsets: [Offset],
+) -> Bool {
+  shape.size == section.blocks.targets.size
+    and offsets.size == vertices.size
+    and every block, targets in section.blocks.targets {
+      every lane, target in targets {
+        target < vertices.size
+          and is_at_rest(shape[block], lane, morphed(vertices[target], offsets[target]))
+      }
+    }
+}
+
+// Whether these are what the pulls add to the vertices from `first` on.
+pub spec fn are_offsets(offsets: [Offset], pulls: [Pull], first: Int) -> Bool {
+  every place, offset in offsets { identical(offset, pulled(pulls, first + place)) }
+}
+
+pub proof fn rest_is_shaped(
+  section: Section,
+  vertices: [WeightedVertex],
+  offsets: [Offset],
+  links: [Link],
+) {
+  require section.holds(vertices, links), offsets.size == vertices.size
+  require every offset in offsets { identical(offset, [0.0; 6]) }
+  claim is_shaped(section.blocks.rest, section, vertices, offsets)
+}
+
+pub proof fn morphing_shapes(
+  shape: [[Row; 6]],
+  section: Section,
+  vertices: [WeightedVertex],
+  offsets: [Offset],
+  links: [Link],
+  pulls: [Pull],
+  first: Int,
+) {
+  require section.holds(vertices, links), offsets.size == vertices.size
+  require are_offsets(offsets, pulls, first), is_morphed(shape, section.blocks, first, pulls)
+  claim is_shaped(shape, section, vertices, offsets)
+}
+
+proof fn lane_is_right(
+  section: Section,
+  shape: [[Row; 6]],
+  vertices: [WeightedVertex],
+  offsets: [Offset],
   links: [Link],
   palette: [DualQuat],
   motions: [Pose<F64>],
@@ -255,27 +303,30 @@ proof fn lane_is_right(
   lane: Int,
 ) {
   require section.holds(vertices, links), is_palette(palette, links, motions)
+  require is_shaped(shape, section, vertices, offsets)
   require every vertex in vertices { mesh.is_valid(vertex, motions.size) }
   require 0 <= block < section.blocks.targets.size, 0 <= lane < lanes
 
-  spec vertex = vertices[section.blocks.targets[block][lane]]
+  spec place = section.blocks.targets[block][lane]
   claim is_right(
-    result_in(section.blocks, section.blocks.rest, palette, block, lane),
-    vertex,
+    result_in(section.blocks, shape, palette, block, lane),
+    vertices[place],
+    offsets[place],
     motions,
   )
 
   blocks = section.blocks
-  if model.is_in_scale(vertex, motions) {
+  vertex = morphed(vertices[place], offsets[place])
+  if morph_model.is_in_scale(vertex) and model.is_in_scale(vertex, motions) {
     (start, end) = (blocks.term_starts[block], blocks.term_starts[block + 1])
     (rows, numbers, terms) =
       (blocks.weights[start..end], blocks.links[start..end], blocks.terms[start..end])
     (influences, own) = (vertex.influences, model.shares(vertex.influences).size)
-    links_are_sound(vertex, motions.size)
+    links_are_sound(vertices[place], motions.size)
     sums_agree(rows, numbers, palette, lane, terms, end - start, influences, own, motions)
     sum = sum_in(rows, numbers, palette, end - start, lane)
     prove identical(
-      result_in(blocks, blocks.rest, palette, block, lane),
+      result_in(blocks, shape, palette, block, lane),
       carried(sum, vertex.position, vertex.normal),
     )
 
@@ -285,7 +336,9 @@ proof fn lane_is_right(
 
 pub proof fn section_is_right(
   section: Section,
+  shape: [[Row; 6]],
   vertices: [WeightedVertex],
+  offsets: [Offset],
   links: [Link],
   palette: [DualQuat],
   motions: [Pose<F64>],
@@ -294,22 +347,33 @@ pub proof fn section_is_right(
   require section.holds(vertices, links),
     is_palette(palette, links, motions),
     out.size == vertices.size
+  require is_shaped(shape, section, vertices, offsets)
   require every vertex in vertices { mesh.is_valid(vertex, motions.size) }
-  require every place, vertex in out {
-    is_result(section.blocks, section.blocks.rest, palette, place, vertex)
-  }
-
-  claim every place, moved in out { is_right(moved, vertices[place], motions) }
+  require every place, vertex in out { is_result(section.blocks, shape, palette, place, vertex) }
+  claim every place, moved in out { is_right(moved, vertices[place], offsets[place], motions) }
 
   prove every block, targets in section.blocks.targets {
     every lane in 0..lanes {
       is_right(
-        result_in(section.blocks, section.blocks.rest, palette, block, lane),
+        result_in(section.blocks, shape, palette, block, lane),
         vertices[targets[lane]],
+        offsets[targets[lane]],
         motions,
       )
     }
   } by {
-    lane_is_right(section, vertices, links, palette, motions, block, lane)
+    lane_is_right(section, shape, vertices, offsets, links, palette, motions, block, lane)
   }
+}
+
+// With no offset, a vertex is just as it was bound, and that's in scale.
+pub proof fn no_offset_changes_nothing(
+  moved: Vertex,
+  vertex: WeightedVertex,
+  motions: [Pose<F64>],
+) {
+  require mesh.is_valid(vertex, motions.size), is_right(moved, vertex, [0.0; 6], motions)
+  claim model.is_right(moved, vertex, motions)
+
+  prove identical(morphed(vertex, [0.0; 6]), vertex)
 }
