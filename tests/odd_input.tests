@@ -1,6 +1,9 @@
 // Input is either refused, or gives finite results.
 
-import skinning { Bone, Influence, Skeleton, Skin, Transform, Vertex, WeightedVertex, section_size }
+import skinning {
+  Bone, Driver, Influence, Morph, MorphEntry, Skeleton, Skin, Transform, Vertex, WeightedVertex,
+  section_size,
+}
 import vectors { vec3 }
 import extra/space { Pose, Quat }
 import ./scenes { Scene }
@@ -65,6 +68,26 @@ test "any one number is refused, or gives finite results" (seed: u64, field: u8,
     else => scene.vertices[0].influences[0].weight = number
   }
 
+  moved = scene.deformed() catch _ { return }
+  expect moved.all(is_finite)
+  expect moved == scene.deformed_plainly()
+}
+
+test "so it is with any one number of a morph" (seed: u64, field: u8, number: F32) {
+  var scene = Scene.with_size(seed, 3), amount = F32(1000)
+  var entry = MorphEntry { vertex: 0, position: vec3(1.0, 0.0, 0.0), normal: vec3(1.0, 0.0, 0.0) }
+  var driver = Driver { bone: 0, axis: vec3(0.0, 0.0, 1.0), start: -4.0, full: 4.0 }
+  match field % 7 {
+    0 => entry.position.y = number
+    1 => entry.normal.z = number
+    2 => driver.axis.z = number
+    3 => driver.start = number
+    4 => driver.full = number
+    5 => scene.pose[0].turn.parts[2] = number
+    else => amount = number
+  }
+
+  (scene.morphs, scene.amounts) = ([Morph { entries: [entry], driver }], [amount])
   moved = scene.deformed() catch _ { return }
   expect moved.all(is_finite)
   expect moved == scene.deformed_plainly()
