@@ -38,15 +38,61 @@ demo/main.stet does the same for a whole arm: `stet build demo/main.stet -o tmp/
 |-|-|
 | `Skeleton(bones)` | Checks the bones, which may be in any order and have several roots. |
 | `skeleton.rest_pose()` | Returns the pose that moves nothing, for you to change. |
-| `Skin(skeleton, vertices)` | Checks and groups the vertices. |
-| `skin.deform(pose)` | Returns a `Vertex` for each of yours, in your order, with its `position()` and `normal()`. Its `parts` are those six F32s. |
-| `skin.deform_into(pose, edit out)` | Does the same in a list that you reuse, which is over twice as fast on a large mesh. |
+| `Skin(skeleton, vertices)` | Checks and groups the vertices. A list of morphs may follow. |
+| `skin.deform(pose)` | Returns a `Vertex` for each of yours, in your order, with its `position()` and `normal()`. Its `parts` are those six F32s. The morphs' amounts may follow. |
+| `skin.deform_into(pose, edit out)` | Does the same in a list that you reuse, which is over twice as fast on a large mesh. The amounts come last. |
 
 - **A pose** has a `Transform` for each bone, relative to its parent, in place of the bone's `rest`. That's extra/space's `Pose<F32>`. Its quaternion is normalized for you, and may have either sign.
 - **A vertex may have weight on at most 256 different bones,** since a blend of thousands can be lost in rounding. With more, the mesh is refused, and no bone is ever dropped to make it fit. Any weight above 0 counts, however small. A skeleton may have any number of bones, and a mesh may use them all.
 - **Only the ratios of a vertex's weights matter.** A weight of 0 is ignored, and a bone that's listed twice counts once and has its weights added, so the list may be of any length. Normals are rotated, and keep their length.
 - **Small groups** share a block of 16 with the groups that are most like them, so they run as vector code too.
 - **Bad input fails with a `Problem`** that names the bone or vertex at fault: an unknown bone, a loop of parents, a zero quaternion, a negative weight, a vertex with no weight or too many bones, a number that isn't finite, or a coordinate beyond 1e18, where F32s could overflow. So does a pose of the wrong size.
+
+## Morphs
+A morph changes the mesh's shape before the bones move it, with no need to bind again. You set its amount in each pose, or let a joint drive it.
+
+```stet
+import extra/space { Quat }
+import figures/skinning { Bone, Driver, Influence, Morph, MorphEntry, Skeleton, Skin, Transform, WeightedVertex }
+import vectors { vec3 }
+
+fn main() {
+  skeleton = Skeleton([
+    Bone { parent: none, rest: Transform.identity() },
+    Bone { parent: 0, rest: Transform { turn: Quat.identity(), at: vec3(1.0, 0.0, 0.0) } },
+  ])
+
+  elbow = WeightedVertex {
+    position: vec3(1.0, 0.5, 0.0),
+    normal: vec3(0.0, 1.0, 0.0),
+    influences: [Influence { bone: 0, weight: 0.5 }, Influence { bone: 1, weight: 0.5 }],
+  }
+
+  right_angle = F32(90).to_radians()
+  muscle = Morph { entries: [MorphEntry { vertex: 0, position: vec3(0.0, 0.5, 0.0) }] }
+  correction = Morph {
+    entries: [MorphEntry { vertex: 0, position: vec3(0.0, -0.1, 0.0) }],
+    driver: Driver { bone: 1, axis: vec3(0.0, 0.0, 1.0), start: 0.0, full: right_angle },
+  }
+
+  skin = Skin(skeleton, [elbow], [muscle, correction])
+
+  var pose = skeleton.rest_pose()
+  pose[1].turn = Quat.from_rotation_vector(vec3(0.0, 0.0, right_angle))
+  corrected = skin.deform(pose)  // With no amounts, just the driven morph is on.
+  flexed = skin.deform(pose, [1.0, 1.0])
+  for vertex in corrected + flexed {
+    at = vertex.position()
+    Console.print("{at.x.to_fixed(2)} {at.y.to_fixed(2)}")  // 0.72 0.28, and then 0.36 0.64
+  }
+}
+```
+
+- **An entry** has a `vertex`, by your numbering, and offsets for its `position` and its `normal`, each of which is zero if you leave it out. Entries may be in any order, and a vertex that's listed twice gets both.
+- **Amounts** are one for each morph, from -1,000 to 1,000. If you give none, a driven morph has 1 and any other has 0. A morph's strength is its amount, times its factor if it's driven.
+- **The shape.** A vertex's position is its own plus each offset times its morph's strength. Its normal is summed likewise, and then scaled to the length of its own. If that sum is at most a thousandth of that length, it keeps its own.
+- **A driver's factor** is (angle - `start`) / (`full` - `start`), held between 0 and 1, and either of those may be the larger. The angle is the bone's turn from its rest about `axis` alone, in radians from -π to π. The axis is in the bone's own frame, and may be of any length. Half a turn, to within 1e-6 in the quaternion's w, counts as +π, or as 0 if it's about an axis at right angles to yours.
+- **Binding fails** in the name of the first morph with an unknown vertex or bone, an offset beyond 1e18, a zero axis, equal angles or a number that isn't finite. A fault in the mesh comes first. **A pose fails** for the wrong number of amounts, or in the name of the first that's out of range or isn't finite, whatever its factor.
 
 ## Speed
 `stet build bench/main.stet -o tmp/bench && tmp/bench` takes a generated figure of 100,000 vertices and 60 bones through 500 poses. These are its median times for one pose, on a shared four-core Xeon with AVX-512. They can double when the machine is busy.

@@ -31,8 +31,17 @@ release() {
   echo "$2" | diff - printed
 }
 
-sed -n '/^```stet$/,/^```$/p' "$package/README.md" | grep -v '^```' > "$folder/example.stet"
+# Prints the README's example that has this number.
+example() {
+  awk -v wanted="$1" '/^```/ { inside = /stet/ && ++seen == wanted; next } inside' "$package/README.md"
+}
+
+example 1 > "$folder/example.stet"
 release example "1.00 0.35 0.35" < "$folder/example.stet"
+
+example 2 > "$folder/morphs.stet"
+release morphs "0.72 0.28
+0.36 0.64" < "$folder/morphs.stet"
 
 release reused_list "1.000 1.000 0.000 0.000 1.000 0.000
 the pose doesn't have one transform for each bone
@@ -48,3 +57,5 @@ release own_claim "2" < "$package/slow/importers/own_claim.stet"
 release strict_example "1.00 0.35 0.35" < "$folder/strict.stet"
 
 release every_claim "5 true" < "$package/slow/importers/every_claim.stet"
+
+release morph_claims "1 0.25" < "$package/slow/importers/morph_claims.stet"

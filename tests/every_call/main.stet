@@ -1,6 +1,9 @@
 // Makes every call that the package has. test/importer.sh releases this as a program of its own.
 
-import skinning { Bone, Influence, Skeleton, Skin, Transform, Vertex, WeightedVertex, section_size }
+import skinning {
+  Bone, Driver, Influence, Morph, MorphEntry, Skeleton, Skin, Transform, Vertex, WeightedVertex,
+  section_size,
+}
 import vectors { vec3 }
 
 fn main() {
@@ -19,6 +22,16 @@ fn main() {
   last = moved[skin.vertex_count - 1]
   is_still = Vertex(last.position(), last.normal()) == Vertex(vertex.position, vertex.normal)
   Console.print(if is_still { "nothing moved" } else { "something moved" })
+
+  morph = Morph {
+    entries: [MorphEntry { vertex: 0, position: vec3(4.0, 0.0, 0.0) }],
+    driver: Driver { bone: 0, axis: vec3(0.0, 0.0, 1.0), start: -1.0, full: 1.0 },
+  }
+
+  morphed = Skin(skeleton, [vertex], [morph])
+  morphed.deform_into(skeleton.rest_pose(), edit moved, [2.0])
+  halved = morphed.deform(skeleton.rest_pose(), [1.0])
+  Console.print("morphed to {moved[0].position().x} and {halved[0].position().x}")
 
   _ = Skin(Skeleton([]), [vertex]) catch problem {
     Console.print("{problem}")
