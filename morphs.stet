@@ -61,8 +61,6 @@ pub fn bind_morphs(
 
   var bound = List<BoundMorph>()
   for number, morph in morphs {
-    invariant are_bound(bound, morphs[..number], vertex_count, section_size)
-
     check(morph, number, vertex_count, bone_count)
     bound.push(BoundMorph {
       patches: by_section(morph.entries, proof_only(vertex_count), section_size),
@@ -156,13 +154,11 @@ internal fn pulls_by_section(
 
   var pulls = List.filled_by(section_count, _ => List<Pull>())
   for number, strength in strengths {
-    invariant pulls.size == section_count
     invariant every section, each in pulls { are_pulls(each, morphs, strengths, number, section) }
 
     if strength == 0.0 { continue }
     patches = morphs[number].patches
     for section, nudges in patches {
-      invariant pulls.size == section_count
       invariant every other, each in pulls {
         are_pulls(
           each,

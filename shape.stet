@@ -20,7 +20,6 @@ internal simd fn morph_section(section: Section, first: Size, pulls: [Pull]) -> 
 
   var offsets = List.filled(section.size, [0.0; 6])
   for i, pull in pulls {
-    invariant offsets.size == section.size
     invariant every place, offset in offsets {
       identical(offset, pulled(pulls[..i], first + place))
     }

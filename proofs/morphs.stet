@@ -137,19 +137,12 @@ pub proof fn pulls_are_right(
   is_pulled = strength != 0.0 and bound[count - 1].patches.has(section)
   earlier = if is_pulled { pulls[..pulls.size - 1] } else { pulls }
   pulls_are_right(earlier, bound, morphs, strengths, count - 1, vertex_count, section, size)
-  prove identical(patch_at(bound[count - 1].patches, section), nudges_in(entries, section, size))
   a_patch_stays_within(entries, vertex_count, section, size)
   prove every vertex in section * size..end {
     identical(pulled(pulls, vertex), offset_of(morphs, strengths, count, vertex))
   } by {
-    prove vertex / size == section
     a_patch_adds_alike(pulled(earlier, vertex), entries, strength, vertex, section, size)
   }
-}
-
-proof fn other_entries_add_nothing(sum: Offset, entries: [MorphEntry], strength: F64, vertex: Int) {
-  require every entry in entries { entry.vertex != vertex }
-  claim identical(added(sum, entries, strength, vertex), sum)
 }
 
 pub proof fn unlisted_has_no_offset(morphs: [Morph], strengths: [F64], count: Int, vertex: Int) {
@@ -157,10 +150,5 @@ pub proof fn unlisted_has_no_offset(morphs: [Morph], strengths: [F64], count: In
   require not is_listed(morphs, strengths, vertex)
   claim identical(offset_of(morphs, strengths, count, vertex), [0.0; 6])
 
-  if count > 0 {
-    unlisted_has_no_offset(morphs, strengths, count - 1, vertex)
-    if strengths[count - 1] != 0.0 {
-      other_entries_add_nothing([0.0; 6], morphs[count - 1].entries, strengths[count - 1], vertex)
-    }
-  }
+  if count > 0 { unlisted_has_no_offset(morphs, strengths, count - 1, vertex) }
 }
