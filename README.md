@@ -107,28 +107,45 @@ Four cores are more than four times as fast as one, since each one's share of th
 
 bench/load.stet times a whole posing program, which binds 100 such figures in turn and takes each through 500 poses. That takes about 3 s.
 
+bench/morphs.stet gives that figure 300 morphs of 2,000 neighboring vertices each, with offsets for both positions and normals. It uses 30 at a time, and changes both which they are and their amounts in every pose.
+
+| Mesh | A pose, one core | Four cores | With no morph in use | Binding the bare mesh | Binding with morphs |
+|-|-|-|-|-|-|
+| In order, limb by limb | 1.2 ms | 0.28 ms | 0.076 ms | 1.6 ms | 12 ms |
+| Shuffled | 1.8 ms | 0.39 ms | 0.075 ms | 2.5 ms | 19 ms |
+
+The last three columns are on four cores, where a pose takes about a sixth of the time of binding the bare mesh. These were timed on a busier day than the table above. A morph at strength 0 costs a pose some 15 ns, plus working out its factor if it's driven, however many entries it has. An entry takes 32 bytes and some spare room, and a morph takes about 150 more for each run of up to 4,096 vertices that it reaches.
+
 With only AVX2, four cores take about half as long again. The arithmetic uses fused multiply-adds, so expect it to be far slower where those have to be emulated, as in a browser.
 
 ## What's proved and what's tested
 Proved, for meshes and skeletons of any size:
 - **No call panics or runs forever,** whatever you give it, unless memory runs out. So none can stop on a bad index.
 - **A skeleton is accepted exactly when** each bone's parents lead to a root through bones that exist, and its `rest` has a finite quaternion that isn't zero and a translation that's in range.
-- **A mesh is accepted exactly when** each vertex has coordinates in range, weights that are finite and not negative, and some weight above 0, all of it on bones that exist, and on at most 256 different ones.
-- **A pose is accepted exactly when** it has one transform for each bone, each as a `rest` has to be. So `rest_pose()` always is. If a pose is refused, `deform_into` leaves your list as it was.
+- **A mesh is accepted exactly when** each vertex has coordinates in range, weights that are finite and not negative, and some weight above 0, all of it on bones that exist, and on at most 256 different ones, and its morphs are accepted too.
+- **A morph is accepted exactly when** its vertices exist and its offsets are in range, and any driver has a bone that exists, a finite axis that isn't zero, and two finite angles that differ.
+- **A pose is accepted exactly when** it has one transform for each bone, each as a `rest` has to be, and either no amounts or one for each morph, from -1,000 to 1,000. So `rest_pose()` with no amounts always is. If a pose is refused, `deform_into` leaves your list as it was.
 - **There's one result for each vertex. If the vertex is in scale, its result is in its own place, is finite, and equals the plain version's,** with no difference in rounding, though a zero may have the other sign. So its neighbors make no difference. The plain version here is model.stet, which takes one vertex at a time, and sums its bones in the order of their indexes. Every bone that a vertex has any weight on is in that sum.
+- **A morphed vertex comes out as that plain version gives it for its morphed shape,** if that's in scale, and whatever poses came before. The shape is that of morph_model.stet, which follows the rules above for amounts, drivers, positions and normals, one vertex at a time. It adds a vertex's offsets in F64, in the order of the morphs and their entries, and rounds the shape to F32 once.
+- **A vertex that's listed only by morphs at strength 0, or by none, comes out as it does with no morphs,** on the same terms: if it's in scale, and apart from a zero's sign.
 
 Where the proofs stop:
 - **That all accepted input gives finite results is still only tested, and not proved.** The proof covers vertices that are "in scale", which means that F32s have room for the plain version's own arithmetic: no part of any bone's dual quaternion is beyond 1e30, and the vertex's blend has rotation parts within 2, a rotation at least 1e-6 long, and dual parts within 1e24. That ordinary meshes are in scale is only tested. With 256 bones, a blend's rotation should be at least about 1/256 long, and rounding should cost under 1% of that, but that's an estimate by hand.
-- They show that the package does the model's arithmetic, and not that this arithmetic is good skinning. The model and the package both use extra/space to multiply and invert transforms.
+- **With morphs too, finite results are only proved in scale.** A morphed shape is in scale if its position is within 2e24 and its normal within 2e18, and the proofs say nothing of one that isn't. That ordinary shapes are in scale is only tested. A vertex can pass 2e24 with some 2,000 of the largest offsets at the largest amounts, and by hand, it would take more entries than fit in memory to overflow an F32.
+- They show that the package does the model's arithmetic, and not that this arithmetic is good skinning. The model and the package both use extra/space to multiply and invert transforms, and std's `atan2` for a driver's angle.
 - They assume that std works as its authors say, as for sorting, and that a parallel loop gives the results of a plain one.
 
 Only tested:
 - The results are close to the textbook algorithm's in F64. A vertex with one bone follows it rigidly, a joint keeps its radius, a blend takes the short way around, and negating a quaternion changes nothing.
 - A vertex with up to 256 bones that nearly cancel, which is where rounding does the most harm, lands within 0.01 of the textbook's answer on a mesh of unit size. It's finite even with coordinates of 1e18 along a chain of a million bones, which is out of scale.
-- Moving a bone doesn't change the shape of the joints below it, even of one that's twisted half a turn.
-- A `Problem` is of the right kind and names the bone or vertex at fault, which for a loop of parents is the lowest bone on one. `rest_pose()` moves nothing.
+- Moving a bone doesn't change the shape of the joints below it, even of one that's twisted half a turn, except through a morph that it drives.
+- A morphed vertex is close to what the package gives for a mesh that's bound in that shape. It's finite with the largest and the smallest numbers that are allowed, even if it's listed a million times, which is out of scale.
+- A driver finds its bend under any swing across its axis and from any rest, and is exactly at an angle of 0 at rest.
+- A vertex that no morph in use lists has the very bits that it has with no morphs.
+- The times and the memory above are only measured.
+- A `Problem` is of the right kind and names the bone, vertex or morph at fault, which for a loop of parents is the lowest bone on one, and among morphs is the first. `rest_pose()` moves nothing.
 - Vertices that share their bones end up side by side. Only the speed depends on that.
-- The built code equals a second plain version, tests/plain.stet, with and without AVX-512. test/full_size.sh checks that on the whole figure. test/odd_meshes.sh checks it on 6,000 odd scenes, at the edges of sections, on up to 2.5 million vertices, and on one core and several.
-- A program that adds the package can be proved and released. test/importer.sh checks that for one that just makes every call. slow/importers.sh checks it from an empty cache, with the example above, and with programs that rely on the package's claims or say `must not panic`. That takes minutes and isn't in the gate, so run it after any change to the code or the proofs, including `stet prove --prune`.
+- The built code equals a second plain version, tests/plain.stet and tests/plain_morphs.stet, with and without AVX-512. test/full_size.sh checks that on the whole figure, bare and with morphs. test/odd_meshes.sh checks it on 6,000 odd scenes, at the edges of sections, on up to 2.5 million vertices, and on one core and several. It does the same with morphs on up to a million vertices, and with many poses of one `Skin` at once.
+- A program that adds the package can be proved and released. test/importer.sh checks that for one that just makes every call. slow/importers.sh checks it from an empty cache, with the examples above, and with programs that rely on the package's claims or say `must not panic`. That takes minutes and isn't in the gate, so run it after any change to the code or the proofs, including `stet prove --prune`.
 
 A build still tests some indexes at run time, though the proofs show that those tests can't fail.
