@@ -1,6 +1,5 @@
 // Works out how far a joint has turned a driven morph on.
 
-import arrays
 import math { pi }
 import vectors { Vec3 }
 import extra/space { Quat }
@@ -56,13 +55,17 @@ pub fn factor(driver: Driver, rest: Quat<F32>, posed: Quat<F32>) -> F64 {
 // A product of two F32s is exact in an F64, and these are paired so that they cancel exactly for a
 // bone at rest. With `Quat.times`, rounding could leave its morphs very slightly on.
 fn turn_between(rest: Quat<F32>, posed: Quat<F32>) -> Quat<F64> {
-  (a, b) = (arrays.map(rest.parts, part => F64(part)), arrays.map(posed.parts, part => F64(part)))
-  x = (a[3] * b[0] - a[0] * b[3]) + (a[2] * b[1] - a[1] * b[2])
-  y = (a[3] * b[1] - a[1] * b[3]) + (a[0] * b[2] - a[2] * b[0])
-  z = (a[3] * b[2] - a[2] * b[3]) + (a[1] * b[0] - a[0] * b[1])
-  w = a[0] * b[0] + a[1] * b[1] + a[2] * b[2] + a[3] * b[3]
+  ([ax, ay, az, aw], [bx, by, bz, bw]) = (widened(rest), widened(posed))
+  x = (aw * bx - ax * bw) + (az * by - ay * bz)
+  y = (aw * by - ay * bw) + (ax * bz - az * bx)
+  z = (aw * bz - az * bw) + (ay * bx - ax * by)
+  w = ax * bx + ay * by + az * bz + aw * bw
   length = (x * x + y * y + z * z + w * w).sqrt()
   Quat { parts: [x / length, y / length, z / length, w / length] }
+}
+
+fn widened(q: Quat<F32>) -> [F64; 4] {
+  [F64(q.parts[0]), F64(q.parts[1]), F64(q.parts[2]), F64(q.parts[3])]
 }
 
 // Returns the part of the turn that's about the axis, the short way around.
