@@ -1,4 +1,4 @@
-// Why a skeleton, a mesh, a morph or a pose is refused.
+// Why a skeleton, a mesh, a morph, a pose or a fraction is refused.
 
 import vectors { Vec3 }
 
@@ -31,6 +31,7 @@ pub type Problem =
   | bad_angles(Int)
   | wrong_amount_count
   | bad_amount(Int)
+  | bad_fraction
 
 Problem is Shown {
   fn text(self) -> Text {
@@ -53,6 +54,7 @@ Problem is Shown {
       :bad_angles(morph) => "morph {morph}'s angles are equal or aren't finite"
       :wrong_amount_count => "the pose doesn't have one amount for each morph"
       :bad_amount(morph) => "morph {morph}'s amount isn't within 1,000 of zero"
+      :bad_fraction => "the fraction isn't a number from 0 to 1"
     }
   }
 }

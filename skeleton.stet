@@ -5,6 +5,7 @@
 part proofs/skeleton
 
 import extra/space { Pose, Quat }
+import ./between
 import ./model
 import ./problem { Problem, is_in_range }
 
@@ -47,6 +48,28 @@ pub fn Skeleton.rest_pose(self) -> List<Transform> {
   claim is_valid_pose(result, @bones.size)
 
   @bones.map(bone => bone.rest)
+}
+
+// Returns the pose that's `fraction` of the way from `first` to `second`, from 0 to 1. Relative to
+// its parent, each bone moves in a straight line, and turns steadily the short way around.
+pub fn Skeleton.pose_between(
+  self,
+  first: [Transform],
+  second: [Transform],
+  fraction: F32,
+) -> List<Transform> fails Problem {
+  check_pose(first, @bones.size)
+  check_pose(second, @bones.size)
+  if not (0.0 <= fraction <= 1.0) { fail :bad_fraction }
+
+  // The ends aren't worked out, since that would round them.
+  if fraction == 0.0 { return first }
+  if fraction == 1.0 { return second }
+
+  var pose = List<Transform>()
+  pose.reserve_exact(@bones.size)
+  for bone, start in first { pose.push(between.transform(start, second[bone], fraction)) }
+  pose
 }
 
 // The skeletons that should be accepted.
@@ -200,6 +223,13 @@ fn place_bones(bones: [Bone], parents_first: [Int], pose: [Transform]) -> List<P
   }
 
   places
+}
+
+// Fails just as `motions` would.
+fn check_pose(pose: [Transform], bone_count: Size) fails Problem {
+  if pose.size != bone_count { fail :wrong_pose_size }
+
+  _ = all_checked(pose)
 }
 
 fn all_checked(pose: [Transform]) -> List<Pose<F64>> fails Problem {

@@ -1,4 +1,4 @@
-// An arm of two bones, for the tests of morphs.
+// An arm of two bones, for the tests of morphs and of poses between poses.
 
 import skinning { Bone, Influence, Morph, MorphEntry, Skeleton, Skin, Transform, WeightedVertex }
 import vectors { Vec3, vec3 }
@@ -30,6 +30,13 @@ pub fn with_two_morphs() -> Skin {
 pub fn bent(degrees: F32) -> List<Transform> {
   var pose = arm().rest_pose()
   pose[1].turn = Quat.from_rotation_vector(vec3(0.0, 0.0, degrees.to_radians()))
+  pose
+}
+
+// The pose that gives bone 1 this quaternion.
+pub fn turned(parts: [F32; 4]) -> List<Transform> {
+  var pose = bent(0.0)
+  pose[1].turn.parts = parts
   pose
 }
 

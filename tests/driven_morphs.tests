@@ -6,7 +6,7 @@ import skinning {
 }
 import vectors { Vec3, vec3 }
 import extra/space { Quat }
-import ./arm { arm, bent, is_near }
+import ./arm { arm, bent, is_near, turned }
 
 fn about_z(start: F32, full: F32) -> Driver {
   Driver { bone: 1, axis: vec3(0.0, 0.0, 2.0), start: start.to_radians(), full: full.to_radians() }
@@ -25,12 +25,6 @@ fn gauge(driver: Driver = about_z(30.0, 90.0), rest: [F32; 4] = [0.0, 0.0, 0.0, 
 
   entry = MorphEntry { vertex: 0, position: vec3(0.0, 0.0, 1.0) }
   Skin(Skeleton(bones), [vertex], [Morph { entries: [entry], driver }])
-}
-
-fn turned(parts: [F32; 4]) -> List<Transform> {
-  var pose = bent(0.0)
-  pose[1].turn.parts = parts
-  pose
 }
 
 fn reads(skin: Skin, pose: [Transform], z: F64) -> Bool {
