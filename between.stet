@@ -1,8 +1,11 @@
 // Works out a bone's transform part of the way between two others.
 
+part proofs/between
+
 import vectors { Vec4, vec3, vec4 }
 import extra/space { Quat }
-import ./skeleton { Transform }
+import ./model
+import ./skeleton { Transform, is_valid_transform }
 
 // This is far above an F64's rounding errors, and far below the 4e-8 by which an F32's 180 degrees
 // misses half a turn.
@@ -13,6 +16,9 @@ const negligible = 1e-12
 const term_count = 30
 
 internal fn transform(first: Transform, second: Transform, fraction: F32) -> Transform {
+  proved require is_valid_transform(first), is_valid_transform(second), 0.0 <= fraction <= 1.0
+  claim is_valid_transform(result)
+
   (from, to, t) = (first.at, second.at, F64(fraction))
   Transform {
     turn: turn(first.turn, second.turn, t),
@@ -21,44 +27,93 @@ internal fn transform(first: Transform, second: Transform, fraction: F32) -> Tra
 }
 
 // In F32s, rounding could carry this out of range.
-fn along(from: F32, to: F32, t: F64) -> F32 { F32(F64(from) + (F64(to) - F64(from)) * t) }
+fn along(from: F32, to: F32, t: F64) -> F32 {
+  proved require from.abs() <= 1e18, to.abs() <= 1e18, 0.0 <= t <= 1.0
+  claim result.abs() <= 1e18
+
+  F32(F64(from) + (F64(to) - F64(from)) * t)
+}
 
 // Turns at a steady rate about one axis, the short way around. That's a slerp, but `Quat.slerp`
 // lets rounding pick the way at half a turn, and nothing can be proved about the sines in it.
 fn turn(first: Quat<F32>, second: Quat<F32>, t: F64) -> Quat<F32> {
+  proved require is_rotation(first), is_rotation(second), 0.0 <= t <= 1.0
+  claim is_rotation(result)
+
   from = normalized(standardized(first))
-  end = normalized(standardized(second))
-  to = if from.dot(end) < -negligible { -end } else { end }
+  to = aligned(normalized(standardized(second)), from)
 
   // Rounding a bone that doesn't turn could leave the morphs that it drives very slightly on.
   if (to - from).max_abs_component() <= negligible { return first }
 
   cosine = from.dot(to)
-  mixed = (from * share(1.0 - t, cosine) + to * share(t, cosine)).to_f32()
-  Quat { parts: [mixed.x, mixed.y, mixed.z, mixed.w] }
+  proof cosine_is_in_range(from, to)
+  mixed(from, share(1.0 - t, cosine), to, share(t, cosine))
+}
+
+// The two are at most 90 degrees apart, so they can't cancel.
+fn mixed(a: Vec4<F64>, a_share: F64, b: Vec4<F64>, b_share: F64) -> Quat<F32> {
+  proved require is_unit(a, 1e-4), is_unit(b, 1e-4), dot(a, b) >= -1e-9
+  proved require 0.0 <= a_share <= 2.2, 0.0 <= b_share <= 2.2, a_share + b_share >= 0.9
+  claim is_rotation(result)
+
+  sum = a * a_share + b * b_share
+  prove dot(sum, a) >= 0.99 * a_share - 1e-6
+  prove dot(sum, b) >= 0.99 * b_share - 1e-6
+  prove is_within(sum, 5.0), not is_within(sum, 0.01)
+  Quat { parts: [F32(sum.x), F32(sum.y), F32(sum.z), F32(sum.w)] }
 }
 
 // Returns the same four numbers for a rotation, whatever its quaternion's length and sign. The
 // largest is 1 or -1, and the first of w, x, y and z that isn't zero is positive. That sign decides
 // the way around at half a turn.
 fn standardized(turn: Quat<F32>) -> Vec4<F64> {
+  proved require is_rotation(turn)
+  claim is_within(result, 1.0001), not is_within(result, 0.999)
+
   [x, y, z, w] = turn.parts
-  q = vec4(x, y, z, w).to_f64()
-  largest = q.max_abs_component()
-  scaled = vec4(q.x / largest, q.y / largest, q.z / largest, q.w / largest)
   leading = if w != 0.0 { w } else if x != 0.0 { x } else if y != 0.0 { y } else { z }
+  q = vec4(x, y, z, w).to_f64()
+  largest = max(max(q.x.abs(), q.y.abs()), max(q.z.abs(), q.w.abs()))
+  prove 1e-46 <= largest <= 4e38
+  scaled = vec4(q.x / largest, q.y / largest, q.z / largest, q.w / largest)
+  prove is_within(scaled, 1.0001), not is_within(scaled, 0.999)
   if leading < 0.0 { -scaled } else { scaled }
 }
 
-fn normalized(q: Vec4<F64>) -> Vec4<F64> { q * (1.0 / q.length()) }
+fn normalized(q: Vec4<F64>) -> Vec4<F64> {
+  proved require is_within(q, 1.0001), not is_within(q, 0.999)
+  claim is_unit(result, 1e-6)
+
+  proof has_length(q)
+  scale = 1.0 / q.length()
+  prove 0.4 <= scale <= 1.01
+  prove (dot(q, q) * scale * scale - 1.0).abs() <= 1e-9
+  unit = q * scale
+  prove (dot(unit, unit) - dot(q, q) * scale * scale).abs() <= 1e-9
+  unit
+}
+
+// Returns `q` or its negative, whichever is the short way around from `from`.
+fn aligned(q: Vec4<F64>, from: Vec4<F64>) -> Vec4<F64> {
+  proved require is_unit(q, 1e-6), is_unit(from, 1e-6)
+  claim is_unit(result, 1e-4), dot(from, result) >= -1e-9
+
+  if from.dot(q) < -negligible { -q } else { q }
+}
 
 // Returns sin(t × angle) / sin(angle), for the angle of up to 90 degrees that has this cosine.
 //
 // It's a power series in 1 - cosine, from Eberly's "A Fast and Accurate Algorithm for Computing
 // SLERP", so a tiny angle is no special case.
 fn share(t: F64, cosine: F64) -> F64 {
+  proved require 0.0 <= t <= 1.0, -0.001 <= cosine <= 1.001
+  claim 0.0 <= result <= 2.2, result >= t - 0.01
+
   var sum = 1.0
   for term in reverse 1..term_count {
+    invariant 0.995 <= sum <= 2.1
+
     n = F64(term)
     sum = 1.0 + sum * (1.0 - cosine) * ((n * n - t * t) / (n * (2.0 * n + 1.0)))
   }

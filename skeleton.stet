@@ -58,6 +58,15 @@ pub fn Skeleton.pose_between(
   second: [Transform],
   fraction: F32,
 ) -> List<Transform> fails Problem {
+  spec are_valid = is_valid_pose(first, @bones.size) and is_valid_pose(second, @bones.size)
+
+  claim never panics
+  claim terminates
+  claim succeeds == (are_valid and 0.0 <= fraction <= 1.0)
+  claim if succeeds { is_valid_pose(result, @bones.size) }
+  claim if succeeds and fraction == 0.0 { identical(result, first) }
+  claim if succeeds and fraction == 1.0 { identical(result, second) }
+
   check_pose(first, @bones.size)
   check_pose(second, @bones.size)
   if not (0.0 <= fraction <= 1.0) { fail :bad_fraction }
@@ -68,7 +77,12 @@ pub fn Skeleton.pose_between(
 
   var pose = List<Transform>()
   pose.reserve_exact(@bones.size)
-  for bone, start in first { pose.push(between.transform(start, second[bone], fraction)) }
+  for bone, start in first {
+    invariant is_valid_pose(pose, bone)
+
+    pose.push(between.transform(start, second[bone], fraction))
+  }
+
   pose
 }
 
@@ -91,7 +105,7 @@ pub spec fn is_valid_pose(pose: [Transform], bone_count: Int) -> Bool {
   pose.size == bone_count and every transform in pose { is_valid_transform(transform) }
 }
 
-spec fn is_valid_transform(transform: Transform) -> Bool {
+pub spec fn is_valid_transform(transform: Transform) -> Bool {
   (q, at) = (transform.turn.parts, transform.at)
   model.is_finite(q[0])
     and model.is_finite(q[1])
@@ -227,6 +241,8 @@ fn place_bones(bones: [Bone], parents_first: [Int], pose: [Transform]) -> List<P
 
 // Fails just as `motions` would.
 fn check_pose(pose: [Transform], bone_count: Size) fails Problem {
+  claim succeeds == is_valid_pose(pose, bone_count)
+
   if pose.size != bone_count { fail :wrong_pose_size }
 
   _ = all_checked(pose)

@@ -1,0 +1,37 @@
+// Why a turn between two rotations is never zero.
+
+part of between
+
+spec fn is_rotation(turn: Quat<F32>) -> Bool {
+  q = turn.parts
+  model.is_finite(q[0])
+    and model.is_finite(q[1])
+    and model.is_finite(q[2])
+    and model.is_finite(q[3])
+    and (q[0] != 0.0 or q[1] != 0.0 or q[2] != 0.0 or q[3] != 0.0)
+}
+
+spec fn is_within(q: Vec4<F64>, limit: F64) -> Bool {
+  q.x.abs() <= limit and q.y.abs() <= limit and q.z.abs() <= limit and q.w.abs() <= limit
+}
+
+spec fn is_unit(q: Vec4<F64>, error: F64) -> Bool {
+  is_within(q, 1.1) and 1.0 - error <= dot(q, q) <= 1.0 + error
+}
+
+// This stands in for Vec4's own, for the same reason as `model.is_finite`.
+spec fn dot(a: Vec4<F64>, b: Vec4<F64>) -> F64 { a.x * b.x + a.y * b.y + a.z * b.z + a.w * b.w }
+
+proof fn cosine_is_in_range(a: Vec4<F64>, b: Vec4<F64>) {
+  require is_unit(a, 1e-4), is_unit(b, 1e-4)
+  claim dot(a, b) <= 1.001
+
+  gap = vec4(a.x - b.x, a.y - b.y, a.z - b.z, a.w - b.w)
+  prove dot(gap, gap) >= 0.0
+  prove (dot(gap, gap) - (dot(a, a) + dot(b, b) - 2.0 * dot(a, b))).abs() <= 1e-9
+}
+
+proof fn has_length(q: Vec4<F64>) {
+  require is_within(q, 1.0001), not is_within(q, 0.999)
+  claim 0.99 <= dot(q, q) <= 4.1
+}
