@@ -17,7 +17,7 @@ const term_count = 30
 
 internal fn transform(first: Transform, second: Transform, fraction: F32) -> Transform {
   proved require is_valid_transform(first), is_valid_transform(second), 0.0 <= fraction <= 1.0
-  claim is_valid_transform(result)
+  claim is_valid_transform(result), is_on_the_line(result, first, second, fraction)
 
   (from, to, t) = (first.at, second.at, F64(fraction))
   Transform {
@@ -26,10 +26,29 @@ internal fn transform(first: Transform, second: Transform, fraction: F32) -> Tra
   }
 }
 
+// Whether the translation is that fraction of the way from the first's to the second's.
+pub spec fn is_on_the_line(
+  middle: Transform,
+  first: Transform,
+  second: Transform,
+  fraction: F32,
+) -> Bool {
+  (at, from, to, t) = (middle.at, first.at, second.at, F64(fraction))
+  is_along(at.x, from.x, to.x, t)
+    and is_along(at.y, from.y, to.y, t)
+    and is_along(at.z, from.z, to.z, t)
+}
+
+// This allows for rounding.
+spec fn is_along(x: F32, from: F32, to: F32, t: F64) -> Bool {
+  expected = F64(from) * (1.0 - t) + F64(to) * t
+  (F64(x) - expected).abs() <= 1e-6 * (F64(from).abs() + F64(to).abs()) + 1e-30
+}
+
 // In F32s, rounding could carry this out of range.
 fn along(from: F32, to: F32, t: F64) -> F32 {
   proved require from.abs() <= 1e18, to.abs() <= 1e18, 0.0 <= t <= 1.0
-  claim result.abs() <= 1e18
+  claim result.abs() <= 1e18, is_along(result, from, to, t)
 
   F32(F64(from) + (F64(to) - F64(from)) * t)
 }

@@ -5,7 +5,7 @@
 part proofs/skeleton
 
 import extra/space { Pose, Quat }
-import ./between
+import ./between { is_on_the_line }
 import ./model
 import ./problem { Problem, is_in_range }
 
@@ -66,6 +66,11 @@ pub fn Skeleton.pose_between(
   claim if succeeds { is_valid_pose(result, @bones.size) }
   claim if succeeds and fraction == 0.0 { identical(result, first) }
   claim if succeeds and fraction == 1.0 { identical(result, second) }
+  claim if succeeds {
+    every bone, transform in result {
+      is_on_the_line(transform, first[bone], second[bone], fraction)
+    }
+  }
 
   check_pose(first, @bones.size)
   check_pose(second, @bones.size)
@@ -79,6 +84,9 @@ pub fn Skeleton.pose_between(
   pose.reserve_exact(@bones.size)
   for bone, start in first {
     invariant is_valid_pose(pose, bone)
+    invariant every done in 0..bone {
+      is_on_the_line(pose[done], first[done], second[done], fraction)
+    }
 
     pose.push(between.transform(start, second[bone], fraction))
   }
