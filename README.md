@@ -38,6 +38,7 @@ demo/main.stet does the same for a whole arm: `stet build demo/main.stet -o tmp/
 |-|-|
 | `Skeleton(bones)` | Checks the bones, which may be in any order and have several roots. |
 | `skeleton.rest_pose()` | Returns the pose that moves nothing, for you to change. |
+| `skeleton.pose_between(first, second, fraction)` | Returns a new pose that's part of the way from one pose to another. |
 | `Skin(skeleton, vertices)` | Checks and groups the vertices. A list of morphs may follow. |
 | `skin.deform(pose)` | Returns a `Vertex` for each of yours, in your order, with its `position()` and `normal()`. Its `parts` are those six F32s. The morphs' amounts may follow. |
 | `skin.deform_into(pose, edit out)` | Does the same in a list that you reuse, which is over twice as fast on a large mesh. The amounts come last. |
@@ -94,6 +95,43 @@ fn main() {
 - **A driver's factor** is (angle - `start`) / (`full` - `start`), held between 0 and 1, and either of those may be the larger. The angle is the bone's turn from its rest about `axis` alone, in radians from -π to π. The axis is in the bone's own frame, and may be of any length. Half a turn, to within 1e-6 in the quaternion's w, counts as +π, or as 0 if it's about an axis at right angles to yours.
 - **Binding fails** in the name of the first morph with an unknown vertex or bone, an offset beyond 1e18, a zero axis, equal angles or a number that isn't finite. A fault in the mesh comes first. **A pose fails** for the wrong number of amounts, or in the name of the first that's out of range or isn't finite, whatever its factor.
 
+## Between two poses
+`pose_between` gives the frames between key poses, or applies a saved pose in part. It needs no mesh.
+
+```stet
+import extra/space { Quat }
+import figures/skinning { Bone, Influence, Skeleton, Skin, Transform, WeightedVertex }
+import vectors { vec3 }
+
+fn main() {
+  skeleton = Skeleton([
+    Bone { parent: none, rest: Transform.identity() },
+    Bone { parent: 0, rest: Transform { turn: Quat.identity(), at: vec3(1.0, 0.0, 0.0) } },
+  ])
+
+  var raised = skeleton.rest_pose()
+  raised[1].turn = Quat.from_rotation_vector(vec3(0.0, 0.0, F32(100).to_radians()))
+  pose = skeleton.pose_between(skeleton.rest_pose(), raised, 0.4)  // A turn of 40 degrees.
+
+  hand = WeightedVertex {
+    position: vec3(2.0, 0.0, 0.0),
+    normal: vec3(0.0, 1.0, 0.0),
+    influences: [Influence { bone: 1, weight: 1.0 }],
+  }
+
+  for vertex in Skin(skeleton, [hand]).deform(pose) {
+    at = vertex.position()
+    Console.print("{at.x.to_fixed(2)} {at.y.to_fixed(2)}")  // 1.77 0.64
+  }
+}
+```
+
+- **Each bone is worked out by itself,** relative to its parent. Its translation moves along a straight line, and its rotation turns about one axis at a steady rate.
+- **It turns the short way around,** so a turn of half a circle or more needs a key pose on the way. A quaternion's length and sign make no difference, and those that you get back may be of any length.
+- **The fraction** is an F32 from 0 to 1. At 0 you get a copy of the first pose, and at 1 of the second.
+- **Morphs' amounts** aren't part of a pose. A driven morph follows the new pose as it would any other.
+- **It fails** for a fault in the first pose, then for one in the second, each with the `Problem` that `deform` would give, and then with `bad_fraction`. Both poses are checked whatever the fraction is.
+
 ## Speed
 `stet build bench/main.stet -o tmp/bench && tmp/bench` takes a generated figure of 100,000 vertices and 60 bones through 500 poses. These are its median times for one pose, on a shared four-core Xeon with AVX-512. They can double when the machine is busy.
 
@@ -128,6 +166,9 @@ Proved, for meshes and skeletons of any size:
 - **There's one result for each vertex. If the vertex is in scale, its result is in its own place, is finite, and equals the plain version's,** with no difference in rounding, though a zero may have the other sign. So its neighbors make no difference. The plain version here is model.stet, which takes one vertex at a time, and sums its bones in the order of their indexes. Every bone that a vertex has any weight on is in that sum.
 - **A morphed vertex comes out as that plain version gives it for its morphed shape,** if that's in scale, and whatever poses came before. The shape is that of morph_model.stet, which follows the rules above for amounts, drivers, positions and normals, one vertex at a time. It adds a vertex's offsets in F64, in the order of the morphs and their entries, and rounds the shape to F32 once.
 - **A vertex that's listed only by morphs at strength 0, or by none, comes out as it does with no morphs,** on the same terms: if it's in scale, and apart from a zero's sign.
+- **`pose_between` succeeds exactly when** `deform` would accept both poses and the fraction is from 0 to 1. The pose that it returns is always accepted for a mesh on that skeleton.
+- **At 0 it returns the first pose, and at 1 the second,** bit for bit, so the mesh comes out exactly as it does in that pose.
+- **Each coordinate of a translation is that fraction of the way between the two poses',** to within a millionth of their two sizes added together, plus 1e-30. Where the rotation gets to between the ends is only tested.
 
 Where the proofs stop:
 - **That all accepted input gives finite results is still only tested, and not proved.** The proof covers vertices that are "in scale", which means that F32s have room for the plain version's own arithmetic: no part of any bone's dual quaternion is beyond 1e30, and the vertex's blend has rotation parts within 2, a rotation at least 1e-6 long, and dual parts within 1e24. That ordinary meshes are in scale is only tested. With 256 bones, a blend's rotation should be at least about 1/256 long, and rounding should cost under 1% of that, but that's an estimate by hand.
@@ -142,6 +183,7 @@ Only tested:
 - A morphed vertex is close to what the package gives for a mesh that's bound in that shape. It's finite with the largest and the smallest numbers that are allowed, even if it's listed a million times, which is out of scale.
 - A driver finds its bend under any swing across its axis and from any rest, and is exactly at an angle of 0 at rest.
 - A vertex that no morph in use lists has the very bits that it has with no morphs.
+- Between two poses, a bone turns about one axis at a steady rate, the short way around, to within 1e-6 radians. Its quaternions' lengths and signs make no difference, even at exactly half a turn, and a bone that doesn't turn keeps its very quaternion. Which `Problem` refuses a call, and which fault comes first, are only tested too.
 - The times and the memory above are only measured.
 - A `Problem` is of the right kind and names the bone, vertex or morph at fault, which for a loop of parents is the lowest bone on one, and among morphs is the first. `rest_pose()` moves nothing.
 - Vertices that share their bones end up side by side. Only the speed depends on that.

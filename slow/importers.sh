@@ -43,6 +43,9 @@ example 2 > "$folder/morphs.stet"
 release morphs "0.72 0.28
 0.36 0.64" < "$folder/morphs.stet"
 
+example 3 > "$folder/between.stet"
+release between "1.77 0.64" < "$folder/between.stet"
+
 release reused_list "1.000 1.000 0.000 0.000 1.000 0.000
 the pose doesn't have one transform for each bone
 1.000 1.000 0.000 0.000 1.000 0.000" < "$package/slow/importers/reused_list.stet"
@@ -59,3 +62,5 @@ release strict_example "1.00 0.35 0.35" < "$folder/strict.stet"
 release every_claim "5 true" < "$package/slow/importers/every_claim.stet"
 
 release morph_claims "1 0.25" < "$package/slow/importers/morph_claims.stet"
+
+release between_claims "3 1" < "$package/slow/importers/between_claims.stet"

@@ -24,4 +24,5 @@ if grep '^deps/' report; then exit 1; fi
 stet release
 test "$(out/main)" = "nothing moved
 morphed to 5 and 3
+a quarter of the way is 2
 vertex 0 is weighted to a bone that isn't in the skeleton"

@@ -33,6 +33,10 @@ fn main() {
   halved = morphed.deform(skeleton.rest_pose(), [1.0])
   Console.print("morphed to {moved[0].position().x} and {halved[0].position().x}")
 
+  shifted = Transform { ..Transform.identity(), at: vec3(8.0, 0.0, 0.0) }
+  between = skeleton.pose_between(skeleton.rest_pose(), [shifted], 0.25)
+  Console.print("a quarter of the way is {between[0].at.x}")
+
   _ = Skin(Skeleton([]), [vertex]) catch problem {
     Console.print("{problem}")
     return
