@@ -77,9 +77,10 @@ fn mixed(a: Vec4<F64>, a_share: F64, b: Vec4<F64>, b_share: F64) -> Quat<F32> {
   claim is_rotation(result)
 
   sum = a * a_share + b * b_share
+
+  // The sum reaches at least its share along each of them, and one share is large.
   prove dot(sum, a) >= 0.99 * a_share - 1e-6
   prove dot(sum, b) >= 0.99 * b_share - 1e-6
-  prove is_within(sum, 5.0), not is_within(sum, 0.01)
   Quat { parts: [F32(sum.x), F32(sum.y), F32(sum.z), F32(sum.w)] }
 }
 

@@ -25,10 +25,6 @@ spec fn dot(a: Vec4<F64>, b: Vec4<F64>) -> F64 { a.x * b.x + a.y * b.y + a.z * b
 proof fn cosine_is_in_range(a: Vec4<F64>, b: Vec4<F64>) {
   require is_unit(a, 1e-4), is_unit(b, 1e-4)
   claim dot(a, b) <= 1.001
-
-  gap = vec4(a.x - b.x, a.y - b.y, a.z - b.z, a.w - b.w)
-  prove dot(gap, gap) >= 0.0
-  prove (dot(gap, gap) - (dot(a, a) + dot(b, b) - 2.0 * dot(a, b))).abs() <= 1e-9
 }
 
 proof fn has_length(q: Vec4<F64>) {

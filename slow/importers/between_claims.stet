@@ -17,6 +17,8 @@ fn frame(
   claim if dial > 1.0 or key.size != skeleton.bones.size { fails }
 
   pose = skeleton.pose_between(skeleton.rest_pose(), key, dial)
+
+  // This relies on what `pose_between` claims of its ends.
   prove if dial == 1.0 { identical(pose, key) }
   skin = Skin(skeleton, vertices)
 
