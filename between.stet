@@ -54,7 +54,7 @@ fn along(from: F32, to: F32, t: F64) -> F32 {
 }
 
 // Turns at a steady rate about one axis, the short way around. That's a slerp, but `Quat.slerp`
-// lets rounding pick the way at half a turn, and nothing can be proved about the sines in it.
+// has no rule for half a turn, and the prover can't follow sines to show that it isn't zero.
 fn turn(first: Quat<F32>, second: Quat<F32>, t: F64) -> Quat<F32> {
   proved require is_rotation(first), is_rotation(second), 0.0 <= t <= 1.0
   claim is_rotation(result)
@@ -97,6 +97,10 @@ fn standardized(turn: Quat<F32>) -> Vec4<F64> {
   largest = max(max(q.x.abs(), q.y.abs()), max(q.z.abs(), q.w.abs()))
   prove 1e-46 <= largest <= 4e38
   scaled = vec4(q.x / largest, q.y / largest, q.z / largest, q.w / largest)
+  proof is_a_ratio(q.x, largest)
+  proof is_a_ratio(q.y, largest)
+  proof is_a_ratio(q.z, largest)
+  proof is_a_ratio(q.w, largest)
   prove is_within(scaled, 1.0001), not is_within(scaled, 0.999)
   if leading < 0.0 { -scaled } else { scaled }
 }
@@ -105,13 +109,12 @@ fn normalized(q: Vec4<F64>) -> Vec4<F64> {
   proved require is_within(q, 1.0001), not is_within(q, 0.999)
   claim is_unit(result, 1e-6)
 
+  square = q.x * q.x + q.y * q.y + q.z * q.z + q.w * q.w
   proof has_length(q)
-  scale = 1.0 / q.length()
-  prove 0.4 <= scale <= 1.01
-  prove (dot(q, q) * scale * scale - 1.0).abs() <= 1e-9
-  unit = q * scale
-  prove (dot(unit, unit) - dot(q, q) * scale * scale).abs() <= 1e-9
-  unit
+  scale = 1.0 / square.sqrt()
+  proof undoes_its_length(square)
+  proof scaling_squares(q, square, scale)
+  vec4(q.x * scale, q.y * scale, q.z * scale, q.w * scale)
 }
 
 // Returns `q` or its negative, whichever is the short way around from `from`.

@@ -66,7 +66,7 @@ pub fn Skeleton.pose_between(
   claim if succeeds { is_valid_pose(result, @bones.size) }
   claim if succeeds and fraction == 0.0 { identical(result, first) }
   claim if succeeds and fraction == 1.0 { identical(result, second) }
-  claim if succeeds {
+  claim if succeeds and 0.0 < fraction < 1.0 {
     every bone, transform in result {
       is_on_the_line(transform, first[bone], second[bone], fraction)
     }

@@ -31,3 +31,24 @@ proof fn has_length(q: Vec4<F64>) {
   require is_within(q, 1.0001), not is_within(q, 0.999)
   claim 0.99 <= dot(q, q) <= 4.1
 }
+
+proof fn is_a_ratio(part: F64, largest: F64) {
+  require 1e-46 <= largest <= 4e38, part.abs() <= largest
+  claim (part / largest).abs() <= 1.0001
+  claim if part.abs() == largest { (part / largest).abs() > 0.999 }
+}
+
+proof fn undoes_its_length(square: F64) {
+  require 0.99 <= square <= 4.1
+
+  spec scale = 1.0 / square.sqrt()
+
+  claim 0.4 <= scale <= 1.01
+  claim (square * scale * scale - 1.0).abs() <= 1e-9
+}
+
+proof fn scaling_squares(q: Vec4<F64>, square: F64, scale: F64) {
+  require is_within(q, 1.0001), square == dot(q, q), 0.4 <= scale <= 1.01
+  require (square * scale * scale - 1.0).abs() <= 1e-9
+  claim is_unit(Vec4 { x: q.x * scale, y: q.y * scale, z: q.z * scale, w: q.w * scale }, 1e-6)
+}
