@@ -24,3 +24,23 @@ The owner took both as faults. A vertex is now limited to 256 bones, and `no_roo
 
    No real mesh is like that, but a hostile file could be. NOTES.md has the question.
 2. **`no_root` may name a bone that only hangs from the loop.** With the parents 1, 2 and 2, it names bone 0, though only bone 2's parent is wrong. Its message, "bone 0's ancestors form a loop", is true, and following the parents finds the fault, so I didn't count it as a bug.
+
+## 2027-01-07, at 00a1d2e
+Tried, in programs outside the project that add the package:
+- 2,500 drawn scenes through `pose_between` and `deform_into`, against an F64 version written afresh from README.md and NOTES.md. They had tied weights, exact half turns, quaternions from 1e-42 to 1e38 long, driven morphs, one reused list, and sizes at the edges of sections. All 665,000 posed vertices were within 3e-6, and every rotation within 1e-7 radians.
+- Fractions at and just past the ends, several faults at once, and a skeleton with no bones.
+- The gap that README.md names, of input that's out of scale: 255 bones that nearly cancel, with translations of 1e18 and a million of the largest offsets. The results were finite.
+- A million bones, a million driven morphs, and a vertex with five million influences. No call took a second. Rule 10's third holds, on four cores (a sixth) and on one (0.29).
+- Releasing five new programs, with `must not panic`, claims of their own, drawn tests, or tasks that share a `Skin`, and a library for JavaScript and Wasm. All passed, as did slow/importers.sh.
+
+### Bugs
+None found.
+
+### For the owner to decide
+The first three follow the rules as they're written, but would show in an animation. The arm and the elbow vertex are README.md's.
+
+1. **An animation to exactly half a turn can jump on its last frame.** This bears on NOTES.md's open question: `pose_between` and a blend each have a rule for half a turn, and the two can go opposite ways around. Make a left arm, whose shoulder rests at (0, 0, 1, 0) and whose elbow vertex is at (-1, -0.5, 0), and go from rest to a forearm of (1, 0, 0, 0). At 0.999 the vertex is at (-1, 0, 0.5), and at 1 it's at (-1, 0, -0.5), on the other side of the arm. The right arm is smooth, unless its forearm is numbered before its shoulder. Of 1,000 arms with drawn rests, 506 jumped. README.md does say that half a circle needs a key pose on the way, but the jump comes from the key pose at the end.
+2. **With an F32's 180 degrees, a driven morph stays off and then snaps on.** Drive one by the forearm about z, with `start` 0 and `full` `F32(180).to_radians()`, and go from rest to that same angle. The factor is 0 at 0.5 and at 0.99, and 1 at 1. `pose_between` takes that turn as a little over half, and goes backward, while a driver takes it as +π.
+3. **A morph that's full at -180 degrees is off when it gets there.** With `start` 0 and `full` -π, the factor is 0.999 at -179.9 degrees and 0 at -180, since half a turn counts as +π. Its mirror image is fully on at +180.
+4. **Binding is slow when many vertices' bones differ only in the middle of long lists.** Give vertex i of 100,000 a weight of 1 on bones 0 to 239, 240 + i % 64, 310 + i / 64 % 64, and 542 to 555. That took 11 s, where 256 random bones each took 2 s. No real mesh is like that, but a hostile file could be.
+5. **A library that passes on a `Problem` can't be released for Python.** An `export fn` that `fails Problem` is refused as `not-exportable`, since the type is in a private module. The same library is released for JavaScript and Wasm. README.md only promises Stet programs.
