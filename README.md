@@ -157,24 +157,31 @@ The last three columns are on four cores, where a pose takes about a sixth of th
 With only AVX2, four cores take about half as long again. The arithmetic uses fused multiply-adds, so expect it to be far slower where those have to be emulated, as in a browser.
 
 ## What's proved and what's tested
-Proved, for meshes and skeletons of any size:
-- **No call panics or runs forever,** whatever you give it, unless memory runs out. So none can stop on a bad index.
+The proofs hold for meshes and skeletons of any size.
+
+Proved for all input, where "in range" means that each coordinate is within 1e18 of zero:
+- **No call panics or runs forever,** unless memory runs out.
 - **A skeleton is accepted exactly when** each bone's parents lead to a root through bones that exist, and its `rest` has a finite quaternion that isn't zero and a translation that's in range.
-- **A mesh is accepted exactly when** each vertex has coordinates in range, weights that are finite and not negative, and some weight above 0, all of it on bones that exist, and on at most 256 different ones, and its morphs are accepted too.
+- **A mesh is accepted exactly when** its morphs are, and each vertex has a position and a normal in range, weights that are finite and not negative, and weight on 1 to 256 different bones, all of which exist.
 - **A morph is accepted exactly when** its vertices exist and its offsets are in range, and any driver has a bone that exists, a finite axis that isn't zero, and two finite angles that differ.
-- **A pose is accepted exactly when** it has one transform for each bone, each as a `rest` has to be, and either no amounts or one for each morph, from -1,000 to 1,000. So `rest_pose()` with no amounts always is. If a pose is refused, `deform_into` leaves your list as it was.
-- **There's one result for each vertex. If the vertex is in scale, its result is in its own place, is finite, and equals the plain version's,** with no difference in rounding, though a zero may have the other sign. So its neighbors make no difference. The plain version here is model.stet, which takes one vertex at a time, and sums its bones in the order of their indexes. Every bone that a vertex has any weight on is in that sum.
-- **A morphed vertex comes out as that plain version gives it for its morphed shape,** if that's in scale, and whatever poses came before. The shape is that of morph_model.stet, which follows the rules above for amounts, drivers, positions and normals, one vertex at a time. It adds a vertex's offsets in F64, in the order of the morphs and their entries, and rounds the shape to F32 once.
-- **A vertex that's listed only by morphs at strength 0, or by none, comes out as it does with no morphs,** on the same terms: if it's in scale, and apart from a zero's sign.
+- **A pose is accepted exactly when** it has one transform for each bone, each as a `rest` has to be, and either no amounts or one for each morph, from -1,000 to 1,000. So `rest_pose()` with no amounts always is.
+- **An accepted pose gives one result for each vertex.** If a pose is refused, `deform_into` leaves your list as it was.
 - **`pose_between` succeeds exactly when** `deform` would accept both poses and the fraction is from 0 to 1. The pose that it returns is always accepted for a mesh on that skeleton.
 - **At 0 it returns the first pose, and at 1 the second,** bit for bit, so the mesh comes out exactly as it does in that pose.
-- **Each coordinate of a translation is that fraction of the way between the two poses',** to within a millionth of their two sizes added together, plus 1e-30. Where the rotation gets to between the ends is only tested.
+- **In between, each translation is that fraction of the way along its line.** A coordinate is off by at most a millionth of its sizes in the two poses added together, plus 1e-30. How far a bone has turned there, and which way, are only tested.
+
+Proved for each vertex that's "in scale", meaning that its numbers don't get too large or too small for F32s on the way:
+- **Its result is in its own place, is finite, and equals a plain vertex-by-vertex version's.** So its neighbors make no difference. There's no difference in rounding, though a zero may have the other sign. The plain version is model.stet, which sums every bone that the vertex has weight on, in the order of their indexes.
+- **With morphs, it comes out as the plain version gives it for its morphed shape,** whatever poses came before. That shape comes from a plain version of morphs, morph_model.stet, which adds the offsets in F64 and rounds once.
+- **If no morph in use lists it, it comes out as it does with no morphs,** apart from a zero's sign. A morph is in use when its strength isn't 0.
 
 Where the proofs stop:
-- **That all accepted input gives finite results is still only tested, and not proved.** The proof covers vertices that are "in scale", which means that F32s have room for the plain version's own arithmetic: no part of any bone's dual quaternion is beyond 1e30, and the vertex's blend has rotation parts within 2, a rotation at least 1e-6 long, and dual parts within 1e24. That ordinary meshes are in scale is only tested. With 256 bones, a blend's rotation should be at least about 1/256 long, and rounding should cost under 1% of that, but that's an estimate by hand.
-- **With morphs too, finite results are only proved in scale.** A morphed shape is in scale if its position is within 2e24 and its normal within 2e18, and the proofs say nothing of one that isn't. That ordinary shapes are in scale is only tested. A vertex can pass 2e24 with some 2,000 of the largest offsets at the largest amounts, and by hand, it would take more entries than fit in memory to overflow an F32.
-- They show that the package does the model's arithmetic, and not that this arithmetic is good skinning. The model and the package both use extra/space to multiply and invert transforms, and std's `atan2` for a driver's angle.
-- They assume that std works as its authors say, as for sorting, and that a parallel loop gives the results of a plain one.
+- **Accepted input isn't proved to be in scale, so that it always gives finite results is only tested.** Tests find that ordinary meshes and morphs are in scale. A vertex is in scale when all of these hold:
+  - No part of any bone's dual quaternion is beyond 1e30.
+  - The vertex's blend has rotation parts within 2, a rotation at least 1e-6 long, and dual parts within 1e24. By a hand estimate, even 256 bones leave a rotation about 1/256 long, and rounding costs under 1% of that.
+  - Its morphed position is within 2e24, and its morphed normal within 2e18. Passing 2e24 takes some 2,000 of the largest offsets at the largest amounts. By a hand estimate, overflowing an F32 would take more entries than fit in memory.
+- **The plain versions aren't proved to be right.** The proofs show that the package does their arithmetic. That this is good skinning, and follows the rules above for amounts, drivers and normals, is only tested. They also share some library code with the package: extra/space to multiply and invert transforms, and std's `atan2` for a driver's angle.
+- The proofs assume that std works as its authors say, as for sorting, and that a parallel loop gives the results of a plain one.
 
 Only tested:
 - The results are close to the textbook algorithm's in F64. A vertex with one bone follows it rigidly, a joint keeps its radius, a blend takes the short way around, and negating a quaternion changes nothing.
@@ -183,7 +190,8 @@ Only tested:
 - A morphed vertex is close to what the package gives for a mesh that's bound in that shape. It's finite with the largest and the smallest numbers that are allowed, even if it's listed a million times, which is out of scale.
 - A driver finds its bend under any swing across its axis and from any rest, and is exactly at an angle of 0 at rest.
 - A vertex that no morph in use lists has the very bits that it has with no morphs.
-- Between two poses, a bone turns about one axis at a steady rate, the short way around, to within 1e-6 radians. Its quaternions' lengths and signs make no difference, even at exactly half a turn, and a bone that doesn't turn keeps its very quaternion. Which `Problem` refuses a call, and which fault comes first, are only tested too.
+- Between two poses, a bone turns about one axis at a steady rate, the short way around, to within 1e-6 radians. Its quaternions' lengths and signs make no difference, even at exactly half a turn, and a bone that doesn't turn keeps its very quaternion.
+- `pose_between` refuses a pose with the `Problem` that `deform` would give, and names its faults in the order above.
 - The times and the memory above are only measured.
 - A `Problem` is of the right kind and names the bone, vertex or morph at fault, which for a loop of parents is the lowest bone on one, and among morphs is the first. `rest_pose()` moves nothing.
 - Vertices that share their bones end up side by side. Only the speed depends on that.
