@@ -44,3 +44,28 @@ The first three follow the rules as they're written, but would show in an animat
 3. **A morph that's full at -180 degrees is off when it gets there.** With `start` 0 and `full` -π, the factor is 0.999 at -179.9 degrees and 0 at -180, since half a turn counts as +π. Its mirror image is fully on at +180.
 4. **Binding is slow when many vertices' bones differ only in the middle of long lists.** Give vertex i of 100,000 a weight of 1 on bones 0 to 239, 240 + i % 64, 310 + i / 64 % 64, and 542 to 555. That took 11 s, where 256 random bones each took 2 s. No real mesh is like that, but a hostile file could be.
 5. **A library that passes on a `Problem` can't be released for Python.** An `export fn` that `fails Problem` is refused as `not-exportable`, since the type is in a private module. The same library is released for JavaScript and Wasm. README.md only promises Stet programs.
+
+## 2027-01-07, at 72afe4f
+This looked where the last review didn't. Tried, outside the project:
+- Whole animations, comparing each frame with the one before, and neighboring vertices with each other.
+- Proving and releasing a web page, a GPU page, a server, a terminal program, a package that wraps this one, and a program that adds that package. The web page, the server and the package were also tried with a claim about their `Skin`, as was a `must not panic` tool that runs much of extra/space. All passed.
+- Running JavaScript and Wasm builds on 3,000 odd scenes, with morphs and `pose_between`. A hash of the results' bits was the same as the native build's. A pose of the benchmark's figure took about 280 ms in JavaScript and 50 ms in Wasm, on a busy machine.
+- Figures that rest or are posed up to 1e17 from the origin. A vertex whose bones move as one was off by under a millionth of that distance.
+- Feeding `pose_between` its own answer 5,000 times, as an easing does. It settled within 2e-6 radians of the key pose, and its quaternion's length didn't drift.
+- Times for subnormal weights, a crowd of 1,000 figures in one mesh, 300 morphs that each list every vertex, 20,000 scattered morphs, and ten million vertices. No pose took over 0.12 s, even on one core.
+
+### Bugs
+1. **A joint that's twisted half a turn flickers as it bends, if its bone rests at an angle.** Take README.md's arm and its elbow vertex, and have the forearm rest at the quaternion (0, 1, 0, 10), which is 11 degrees about y. Go from a forearm of (10, 0, -1, 0) to one of (10, 10, -1, -1) with `pose_between`, in 100 steps. The first is a twist of half a turn, and the second is that twist with a bend of 90 degrees.
+   - **The right answer:** both key poses are exactly half a turn from rest, and so is every rotation on a steady turn between them. By NOTES.md's rule for half a turn, the vertex should glide from (1.099, 0, 0.490) to (1.315, 0.250, 0.297), on one side of the arm.
+   - **What it did:** the vertex jumped to the other side of the arm, or back, 54 times. At 0.01, 0.02, 0.03 and 0.04, its z was 0.489, -0.492, 0.488 and -0.493.
+   - **How often:** of 1,000 drawn rests, 997 flickered with a twist of (1, 0, 0, 0), and 224 with one of `F32(180).to_radians()`. None did at 179.999 degrees, and nor did a forearm that rests unturned. Frames that are made by hand, as rest × bend × twist, flicker too.
+
+   Each call by itself is within what README.md allows for rounding. I count it because it looks just like the first review's first bug, and a twist dial that's at its end will do it.
+
+### For the owner to decide
+All of these follow the rules as they're written.
+
+1. **The skin tears where a vertex's three bones span over half a turn,** as a fist's can. Give README.md's arm a third bone, the forearm's child at (0.2, 0, 0), and bend both joints about z. Put two vertices at (1, 0.5, 0), with the weights 0.401, 0.399, 0.2 and 0.399, 0.401, 0.2. With 89 degrees at each joint, they're within 0.002 of each other. With 91, the first has jumped to (0.812, 0.535, 0), and the second is at (0.594, 0.149, 0). Their heaviest bones differ, and so choose different signs. README.md doesn't warn of it.
+2. **A joint can jump between key poses that are well short of half a turn.** From a twist of 100 degrees about x to one of -100, the short way is through 180 and not through rest. The elbow vertex's z is 0.5 at a fraction of 0.5, and -0.5 at 0.51.
+3. **A driven morph blinks off at a twist of half a turn.** Drive one by the forearm about z, from 0 to 90 degrees, and bend it by 45. Its factor is 0.5 with a twist about x of 179.99 or 181 degrees, and 0 with one of 180.
+4. **With many unrelated bones, a pose can be slower than the plain version.** For 100,000 vertices that each have 8 random bones of 1,000, it took 10 ms on four cores, against 7 ms for the plain version on one. Real figures aren't like that, and even a shuffled crowd of 100 took under 2 ms.
