@@ -1,0 +1,51 @@
+// What a joint does at half a turn, where both ways around are as short.
+
+import skinning { Skeleton, Skin, Transform, WeightedVertex }
+import vectors { Vec3, vec3 }
+import extra/space { Quat }
+import ./arm { arm, elbow, is_near, turned }
+
+fn arm_with_rest(bone: Int, parts: [F32; 4]) -> Skeleton {
+  var bones = arm().bones
+  bones[bone].rest.turn.parts = parts
+  Skeleton(bones)
+}
+
+fn twist(degrees: F32) -> [F32; 4] {
+  Quat.from_rotation_vector(vec3(degrees.to_radians(), 0.0, 0.0)).parts
+}
+
+fn elbow_in(
+  skeleton: Skeleton,
+  pose: [Transform],
+  position: Vec3<F32> = elbow().position,
+) -> Vec3<F32> {
+  Skin(skeleton, [WeightedVertex { ..elbow(), position }]).deform(pose)[0].position()
+}
+
+test "a twisted elbow glides as it bends, though the forearm rests at an angle" {
+  skeleton = arm_with_rest(1, [0.0, 1.0, 0.0, 10.0])
+  (first, second) = (turned([10.0, 0.0, -1.0, 0.0]), turned([10.0, 10.0, -1.0, -1.0]))
+  path = List.filled_by(101, step => {
+    elbow_in(skeleton, skeleton.pose_between(first, second, F32(step) / 100.0))
+  })
+
+  for step in 1..path.size { expect (path[step] - path[step - 1]).length() <= 0.02 }
+  expect is_near(path[0], 1.099, 0.0, 0.490)
+  expect is_near(path[2], 1.107, 0.0, 0.488)
+  expect is_near(path[50], 1.265, 0.073, 0.418)
+  expect is_near(path[100], 1.315, 0.250, 0.297)
+}
+
+test "an F32's 180 degrees is half a turn, and 180.001 is over" {
+  for (degrees, z) in [(F32(179.999), 0.5), (180.0, 0.5), (-180.0, 0.5), (180.001, -0.5)] {
+    expect is_near(elbow_in(arm(), turned(twist(degrees))), 1.0, 0.0, z)
+  }
+}
+
+test "a part of the axis that's within 1e-6 of zero counts as zero" {
+  position: Vec3<F32> = vec3(1.0, 0.0, 0.5)
+  expect is_near(elbow_in(arm(), turned([0.0, 1.0, 0.0, 0.0]), position), 1.5, 0.0, 0.0)
+  expect is_near(elbow_in(arm(), turned([-1e-7, 1.0, 0.0, -1e-7]), position), 1.5, 0.0, 0.0)
+  expect is_near(elbow_in(arm(), turned([-1e-5, 1.0, 0.0, 0.0]), position), 0.5, 0.0, 0.0)
+}
