@@ -96,7 +96,7 @@ pub spec fn aligned(motions: [Pose<F64>], bone: Int, heaviest: Int) -> Motion {
 }
 
 // Whether the turn from the lower bone to the higher is negative, in the first of its w, x, y and z
-// that's more than a rounding error.
+// that isn't within 1e-6 of zero.
 pub spec fn are_opposed(motions: [Pose<F64>], a: Int, b: Int) -> Bool {
   opaque
 
@@ -104,11 +104,11 @@ pub spec fn are_opposed(motions: [Pose<F64>], a: Int, b: Int) -> Bool {
 
   (from, to) = if a < b { (motions[a], motions[b]) } else { (motions[b], motions[a]) }
   q = from.turn.inverse().times(to.turn).parts
-  leading = if q[3].abs() > 1e-12 {
+  leading = if q[3].abs() > 1e-6 {
     q[3]
-  } else if q[0].abs() > 1e-12 {
+  } else if q[0].abs() > 1e-6 {
     q[0]
-  } else if q[1].abs() > 1e-12 {
+  } else if q[1].abs() > 1e-6 {
     q[1]
   } else {
     q[2]

@@ -1,9 +1,11 @@
 // What a joint does at half a turn, where both ways around are as short.
 
+import random { Rng }
 import skinning { Skeleton, Skin, Transform, WeightedVertex }
 import vectors { Vec3, vec3 }
 import extra/space { Quat }
 import ./arm { arm, elbow, is_near, turned }
+import ./joints { Joint, about, random_axis }
 
 fn arm_with_rest(bone: Int, parts: [F32; 4]) -> Skeleton {
   var bones = arm().bones
@@ -48,4 +50,40 @@ test "a part of the axis that's within 1e-6 of zero counts as zero" {
   expect is_near(elbow_in(arm(), turned([0.0, 1.0, 0.0, 0.0]), position), 1.5, 0.0, 0.0)
   expect is_near(elbow_in(arm(), turned([-1e-7, 1.0, 0.0, -1e-7]), position), 1.5, 0.0, 0.0)
   expect is_near(elbow_in(arm(), turned([-1e-5, 1.0, 0.0, 0.0]), position), 0.5, 0.0, 0.0)
+}
+
+// The angles that a dial at its end may give, in degrees. The last two are an F32's.
+const half_turns = [180.0, -180.0, 180.000005, -180.000005]
+
+// Returns the turns of a bone that's twisted half a turn, as it bends by 120 degrees.
+fn twisted_bend(edit rng: Rng) -> List<Quat<F64>> {
+  axis = random_axis(edit rng)
+  twisted = about(axis, half_turns[rng.below(half_turns.size)])
+  across = axis.cross(random_axis(edit rng)).normalize()
+    else axis.unit_perpendicular()
+    else panic("no axis")
+  List.filled_by(41, step => about(across, 3.0 * F64(step)).times(twisted))
+}
+
+// The turn's axis swings by 60 degrees, so it can pass the place where the sides change just once.
+test "no joint that's twisted half a turn flickers as it bends" (seed: u64) {
+  var rng = random.new(seed)
+  joint = Joint.random(edit rng)
+  by_hand = twisted_bend(edit rng).map(turn => joint.turned(turn))
+  expect joint.count_jumps(by_hand) <= 1
+
+  (first, second) = (by_hand[0], by_hand[by_hand.size - 1])
+  between = List.filled_by(41, step => joint.skeleton.pose_between(first, second, F32(step) / 40.0))
+  expect joint.count_jumps(between) <= 1
+}
+
+test "at half a turn, any blend goes forward about its axis from the lower bone" (seed: u64) {
+  var rng = random.new(seed)
+  joint = Joint.random(edit rng)
+  for turn in twisted_bend(edit rng) {
+    axis = joint.in_mesh(vec3(turn.parts[0], turn.parts[1], turn.parts[2]))
+    leading = [axis.x, axis.y, axis.z].first_where(part => part.abs() > 1e-6) else panic("no axis")
+    degrees = if (leading > 0.0) == (joint.parent < joint.child) { 90.0 } else { -90.0 }
+    expect joint.has_turned(joint.turned(turn), about(axis, degrees))
+  }
 }

@@ -52,7 +52,7 @@ pub fn moved_by(bones: [Bone], pose: [Transform], bone: Int) -> Pose<F64> {
 }
 
 // allow(may-not-terminate): the bones of a valid skeleton form no loop.
-fn place(bones: [Bone], pose: [Transform], bone: Int) -> Pose<F64> {
+pub fn place(bones: [Bone], pose: [Transform], bone: Int) -> Pose<F64> {
   [x, y, z, w] = pose[bone].turn.parts
   turn = Quat { parts: [F64(x), F64(y), F64(z), F64(w)] }.normalize() else panic("no rotation")
   local = Pose { turn, at: pose[bone].at.to_f64() }
