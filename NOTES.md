@@ -16,10 +16,10 @@
 10. The entries of a morph at strength 0 cost no time in a pose, and memory grows with the entries, not with morphs times vertices. With 30 of 300 morphs of 2,000 vertices in use, a pose of the benchmark's figure takes under a third of the time of binding the bare mesh.
 11. A pose that I get between two others is never refused when I pose a mesh on that skeleton with it.
 12. At a fraction of 0 the mesh comes out exactly as it does in the first pose, and at 1 exactly as in the second.
+13. A joint that's twisted half a turn doesn't flicker back and forth as it bends.
 
 ## Other rules
 - A vertex's heaviest bone decides between a quaternion and its negative. Of bones that tie, the one with the lowest index does, in whatever order they're listed.
-- Between bones that are exactly half a turn apart, both ways around are as short. A blend then goes from the bone with the lower index to the other, counterclockwise about their axis. That axis is taken as it lies in the mesh at rest, and points the way that makes the first of its x, y and z that isn't zero positive.
 - A loop of parents is reported by the lowest-numbered bone that's on a loop, meaning one that's its own ancestor, and never by one that only hangs from it.
 - Of several vertices at fault, the first is named. One that has too many bones and another fault too may be refused for either.
 - An empty list of amounts isn't the same as giving none. It's the wrong number, unless the mesh has no morphs.
@@ -27,6 +27,6 @@
 - Of several morphs at fault, the first is named, and a fault in the mesh comes before them all. A morph with several faults may be refused for any of them.
 - A bone that's posed just as it rests has an angle of exactly 0, however it rests. So a morph that starts at 0 is then at strength 0.
 - Morphs may carry a vertex beyond 1e18, where it couldn't have been bound. That pose is accepted.
-- Between two poses in which a bone is exactly half a turn apart, it goes the way that joins their two quaternions, once each has the sign that makes the first of its w, x, y and z that isn't zero positive. So swapping the poses retraces the same path. From unturned, that's counterclockwise about the axis whose first part that isn't zero is positive. An F32's 180 degrees is a little over half a turn, so the short way to it is backward, as in a blend.
+- Between two poses in which a bone is exactly half a turn apart, it goes the way that joins their two quaternions, once each has the sign that makes the first of its w, x, y and z that isn't zero positive. So swapping the poses retraces the same path. From unturned, that's counterclockwise about the axis whose first part that isn't zero is positive. An F32's 180 degrees is a little over half a turn, so the short way to it is backward.
 - A bone that has the same rotation in both poses, whatever its quaternions' lengths and signs, keeps the first pose's quaternion. So one that rests in both has an angle of exactly 0 all the way between them.
 - A fraction of -0 is 0.

@@ -132,6 +132,15 @@ fn main() {
 - **Morphs' amounts** aren't part of a pose. A driven morph follows the new pose as it would any other.
 - **It fails** for a fault in the first pose, then for one in the second, each with the `Problem` that `deform` would give, and then with `bad_fraction`. Both poses are checked whatever the fraction is.
 
+## Half a turn
+A turn is half a turn when its unit quaternion has a w within 1e-6 of zero, so an F32's 180 degrees is one, and 179.999 isn't. Both ways around are then as short, and these rules choose.
+
+- **A blend** goes from the bone with the lower index to the other, counterclockwise about their axis. That unit axis is taken as it lies in the mesh at rest, and points the way that makes the first of its x, y and z that isn't within 1e-6 of zero positive.
+
+A single pose can't say which way a joint got to half a turn, so the rules have limits:
+- A joint may jump when it reaches or passes half a turn from rest, as it does between twists of 100° and -100°. One that's held there may change sides as its axis moves.
+- The skin can tear where a vertex's three or more bones span over half a turn, as with two nearby joints that each bend 91°.
+
 ## Speed
 `stet build bench/main.stet -o tmp/bench && tmp/bench` takes a generated figure of 100,000 vertices and 60 bones through 500 poses. These are its median times for one pose, on a shared four-core Xeon with AVX-512. They can double when the machine is busy.
 

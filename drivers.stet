@@ -3,6 +3,7 @@
 import math { pi }
 import vectors { Vec3 }
 import extra/space { Quat }
+import ./half_turn
 import ./model
 import ./morph_model
 import ./problem { Problem }
@@ -10,9 +11,6 @@ import ./problem { Problem }
 // A morph is off when `bone` has turned by `start` from its rest, and fully on at `full`. Those are
 // in radians about `axis`, which is in the bone's own frame and may be of any length.
 pub data Driver { bone: Int, axis: Vec3<F32>, start: F32, full: F32 }
-
-// How near zero a part of a unit quaternion has to be to count as zero, at half a turn.
-const negligible = 1e-6
 
 // The drivers that a skeleton with this many bones should accept.
 pub spec fn is_valid(driver: Driver, bone_count: Int) -> Bool {
@@ -73,8 +71,8 @@ fn angle(turn: Quat<F64>, axis: Vec3<F64>) -> F64 {
   [x, y, z, w] = turn.parts
   along = (x * axis.x + y * axis.y + z * axis.z)
     / (axis.x * axis.x + axis.y * axis.y + axis.z * axis.z).sqrt()
-  if w.abs() <= negligible {
-    return if along.abs() <= negligible { 0.0 } else { pi }
+  if w.abs() <= half_turn.tolerance {
+    return if along.abs() <= half_turn.tolerance { 0.0 } else { pi }
   }
 
   2.0 * (if w < 0.0 { -along } else { along }).atan2(w.abs())

@@ -1,6 +1,7 @@
 // Rigid motions as unit dual quaternions, which can be blended by a weighted sum.
 
 import extra/space { Pose, Quat }
+import ./half_turn
 import ./model
 
 // The x, y, z and w of the rotation, and then those of the dual part, which holds the translation.
@@ -15,10 +16,6 @@ pub fn DualQuat.of(motion: Pose<F64>) -> DualQuat {
   DualQuat { parts: [x, y, z, w, dx, dy, dz, dw] }
 }
 
-// This is far above the rounding errors of a chain of F64 rotations, and far below the 4e-8 by
-// which an F32's 180 degrees misses half a turn.
-const negligible = 1e-12
-
 // Whether a blend of two bones takes the long way around, unless one's quaternion is negated.
 //
 // It goes by the turn from one to the other, which stays the same however their ancestors move. At
@@ -28,11 +25,7 @@ pub inline fn are_opposed(motions: [Pose<F64>], a: Int, b: Int) -> Bool {
   require 0 <= a < motions.size, 0 <= b < motions.size
   claim result == model.are_opposed(motions, a, b)
 
-  [x, y, z, w] = motions[min(a, b)].turn.inverse().times(motions[max(a, b)].turn).parts
-  if w.abs() > negligible { return w < 0.0 }
-  if x.abs() > negligible { return x < 0.0 }
-  if y.abs() > negligible { return y < 0.0 }
-  z < 0.0
+  half_turn.is_backward(motions[min(a, b)].turn.inverse().times(motions[max(a, b)].turn))
 }
 
 const signs: [F32; 2] = [1.0, -1.0]

@@ -97,8 +97,8 @@ inline fn add_term(edit sum: [Row; 8], weights: Row, bone: DualQuat) {
 }
 
 // Every product here has two factors from the sum, so dividing by its squared length normalizes it,
-// with no square root. That length is at least the heaviest bone's weight, since no other bone
-// points away from that one.
+// with no square root. That length is at least the heaviest bone's weight less 1e-6, since no other
+// bone points away from that one by more than that.
 inline fn transform(sum: [Row; 8], rest: [Row; 6]) -> [Row; 6] {
   claim every k in 0..lanes {
     identical(vertex_in(result, k), carried_in(motion_in(sum, k), rest, k))

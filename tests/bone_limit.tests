@@ -41,11 +41,21 @@ test "a vertex with thousands of bones is refused, since rounding would put it i
 test "with 255 bones that cancel in the same way, it lands where it should" {
   scene = on_runs([
     (1, [0.6, 0.0, 0.0, 0.8], 1.0),
+    (127, [-0.8, 0.0, 0.0, 0.600002], 1.0),
+    (127, [0.800002, 0.0, 0.0, -0.6], 1.0),
+  ])
+
+  expect (scene.deformed()[0].position() - vec3(F32(0), 0.28, 0.96)).length() < 0.001
+}
+
+test "within 1e-6 of half a turn from the first bone, they all pull forward instead" {
+  scene = on_runs([
+    (1, [0.6, 0.0, 0.0, 0.8], 1.0),
     (127, [-0.8, 0.0, 0.0, 0.600001], 1.0),
     (127, [0.800001, 0.0, 0.0, -0.6], 1.0),
   ])
 
-  expect (scene.deformed()[0].position() - vec3(F32(0), 0.28, 0.96)).length() < 0.001
+  expect (scene.deformed()[0].position() - vec3(F32(0), -0.2876, -0.9578)).length() < 0.001
 }
 
 // Moves bone k by (0, 0, k).

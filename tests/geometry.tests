@@ -166,12 +166,10 @@ test "an elbow that's twisted half a turn keeps to one side of the arm as the sh
     pose: [shoulder, Pose { turn: half_turn, at: x_axis }],
   }
 
-  // In an F32, 180 degrees is a little over half a turn, so the short way around is backward.
-  side = if half_turn.parts[3] < 0.0 { -1.0 } else { 1.0 }
   for degrees in -180..=180 {
     arm.pose[0] = turned(vec3(1.0, 2.0, 3.0), F32(degrees)).times(shoulder)
     on_arm = arm.pose[0].inverse().transform_point(arm.deformed()[0].position())
-    expect is_near(on_arm, vec3(1.0, 0.0, side))
+    expect is_near(on_arm, vec3(1.0, 0.0, 1.0))
   }
 }
 
@@ -196,13 +194,22 @@ test "moving the whole figure changes no joint's shape" (seed: u64) {
   }
 }
 
+// The textbook has no rule for half a turn, so there this follows README.md's.
+fn is_far(motions: [Pose<F64>], bone: Int, heaviest: Int) -> Bool {
+  w = motions[bone].turn.times(motions[heaviest].turn.inverse()).parts[3]
+  if w.abs() > 1e-6 { return w < 0.0 }
+
+  turn = motions[heaviest].turn.inverse().times(motions[bone].turn)
+  leading = turn.parts.first_where(part => part.abs() > 1e-6) else panic("no axis")
+  (leading < 0.0) == (heaviest < bone)
+}
+
 // Kavan et al.'s algorithm in F64: sum, normalize, and turn back into a rotation and a translation.
 fn textbook_blend(weights: [F64], motions: [Pose<F64>]) -> Pose<F64> {
-  heaviest = motions[weights.find_max_by(weight => weight) else panic("no bones")]
+  heaviest = weights.find_max_by(weight => weight) else panic("no bones")
   var real = Quat { parts: [0.0; 4] }, dual = Quat { parts: [0.0; 4] }
   for bone, motion in motions {
-    is_far = motion.turn.times(heaviest.turn.inverse()).parts[3] < 0.0
-    weight = if is_far { -weights[bone] } else { weights[bone] }
+    weight = if is_far(motions, bone, heaviest) { -weights[bone] } else { weights[bone] }
     product = Quat { parts: [motion.at.x, motion.at.y, motion.at.z, 0.0] }.times(motion.turn)
     for part in 0..4 {
       real.parts[part] += weight * motion.turn.parts[part]
@@ -231,7 +238,7 @@ test "so is any vertex that's accepted, however many bones it has and however th
 ) {
   set_time_limit(120s)
   count = each(3, 255, 256, 1 + Int(seed % 256), 257 + Int(seed % 8192))
-  scene = Scene.with_canceling_bones(seed, count)
+  scene = Scene.with_canceling_bones(seed, count, each(2e-6, 1e-6, -1e-6))
   moved = scene.deformed() catch :too_many_bones(0) {
     expect count > 256
     return

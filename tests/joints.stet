@@ -34,7 +34,9 @@ pub fn Joint.random(edit rng: Rng) -> Joint {
 
 // Half are along x, y or z, as a person would choose.
 pub fn random_axis(edit rng: Rng) -> Vec3<F64> {
-  if rng.chance(0.5) { return axes[rng.below(3)] * (if rng.chance(0.5) { 1.0 } else { -1.0 }) }
+  if rng.chance(0.5) {
+    return axes[rng.below(3)] * (if rng.chance(0.5) { 1.0 } else { -1.0 })
+  }
 
   ((x, y), (z, _)) = (rng.normal32_pair(), rng.normal32_pair())
   vec3(x, y, z).to_f64().normalize() else panic("no axis")

@@ -68,7 +68,7 @@ fn as_motion(pose: Pose<F64>) -> Motion {
 // Goes by the turn from the lower bone to the higher, and at half a turn by that turn's axis.
 fn is_opposite(moves: [Pose<F64>], a: Int, b: Int) -> Bool {
   [x, y, z, w] = moves[min(a, b)].turn.inverse().times(moves[max(a, b)].turn).parts
-  ([w, x, y, z].first_where(part => part.abs() > 1e-12) else panic("no rotation")) < 0.0
+  ([w, x, y, z].first_where(part => part.abs() > 1e-6) else panic("no rotation")) < 0.0
 }
 
 inline fn blend(vertex: TidyVertex, moves: [Pose<F64>], motions: [Motion]) -> Motion {

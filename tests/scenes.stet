@@ -100,8 +100,9 @@ pub fn Scene.with_many_bones(seed: u64, bone_count: Size) -> Scene {
 
 // One vertex that's weighted to every bone, where rounding does the most harm. The heaviest bone is
 // almost half a turn from the rest, which pull opposite ways in two long runs. So the sum grows
-// large, and then cancels down to the heaviest bone's small share.
-pub fn Scene.with_canceling_bones(seed: u64, bone_count: Size) -> Scene {
+// large, and then cancels down to the heaviest bone's small share. With a smaller `w`, the bones
+// may count as half a turn from the heaviest, and then those below it pull against those above.
+pub fn Scene.with_canceling_bones(seed: u64, bone_count: Size, w: F32 = 2e-6) -> Scene {
   var rng = random.new(seed)
   (frame, axis) = (random_transform(edit rng), random_point(edit rng))
   heaviest = rng.below(bone_count)
@@ -109,7 +110,7 @@ pub fn Scene.with_canceling_bones(seed: u64, bone_count: Size) -> Scene {
     if bone == heaviest { return frame }
     is_early = bone - Int(bone > heaviest) < bone_count / 2
     pull = if is_early { axis } else { -axis }
-    Pose { ..frame, turn: frame.turn.times(Quat { parts: [pull.x, pull.y, pull.z, 1e-6] }) }
+    Pose { ..frame, turn: frame.turn.times(Quat { parts: [pull.x, pull.y, pull.z, w] }) }
   })
 
   weight = F32(1.0 - rng.float())
