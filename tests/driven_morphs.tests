@@ -79,6 +79,12 @@ test "half a turn is +180 degrees with either sign, or 0 if it's about another a
   expect reads(skin, turned([1.0, 0.0, each(0.0, 9e-7, -9e-7), w]), 0.5)
 }
 
+test "a morph follows its joint all the way from rest to an F32's 180 degrees" {
+  fraction: F32 = each(0.5, 0.99, 1.0)
+  pose = arm().pose_between(arm().rest_pose(), bent(180.0), fraction)
+  expect reads(gauge(about_z(0.0, 180.0)), pose, F64(fraction))
+}
+
 test "just outside of 1e-6, the usual rule is back" {
   skin = gauge(about_z(-90.0, 90.0))
   expect reads(skin, turned([0.0, 0.0, -1.0, 1.1e-6]), 0.0)

@@ -1,7 +1,7 @@
 // What a joint does at half a turn, where both ways around are as short.
 
 import random { Rng }
-import skinning { Skeleton, Skin, Transform, WeightedVertex }
+import skinning { Bone, Influence, Skeleton, Skin, Transform, WeightedVertex }
 import vectors { Vec3, vec3 }
 import extra/space { Quat }
 import ./arm { arm, elbow, is_near, turned }
@@ -50,6 +50,57 @@ test "a part of the axis that's within 1e-6 of zero counts as zero" {
   expect is_near(elbow_in(arm(), turned([0.0, 1.0, 0.0, 0.0]), position), 1.5, 0.0, 0.0)
   expect is_near(elbow_in(arm(), turned([-1e-7, 1.0, 0.0, -1e-7]), position), 1.5, 0.0, 0.0)
   expect is_near(elbow_in(arm(), turned([-1e-5, 1.0, 0.0, 0.0]), position), 0.5, 0.0, 0.0)
+}
+
+const up_to_the_end: [F32; 3] = [0.5, 0.999, 1.0]
+
+// Where the elbow is at each of those fractions, as the forearm goes from its rest to half a turn.
+fn twisting(skeleton: Skeleton, forearm: Int, position: Vec3<F32>) -> List<Vec3<F32>> {
+  var twisted = skeleton.rest_pose()
+  twisted[forearm].turn.parts = each([1.0, 0.0, 0.0, 0.0], twist(180.0))
+  up_to_the_end.map(fraction => {
+    elbow_in(skeleton, skeleton.pose_between(skeleton.rest_pose(), twisted, fraction), position)
+  })
+}
+
+test "a left arm twists to half a turn without a jump" {
+  path = twisting(arm_with_rest(0, [0.0, 0.0, 1.0, 0.0]), 1, vec3(-1.0, -0.5, 0.0))
+  expect is_near(path[0], -1.0, -0.354, -0.354)
+  expect path[1..].all(at => is_near(at, -1.0, 0.0, -0.5))
+}
+
+test "so does a right arm" {
+  path = twisting(arm(), 1, elbow().position)
+  expect is_near(path[0], 1.0, 0.354, 0.354)
+  expect path[1..].all(at => is_near(at, 1.0, 0.0, 0.5))
+}
+
+test "so does a forearm that's numbered before its shoulder" {
+  [shoulder, forearm] = arm().bones else panic("an arm has two bones")
+  path = twisting(Skeleton([Bone { ..forearm, parent: 1 }, shoulder]), 0, elbow().position)
+  expect is_near(path[0], 1.0, 0.354, -0.354)
+  expect path[1..].all(at => is_near(at, 1.0, 0.0, -0.5))
+}
+
+test "between quarter turns on either side of its rest, a forearm passes through its rest" {
+  skeleton = arm_with_rest(1, [1.0, 0.0, 0.0, 0.0])
+  (first, second) = (turned([1.0, 0.0, 0.0, 1.0]), turned([-1.0, 0.0, 0.0, 1.0]))
+  expect is_near(elbow_in(skeleton, skeleton.pose_between(first, second, 0.25)), 1.0, 0.462, -0.191)
+  expect is_near(elbow_in(skeleton, skeleton.pose_between(first, second, 0.5)), 1.0, 0.5, 0.0)
+}
+
+fn at_origin(parts: [F32; 4]) -> Transform {
+  Transform { ..Transform.identity(), turn: Quat { parts } }
+}
+
+test "so does a lone root" {
+  skeleton = Skeleton([Bone { parent: none, rest: at_origin([1.0, 0.0, 0.0, 0.0]) }])
+  (first, second) = (at_origin([1.0, 0.0, 0.0, 1.0]), at_origin([-1.0, 0.0, 0.0, 1.0]))
+  influences: List<Influence> = [Influence { bone: 0, weight: 1.0 }]
+  skin = Skin(skeleton, [WeightedVertex { ..elbow(), position: vec3(0.0, 1.0, 0.0), influences }])
+  (fraction, y, z) = each((F32(0.25), 0.707, -0.707), (F32(0.5), 1.0, 0.0))
+  pose = skeleton.pose_between([first], [second], fraction)
+  expect is_near(skin.deform(pose)[0].position(), 0.0, y, z)
 }
 
 // The angles that a dial at its end may give, in degrees. The last two are an F32's.
