@@ -5,7 +5,7 @@ import skinning { Bone, Influence, Skeleton, Skin, Transform, WeightedVertex }
 import vectors { Vec3, vec3 }
 import extra/space { Quat }
 import ./arm { arm, elbow, is_near, turned }
-import ./joints { Joint, about, random_axis }
+import ./joints { Joint, about, random_axis, random_turn }
 
 fn arm_with_rest(bone: Int, parts: [F32; 4]) -> Skeleton {
   var bones = arm().bones
@@ -137,4 +137,60 @@ test "at half a turn, any blend goes forward about its axis from the lower bone"
     degrees = if (leading > 0.0) == (joint.parent < joint.child) { 90.0 } else { -90.0 }
     expect joint.has_turned(joint.turned(turn), about(axis, degrees))
   }
+}
+
+// These crowd toward the ends, as an easing's do.
+const fractions: [F32; 13] = [
+  0.0, 1e-45, 1e-7, 5e-7, 1e-3, 0.25, 0.5, 0.75, 0.999, 0.9999995, 0.9999999, 0.99999994, 1.0,
+]
+
+fn frames(joint: Joint, first: [Transform], second: [Transform]) -> List<List<Transform>> {
+  fractions.map(fraction => joint.skeleton.pose_between(first, second, fraction))
+}
+
+test "no joint jumps between its rest and half a turn from it" (seed: u64) {
+  var rng = random.new(seed)
+  joint = Joint.random(edit rng)
+
+  // The first two are near the ends of what counts as half a turn, and the last is just short.
+  for degrees in [179.9999, 180.0001, 180.0, 180.000005, -180.0, 179.9998] {
+    (rest, twisted) =
+      (joint.skeleton.rest_pose(), joint.turned(about(random_axis(edit rng), degrees)))
+    expect joint.count_jumps(frames(joint, rest, twisted)) == 0
+    expect joint.count_jumps(frames(joint, twisted, rest)) == 0
+  }
+}
+
+test "nor between any two keys that are half a turn apart, and swapping them retraces the path" (
+  seed: u64,
+) {
+  var rng = random.new(seed)
+  joint = Joint.random(edit rng)
+  for degrees in half_turns {
+    start = random_turn(edit rng)
+    (first, second) =
+      (joint.turned(start), joint.turned(start.times(about(random_axis(edit rng), degrees))))
+    expect joint.count_jumps(frames(joint, first, second)) == 0
+
+    there = joint.skeleton.pose_between(first, second, 0.25)
+    back = joint.skeleton.pose_between(second, first, 0.75)
+    expect is_same_turn(there[joint.child], back[joint.child])
+  }
+}
+
+fn is_same_turn(a: Transform, b: Transform) -> Bool {
+  a.turn.inverse().times(b.turn).to_rotation_vector().length() < 1e-5
+}
+
+test "any root goes as if it had a parent that keeps still and is numbered before it" (seed: u64) {
+  var rng = random.new(seed)
+  (rest, start) = (at_origin(random_turn(edit rng).to_f32().parts), random_turn(edit rng))
+  end = start.times(about(random_axis(edit rng), 180.0))
+  (first, second) = (at_origin(start.to_f32().parts), at_origin(end.to_f32().parts))
+  still = Transform.identity()
+
+  alone = Skeleton([Bone { parent: none, rest }]).pose_between([first], [second], 0.25)
+  hung = Skeleton([Bone { parent: none, rest: still }, Bone { parent: 0, rest }])
+    .pose_between([still, first], [still, second], 0.25)
+  expect alone[0] == hung[1]
 }

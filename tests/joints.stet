@@ -18,7 +18,8 @@ pub fn Joint.random(edit rng: Rng) -> Joint {
   [root, parent, child] = numbers
 
   var bones = List.filled_by(3, _ => {
-    Bone { parent: none, rest: Transform { turn: random_rest(edit rng), at: vec3(1.0, 0.0, 0.0) } }
+    turn = random_turn(edit rng).to_f32()
+    Bone { parent: none, rest: Transform { turn, at: vec3(1.0, 0.0, 0.0) } }
   })
 
   (bones[parent].parent, bones[child].parent) = (root, parent)
@@ -42,9 +43,10 @@ pub fn random_axis(edit rng: Rng) -> Vec3<F64> {
   vec3(x, y, z).to_f64().normalize() else panic("no axis")
 }
 
-fn random_rest(edit rng: Rng) -> Quat<F32> {
+// Half are by a whole number of right angles.
+pub fn random_turn(edit rng: Rng) -> Quat<F64> {
   degrees = if rng.chance(0.5) { 90.0 * F64(rng.below(8)) } else { 720.0 * rng.float() }
-  about(random_axis(edit rng), degrees).to_f32()
+  about(random_axis(edit rng), degrees)
 }
 
 pub fn about(axis: Vec3<F64>, degrees: F64) -> Quat<F64> {
