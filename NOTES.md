@@ -1,7 +1,7 @@
 # Notes
 
 ## Open question
-- Which way should a bone go between two poses that are exactly half a turn apart? The ticket for `pose_between` names no way around. Rule 4 settles it for every other angle, and the choice that's made for this one is under "Other rules".
+None.
 
 ## Rules that must always hold
 1. Each vertex comes back in the place where I put it, with the position and normal that a plain vertex-by-vertex version gives. Its neighbors make no difference.
@@ -17,6 +17,7 @@
 11. A pose that I get between two others is never refused when I pose a mesh on that skeleton with it.
 12. At a fraction of 0 the mesh comes out exactly as it does in the first pose, and at 1 exactly as in the second.
 13. A joint that's twisted half a turn doesn't flicker back and forth as it bends.
+14. Between its rest and half a turn from it, a joint doesn't jump, however its two bones rest and are numbered.
 
 ## Other rules
 - A vertex's heaviest bone decides between a quaternion and its negative. Of bones that tie, the one with the lowest index does, in whatever order they're listed.
@@ -27,6 +28,5 @@
 - Of several morphs at fault, the first is named, and a fault in the mesh comes before them all. A morph with several faults may be refused for any of them.
 - A bone that's posed just as it rests has an angle of exactly 0, however it rests. So a morph that starts at 0 is then at strength 0.
 - Morphs may carry a vertex beyond 1e18, where it couldn't have been bound. That pose is accepted.
-- Between two poses in which a bone is exactly half a turn apart, it goes the way that joins their two quaternions, once each has the sign that makes the first of its w, x, y and z that isn't zero positive. So swapping the poses retraces the same path. From unturned, that's counterclockwise about the axis whose first part that isn't zero is positive. An F32's 180 degrees is a little over half a turn, so the short way to it is backward.
 - A bone that has the same rotation in both poses, whatever its quaternions' lengths and signs, keeps the first pose's quaternion. So one that rests in both has an angle of exactly 0 all the way between them.
 - A fraction of -0 is 0.

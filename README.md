@@ -126,8 +126,8 @@ fn main() {
 }
 ```
 
-- **Each bone is worked out by itself,** relative to its parent. Its translation moves along a straight line, and its rotation turns about one axis at a steady rate.
-- **It turns the short way around,** so a turn of half a circle or more needs a key pose on the way. A quaternion's length and sign make no difference, and those that you get back may be of any length.
+- **Each bone is worked out from its own two keys,** relative to its parent. Its translation moves along a straight line, and its rotation turns about one axis at a steady rate.
+- **It turns the short way around,** so a turn of more than half a circle needs a key pose on the way, as does one of half a circle if you care which way it goes. A quaternion's length and sign make no difference, and those that you get back may be of any length.
 - **The fraction** is an F32 from 0 to 1. At 0 you get a copy of the first pose, and at 1 of the second.
 - **Morphs' amounts** aren't part of a pose. A driven morph follows the new pose as it would any other.
 - **It fails** for a fault in the first pose, then for one in the second, each with the `Problem` that `deform` would give, and then with `bad_fraction`. Both poses are checked whatever the fraction is.
@@ -136,6 +136,7 @@ fn main() {
 A turn is half a turn when its unit quaternion has a w within 1e-6 of zero, so an F32's 180 degrees is one, and 179.999 isn't. Both ways around are then as short, and these rules choose.
 
 - **A blend** goes from the bone with the lower index to the other, counterclockwise about their axis. That unit axis is taken as it lies in the mesh at rest, and points the way that makes the first of its x, y and z that isn't within 1e-6 of zero positive.
+- **Between keys that are half a turn apart,** a bone goes the way around on which its blend with its parent doesn't jump. A root goes as if it had a parent that keeps still and is numbered before it. Swapping the keys retraces the same path.
 
 A single pose can't say which way a joint got to half a turn, so the rules have limits:
 - A joint may jump when it reaches or passes half a turn from rest, as it does between twists of 100° and -100°. One that's held there may change sides as its axis moves.

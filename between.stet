@@ -4,24 +4,39 @@ part proofs/between
 
 import vectors { Vec4, vec3, vec4 }
 import extra/space { Quat }
+import ./half_turn
 import ./model
 import ./skeleton { Transform, is_valid_transform }
 
-// This is far above an F64's rounding errors, and far below the 4e-8 by which an F32's 180 degrees
-// misses half a turn.
+// This is far above an F64's rounding errors, and far below an F32's.
 const negligible = 1e-12
 
 // Each term of the series in `share` is under half of the one before, so these leave an error
 // that's far below an F32's.
 const term_count = 30
 
-internal fn transform(first: Transform, second: Transform, fraction: F32) -> Transform {
+// What decides how a bone blends with its parent, apart from the bone's own rotation. The rests are
+// in the mesh's space.
+pub data Joint { parent_rest: Quat<F64>, inverse_rest: Quat<F64>, is_numbered_first: Bool }
+
+// Whether that blend negates this unit quaternion of the bone's. The parent's pose cancels out.
+fn Joint.negates(self, q: Vec4<F64>) -> Bool {
+  from_parent = @parent_rest.times(Quat { parts: [q.x, q.y, q.z, q.w] }).times(@inverse_rest)
+  half_turn.is_backward(if @is_numbered_first { from_parent.inverse() } else { from_parent })
+}
+
+internal fn transform(
+  first: Transform,
+  second: Transform,
+  fraction: F32,
+  joint: Joint,
+) -> Transform {
   proved require is_valid_transform(first), is_valid_transform(second), 0.0 <= fraction <= 1.0
   claim is_valid_transform(result), is_on_the_line(result, first, second, fraction)
 
   (from, to, t) = (first.at, second.at, F64(fraction))
   Transform {
-    turn: turn(first.turn, second.turn, t),
+    turn: turn(first.turn, second.turn, t, joint),
     at: vec3(along(from.x, to.x, t), along(from.y, to.y, t), along(from.z, to.z, t)),
   }
 }
@@ -55,12 +70,12 @@ fn along(from: F32, to: F32, t: F64) -> F32 {
 
 // Turns at a steady rate about one axis, the short way around. That's a slerp, but `Quat.slerp`
 // has no rule for half a turn, and the prover can't follow sines to show that it isn't zero.
-fn turn(first: Quat<F32>, second: Quat<F32>, t: F64) -> Quat<F32> {
+fn turn(first: Quat<F32>, second: Quat<F32>, t: F64, joint: Joint) -> Quat<F32> {
   proved require is_rotation(first), is_rotation(second), 0.0 <= t <= 1.0
   claim is_rotation(result)
 
   from = normalized(standardized(first))
-  to = aligned(normalized(standardized(second)), from)
+  to = aligned(normalized(standardized(second)), from, joint)
 
   // Rounding a bone that doesn't turn could leave the morphs that it drives very slightly on.
   if (to - from).max_abs_component() <= negligible { return first }
@@ -70,23 +85,22 @@ fn turn(first: Quat<F32>, second: Quat<F32>, t: F64) -> Quat<F32> {
   mixed(from, share(1.0 - t, cosine), to, share(t, cosine))
 }
 
-// The two are at most 90 degrees apart, so they can't cancel.
+// The two are hardly over 90 degrees apart at most, so they can't cancel.
 fn mixed(a: Vec4<F64>, a_share: F64, b: Vec4<F64>, b_share: F64) -> Quat<F32> {
-  proved require is_unit(a, 1e-4), is_unit(b, 1e-4), dot(a, b) >= -1e-9
+  proved require is_unit(a, 1e-4), is_unit(b, 1e-4), dot(a, b) >= -2e-6
   proved require 0.0 <= a_share <= 2.2, 0.0 <= b_share <= 2.2, a_share + b_share >= 0.9
   claim is_rotation(result)
 
   sum = a * a_share + b * b_share
 
   // The sum reaches at least its share along each of them, and one share is large.
-  prove dot(sum, a) >= 0.99 * a_share - 1e-6
-  prove dot(sum, b) >= 0.99 * b_share - 1e-6
+  prove dot(sum, a) >= 0.99 * a_share - 1e-5
+  prove dot(sum, b) >= 0.99 * b_share - 1e-5
   Quat { parts: [F32(sum.x), F32(sum.y), F32(sum.z), F32(sum.w)] }
 }
 
 // Returns the same four numbers for a rotation, whatever its quaternion's length and sign. The
-// largest is 1 or -1, and the first of w, x, y and z that isn't zero is positive. That sign decides
-// the way around at half a turn.
+// largest is 1 or -1, and the first of w, x, y and z that isn't zero is positive.
 fn standardized(turn: Quat<F32>) -> Vec4<F64> {
   proved require is_rotation(turn)
   claim is_within(result, 1.0001), not is_within(result, 0.999)
@@ -118,11 +132,21 @@ fn normalized(q: Vec4<F64>) -> Vec4<F64> {
 }
 
 // Returns `q` or its negative, whichever is the short way around from `from`.
-fn aligned(q: Vec4<F64>, from: Vec4<F64>) -> Vec4<F64> {
+//
+// At half a turn, it's the one that the joint's blend treats as it does `from`. The blend then
+// treats all that's between them alike, and a jump is where it starts or stops negating.
+fn aligned(q: Vec4<F64>, from: Vec4<F64>, joint: Joint) -> Vec4<F64> {
   proved require is_unit(q, 1e-6), is_unit(from, 1e-6)
-  claim is_unit(result, 1e-4), dot(from, result) >= -1e-9
+  claim is_unit(result, 1e-4), dot(from, result) >= -2e-6
 
-  if from.dot(q) < -negligible { -q } else { q }
+  cosine = from.dot(q)
+  is_opposed = if cosine.abs() <= half_turn.tolerance {
+    joint.negates(q) != joint.negates(from)
+  } else {
+    cosine < 0.0
+  }
+
+  if is_opposed { -q } else { q }
 }
 
 // Returns sin(t × angle) / sin(angle), for the angle of up to 90 degrees that has this cosine.

@@ -5,7 +5,7 @@
 part proofs/skeleton
 
 import extra/space { Pose, Quat }
-import ./between { is_on_the_line }
+import ./between { Joint, is_on_the_line }
 import ./model
 import ./problem { Problem, is_in_range }
 
@@ -88,10 +88,21 @@ pub fn Skeleton.pose_between(
       is_on_the_line(pose[done], first[done], second[done], fraction)
     }
 
-    pose.push(between.transform(start, second[bone], fraction))
+    pose.push(between.transform(start, second[bone], fraction, @joint(bone)))
   }
 
   pose
+}
+
+// A root goes as if it had a parent that keeps still and is numbered before it.
+inline fn Skeleton.joint(self, bone: Int) -> Joint {
+  require 0 <= bone < @bones.size
+
+  inverse_rest = @inverse_rest[bone].turn
+  parent = @bones[bone].parent
+    else return Joint { parent_rest: Quat.identity(), inverse_rest, is_numbered_first: false }
+  parent_rest = @inverse_rest[parent].turn.inverse()
+  Joint { parent_rest, inverse_rest, is_numbered_first: bone < parent }
 }
 
 // The skeletons that should be accepted.

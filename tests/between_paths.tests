@@ -54,8 +54,9 @@ test "a bone turns steadily about one axis, whatever its quaternions' lengths an
 }
 
 test "a bone takes the short way around" {
-  // In an F32, 180 degrees is a little over half a turn.
-  for (from, to, middle) in [(0.0, 270.0, -45.0), (170.0, -170.0, 180.0), (0.0, 180.0, -90.0)] {
+  // An F32's 180 degrees is half a turn, where this bone goes forward.
+  cases = [(0.0, 270.0, -45.0), (170.0, -170.0, 180.0), (0.0, 180.0, 90.0), (0.0, 180.5, -89.75)]
+  for (from, to, middle) in cases {
     pose = arm().pose_between(bent(F32(from)), bent(F32(to)), 0.5)
     expect is_same_turn(pose[1].turn, about(vec3(0.0, 0.0, 1.0), middle.to_radians()))
   }
