@@ -161,6 +161,19 @@ test "no joint jumps between its rest and half a turn from it" (seed: u64) {
   }
 }
 
+test "nor where a part of the axis is so near 1e-6 that rounding could carry it across" (
+  seed: u64,
+) {
+  var rng = random.new(seed)
+  joint = Joint.random(edit rng)
+  (edge, angle) = (each(1e-6, -1e-6) + 6e-8 * (rng.float() - 0.5), 6.3 * rng.float())
+  axis = each(vec3(edge, angle.cos(), angle.sin()), vec3(0.0, edge, 1.0))
+  (rest, twisted) =
+    (joint.skeleton.rest_pose(), joint.turned(about(joint.in_own_frame(axis), 180.0)))
+  expect joint.count_jumps(frames(joint, rest, twisted)) == 0
+  expect joint.count_jumps(frames(joint, twisted, rest)) == 0
+}
+
 test "nor between any two keys that are half a turn apart, and swapping them retraces the path" (
   seed: u64,
 ) {

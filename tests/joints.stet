@@ -72,6 +72,11 @@ pub fn Joint.in_mesh(self, axis: Vec3<F64>) -> Vec3<F64> {
   plain.place(@skeleton.bones, @skeleton.rest_pose(), @child).turn.rotate(axis)
 }
 
+// The inverse of `in_mesh`.
+pub fn Joint.in_own_frame(self, axis: Vec3<F64>) -> Vec3<F64> {
+  plain.place(@skeleton.bones, @skeleton.rest_pose(), @child).turn.inverse().rotate(axis)
+}
+
 // A jump takes the skin half a turn around, and so moves some normal by well over 1.
 pub fn Joint.count_jumps(self, frames: [List<Transform>]) -> Int {
   moved = frames.map(pose => @skin.deform(pose))
