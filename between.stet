@@ -82,7 +82,19 @@ fn turn(first: Quat<F32>, second: Quat<F32>, t: F64, joint: Joint) -> Quat<F32> 
 
   cosine = from.dot(to)
   proof cosine_is_in_range(from, to)
-  mixed(from, share(1.0 - t, cosine), to, share(t, cosine))
+  middle = mixed(from, share(1.0 - t, cosine), to, share(t, cosine))
+
+  // Just beside a key that's half a turn from rest, rounding can carry a part of the axis across
+  // the tolerance. The joint would jump, and the key itself is very nearly right.
+  is_beside_a_key = min(t, 1.0 - t) <= 2.0 * half_turn.tolerance
+  if is_beside_a_key and cosine.abs() <= half_turn.tolerance {
+    [x, y, z, w] = middle.parts
+    if joint.negates(vec4(x, y, z, w).to_f64()) != joint.negates(from) {
+      return if t < 0.5 { first } else { second }
+    }
+  }
+
+  middle
 }
 
 // The two are hardly over 90 degrees apart at most, so they can't cancel.
