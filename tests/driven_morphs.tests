@@ -79,6 +79,15 @@ test "half a turn is +180 degrees with either sign, or 0 if it's about another a
   expect reads(skin, turned([1.0, 0.0, each(0.0, 9e-7, -9e-7), w]), 0.5)
 }
 
+test "a morph that's full at -180 degrees is on when it gets there" {
+  pose = bent(each(-180.0, 180.0))
+  expect reads(gauge(about_z(0.0, -180.0)), pose, 1.0)
+  expect reads(gauge(about_z(0.0, -90.0)), pose, 1.0)
+  expect reads(gauge(about_z(-180.0, 0.0)), pose, 0.0)
+  expect reads(gauge(about_z(0.0, 180.0)), pose, 1.0)
+  expect reads(gauge(about_z(-90.0, 90.0)), pose, 1.0)
+}
+
 test "a morph follows its joint all the way from rest to an F32's 180 degrees" {
   fraction: F32 = each(0.5, 0.99, 1.0)
   pose = arm().pose_between(arm().rest_pose(), bent(180.0), fraction)
