@@ -136,7 +136,7 @@ pub spec fn strength(driver: Driver?, bones: [Bone], pose: [Transform], amount: 
 pub spec fn factor(driver: Driver, rest: [F32; 4], posed: [F32; 4]) -> F64 {
   opaque
   (start, full) = (F64(driver.start), F64(driver.full))
-  ratio = (angle(turn(rest, posed), driver.axis) - start) / (full - start)
+  ratio = (angle(turn(rest, posed), driver) - start) / (full - start)
   if ratio < 0.0 { 0.0 } else if ratio > 1.0 { 1.0 } else { ratio }
 }
 
@@ -152,11 +152,13 @@ pub spec fn turn(rest: [F32; 4], posed: [F32; 4]) -> [F64; 4] {
   [x / length, y / length, z / length, w / length]
 }
 
-pub spec fn angle(q: [F64; 4], axis: Vec3<F32>) -> F64 {
-  (x, y, z) = (F64(axis.x), F64(axis.y), F64(axis.z))
+pub spec fn angle(q: [F64; 4], driver: Driver) -> F64 {
+  (x, y, z) = (F64(driver.axis.x), F64(driver.axis.y), F64(driver.axis.z))
   d = (q[0] * x + q[1] * y + q[2] * z) / square(x, y, z).sqrt()
   if q[3].abs() <= 1e-6 {
-    return if d.abs() <= 1e-6 { 0.0 } else { 3.141592653589793 }
+    if d.abs() <= 1e-6 { return 0.0 }
+    is_negative = F64(driver.start) + F64(driver.full) < 0.0
+    return if is_negative { -3.141592653589793 } else { 3.141592653589793 }
   }
 
   2.0 * (if q[3] < 0.0 { -d } else { d }).atan2(q[3].abs())

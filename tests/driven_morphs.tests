@@ -138,3 +138,34 @@ test "a bend about any axis is found under any swing across it, from any rest" (
   skin = gauge(Driver { bone: 1, axis, start: -4.0, full: 4.0 }, rest)
   expect reads(skin, turned(posed.parts), (F64(angle) + 4.0) / 8.0)
 }
+
+// Its angles aren't evenly on both sides of 0, and one in three is an end of a dial.
+fn lopsided_driver(edit rng: random.Rng) -> Driver {
+  [x, y, z, _] = random_parts(edit rng)
+  (start, full) = (F32(rng.float() * 6.0 - 3.0), F32(rng.float() * 6.0 - 3.0))
+  end = if full < 0.0 { F32(-180).to_radians() } else { F32(180).to_radians() }
+  Driver { bone: 1, axis: vec3(x, y, z), start, full: if rng.below(3) == 0 { end } else { full } }
+}
+
+fn strength_at(driver: Driver, rest: [F32; 4], degrees: F32) -> F32 {
+  bend = Quat.from_axis_angle(driver.axis, degrees.to_radians()) else panic("no axis")
+  gauge(driver, rest).deform(turned(Quat { parts: rest }.times(bend).parts))[0].position().z
+}
+
+test "a driver's mirror image is as far on in the mirrored pose, even at half a turn" (seed: u64) {
+  var rng = random.new(seed)
+  (driver, rest) = (lopsided_driver(edit rng), random_parts(edit rng))
+  mirrored = Driver { ..driver, start: -driver.start, full: -driver.full }
+  for degrees in [F32(180), -180.0, F32(rng.float() * 360.0 - 180.0)] {
+    difference = strength_at(driver, rest, degrees) - strength_at(mirrored, rest, -degrees)
+    expect (difference * (driver.full - driver.start)).abs() < 1e-5
+  }
+}
+
+test "no morph snaps as its joint reaches half a turn on the side that it's meant for" (seed: u64) {
+  var rng = random.new(seed)
+  (driver, rest) = (lopsided_driver(edit rng), random_parts(edit rng))
+  side: F32 = if driver.start + driver.full < 0.0 { -1.0 } else { 1.0 }
+  step = strength_at(driver, rest, side * 180.0) - strength_at(driver, rest, side * 179.99)
+  expect step.abs() < 0.002
+}
