@@ -92,7 +92,7 @@ fn main() {
 - **An entry** has a `vertex`, by your numbering, and offsets for its `position` and its `normal`, each of which is zero if you leave it out. Entries may be in any order, and a vertex that's listed twice gets both.
 - **Amounts** are one for each morph, from -1,000 to 1,000. If you give none, a driven morph has 1 and any other has 0. A morph's strength is its amount, times its factor if it's driven.
 - **The shape.** A vertex's position is its own plus each offset times its morph's strength. Its normal is summed likewise, and then scaled to the length of its own. If that sum is at most a thousandth of that length, it keeps its own.
-- **A driver's factor** is (angle - `start`) / (`full` - `start`), held between 0 and 1, and either of those may be the larger. The angle is the bone's turn from its rest about `axis` alone, in radians from -π to π. The axis is in the bone's own frame, and may be of any length. Half a turn, to within 1e-6 in the quaternion's w, counts as +π, or as 0 if it's about an axis at right angles to yours.
+- **A driver's factor** is (angle - `start`) / (`full` - `start`), held between 0 and 1, and either of those may be the larger. The angle is the bone's turn from its rest about `axis` alone, in radians from -π to π. The axis is in the bone's own frame, and may be of any length. For its ends, see "Half a turn", below.
 - **Binding fails** in the name of the first morph with an unknown vertex or bone, an offset beyond 1e18, a zero axis, equal angles or a number that isn't finite. A fault in the mesh comes first. **A pose fails** for the wrong number of amounts, or in the name of the first that's out of range or isn't finite, whatever its factor.
 
 ## Between two poses
@@ -137,10 +137,12 @@ A turn is half a turn when its unit quaternion has a w within 1e-6 of zero, so a
 
 - **A blend** goes from the bone with the lower index to the other, counterclockwise about their axis. That unit axis is taken as it lies in the mesh at rest, and points the way that makes the first of its x, y and z that isn't within 1e-6 of zero positive.
 - **Between keys that are half a turn apart,** a bone goes the way around on which its blend with its parent doesn't jump. A root goes as if it had a parent that keeps still and is numbered before it. Swapping the keys retraces the same path.
+- **A driver** counts half a turn as -π if its `start` and `full` add up to less than 0, and otherwise as +π. It counts as 0 if it's about an axis at right angles to the driver's.
 
 A single pose can't say which way a joint got to half a turn, so the rules have limits:
 - A joint may jump when it reaches or passes half a turn from rest, as it does between twists of 100° and -100°. One that's held there may change sides as its axis moves.
 - The skin can tear where a vertex's three or more bones span over half a turn, as with two nearby joints that each bend 91°.
+- A driven morph can snap on or off at half a turn.
 
 ## Speed
 `stet build bench/main.stet -o tmp/bench && tmp/bench` takes a generated figure of 100,000 vertices and 60 bones through 500 poses. These are its median times for one pose, on a shared four-core Xeon with AVX-512. They can double when the machine is busy.

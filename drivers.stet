@@ -42,10 +42,9 @@ pub fn factor(driver: Driver, rest: Quat<F32>, posed: Quat<F32>) -> F64 {
   claim identical(result, morph_model.factor(driver, rest.parts, posed.parts))
 
   (start, full) = (F64(driver.start), F64(driver.full))
-  ((angle(turn_between(rest, posed), driver.axis.to_f64()) - start) / (full - start)).clamp(
-    0.0,
-    1.0,
-  )
+  at_half_a_turn = if start + full < 0.0 { -pi } else { pi }
+  turned = angle(turn_between(rest, posed), driver.axis.to_f64(), at_half_a_turn)
+  ((turned - start) / (full - start)).clamp(0.0, 1.0)
 }
 
 // Returns the unit quaternion for which rest × it = posed.
@@ -67,12 +66,12 @@ fn widened(q: Quat<F32>) -> [F64; 4] {
 }
 
 // Returns the part of the turn that's about the axis, the short way around.
-fn angle(turn: Quat<F64>, axis: Vec3<F64>) -> F64 {
+fn angle(turn: Quat<F64>, axis: Vec3<F64>, at_half_a_turn: F64) -> F64 {
   [x, y, z, w] = turn.parts
   along = (x * axis.x + y * axis.y + z * axis.z)
     / (axis.x * axis.x + axis.y * axis.y + axis.z * axis.z).sqrt()
   if w.abs() <= half_turn.tolerance {
-    return if along.abs() <= half_turn.tolerance { 0.0 } else { pi }
+    return if along.abs() <= half_turn.tolerance { 0.0 } else { at_half_a_turn }
   }
 
   2.0 * (if w < 0.0 { -along } else { along }).atan2(w.abs())

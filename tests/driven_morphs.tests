@@ -72,7 +72,7 @@ test "the parent's turn doesn't count" {
   expect is_near(gauge().deform(pose)[0].position(), 0.5, 0.0, 0.0)
 }
 
-test "half a turn is +180 degrees with either sign, or 0 if it's about another axis" {
+test "for an even range, half a turn is +180 degrees with either sign, or 0 if it's about another axis" {
   skin = gauge(about_z(-90.0, 90.0))
   w = each(F32(0), 9e-7, -9e-7)
   expect reads(skin, turned([0.0, 0.0, each(1.0, -1.0), w]), 1.0)

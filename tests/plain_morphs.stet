@@ -12,7 +12,7 @@ pub fn strengths(morphs: [Morph], bones: [Bone], pose: [Transform], amounts: [F3
     amount = if amounts is some(given) { F64(given[number]) } else { F64(Int(driver is not none)) }
     if driver is some(joint) {
       (start, full) = (F64(joint.start), F64(joint.full))
-      turned = angle(joint.axis.to_f64(), bones[joint.bone].rest.turn, pose[joint.bone].turn)
+      turned = angle(joint, bones[joint.bone].rest.turn, pose[joint.bone].turn)
       amount * max(0.0, min(1.0, (turned - start) / (full - start)))
     } else {
       amount
@@ -20,13 +20,14 @@ pub fn strengths(morphs: [Morph], bones: [Bone], pose: [Transform], amounts: [F3
   })
 }
 
-fn angle(axis: Vec3<F64>, rest: Quat<F32>, posed: Quat<F32>) -> F64 {
+fn angle(driver: Driver, rest: Quat<F32>, posed: Quat<F32>) -> F64 {
+  (axis, half) = (driver.axis.to_f64(), if driver.start < -driver.full { -pi } else { pi })
   ([ax, ay, az, aw], [bx, by, bz, bw]) = (rest.parts, posed.parts)
   (a, b) = (vec3(ax, ay, az).to_f64(), vec3(bx, by, bz).to_f64())
   (v, s) = (b * F64(aw) - a * F64(bw) + b.cross(a), a.dot(b) + F64(aw) * F64(bw))
   length = (v.dot(v) + s * s).sqrt() * (if s < 0.0 { -1.0 } else { 1.0 })
   (d, w) = (v.map(part => part / length).dot(axis) / axis.dot(axis).sqrt(), s / length)
-  if w > 1e-6 { 2.0 * d.atan2(w) } else if d.abs() > 1e-6 { pi } else { 0.0 }
+  if w > 1e-6 { 2.0 * d.atan2(w) } else if d.abs() > 1e-6 { half } else { 0.0 }
 }
 
 // Returns the mesh in the shape that the morphs give it.
