@@ -36,8 +36,10 @@ pub type Catalog {
   links: List<Link> = [],
   link_starts: List<Size> = [0],
 
-  // A hash table of the groups' numbers, which is never more than half full.
+  // A hash table of the groups' numbers, which is never more than half full. Each group's whole
+  // hash is kept, so that a search needn't read the long lists of other groups that it passes.
   slots: List<u16>,
+  hashes: List<u64> = [],
 
   // A cache in front of that table, where a usual vertex finds its group without a loop.
   recent: List<Recent>,
@@ -56,6 +58,7 @@ pub type Catalog {
     <= @lists.size
     <= @room
     < min(@slots.size, empty_slot)
+  claim @hashes.size == @lists.size
   claim every slot in @slots { slot == empty_slot or slot < @lists.size }
 
   // The cache is never wrong.
@@ -107,7 +110,7 @@ internal inline fn Catalog.group_of_usual(
   claim @has_found(old self, result, links_for(batch.heaviest[lane], batch.shares(lane)))
 
   (key, heaviest) = (batch.key(lane), batch.heaviest[lane])
-  at = Int((((key ^ (key >> 29)) +% u64(heaviest)) *% golden) >> 48) & (@recent.size - 1)
+  at = Int(stirred(key, u64(heaviest)) >> 48) & (@recent.size - 1)
   if @recent[at].key != key or @recent[at].heaviest != heaviest {
     batch.get(lane, edit shares)
     @recent[at] = Recent { key, heaviest, group: @find_or_add(heaviest, shares) }
@@ -121,28 +124,32 @@ internal fn Catalog.find_or_add(edit self, heaviest: Int, shares: [Influence]) -
   claim @has_found(old self, result, links_for(heaviest, shares))
   claim @recent == old @recent
 
-  var hash = u64.wrap(heaviest)
-  for share in shares { hash = ((hash <<% 8) +% u64.wrap(share.bone) +% 1) *% golden }
+  var hash = u64.wrap(heaviest) *% golden
+  for share in shares { hash = stirred(hash, u64.wrap(share.bone) +% 1) }
 
   home = Int(hash >> 48) & (@slots.size - 1)
   for probe in home..home + @slots.size {
-    invariant every slot, group in @slots {
-      group != empty_slot or (if slot >= home { slot } else { slot + @slots.size }) >= probe
+    invariant every slot, entry in @slots {
+      entry != empty_slot or (if slot >= home { slot } else { slot + @slots.size }) >= probe
     }
 
     slot = if probe < @slots.size { probe } else { probe - @slots.size }
     if @slots[slot] == empty_slot {
-      @slots[slot] = @add_group(heaviest, shares)
+      @slots[slot] = @add_group(heaviest, shares, hash)
       return @slots[slot]
     }
 
-    if are_links_of(@links_of(@slots[slot]), heaviest, shares) { return @slots[slot] }
+    group = @slots[slot]
+    if @hashes[group] == hash and are_links_of(@links_of(group), heaviest, shares) { return group }
   }
 
   never  // There are more slots than groups.
 }
 
-fn Catalog.add_group(edit self, heaviest: Int, shares: [Influence]) -> u16 {
+// This can be undone, so a hash loses nothing that went into it, however much follows.
+inline fn stirred(hash: u64, number: u64) -> u64 { ((hash ^ (hash >> 29)) +% number) *% golden }
+
+fn Catalog.add_group(edit self, heaviest: Int, shares: [Influence], hash: u64) -> u16 {
   proved require @lists.size < @room, shares.size > 0
   claim @lists == old @lists + [links_for(heaviest, shares)], result == old @lists.size
   claim @slots == old @slots, @recent == old @recent, @room == old @room
@@ -154,6 +161,7 @@ fn Catalog.add_group(edit self, heaviest: Int, shares: [Influence]) -> u16 {
   }
 
   @link_starts.push(@links.size)
+  @hashes.push(hash)
   @lists = proof_only(@lists + [links_for(heaviest, shares)])
   u16(@link_starts.size - 2)
 }
