@@ -1,0 +1,44 @@
+#!/bin/sh
+# Adds the package to a new library that passes on its refusals, releases that for Python, and calls
+# it from a script.
+set -eu
+
+folder=$(mktemp -d)
+trap 'rm -rf "$folder"' EXIT
+
+# As in test/importer.sh, this copy leaves out the `must` line, which is slow to add.
+mkdir "$folder/package"
+cp -r ./*.stet proofs "$folder/package"
+grep -v '^must not panic$' skinning.stet > "$folder/package/skinning.stet"
+
+cd "$folder"
+stet new poser package empty > /dev/null
+cd poser
+stet add ../package figures/skinning
+
+cat > poser.stet <<'STET'
+import figures/skinning { Bone, Problem, Skeleton, Transform }
+
+export fn pose_size(parent: Int) -> Int fails Problem {
+  rest = Transform.identity()
+  Skeleton([Bone { parent: none, rest }, Bone { parent, rest }]).rest_pose().size
+}
+STET
+
+stet release --lib python -o dist/python
+python3 -m zipfile -e dist/python/*.whl ../installed
+cd ../installed
+
+python3 - <<'PYTHON'
+from stet_poser import Problem, pose_size
+
+def outcome(parent):
+    try:
+        return pose_size(parent)
+    except Problem as problem:
+        return problem, str(problem)
+
+assert outcome(0) == 2
+assert outcome(1) == (Problem.no_root(1), "bone 1 is on a loop of parents, so it's its own ancestor")
+assert outcome(2) == (Problem.unknown_parent(1), "bone 1's parent isn't in the skeleton")
+PYTHON
