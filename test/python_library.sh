@@ -17,14 +17,31 @@ cd poser
 stet add ../package figures/skinning
 
 cat > poser.stet <<'STET'
-import figures/skinning { Bone, Problem, Skeleton, Transform }
+import figures/skinning { Bone, Problem, Skeleton, Skin, Transform, WeightedVertex }
 
 export fn pose_size(parent: Int) -> Int fails Problem {
   rest = Transform.identity()
   Skeleton([Bone { parent: none, rest }, Bone { parent, rest }]).rest_pose().size
 }
+
+// A script gets a skeleton or a skin as a handle.
+pub type Figure { skeleton: Skeleton, skin: Skin }
+
+export fn Figure.new(take bones: List<Bone>, vertices: [WeightedVertex]) -> Figure fails Problem {
+  skeleton = Skeleton(bones)
+  Figure { skeleton, skin: Skin(skeleton, vertices) }
+}
 STET
 
+# Every public type has to cross over too, apart from the two that have private fields.
+for name in $(sed -nE 's/^pub (type|data) ([A-Za-z]+) .*/\2/p' ../package/skinning.stet); do
+  case $name in Skeleton | Skin) continue ;; esac
+  count=$((${count:-0} + 1))
+  printf '\nexport fn pass_%s(take value: skinning.%s) -> skinning.%s { value }\n' \
+    "$count" "$name" "$name" >> poser.stet
+done
+
+stet check --lib python,rust,go
 stet release --lib python -o dist/python
 python3 -m zipfile -e dist/python/*.whl ../installed
 cd ../installed
