@@ -9,7 +9,7 @@ None.
 3. A joint keeps the fullness of its morphed shape, however far I bend or twist it.
 4. Negating a quaternion changes nothing, and a blend takes the short way around, as does a bone between two poses. Moving a bone doesn't change the shape of the joints below it, except through a morph that it drives.
 5. A skeleton, mesh, morph, pose, amount or fraction that makes no sense is refused, and my last results are left alone. One that's accepted never gives a NaN or an infinity.
-6. A program that adds the package as README.md says can be proved and released, whichever of its calls it uses, with no option, edit or cache. That includes a program with claims of its own, or `must not panic`. So a function that has a `proved require` is `internal` and never `pub`, or every importer would have to prove it again, and the proofs have to hold by an importer's stricter rules too.
+6. A program that adds the package as README.md says can be proved and released, whichever of its calls it uses, with no option, edit or cache. That includes a program with claims of its own, or `must not panic`, and a library that passes the package's refusals on to a scripting language. So a function that has a `proved require` is `internal` and never `pub`, or every importer would have to prove it again, and the proofs have to hold by an importer's stricter rules too.
 7. What README.md calls proved is proved. If some part can't be while importers can release, the release comes first, and README.md says that the part is only tested.
 8. A morphed vertex comes out as if I had bound the mesh in that shape, allowing for rounding, whatever poses came before.
 9. A vertex that's listed only by morphs at strength 0, or by none, comes out exactly as it would with no morphs.

@@ -48,6 +48,7 @@ demo/main.stet does the same for a whole arm: `stet build demo/main.stet -o tmp/
 - **Only the ratios of a vertex's weights matter.** A weight of 0 is ignored, and a bone that's listed twice counts once and has its weights added, so the list may be of any length. Normals are rotated, and keep their length.
 - **Small groups** share a block of 16 with the groups that are most like them, so they run as vector code too.
 - **Bad input fails with a `Problem`** that names the bone or vertex at fault: an unknown bone, a loop of parents, a zero quaternion, a negative weight, a vertex with no weight or too many bones, a number that isn't finite, or a coordinate beyond 1e18, where F32s could overflow. So does a pose of the wrong size.
+- **A library of yours can be released for Python, Rust or Go** with exports that fail with a `Problem`, or that take and return the package's other types. Keep a `Skeleton` or a `Skin` in a private field of a type of your own. Python raises a `Problem` as an exception with its case and its message, such as `Problem.no_root(1)`.
 
 ## Morphs
 A morph changes the mesh's shape before the bones move it, with no need to bind again. You set its amount in each pose, or let a joint drive it.

@@ -3,11 +3,11 @@
 
 part proofs/batches
 
-import ./mesh { Influence, WeightedVertex }
 import ./model
 import ./proofs/shares as share_proofs {
   are_positive, are_weights, has_one_order, total_is_largest,
 }
+import ./records { Influence, WeightedVertex }
 
 pub const batch_size = 16
 pub const slot_count = 4

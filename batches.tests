@@ -1,4 +1,5 @@
 import vectors { Vec3 }
+import ./mesh
 
 fn batch_of(influences: List<Influence>, lane: Size) -> Batch {
   var batch = Batch()

@@ -6,7 +6,8 @@ import vectors { Vec4, vec3, vec4 }
 import extra/space { Quat }
 import ./half_turn
 import ./model
-import ./skeleton { Transform, is_valid_transform }
+import ./records { Transform }
+import ./skeleton { is_valid_transform }
 
 // This is far above an F64's rounding errors, and far below an F32's.
 const negligible = 1e-12

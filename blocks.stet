@@ -13,8 +13,8 @@ part proofs/blocks
 import vectors { Vec3, vec3 }
 import ./catalog { Link }
 import ./groups as grouping { Groups, is_order_of, is_rising, links_from, weights_of }
-import ./mesh { WeightedVertex }
 import ./model
+import ./records { WeightedVertex }
 
 pub const lanes = 16
 

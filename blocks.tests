@@ -1,5 +1,5 @@
 import vectors { Vec3 }
-import ./mesh { Influence }
+import ./records { Influence }
 
 // The first of the bones is three times as heavy as each of the others.
 fn on_bones(bones: [Int]) -> WeightedVertex {

@@ -1,7 +1,7 @@
 // Numbers a section's groups, each of which is the vertices that have the same list of links.
 
 import ./batches { Batch, Lane, bones_in }
-import ./mesh { Influence }
+import ./records { Influence }
 
 // A bone, as it's blended into a vertex whose heaviest bone is `heaviest`. The pair decides whether
 // the bone's quaternion is negated, so that can be settled once for each pose.

@@ -7,10 +7,7 @@ import ./half_turn
 import ./model
 import ./morph_model
 import ./problem { Problem }
-
-// A morph is off when `bone` has turned by `start` from its rest, and fully on at `full`. Those are
-// in radians about `axis`, which is in the bone's own frame and may be of any length.
-pub data Driver { bone: Int, axis: Vec3<F32>, start: F32, full: F32 }
+import ./records { Driver }
 
 // The drivers that a skeleton with this many bones should accept.
 pub spec fn is_valid(driver: Driver, bone_count: Int) -> Bool {

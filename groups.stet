@@ -6,12 +6,13 @@ part proofs/groups
 
 import ./batches { Batch, batch_size, gets_its_shares, slot_count }
 import ./catalog as catalogs { Catalog, Link, links_for }
-import ./mesh { Influence, WeightedVertex }
+import ./mesh
 import ./model
 import ./problem { Problem }
 import ./proofs/shares as share_proofs {
   are_shares, are_weights, heaviest_has_weight, no_bone_is_lost, one_share_for_each_bone,
 }
+import ./records { Influence, WeightedVertex }
 
 // The mesh is cut into sections of consecutive vertices, which are grouped separately so that each
 // core writes its own part of the output. This is the most vertices that one can have. Smaller

@@ -8,8 +8,8 @@ part proofs/kernel
 import vectors { Vec3, vec3 }
 import ./blocks { Blocks, Row, Section, Targets, lanes, nearby, reach_all }
 import ./dual_quat { DualQuat }
-import ./mesh { Vertex }
 import ./model { Motion }
+import ./records { Vertex }
 
 // `shape` has each block's vertices as they are before the bones move them. `palette` has the
 // pose's dual quaternion for each link, with its sign already settled.

@@ -6,24 +6,7 @@ import ./problem { Problem, is_in_range, max_bones_per_vertex }
 import ./proofs/shares as share_proofs {
   are_positive, are_weights, has_one_order, one_share_for_each_bone,
 }
-
-// A position and then a normal, laid out as in a vertex buffer. They're in one array so that a
-// vertex can be written with two stores, where two Vec3s would take six.
-pub data Vertex { parts: [F32; 6] }
-
-pub fn Vertex.new(position: Vec3<F32>, normal: Vec3<F32>) -> Vertex {
-  Vertex { parts: [position.x, position.y, position.z, normal.x, normal.y, normal.z] }
-}
-
-pub fn Vertex.position(self) -> Vec3<F32> { vec3(@parts[0], @parts[1], @parts[2]) }
-
-pub fn Vertex.normal(self) -> Vec3<F32> { vec3(@parts[3], @parts[4], @parts[5]) }
-
-pub data Influence { bone: Int, weight: F32 }
-
-// A vertex as it is in the rest pose. Its influences may be in any order, and only the ratios of
-// their weights matter.
-pub data WeightedVertex { position: Vec3<F32>, normal: Vec3<F32>, influences: List<Influence> }
+import ./records { Influence, WeightedVertex }
 
 // The vertices that a skeleton with this many bones should accept.
 pub spec fn is_valid(vertex: WeightedVertex, bone_count: Int) -> Bool {

@@ -1,3 +1,5 @@
+import ./records { Vertex }
+
 fn influences(pairs: [(Int, F32)]) -> List<Influence> {
   pairs.map(((bone, weight)) => Influence { bone, weight })
 }

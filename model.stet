@@ -3,8 +3,7 @@
 
 import vectors { Vec3, vec3 }
 import extra/space { Pose, Quat }
-import ./mesh { Influence, Vertex, WeightedVertex }
-import ./skeleton { Bone, Transform }
+import ./records { Bone, Influence, Transform, Vertex, WeightedVertex }
 
 // A dual quaternion: the x, y, z and w of the rotation, and then those of the dual part.
 pub type Motion = [F32; 8]

@@ -3,11 +3,8 @@
 
 import vectors { Vec3, vec3 }
 import extra/space { Pose }
-import ./drivers { Driver }
-import ./mesh { Vertex, WeightedVertex }
 import ./model
-import ./morphs { Morph, MorphEntry }
-import ./skeleton { Bone, Transform }
+import ./records { Bone, Driver, Morph, MorphEntry, Transform, Vertex, WeightedVertex }
 
 // What the morphs add to a vertex's position, and then to its normal.
 pub type Offset = [F64; 6]

@@ -2,23 +2,10 @@
 
 part proofs/morphs
 
-import vectors { Vec3 }
-import ./drivers { Driver }
-import ./mesh { Vertex }
+import ./drivers
 import ./morph_model { Offset, added, is_listed, offset_of, parts_of, plus }
 import ./problem { Problem, is_in_range, max_amount }
-import ./skeleton { Bone, Transform }
-
-// What a morph adds to one vertex, at a strength of 1. `vertex` is its place in the caller's mesh.
-pub data MorphEntry {
-  vertex: Int,
-  position: Vec3<F32> = Vec3<F32>.zero(),
-  normal: Vec3<F32> = Vec3<F32>.zero(),
-}
-
-// The entries may be in any order, and a vertex that's listed twice gets both. A morph's
-// strength is its amount in a pose, times its driver's factor if it has one.
-pub data Morph { entries: List<MorphEntry>, driver: Driver? = none }
+import ./records { Bone, Driver, Morph, MorphEntry, Transform, Vertex }
 
 // The morphs that a mesh with this many vertices and bones should accept.
 pub spec fn is_valid_morph(morph: Morph, vertex_count: Int, bone_count: Int) -> Bool {

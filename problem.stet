@@ -1,16 +1,20 @@
 // Why a skeleton, a mesh, a morph, a pose or a fraction is refused.
+//
+// This is a pub module for the same reason as records.stet.
+
+pub module
 
 import vectors { Vec3 }
 
 // Larger coordinates could overflow an F32 as they're added along a chain of bones and blended.
-pub const max_coordinate: F32 = 1e18
+internal const max_coordinate: F32 = 1e18
 
 // A blend of n bones can cancel down to a length of 1/n, while its rounding errors grow with n.
 // With this many they're under 1% of it, and with thousands they can be all that's left.
-pub const max_bones_per_vertex = 256
+internal const max_bones_per_vertex = 256
 
 // How far from zero a morph's amount may be.
-pub const max_amount: F32 = 1000.0
+internal const max_amount: F32 = 1000.0
 
 // Each number is the index of the bone, the vertex or the morph that's at fault.
 pub type Problem =
@@ -60,6 +64,6 @@ Problem is Shown {
 }
 
 // This is false for a NaN too.
-pub fn is_in_range(v: Vec3<F32>) -> Bool {
+internal fn is_in_range(v: Vec3<F32>) -> Bool {
   v.x.abs() <= max_coordinate and v.y.abs() <= max_coordinate and v.z.abs() <= max_coordinate
 }

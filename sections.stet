@@ -3,8 +3,9 @@
 import parallel
 import ./blocks { Packed, lanes }
 import ./groups { Groups, section_size }
-import ./mesh { WeightedVertex }
+import ./mesh
 import ./problem { Problem }
+import ./records { WeightedVertex }
 
 pub fn pack_sections(vertices: [WeightedVertex], bone_count: Size) -> List<Packed> fails Problem {
   claim succeeds == every vertex in vertices { mesh.is_valid(vertex, bone_count) }

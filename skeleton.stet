@@ -8,12 +8,7 @@ import extra/space { Pose, Quat }
 import ./between { Joint, is_on_the_line }
 import ./model
 import ./problem { Problem, is_in_range }
-
-// Rotates by the quaternion `turn`, and then moves the origin to `at`.
-pub type Transform = Pose<F32>
-
-// `rest` is where the bone is when the mesh is undeformed, relative to its parent if it has one.
-pub data Bone { parent: Int?, rest: Transform }
+import ./records { Bone, Transform }
 
 pub type Skeleton {
   pub readonly bones: List<Bone>,

@@ -6,7 +6,6 @@ must not panic
 
 import ./blocks { LinkNumbers, Section, is_numbering, keys }
 import ./catalog { Link }
-import ./drivers
 import ./dual_quat { DualQuat, are_opposed }
 import ./groups
 import ./kernel
@@ -22,20 +21,21 @@ import ./proofs/agreement {
   are_offsets, is_palette, morphing_shapes, no_offset_changes_nothing, rest_is_shaped,
   section_is_right,
 }
+import ./records
 import ./sections { even_section_size, pack_sections, section_count, section_of }
 import ./shape { morph_section }
 import ./skeleton as skeletons
 
 pub type Problem = problem.Problem
-pub type Transform = skeletons.Transform
-pub type Bone = skeletons.Bone
+pub type Transform = records.Transform
+pub type Bone = records.Bone
 pub type Skeleton = skeletons.Skeleton
-pub type Influence = mesh.Influence
-pub type WeightedVertex = mesh.WeightedVertex
-pub type Vertex = mesh.Vertex
-pub type Morph = morphing.Morph
-pub type MorphEntry = morphing.MorphEntry
-pub type Driver = drivers.Driver
+pub type Influence = records.Influence
+pub type WeightedVertex = records.WeightedVertex
+pub type Vertex = records.Vertex
+pub type Morph = records.Morph
+pub type MorphEntry = records.MorphEntry
+pub type Driver = records.Driver
 
 // A mesh with more vertices than this is deformed on several cores.
 pub const section_size = groups.section_size

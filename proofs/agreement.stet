@@ -10,13 +10,14 @@ import ../catalog { Link }
 import ../dual_quat { DualQuat }
 import ../groups { is_rising, links_are_sound, links_from, weights_of }
 import ../kernel { is_result, result_in, sum_in }
-import ../mesh { Influence, Vertex, WeightedVertex }
+import ../mesh
 import ../model {
   Motion, are_in_scale, carried, crossed, fused, is_normalizable, plus, squared_length,
   weighted_sum,
 }
 import ../morph_model { Offset, is_right, is_within, morphed }
 import ../morphs { Pull, pulled }
+import ../records { Influence, Vertex, WeightedVertex }
 import ../shape as shapes { is_morphed }
 import ./shares as share_proofs { are_shares }
 

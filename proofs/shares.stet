@@ -1,10 +1,10 @@
 // What's true of the shares that the model gives a vertex.
 
-import ../mesh { Influence }
 import ../model {
   heaviest, inserted, is_before, leader, merged, on_bone, shares, sorted, total, used,
   weighted_bones,
 }
+import ../records { Influence }
 
 pub spec fn are_positive(influences: [Influence]) -> Bool {
   every influence in influences { influence.weight > 0.0 and model.is_finite(influence.weight) }
