@@ -29,5 +29,5 @@ None.
 - A bone that's posed just as it rests has an angle of exactly 0, however it rests. So a morph that starts at 0 is then at strength 0.
 - Morphs may carry a vertex beyond 1e18, where it couldn't have been bound. That pose is accepted.
 - A bone that has the same rotation in both poses, whatever its quaternions' lengths and signs, keeps the first pose's quaternion. So one that rests in both has an angle of exactly 0 all the way between them.
-- Between keys that are half a turn apart, a fraction within 2e-6 of one gives that key's own rotation if rounding would otherwise make the joint jump.
+- Between keys that are half a turn apart, a fraction within 2e-6 of one gives that key's own rotation, since rounding could otherwise make the joint jump there.
 - A fraction of -0 is 0.

@@ -21,23 +21,36 @@ const term_count = 30
 pub data Joint { parent_rest: Quat<F64>, inverse_rest: Quat<F64>, is_numbered_first: Bool }
 
 // Whether that blend negates this unit quaternion of the bone's. The parent's pose cancels out.
-fn Joint.negates(self, q: Vec4<F64>) -> Bool {
+inline fn Joint.negates(self, q: Vec4<F64>) -> Bool {
   from_parent = @parent_rest.times(Quat { parts: [q.x, q.y, q.z, q.w] }).times(@inverse_rest)
   half_turn.is_backward(if @is_numbered_first { from_parent.inverse() } else { from_parent })
 }
 
-internal fn transform(
-  first: Transform,
-  second: Transform,
-  fraction: F32,
-  joint: Joint,
-) -> Transform {
+// This is a quick test, which errs on the side of yes.
+internal inline fn may_be_half_a_turn(first: Quat<F32>, second: Quat<F32>) -> Bool {
+  (a, b, margin) = (widened(first), widened(second), 2.0 * half_turn.tolerance)
+  a.dot(b) * a.dot(b) <= margin * margin * a.dot(a) * b.dot(b)
+}
+
+// For keys that are half a turn apart, returns the sign to give the second's standard quaternion.
+//
+// A joint jumps where its blend starts or stops negating. If the blend treats two quaternions
+// alike, it treats all that's between them alike too.
+internal inline fn Joint.smooth_way(self, first: Transform, second: Transform) -> F64 {
+  proved require is_valid_transform(first), is_valid_transform(second)
+
+  (from, to) = (normalized(standardized(first.turn)), normalized(standardized(second.turn)))
+  if @negates(from) == @negates(to) { 1.0 } else { -1.0 }
+}
+
+// `way` is from `Joint.smooth_way`, and only matters if the two are half a turn apart.
+internal fn transform(first: Transform, second: Transform, fraction: F32, way: F64) -> Transform {
   proved require is_valid_transform(first), is_valid_transform(second), 0.0 <= fraction <= 1.0
   claim is_valid_transform(result), is_on_the_line(result, first, second, fraction)
 
   (from, to, t) = (first.at, second.at, F64(fraction))
   Transform {
-    turn: turn(first.turn, second.turn, t, joint),
+    turn: turn(first.turn, second.turn, t, way),
     at: vec3(along(from.x, to.x, t), along(from.y, to.y, t), along(from.z, to.z, t)),
   }
 }
@@ -71,31 +84,26 @@ fn along(from: F32, to: F32, t: F64) -> F32 {
 
 // Turns at a steady rate about one axis, the short way around. That's a slerp, but `Quat.slerp`
 // has no rule for half a turn, and the prover can't follow sines to show that it isn't zero.
-fn turn(first: Quat<F32>, second: Quat<F32>, t: F64, joint: Joint) -> Quat<F32> {
+fn turn(first: Quat<F32>, second: Quat<F32>, t: F64, way: F64) -> Quat<F32> {
   proved require is_rotation(first), is_rotation(second), 0.0 <= t <= 1.0
   claim is_rotation(result)
 
   from = normalized(standardized(first))
-  to = aligned(normalized(standardized(second)), from, joint)
+  to = aligned(normalized(standardized(second)), from, way)
 
   // Rounding a bone that doesn't turn could leave the morphs that it drives very slightly on.
   if (to - from).max_abs_component() <= negligible { return first }
 
   cosine = from.dot(to)
   proof cosine_is_in_range(from, to)
-  middle = mixed(from, share(1.0 - t, cosine), to, share(t, cosine))
 
-  // Just beside a key that's half a turn from rest, rounding can carry a part of the axis across
-  // the tolerance. The joint would jump, and the key itself is very nearly right.
-  is_beside_a_key = min(t, 1.0 - t) <= 2.0 * half_turn.tolerance
-  if is_beside_a_key and cosine.abs() <= half_turn.tolerance {
-    [x, y, z, w] = middle.parts
-    if joint.negates(vec4(x, y, z, w).to_f64()) != joint.negates(from) {
-      return if t < 0.5 { first } else { second }
-    }
+  // Just beside a key that's half a turn from rest, rounding could carry a part of the axis across
+  // the tolerance, and the joint would jump.
+  if cosine.abs() <= half_turn.tolerance and min(t, 1.0 - t) <= 2.0 * half_turn.tolerance {
+    return if t < 0.5 { first } else { second }
   }
 
-  middle
+  mixed(from, share(1.0 - t, cosine), to, share(t, cosine))
 }
 
 // The two are hardly over 90 degrees apart at most, so they can't cancel.
@@ -120,7 +128,7 @@ fn standardized(turn: Quat<F32>) -> Vec4<F64> {
 
   [x, y, z, w] = turn.parts
   leading = if w != 0.0 { w } else if x != 0.0 { x } else if y != 0.0 { y } else { z }
-  q = vec4(x, y, z, w).to_f64()
+  q = widened(turn)
   largest = max(max(q.x.abs(), q.y.abs()), max(q.z.abs(), q.w.abs()))
   prove 1e-46 <= largest <= 4e38
   scaled = vec4(q.x / largest, q.y / largest, q.z / largest, q.w / largest)
@@ -130,6 +138,11 @@ fn standardized(turn: Quat<F32>) -> Vec4<F64> {
   proof is_a_ratio(q.w, largest)
   prove is_within(scaled, 1.0001), not is_within(scaled, 0.999)
   if leading < 0.0 { -scaled } else { scaled }
+}
+
+fn widened(turn: Quat<F32>) -> Vec4<F64> {
+  [x, y, z, w] = turn.parts
+  vec4(x, y, z, w).to_f64()
 }
 
 fn normalized(q: Vec4<F64>) -> Vec4<F64> {
@@ -144,22 +157,15 @@ fn normalized(q: Vec4<F64>) -> Vec4<F64> {
   vec4(q.x * scale, q.y * scale, q.z * scale, q.w * scale)
 }
 
-// Returns `q` or its negative, whichever is the short way around from `from`.
-//
-// At half a turn, it's the one that the joint's blend treats as it does `from`. The blend then
-// treats all that's between them alike, and a jump is where it starts or stops negating.
-fn aligned(q: Vec4<F64>, from: Vec4<F64>, joint: Joint) -> Vec4<F64> {
+// Returns `q` or its negative, whichever is the short way around from `from`. At half a turn,
+// `way` decides.
+fn aligned(q: Vec4<F64>, from: Vec4<F64>, way: F64) -> Vec4<F64> {
   proved require is_unit(q, 1e-6), is_unit(from, 1e-6)
   claim is_unit(result, 1e-4), dot(from, result) >= -2e-6
 
   cosine = from.dot(q)
-  is_opposed = if cosine.abs() <= half_turn.tolerance {
-    joint.negates(q) != joint.negates(from)
-  } else {
-    cosine < 0.0
-  }
-
-  if is_opposed { -q } else { q }
+  side = if cosine.abs() <= half_turn.tolerance { way } else { cosine }
+  if side < 0.0 { -q } else { q }
 }
 
 // Returns sin(t × angle) / sin(angle), for the angle of up to 90 degrees that has this cosine.

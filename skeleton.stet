@@ -75,6 +75,15 @@ pub fn Skeleton.pose_between(
   if fraction == 0.0 { return first }
   if fraction == 1.0 { return second }
 
+  // The second loop is only vector code, and three times as fast, if this is done apart from it and
+  // gives it numbers rather than Bools.
+  var ways = List.filled(first.size, 1.0)
+  for bone, start in first {
+    if between.may_be_half_a_turn(start.turn, second[bone].turn) {
+      ways[bone] = @joint(bone).smooth_way(start, second[bone])
+    }
+  }
+
   var pose = List<Transform>()
   pose.reserve_exact(@bones.size)
   for bone, start in first {
@@ -83,7 +92,7 @@ pub fn Skeleton.pose_between(
       is_on_the_line(pose[done], first[done], second[done], fraction)
     }
 
-    pose.push(between.transform(start, second[bone], fraction, @joint(bone)))
+    pose.push(between.transform(start, second[bone], fraction, ways[bone]))
   }
 
   pose
@@ -259,7 +268,7 @@ fn check_pose(pose: [Transform], bone_count: Size) fails Problem {
 
   if pose.size != bone_count { fail :wrong_pose_size }
 
-  _ = all_checked(pose)
+  for bone, transform in pose { _ = checked(transform, bone) }
 }
 
 fn all_checked(pose: [Transform]) -> List<Pose<F64>> fails Problem {

@@ -69,6 +69,16 @@ test "at exactly half a turn from unturned, a bone goes forward about the axis" 
   expect is_same_turn(turn_at(first, half_turn, 0.25), about(axis.to_f64(), pi / 4.0))
 }
 
+test "at half a turn, a bone only keeps a key's own rotation within 2e-6 of that key" {
+  (first, second) = (Quat<F32>.identity(), Quat { parts: [F32(0), 0.0, 1.0, 0.0] })
+  expect turn_at(first, second, 1.9e-6) == first
+  expect turn_at(first, second, 0.9999981) == second
+  for fraction in [F32(2.1e-6), 0.1, 0.9999979] {
+    expected = about(vec3(0.0, 0.0, 1.0), pi * F64(fraction))
+    expect is_same_turn(turn_at(first, second, fraction), expected)
+  }
+}
+
 // Small whole numbers scale exactly, so these stay exactly half a turn apart.
 test "at exactly half a turn, no length, sign or swap of the poses changes the path" (seed: u64) {
   var rng = random.new(seed)
