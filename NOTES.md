@@ -1,7 +1,7 @@
 # Notes
 
 ## Open question
-None.
+- Should rule 13 hold at the very edge of half a turn too? A joint whose w stays within about 1e-7 of 1e-6, as with a twist of 179.99988 degrees, can still flicker as it bends, since rounding takes its frames in and out of half a turn. A single pose can't do better with any fixed limit. `pose_between` could pull its frames inside when both keys are, but that would change results that are meant to stay, so it doesn't.
 
 ## Rules that must always hold
 1. Each vertex comes back in the place where I put it, with the position and normal that a plain vertex-by-vertex version gives. Its neighbors make no difference.

@@ -141,7 +141,7 @@ A turn is half a turn when its unit quaternion has a w within 1e-6 of zero, so a
 - **A driver** counts half a turn as -π if its `start` and `full` add up to less than 0, and otherwise as +π. It counts as 0 if it's about an axis at right angles to the driver's.
 
 A single pose can't say which way a joint got to half a turn, so the rules have limits:
-- A joint may jump when it reaches or passes half a turn from rest, as it does between twists of 100° and -100°. One that's held there may change sides as its axis moves.
+- A joint may jump when it reaches or passes half a turn from rest, as it does between twists of 100° and -100°. One that's held there may change sides as its axis moves. At the very edge of those 1e-6, as with a twist of 179.99988°, rounding picks the side.
 - The skin can tear where a vertex's three or more bones span over half a turn, as with two nearby joints that each bend 91°.
 - A driven morph can snap on or off at half a turn.
 
@@ -166,6 +166,8 @@ bench/morphs.stet gives that figure 300 morphs of 2,000 neighboring vertices eac
 | Shuffled | 1.8 ms | 0.39 ms | 0.075 ms | 2.5 ms | 19 ms |
 
 The last three columns are on four cores, where a pose takes about a sixth of the time of binding the bare mesh. These were timed on a busier day than the table above. A morph at strength 0 costs a pose some 15 ns, plus working out its factor if it's driven, however many entries it has. An entry takes 32 bytes and some spare room, and a morph takes about 150 more for each run of up to 4,096 vertices that it reaches.
+
+`pose_between` takes about 55 ns a bone, and two or three times that for one whose keys are half a turn apart.
 
 With only AVX2, four cores take about half as long again. The arithmetic uses fused multiply-adds, so expect it to be far slower where those have to be emulated, as in a browser.
 
@@ -193,7 +195,7 @@ Where the proofs stop:
   - No part of any bone's dual quaternion is beyond 1e30.
   - The vertex's blend has rotation parts within 2, a rotation at least 1e-6 long, and dual parts within 1e24. By a hand estimate, even 256 bones leave a rotation about 1/256 long, and rounding costs under 1% of that.
   - Its morphed position is within 2e24, and its morphed normal within 2e18. Passing 2e24 takes some 2,000 of the largest offsets at the largest amounts. By a hand estimate, overflowing an F32 would take more entries than fit in memory.
-- **The plain versions aren't proved to be right.** The proofs show that the package does their arithmetic. That this is good skinning, and follows the rules above for amounts, drivers and normals, is only tested. They also share some library code with the package: extra/space to multiply and invert transforms, and std's `atan2` for a driver's angle.
+- **The plain versions aren't proved to be right.** The proofs show that the package does their arithmetic. That this is good skinning, and follows the rules above for amounts, drivers, normals and half a turn, is only tested. They also share some library code with the package: extra/space to multiply and invert transforms, and std's `atan2` for a driver's angle.
 - The proofs assume that std works as its authors say, as for sorting, and that a parallel loop gives the results of a plain one.
 
 Only tested:
@@ -203,12 +205,13 @@ Only tested:
 - A morphed vertex is close to what the package gives for a mesh that's bound in that shape. It's finite with the largest and the smallest numbers that are allowed, even if it's listed a million times, which is out of scale.
 - A driver finds its bend under any swing across its axis and from any rest, and is exactly at an angle of 0 at rest.
 - A vertex that no morph in use lists has the very bits that it has with no morphs.
-- Between two poses, a bone turns about one axis at a steady rate, the short way around, to within 1e-6 radians. Its quaternions' lengths and signs make no difference, even at exactly half a turn, and a bone that doesn't turn keeps its very quaternion.
+- Between two poses, a bone turns about one axis at a steady rate, the short way around, to within 1e-6 radians. Between keys that are half a turn apart, it's within 7e-6 for a fraction within 2e-6 of either. Its quaternions' lengths and signs make no difference, even at half a turn, and a bone that doesn't turn keeps its very quaternion.
+- A joint that's twisted half a turn doesn't flicker as it bends, and one doesn't jump between its rest and half a turn from it, however its two bones rest and are numbered. A driver matches its mirror image, even at half a turn, unless its `start` and `full` add up to 0.
 - `pose_between` refuses a pose with the `Problem` that `deform` would give, and names its faults in the order above.
 - The times and the memory above are only measured.
 - A `Problem` is of the right kind and names the bone, vertex or morph at fault, which for a loop of parents is the lowest bone on one, and among morphs is the first. `rest_pose()` moves nothing.
-- Vertices that share their bones end up side by side. Only the speed depends on that.
+- Vertices that share their bones end up side by side. Only the speed depends on that. Binding takes about as long wherever their lists of bones differ, which test/binding_time.sh times.
 - The built code equals a second plain version, tests/plain.stet and tests/plain_morphs.stet, with and without AVX-512. test/full_size.sh checks that on the whole figure, bare and with morphs. test/odd_meshes.sh checks it on 6,000 odd scenes, at the edges of sections, on up to 2.5 million vertices, and on one core and several. It does the same with morphs on up to a million vertices, and with many poses of one `Skin` at once.
-- A program that adds the package can be proved and released. test/importer.sh checks that for one that just makes every call. slow/importers.sh checks it from an empty cache, with the examples above, and with programs that rely on the package's claims or say `must not panic`. That takes minutes and isn't in the gate, so run it after any change to the code or the proofs, including `stet prove --prune`.
+- A program that adds the package can be proved and released. test/importer.sh checks that for one that just makes every call, and test/python_library.sh for a library that a Python script calls. slow/importers.sh checks it from an empty cache, with the examples above, and with programs that rely on the package's claims or say `must not panic`. That takes minutes and isn't in the gate, so run it after any change to the code or the proofs, including `stet prove --prune`.
 
 A build still tests some indexes at run time, though the proofs show that those tests can't fail.

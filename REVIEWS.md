@@ -37,7 +37,7 @@ Tried, in programs outside the project that add the package:
 None found.
 
 ### For the owner to decide
-The first three follow the rules as they're written, but would show in an animation. The arm and the elbow vertex are README.md's.
+The owner took all five as faults, and they've been fixed. The first three followed the rules as they were written, but would show in an animation. The arm and the elbow vertex are README.md's.
 
 1. **An animation to exactly half a turn can jump on its last frame.** This bears on NOTES.md's open question: `pose_between` and a blend each have a rule for half a turn, and the two can go opposite ways around. Make a left arm, whose shoulder rests at (0, 0, 1, 0) and whose elbow vertex is at (-1, -0.5, 0), and go from rest to a forearm of (1, 0, 0, 0). At 0.999 the vertex is at (-1, 0, 0.5), and at 1 it's at (-1, 0, -0.5), on the other side of the arm. The right arm is smooth, unless its forearm is numbered before its shoulder. Of 1,000 arms with drawn rests, 506 jumped. README.md does say that half a circle needs a key pose on the way, but the jump comes from the key pose at the end.
 2. **With an F32's 180 degrees, a driven morph stays off and then snaps on.** Drive one by the forearm about z, with `start` 0 and `full` `F32(180).to_radians()`, and go from rest to that same angle. The factor is 0 at 0.5 and at 0.99, and 1 at 1. `pose_between` takes that turn as a little over half, and goes backward, while a driver takes it as +π.
@@ -55,6 +55,8 @@ This looked where the last review didn't. Tried, outside the project:
 - Times for subnormal weights, a crowd of 1,000 figures in one mesh, 300 morphs that each list every vertex, 20,000 scattered morphs, and ten million vertices. No pose took over 0.12 s, even on one core.
 
 ### Bugs
+It has since been fixed.
+
 1. **A joint that's twisted half a turn flickers as it bends, if its bone rests at an angle.** Take README.md's arm and its elbow vertex, and have the forearm rest at the quaternion (0, 1, 0, 10), which is 11 degrees about y. Go from a forearm of (10, 0, -1, 0) to one of (10, 10, -1, -1) with `pose_between`, in 100 steps. The first is a twist of half a turn, and the second is that twist with a bend of 90 degrees.
    - **The right answer:** both key poses are exactly half a turn from rest, and so is every rotation on a steady turn between them. By NOTES.md's rule for half a turn, the vertex should glide from (1.099, 0, 0.490) to (1.315, 0.250, 0.297), on one side of the arm.
    - **What it did:** the vertex jumped to the other side of the arm, or back, 54 times. At 0.01, 0.02, 0.03 and 0.04, its z was 0.489, -0.492, 0.488 and -0.493.
@@ -63,7 +65,7 @@ This looked where the last review didn't. Tried, outside the project:
    Each call by itself is within what README.md allows for rounding. I count it because it looks just like the first review's first bug, and a twist dial that's at its end will do it.
 
 ### For the owner to decide
-All of these follow the rules as they're written.
+All of these follow the rules as they're written. The owner took the first three as limits, and README.md now gives them.
 
 1. **The skin tears where a vertex's three bones span over half a turn,** as a fist's can. Give README.md's arm a third bone, the forearm's child at (0.2, 0, 0), and bend both joints about z. Put two vertices at (1, 0.5, 0), with the weights 0.401, 0.399, 0.2 and 0.399, 0.401, 0.2. With 89 degrees at each joint, they're within 0.002 of each other. With 91, the first has jumped to (0.812, 0.535, 0), and the second is at (0.594, 0.149, 0). Their heaviest bones differ, and so choose different signs. README.md doesn't warn of it.
 2. **A joint can jump between key poses that are well short of half a turn.** From a twist of 100 degrees about x to one of -100, the short way is through 180 and not through rest. The elbow vertex's z is 0.5 at a fraction of 0.5, and -0.5 at 0.51.
