@@ -3,7 +3,14 @@
 #
 # Whatever an importer proves of the package, it proves by stricter rules than the project's own and
 # without proofs/found/, so the gate can pass while this fails. Run it after any change to the
-# package's code or proofs.
+# package's code or proofs. These keep it passing:
+#
+# - A function that has a `proved require` is `internal` and never `pub`, or every importer would
+#   have to prove it again.
+# - A spec function calls no library function that a program is likely to run too, such as
+#   `F32.is_finite`, or that program can't prove the package's guards.
+# - A proof step that only importers need has a comment, which stops `stet prove --prune` from
+#   removing it.
 #
 # A report may blame a caller for a helper's claim, or say only that a call "may panic". Suspect a
 # spec function that calls ordinary code, or a closure that calls a function with a `proved require`.
