@@ -45,6 +45,13 @@ test "a loop of parents is blamed on the lowest bone that's on one" {
   expect with_parents([4, 2, 1, 4, 3]) fails :no_root(1)
 }
 
+test "an unknown parent or a loop of parents is named before a bad rest" {
+  root = Bone { parent: none, rest: Pose { ..shift(0.0), turn: quarter_turn(0.0) } }
+  expect Skeleton([root, Bone { parent: 5, rest: shift(1.0) }]) fails :unknown_parent(1)
+  expect Skeleton([root, Bone { parent: 1, rest: shift(1.0) }]) fails :no_root(1)
+  expect Skeleton([root, Bone { parent: 0, rest: shift(1.0) }]) fails :bad_rotation(0)
+}
+
 test "a rotation that means nothing is refused, at rest and in a pose" {
   bad = Pose { ..shift(1.0), turn: quarter_turn(each(0.0, F32.nan(), F32.infinity())) }
   expect Skeleton([Bone { parent: none, rest: bad }]) fails :bad_rotation(0)

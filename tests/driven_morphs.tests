@@ -6,7 +6,7 @@ import skinning {
 }
 import vectors { Vec3, vec3 }
 import extra/space { Quat }
-import ./arm { arm, bent, is_near, turned }
+import ./arm { arm, bent, elbow, is_near, turned }
 
 fn about_z(start: F32, full: F32) -> Driver {
   Driver { bone: 1, axis: vec3(0.0, 0.0, 2.0), start: start.to_radians(), full: full.to_radians() }
@@ -39,6 +39,18 @@ test "a driven morph rises from its start to its full angle, and is held there" 
 
 test "its amount multiplies its factor" {
   expect is_near(gauge().deform(bent(60.0), [0.5])[0].position(), 0.0, 0.0, 0.25)
+}
+
+test "a root may drive a morph of its own vertex, with a negative amount" {
+  influences: List<Influence> = [Influence { bone: 0, weight: 1.0 }]
+  vertex = WeightedVertex { ..elbow(), position: vec3(1.0, 0.0, 0.0), influences }
+  entry = MorphEntry { vertex: 0, position: vec3(0.0, 0.0, 1.0) }
+  morph = Morph { entries: [entry], driver: Driver { ..about_z(0.0, 90.0), bone: 0 } }
+
+  var pose = arm().rest_pose()
+  pose[0].turn = bent(45.0)[1].turn
+  moved = Skin(arm(), [vertex], [morph]).deform(pose, [-2.0])
+  expect is_near(moved[0].position(), 0.707, 0.707, -1.0)
 }
 
 test "a bad amount is refused even where the factor is 0" {
@@ -86,6 +98,13 @@ test "a morph that's full at -180 degrees is on when it gets there" {
   expect reads(gauge(about_z(-180.0, 0.0)), pose, 0.0)
   expect reads(gauge(about_z(0.0, 180.0)), pose, 1.0)
   expect reads(gauge(about_z(-90.0, 90.0)), pose, 1.0)
+}
+
+test "a morph that's full at a whole turn only follows its joint as far as half a turn" {
+  (degrees, forward, backward) =
+    each((F32(90), 0.25, 0.0), (F32(180), 0.5, 0.5), (F32(181), 0.0, 0.497))
+  expect reads(gauge(about_z(0.0, 360.0)), bent(degrees), forward)
+  expect reads(gauge(about_z(0.0, -360.0)), bent(degrees), backward)
 }
 
 test "a morph follows its joint all the way from rest to an F32's 180 degrees" {

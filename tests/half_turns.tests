@@ -89,6 +89,22 @@ test "between quarter turns on either side of its rest, a forearm passes through
   expect is_near(elbow_in(skeleton, skeleton.pose_between(first, second, 0.5)), 1.0, 0.5, 0.0)
 }
 
+test "each bone between two poses goes its own way, whether or not its parent turns half a turn" {
+  (shoulder, x, y) =
+    each(([F32(0), 0.0, 1.0, 1.0], 0.457, 0.957), ([F32(0), 0.0, 1.0, 0.0], -0.354, 1.0))
+  var second = turned([1.0, 0.0, 0.0, 0.0])
+  second[0].turn.parts = shoulder
+  expect is_near(elbow_in(arm(), arm().pose_between(arm().rest_pose(), second, 0.5)), x, y, 0.354)
+}
+
+test "just beside a key at half a turn, a bone keeps that key's rotation but still moves" {
+  var second = turned([1.0, 0.0, 0.0, 0.0])
+  second[1].at = vec3(1001.0, 0.0, 0.0)
+  forearm = arm().pose_between(arm().rest_pose(), second, 1e-6)[1]
+  expect forearm.turn.parts == [0.0, 0.0, 0.0, 1.0]
+  expect (forearm.at.to_f64() - vec3(1.001, 0.0, 0.0)).length() <= 1e-6
+}
+
 fn at_origin(parts: [F32; 4]) -> Transform {
   Transform { ..Transform.identity(), turn: Quat { parts } }
 }

@@ -103,3 +103,12 @@ test "a mesh with no morphs takes an empty list of amounts, and no other" {
   expect skin.deform(bent(90.0), []) == skin.deform(bent(90.0))
   expect skin.deform(bent(90.0), [0.0]) fails :wrong_amount_count
 }
+
+test "a mesh with no vertices still has its amounts checked" {
+  skin = Skin(arm(), [], [driven(Driver { ..hinge, start: 0.0, full: F32(90).to_radians() })])
+  rest = arm().rest_pose()
+  expect skin.deform(rest) == []
+  expect skin.deform(rest, [1.0]) == []
+  expect skin.deform(rest, []) fails :wrong_amount_count
+  expect skin.deform(rest, [1001.0]) fails :bad_amount(0)
+}

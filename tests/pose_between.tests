@@ -4,7 +4,7 @@ import skinning {
   Driver, Influence, Morph, MorphEntry, Problem, Skin, Transform, Vertex, WeightedVertex,
 }
 import vectors { vec3 }
-import ./arm { arm, bent, is_near, turned }
+import ./arm { arm, bent, elbow, is_near, turned }
 
 fn hand_in(pose: [Transform]) -> Vertex {
   hand = WeightedVertex {
@@ -81,4 +81,26 @@ test "a fault in the first pose is named first, then one in the second, and then
 
   first = arm().rest_pose()
   expect arm().pose_between(first, second, 2.0) fails :bad_translation(0)
+}
+
+// Returns what's wrong with the pose, as a mesh's pose and as each of two keys.
+fn refusals_of(pose: [Transform]) -> List<Problem> {
+  rest = arm().rest_pose()
+  var problems = List<Problem>()
+  _ = Skin(arm(), [elbow()]).deform(pose) catch problem { problems.push(problem) }
+  _ = arm().pose_between(pose, rest, 0.5) catch problem { problems.push(problem) }
+  _ = arm().pose_between(rest, pose, 0.5) catch problem { problems.push(problem) }
+  problems
+}
+
+test "a pose is refused for its size first, and then bone by bone, rotation before translation" {
+  var pose = turned([0.0; 4])
+  pose[0].at = vec3(2e18, 0.0, 0.0)
+  expect refusals_of(pose) == List.filled(3, Problem.bad_translation(0))
+
+  (pose[0].turn, pose[1].turn) = (pose[1].turn, pose[0].turn)
+  expect refusals_of(pose) == List.filled(3, Problem.bad_rotation(0))
+
+  pose.push(Transform.identity())
+  expect refusals_of(pose) == List.filled(3, Problem.wrong_pose_size)
 }
