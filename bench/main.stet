@@ -4,15 +4,10 @@ import random
 import skinning { Bone, Influence, Skeleton, Skin, Transform, Vertex, WeightedVertex }
 import ../tests/plain
 import ./figure { Figure }
+import ./measure { Disagreement, median_ms }
 
 const vertex_count = 100_000
 const pose_count = 500
-
-data Disagreement { pose: Int }
-
-Disagreement is Shown {
-  fn text(self) -> Text { "the package and the plain version differ in pose {@pose}" }
-}
 
 fn main() {
   figure = Figure()
@@ -50,21 +45,10 @@ fn compare(title: Str, bones: List<Bone>, vertices: [WeightedVertex], poses: [Li
     if actual != expected { fail Disagreement { pose: index } }
   }
 
-  grouped_ms = median_ms(poses, pose => skin.deform_into(pose, edit actual))
-  plain_ms = median_ms(poses, pose => model.deform_into(pose, edit expected))
+  grouped_ms = median_ms(poses.size, frame => skin.deform_into(poses[frame], edit actual))
+  plain_ms = median_ms(poses.size, frame => model.deform_into(poses[frame], edit expected))
   Console.print(
     "{title}: {grouped_ms.to_fixed(3)} ms a pose, plain {plain_ms.to_fixed(3)} ms, "
       + "{(plain_ms / grouped_ms).to_fixed(1)}x, setup {setup_ms.to_fixed(0)} ms, results equal"
   )
-}
-
-fn median_ms<E>(poses: [List<Transform>], deform: fn([Transform]) fails E) -> F64 fails E {
-  var times = List<Duration>()
-  for pose in poses {
-    start = Clock.monotonic()
-    deform(pose)
-    times.push(Clock.monotonic() - start)
-  }
-
-  times.sorted()[times.size / 2].float_seconds() * 1000.0
 }

@@ -5,17 +5,12 @@ import random
 import skinning { Bone, Morph, MorphEntry, Skeleton, Skin, Transform, Vertex, WeightedVertex }
 import ../tests/scenes { Scene }
 import ./figure { Figure }
+import ./measure { Disagreement, median_ms }
 
 const vertex_count = 100_000
 const pose_count = 500
 const morph_count = 300
 const morph_size = 2000
-
-data Disagreement { pose: Int }
-
-Disagreement is Shown {
-  fn text(self) -> Text { "the package and the plain version differ in pose {@pose}" }
-}
 
 fn main() {
   figure = Figure()
@@ -24,9 +19,9 @@ fn main() {
   Console.print("{vertex_count} vertices, {morph_count} morphs of {morph_size}, {pose_count} poses")
 
   var scene = Scene { bones: figure.bones(), vertices, pose: [], morphs: bulges(vertices) }
-  measure("limb by limb", edit scene, poses)
+  report("limb by limb", edit scene, poses)
   shuffle(edit scene)
-  measure("shuffled", edit scene, poses)
+  report("shuffled", edit scene, poses)
 }
 
 // Each morph swells a run of neighbors, and tilts their normals. They're spread over the figure.
@@ -63,7 +58,7 @@ fn amounts_in(frame: Int) -> List<F32> {
   })
 }
 
-fn measure(title: Str, edit scene: Scene, poses: [List<Transform>]) {
+fn report(title: Str, edit scene: Scene, poses: [List<Transform>]) {
   skeleton = Skeleton(scene.bones)
   skin = Skin(skeleton, scene.vertices, scene.morphs)
   amounts = List.filled_by(poses.size, amounts_in)
@@ -84,15 +79,4 @@ fn measure(title: Str, edit scene: Scene, poses: [List<Transform>]) {
       + "{bind_ms.to_fixed(1)} ms to bind, {bare_ms.to_fixed(1)} ms to bind the bare mesh, "
       + "which is {(bare_ms / pose_ms).to_fixed(1)} poses, results equal"
   )
-}
-
-fn median_ms<E>(count: Int, run: fn(Int) fails E) -> F64 fails E {
-  var times = List<Duration>()
-  for i in 0..count {
-    start = Clock.monotonic()
-    run(i)
-    times.push(Clock.monotonic() - start)
-  }
-
-  times.sorted()[times.size / 2].float_seconds() * 1000.0
 }
