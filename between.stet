@@ -5,9 +5,8 @@ part proofs/between
 import vectors { Vec4, vec3, vec4 }
 import extra/space { Quat }
 import ./half_turn
-import ./model
 import ./records { Transform }
-import ./skeleton { is_valid_transform }
+import ./transforms { is_rotation, is_valid_transform, widened }
 
 // This is far above an F64's rounding errors, and far below an F32's.
 const negligible = 1e-12
@@ -28,7 +27,8 @@ inline fn Joint.negates(self, q: Vec4<F64>) -> Bool {
 
 // This is a quick test, which errs on the side of yes.
 internal inline fn may_be_half_a_turn(first: Quat<F32>, second: Quat<F32>) -> Bool {
-  (a, b, margin) = (widened(first), widened(second), 2.0 * half_turn.tolerance)
+  ([ax, ay, az, aw], [bx, by, bz, bw]) = (widened(first), widened(second))
+  (a, b, margin) = (vec4(ax, ay, az, aw), vec4(bx, by, bz, bw), 2.0 * half_turn.tolerance)
   a.dot(b) * a.dot(b) <= margin * margin * a.dot(a) * b.dot(b)
 }
 
@@ -126,23 +126,17 @@ fn standardized(turn: Quat<F32>) -> Vec4<F64> {
   proved require is_rotation(turn)
   claim is_within(result, 1.0001), not is_within(result, 0.999)
 
-  [x, y, z, w] = turn.parts
+  [x, y, z, w] = widened(turn)
   leading = if w != 0.0 { w } else if x != 0.0 { x } else if y != 0.0 { y } else { z }
-  q = widened(turn)
-  largest = max(max(q.x.abs(), q.y.abs()), max(q.z.abs(), q.w.abs()))
+  largest = max(max(x.abs(), y.abs()), max(z.abs(), w.abs()))
   prove 1e-46 <= largest <= 4e38
-  scaled = vec4(q.x / largest, q.y / largest, q.z / largest, q.w / largest)
-  proof is_a_ratio(q.x, largest)
-  proof is_a_ratio(q.y, largest)
-  proof is_a_ratio(q.z, largest)
-  proof is_a_ratio(q.w, largest)
+  scaled = vec4(x / largest, y / largest, z / largest, w / largest)
+  proof is_a_ratio(x, largest)
+  proof is_a_ratio(y, largest)
+  proof is_a_ratio(z, largest)
+  proof is_a_ratio(w, largest)
   prove is_within(scaled, 1.0001), not is_within(scaled, 0.999)
   if leading < 0.0 { -scaled } else { scaled }
-}
-
-fn widened(turn: Quat<F32>) -> Vec4<F64> {
-  [x, y, z, w] = turn.parts
-  vec4(x, y, z, w).to_f64()
 }
 
 fn normalized(q: Vec4<F64>) -> Vec4<F64> {

@@ -8,6 +8,7 @@ import ./model
 import ./morph_model
 import ./problem { Problem }
 import ./records { Driver }
+import ./transforms { widened }
 
 // The drivers that a skeleton with this many bones should accept.
 pub spec fn is_valid(driver: Driver, bone_count: Int) -> Bool {
@@ -56,10 +57,6 @@ fn turn_between(rest: Quat<F32>, posed: Quat<F32>) -> Quat<F64> {
   w = ax * bx + ay * by + az * bz + aw * bw
   length = (x * x + y * y + z * z + w * w).sqrt()
   Quat { parts: [x / length, y / length, z / length, w / length] }
-}
-
-fn widened(q: Quat<F32>) -> [F64; 4] {
-  [F64(q.parts[0]), F64(q.parts[1]), F64(q.parts[2]), F64(q.parts[3])]
 }
 
 // Returns the part of the turn that's about the axis, the short way around.

@@ -7,8 +7,9 @@ part proofs/skeleton
 import extra/space { Pose, Quat }
 import ./between { Joint, is_on_the_line }
 import ./model
-import ./problem { Problem, is_in_range }
+import ./problem { Problem }
 import ./records { Bone, Transform }
+import ./transforms { check_pose, is_valid_pose, is_valid_transform, normalized }
 
 pub type Skeleton {
   pub readonly bones: List<Bone>,
@@ -32,8 +33,10 @@ pub fn Skeleton.new(take bones: List<Bone>) -> Skeleton fails Problem {
   claim if succeeds { identical(result.bones, bones) }
 
   parents_first = order_parents_first(bones)
-  rest = place_bones(bones, parents_first, bones.map(bone => bone.rest))
-  Skeleton { bones, parents_first, inverse_rest: rest.map(place => place.inverse()) }
+  rest = bones.map(bone => bone.rest)
+  check_pose(rest, bones.size)
+  inverse_rest = place_bones(bones, parents_first, rest).map(place => place.inverse())
+  Skeleton { bones, parents_first, inverse_rest }
 }
 
 // Returns the pose that leaves the mesh as it is, for the caller to change.
@@ -123,23 +126,6 @@ spec fn has_root(bones: [Bone], bone: Int, steps: Int) -> Bool {
   steps > 0 and has_root(bones, parent, steps - 1)
 }
 
-// The poses that a skeleton with this many bones should accept.
-pub spec fn is_valid_pose(pose: [Transform], bone_count: Int) -> Bool {
-  pose.size == bone_count and every transform in pose { is_valid_transform(transform) }
-}
-
-pub spec fn is_valid_transform(transform: Transform) -> Bool {
-  (q, at) = (transform.turn.parts, transform.at)
-  model.is_finite(q[0])
-    and model.is_finite(q[1])
-    and model.is_finite(q[2])
-    and model.is_finite(q[3])
-    and (q[0] != 0.0 or q[1] != 0.0 or q[2] != 0.0 or q[3] != 0.0)
-    and at.x.abs() <= 1e18
-    and at.y.abs() <= 1e18
-    and at.z.abs() <= 1e18
-}
-
 // Returns, for each bone, the transform that carries a point on it from the rest pose to this one.
 pub fn motions(skeleton: Skeleton, pose: [Transform]) -> List<Pose<F64>> fails Problem {
   claim succeeds == is_valid_pose(pose, skeleton.bones.size)
@@ -149,8 +135,7 @@ pub fn motions(skeleton: Skeleton, pose: [Transform]) -> List<Pose<F64>> fails P
     }
   }
 
-  if pose.size != skeleton.bones.size { fail :wrong_pose_size }
-
+  check_pose(pose, skeleton.bones.size)
   places = place_bones(skeleton.bones, skeleton.parents_first, pose)
   List.filled_by(places.size, bone => places[bone].times(skeleton.inverse_rest[bone]))
 }
@@ -231,17 +216,12 @@ fn lowest_on_a_loop(bones: [Bone], is_reached: ProofOnly<List<Bool>>) -> Int {
 }
 
 // Turns transforms that are relative to each bone's parent into ones in the mesh's space.
-fn place_bones(bones: [Bone], parents_first: [Int], pose: [Transform]) -> List<Pose<F64>>
-    fails Problem {
-  proved require is_parents_first(bones, parents_first), pose.size == bones.size
-  claim succeeds == every transform in pose { is_valid_transform(transform) }
-  claim if succeeds {
-    result.size == bones.size and every bone, place in result {
-      identical(place, model.place(bones, pose, bone, bones.size))
-    }
-  }
+fn place_bones(bones: [Bone], parents_first: [Int], pose: [Transform]) -> List<Pose<F64>> {
+  proved require is_parents_first(bones, parents_first), is_valid_pose(pose, bones.size)
+  claim result.size == bones.size
+  claim every bone, place in result { identical(place, model.place(bones, pose, bone, bones.size)) }
 
-  var places = all_checked(pose)
+  var places = pose.map(transform => normalized(transform))
   for i, bone in parents_first {
     invariant places.size == bones.size
     invariant every j, each in parents_first {
@@ -260,44 +240,4 @@ fn place_bones(bones: [Bone], parents_first: [Int], pose: [Transform]) -> List<P
   }
 
   places
-}
-
-// Fails just as `motions` would.
-fn check_pose(pose: [Transform], bone_count: Size) fails Problem {
-  claim succeeds == is_valid_pose(pose, bone_count)
-
-  if pose.size != bone_count { fail :wrong_pose_size }
-
-  for bone, transform in pose { _ = checked(transform, bone) }
-}
-
-fn all_checked(pose: [Transform]) -> List<Pose<F64>> fails Problem {
-  claim succeeds == every transform in pose { is_valid_transform(transform) }
-  claim if succeeds {
-    result.size == pose.size
-      and every bone, local in result { identical(local, model.normalized(pose[bone])) }
-  }
-
-  var locals = List<Pose<F64>>()
-  locals.reserve_exact(pose.size)
-  for bone, transform in pose { locals.push(checked(transform, bone)) }
-  locals
-}
-
-// Normalizes the rotation, so that a quaternion whose length has drifted can't scale the mesh.
-fn checked(transform: Transform, bone: Int) -> Pose<F64> fails Problem {
-  claim succeeds == is_valid_transform(transform)
-  claim if succeeds { identical(result, model.normalized(transform)) }
-
-  q = transform.turn.parts
-  is_finite = q[0].is_finite() and q[1].is_finite() and q[2].is_finite() and q[3].is_finite()
-  is_zero = q[0] == 0.0 and q[1] == 0.0 and q[2] == 0.0 and q[3] == 0.0
-  if is_zero or not is_finite { fail :bad_rotation(bone) }
-  if not is_in_range(transform.at) { fail :bad_translation(bone) }
-
-  // An F32's square neither overflows nor underflows in an F64, so this is finite and above 0.
-  (x, y, z, w) = (F64(q[0]), F64(q[1]), F64(q[2]), F64(q[3]))
-  scale = 1.0 / (x * x + y * y + z * z + w * w).sqrt()
-  turn = Quat { parts: [x * scale, y * scale, z * scale, w * scale] }
-  Pose { turn, at: transform.at.to_f64() }
 }

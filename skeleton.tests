@@ -69,13 +69,6 @@ test "a pose needs one transform for each bone" {
   expect motions(with_parents([none, 0]), pose) fails :wrong_pose_size
 }
 
-test "a rotation is normalized just as extra/space would do it" (parts: [F32; 4]) {
-  [x, y, z, w] = parts
-  expected = Quat { parts: [F64(x), F64(y), F64(z), F64(w)] }.normalize()
-  actual = checked(Pose { ..shift(1.0), turn: Quat { parts } }, 0).turn catch _ { none }
-  expect actual == expected
-}
-
 test "the message says what's wrong with that bone" {
   expect "{Problem.no_root(2)}" == "bone 2 is on a loop of parents, so it's its own ancestor"
 }

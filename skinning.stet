@@ -25,6 +25,7 @@ import ./records
 import ./sections { even_section_size, pack_sections, section_count, section_of }
 import ./shape { morph_section }
 import ./skeleton as skeletons
+import ./transforms { is_valid_pose }
 
 pub type Problem = problem.Problem
 pub type Transform = records.Transform
@@ -107,8 +108,7 @@ pub fn Skin.deform(self, pose: [Transform], amounts: [F32]? = none) -> List<Vert
   claim never panics
   claim terminates
   claim succeeds
-    == (skeletons.is_valid_pose(pose, @skeleton.bones.size)
-      and are_valid_amounts(amounts, @morphs.size))
+    == (is_valid_pose(pose, @skeleton.bones.size) and are_valid_amounts(amounts, @morphs.size))
   claim if succeeds { @is_deformed_with(pose, amounts, result) }
 
   var out = List<Vertex>()
@@ -123,8 +123,7 @@ pub fn Skin.deform_into(self, pose: [Transform], edit out: List<Vertex>, amounts
   claim never panics
   claim terminates
   claim succeeds
-    == (skeletons.is_valid_pose(pose, @skeleton.bones.size)
-      and are_valid_amounts(amounts, @morphs.size))
+    == (is_valid_pose(pose, @skeleton.bones.size) and are_valid_amounts(amounts, @morphs.size))
   claim if succeeds { @is_deformed_with(pose, amounts, out) } else { identical(out, old out) }
 
   motions = skeletons.motions(@skeleton, pose)

@@ -2,15 +2,6 @@
 
 part of between
 
-spec fn is_rotation(turn: Quat<F32>) -> Bool {
-  q = turn.parts
-  model.is_finite(q[0])
-    and model.is_finite(q[1])
-    and model.is_finite(q[2])
-    and model.is_finite(q[3])
-    and (q[0] != 0.0 or q[1] != 0.0 or q[2] != 0.0 or q[3] != 0.0)
-}
-
 spec fn is_within(q: Vec4<F64>, limit: F64) -> Bool {
   q.x.abs() <= limit and q.y.abs() <= limit and q.z.abs() <= limit and q.w.abs() <= limit
 }
