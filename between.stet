@@ -1,12 +1,12 @@
-// Works out a bone's transform part of the way between two others.
+// Works out the pose that's part of the way between two others, which are called its keys.
 
 part proofs/between
 
 import vectors { Vec4, vec3, vec4 }
-import extra/space { Quat }
+import extra/space { Pose, Quat }
 import ./half_turn
-import ./records { Transform }
-import ./transforms { is_rotation, is_valid_transform, widened }
+import ./records { Bone, Transform }
+import ./transforms { is_rotation, is_valid_pose, is_valid_transform, widened }
 
 // This is far above an F64's rounding errors, and far below an F32's.
 const negligible = 1e-12
@@ -15,42 +15,122 @@ const negligible = 1e-12
 // that's far below an F32's.
 const term_count = 30
 
+// A bone's rotations in the two keys, as unit quaternions. Negating `to` leaves its rotation as it
+// is, and sends the bone the other way around.
+data Arc { from: Vec4<F64>, to: Vec4<F64> }
+
 // What decides how a bone blends with its parent, apart from the bone's own rotation. The rests are
 // in the mesh's space.
-pub data Joint { parent_rest: Quat<F64>, inverse_rest: Quat<F64>, is_numbered_first: Bool }
+data Joint { parent_rest: Quat<F64>, inverse_rest: Quat<F64>, is_numbered_first: Bool }
 
-// Whether that blend negates this unit quaternion of the bone's. The parent's pose cancels out.
-inline fn Joint.negates(self, q: Vec4<F64>) -> Bool {
-  from_parent = @parent_rest.times(Quat { parts: [q.x, q.y, q.z, q.w] }).times(@inverse_rest)
-  half_turn.is_backward(if @is_numbered_first { from_parent.inverse() } else { from_parent })
+// Each bone follows its short arc. At half a turn the other way around is as short, and a bone goes
+// that way instead if its joint would jump. `inverse_rest` undoes each bone's rest in the mesh.
+internal fn pose(
+  bones: [Bone],
+  inverse_rest: [Pose<F64>],
+  first: [Transform],
+  second: [Transform],
+  fraction: F32,
+) -> List<Transform> {
+  proved require is_valid_pose(first, bones.size), is_valid_pose(second, bones.size)
+  proved require 0.0 <= fraction <= 1.0, inverse_rest.size == bones.size
+  proved require every bone in bones {
+    if bone.parent is some(parent) { 0 <= parent < bones.size }
+  }
+
+  claim is_valid_pose(result, bones.size)
+  claim every bone, transform in result {
+    is_on_the_line(transform, first[bone], second[bone], fraction)
+  }
+
+  // Each bone's sign is 1 to keep its short arc, or -1 to reverse it. The second loop is only
+  // vector code, and three times as fast, if the signs are found apart from it and aren't Bools. A
+  // list of the arcs themselves is slower too. bench/between.stet times this.
+  var signs = List.filled(bones.size, 1.0)
+  for bone, start in first {
+    invariant signs.size == bones.size,
+      every i, sign in signs {
+        if sign < 0.0 { short_arc(first[i].turn, second[i].turn).is_half_a_turn() }
+      }
+
+    if not may_be_half_a_turn(start.turn, second[bone].turn) { continue }
+    joint = Joint.of(bone, bones[bone].parent, inverse_rest)
+    arc = short_arc(start.turn, second[bone].turn)
+    signs[bone] = if arc.is_half_a_turn() and joint.jumps_along(arc) { -1.0 } else { 1.0 }
+  }
+
+  var middle = List<Transform>()
+  middle.reserve_exact(bones.size)
+  for bone, start in first {
+    invariant is_valid_pose(middle, bone)
+    invariant every done in 0..bone {
+      is_on_the_line(middle[done], first[done], second[done], fraction)
+    }
+
+    var arc = short_arc(start.turn, second[bone].turn)
+    if signs[bone] < 0.0 { arc.reverse() }
+    middle.push(transform(start, second[bone], arc, fraction))
+  }
+
+  middle
 }
 
-// This is a quick test, which errs on the side of yes.
-internal inline fn may_be_half_a_turn(first: Quat<F32>, second: Quat<F32>) -> Bool {
+inline fn short_arc(first: Quat<F32>, second: Quat<F32>) -> Arc {
+  proved require is_rotation(first), is_rotation(second)
+  claim result.is_short()
+
+  (from, to) = (normalized(standardized(first)), normalized(standardized(second)))
+  proof negating_keeps_length(to)
+  Arc { from, to: if from.dot(to) < 0.0 { -to } else { to } }
+}
+
+fn Arc.is_half_a_turn(self) -> Bool { @from.dot(@to).abs() <= half_turn.tolerance }
+
+inline fn Arc.reverse(edit self) {
+  proved require @is_short(), @is_half_a_turn()
+  claim @is_short()
+
+  proof negating_keeps_length(@to)
+  @to = -@to
+}
+
+// This saves working most arcs out twice. It errs on the side of yes.
+inline fn may_be_half_a_turn(first: Quat<F32>, second: Quat<F32>) -> Bool {
   ([ax, ay, az, aw], [bx, by, bz, bw]) = (widened(first), widened(second))
   (a, b, margin) = (vec4(ax, ay, az, aw), vec4(bx, by, bz, bw), 2.0 * half_turn.tolerance)
   a.dot(b) * a.dot(b) <= margin * margin * a.dot(a) * b.dot(b)
 }
 
-// For keys that are half a turn apart, returns the sign to give the second's standard quaternion.
-//
-// A joint jumps where its blend starts or stops negating. If the blend treats two quaternions
-// alike, it treats all that's between them alike too.
-internal inline fn Joint.smooth_way(self, first: Transform, second: Transform) -> F64 {
-  proved require is_valid_transform(first), is_valid_transform(second)
+// A root goes as if it had a parent that keeps still and is numbered before it.
+inline fn Joint.of(bone: Int, parent: Int?, inverse_rests: [Pose<F64>]) -> Joint {
+  proved require 0 <= bone < inverse_rests.size
+  proved require if parent is some(index) { 0 <= index < inverse_rests.size }
 
-  (from, to) = (normalized(standardized(first.turn)), normalized(standardized(second.turn)))
-  if @negates(from) == @negates(to) { 1.0 } else { -1.0 }
+  inverse_rest = inverse_rests[bone].turn
+  index = parent
+    else return Joint { parent_rest: Quat.identity(), inverse_rest, is_numbered_first: false }
+  parent_rest = inverse_rests[index].turn.inverse()
+  Joint { parent_rest, inverse_rest, is_numbered_first: bone < index }
 }
 
-// `way` is from `Joint.smooth_way`, and only matters if the two are half a turn apart.
-internal fn transform(first: Transform, second: Transform, fraction: F32, way: F64) -> Transform {
-  proved require is_valid_transform(first), is_valid_transform(second), 0.0 <= fraction <= 1.0
+// A joint jumps where its blend starts or stops negating. If the blend treats both ends of an arc
+// alike, it treats all that's between them alike too.
+inline fn Joint.jumps_along(self, arc: Arc) -> Bool { @negates(arc.from) != @negates(arc.to) }
+
+// Whether the blend negates this unit quaternion of the bone's. The parent's pose cancels out.
+inline fn Joint.negates(self, q: Vec4<F64>) -> Bool {
+  from_parent = @parent_rest.times(Quat { parts: [q.x, q.y, q.z, q.w] }).times(@inverse_rest)
+  half_turn.is_backward(if @is_numbered_first { from_parent.inverse() } else { from_parent })
+}
+
+fn transform(first: Transform, second: Transform, arc: Arc, fraction: F32) -> Transform {
+  proved require is_valid_transform(first), is_valid_transform(second), arc.is_short()
+  proved require 0.0 <= fraction <= 1.0
   claim is_valid_transform(result), is_on_the_line(result, first, second, fraction)
 
   (from, to, t) = (first.at, second.at, F64(fraction))
   Transform {
-    turn: turn(first.turn, second.turn, t, way),
+    turn: turn(first.turn, second.turn, arc, t),
     at: vec3(along(from.x, to.x, t), along(from.y, to.y, t), along(from.z, to.z, t)),
   }
 }
@@ -82,14 +162,13 @@ fn along(from: F32, to: F32, t: F64) -> F32 {
   F32(F64(from) + (F64(to) - F64(from)) * t)
 }
 
-// Turns at a steady rate about one axis, the short way around. That's a slerp, but `Quat.slerp`
-// has no rule for half a turn, and the prover can't follow sines to show that it isn't zero.
-fn turn(first: Quat<F32>, second: Quat<F32>, t: F64, way: F64) -> Quat<F32> {
-  proved require is_rotation(first), is_rotation(second), 0.0 <= t <= 1.0
+// Turns along the arc at a steady rate. That's a slerp, but `Quat.slerp` has no rule for half a
+// turn, and the prover can't follow sines to show that it isn't zero.
+fn turn(first: Quat<F32>, second: Quat<F32>, arc: Arc, t: F64) -> Quat<F32> {
+  proved require is_rotation(first), is_rotation(second), arc.is_short(), 0.0 <= t <= 1.0
   claim is_rotation(result)
 
-  from = normalized(standardized(first))
-  to = aligned(normalized(standardized(second)), from, way)
+  (from, to) = (arc.from, arc.to)
 
   // Rounding a bone that doesn't turn could leave the morphs that it drives very slightly on.
   if (to - from).max_abs_component() <= negligible { return first }
@@ -99,7 +178,7 @@ fn turn(first: Quat<F32>, second: Quat<F32>, t: F64, way: F64) -> Quat<F32> {
 
   // Just beside a key that's half a turn from rest, rounding could carry a part of the axis across
   // the tolerance, and the joint would jump.
-  if cosine.abs() <= half_turn.tolerance and min(t, 1.0 - t) <= 2.0 * half_turn.tolerance {
+  if arc.is_half_a_turn() and min(t, 1.0 - t) <= 2.0 * half_turn.tolerance {
     return if t < 0.5 { first } else { second }
   }
 
@@ -149,17 +228,6 @@ fn normalized(q: Vec4<F64>) -> Vec4<F64> {
   proof undoes_its_length(square)
   proof scaling_squares(q, square, scale)
   vec4(q.x * scale, q.y * scale, q.z * scale, q.w * scale)
-}
-
-// Returns `q` or its negative, whichever is the short way around from `from`. At half a turn,
-// `way` decides.
-fn aligned(q: Vec4<F64>, from: Vec4<F64>, way: F64) -> Vec4<F64> {
-  proved require is_unit(q, 1e-6), is_unit(from, 1e-6)
-  claim is_unit(result, 1e-4), dot(from, result) >= -2e-6
-
-  cosine = from.dot(q)
-  side = if cosine.abs() <= half_turn.tolerance { way } else { cosine }
-  if side < 0.0 { -q } else { q }
 }
 
 // Returns sin(t × angle) / sin(angle), for the angle of up to 90 degrees that has this cosine.

@@ -4,8 +4,8 @@
 
 part proofs/skeleton
 
-import extra/space { Pose, Quat }
-import ./between { Joint, is_on_the_line }
+import extra/space { Pose }
+import ./between { is_on_the_line }
 import ./model
 import ./problem { Problem }
 import ./records { Bone, Transform }
@@ -78,38 +78,7 @@ pub fn Skeleton.pose_between(
   if fraction == 0.0 { return first }
   if fraction == 1.0 { return second }
 
-  // The second loop is only vector code, and three times as fast, if this is done apart from it and
-  // gives it numbers rather than Bools.
-  var ways = List.filled(first.size, 1.0)
-  for bone, start in first {
-    if between.may_be_half_a_turn(start.turn, second[bone].turn) {
-      ways[bone] = @joint(bone).smooth_way(start, second[bone])
-    }
-  }
-
-  var pose = List<Transform>()
-  pose.reserve_exact(@bones.size)
-  for bone, start in first {
-    invariant is_valid_pose(pose, bone)
-    invariant every done in 0..bone {
-      is_on_the_line(pose[done], first[done], second[done], fraction)
-    }
-
-    pose.push(between.transform(start, second[bone], fraction, ways[bone]))
-  }
-
-  pose
-}
-
-// A root goes as if it had a parent that keeps still and is numbered before it.
-inline fn Skeleton.joint(self, bone: Int) -> Joint {
-  require 0 <= bone < @bones.size
-
-  inverse_rest = @inverse_rest[bone].turn
-  parent = @bones[bone].parent
-    else return Joint { parent_rest: Quat.identity(), inverse_rest, is_numbered_first: false }
-  parent_rest = @inverse_rest[parent].turn.inverse()
-  Joint { parent_rest, inverse_rest, is_numbered_first: bone < parent }
+  between.pose(@bones, @inverse_rest, first, second, fraction)
 }
 
 // The skeletons that should be accepted.

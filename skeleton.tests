@@ -1,5 +1,6 @@
 import random
 import vectors { Vec3, vec3 }
+import extra/space { Quat }
 
 fn shift(x: F32) -> Transform { Pose { turn: Quat.identity(), at: vec3(x, 0.0, 0.0) } }
 

@@ -2,6 +2,28 @@
 
 part of between
 
+// Whether the ends are unit quaternions that are hardly over 90 degrees apart at most. That holds
+// for both ways around at half a turn.
+spec fn Arc.is_short(self) -> Bool {
+  opaque
+  is_unit(@from, 1e-6) and is_unit(@to, 1e-6) and dot(@from, @to) >= -2e-6
+}
+
+proof fn negating_keeps_length(q: Vec4<F64>) {
+  require is_within(q, 1.1)
+
+  spec negated = Vec4 { x: -q.x, y: -q.y, z: -q.z, w: -q.w }
+
+  claim dot(negated, negated) == dot(q, q)
+
+  squares_alike(q.x)
+  squares_alike(q.y)
+  squares_alike(q.z)
+  squares_alike(q.w)
+}
+
+proof fn squares_alike(part: F64) { claim identical(-part * -part, part * part) }
+
 spec fn is_within(q: Vec4<F64>, limit: F64) -> Bool {
   q.x.abs() <= limit and q.y.abs() <= limit and q.z.abs() <= limit and q.w.abs() <= limit
 }
