@@ -29,7 +29,7 @@ const usual_terms = 4
 pub type Row = [F32; lanes]
 
 // Numbers links from 0, in the order that they're first seen.
-pub type LinkNumbers = Map<Link, u32>
+pub type Numbering = Map<Link, u32>
 
 // Where in its section each of a block's vertices goes.
 pub type Targets = [u16; lanes]
@@ -37,16 +37,16 @@ pub type Targets = [u16; lanes]
 // Rows are kept in lists of their own, where each fills one cache line and none straddles two.
 //
 // `rest` and `targets` have an item for each block, and `rest` has a row for each of a Vertex's
-// parts. `weights` and `links` have an item for each term, which is one link of one block. A
-// block's terms are in rising order of their links, and `term_starts` says where each block's start
-// and the last one's end. `terms` has the links that the numbers in `links` stand for.
+// parts. `weights`, `link_numbers` and `term_links` have an item for each term, which is one link
+// of one block. A block's terms are in rising order of their links, and `term_starts` says where
+// each block's start and the last one's end.
 pub data Blocks {
   rest: List<[Row; 6]> = [],
   targets: List<Targets> = [],
   term_starts: List<Size> = [0],
   weights: List<Row> = [],
-  links: List<u32> = [],
-  terms: ProofOnly<List<Link>> = proof_only([]),
+  link_numbers: List<u32> = [],
+  term_links: ProofOnly<List<Link>> = proof_only([]),
 }
 
 // `is_scattered` says that most blocks write to places that are far apart.
@@ -57,13 +57,13 @@ pub data Section { size: Size, link_count: Size, blocks: Blocks, is_scattered: B
   where blocks.rest.size > 0,
     blocks.targets.size == blocks.rest.size,
     blocks.term_starts.size == blocks.rest.size + 1,
-    blocks.links.size == blocks.weights.size,
+    blocks.link_numbers.size == blocks.weights.size,
     every targets in blocks.targets {
       every target in targets { target < size }
     },
-    every link in blocks.links { link < link_count }
+    every number in blocks.link_numbers { number < link_count }
 
-// A section's blocks, whose links are still numbered by their places in its own list of them.
+// A section's blocks, whose link numbers are still places in `links`, its own list of them.
 pub data Packed { size: Size, blocks: Blocks, links: List<Link>, is_scattered: Bool }
 
 // Lets the caller's core allocate the rows that another will fill. When each core allocates its
@@ -77,72 +77,76 @@ pub fn Packed.with_room(size: Size) -> Packed {
 
 internal fn Packed.fill(edit self, vertices: [WeightedVertex], groups: Groups) {
   proved require groups.is_sound(), groups.stand_for(vertices)
-  claim @size == vertices.size, @blocks.hold(vertices), name(@blocks.links, @links, @blocks.terms)
+  claim @size == vertices.size,
+    @blocks.hold(vertices),
+    name(@blocks.link_numbers, @links, @blocks.term_links)
   claim every link in @links { groups.have(link) }
 
   targets = cut_into_blocks(groups.order(), proof_only(groups.group_of))
 
-  var terms = List<Link>(), spare = List<Link>(), starts = List.filled(targets.size + 1, Size(0))
+  var term_links = List<Link>(), spare = List<Link>()
+  var starts = List.filled(targets.size + 1, Size(0))
   for block, members in targets {
-    invariant starts.size == targets.size + 1, starts[block] == terms.size
+    invariant starts.size == targets.size + 1, starts[block] == term_links.size
 
     // Each block so far has the links of all its members.
-    invariant are_terms(terms, starts, targets, groups, block)
+    invariant are_terms(term_links, starts, targets, groups, block)
 
-    add_terms(members, groups, edit terms, edit spare)
-    starts[block + 1] = terms.size
+    add_terms(members, groups, edit term_links, edit spare)
+    starts[block + 1] = term_links.size
   }
 
-  var numbers = LinkNumbers()
-  @blocks.links = numbers_of(terms, edit numbers)
-  @links = numbers.keys()
+  var numbering = Numbering()
+  @blocks.link_numbers = numbers_of(term_links, edit numbering)
+  @links = numbering.keys()
 
-  add_weight_rows(targets, starts, terms, groups, edit @blocks.weights)
+  add_weight_rows(targets, starts, term_links, groups, edit @blocks.weights)
   add_rest_rows(targets, vertices, edit @blocks.rest)
   @size = vertices.size
   @is_scattered = 2 * targets.count(is_spread_out) > targets.size
-  (@blocks.targets, @blocks.term_starts, @blocks.terms) = (targets, starts, proof_only(terms))
+  (@blocks.targets, @blocks.term_starts, @blocks.term_links) =
+    (targets, starts, proof_only(term_links))
 }
 
 // Gives the links the numbers that they have in the whole mesh.
-internal fn Packed.into_section(take self, edit numbers: LinkNumbers) -> Section {
+internal fn Packed.into_section(take self, edit numbering: Numbering) -> Section {
   proved require @blocks.have_shape(@size),
-    name(@blocks.links, @links, @blocks.terms),
-    is_numbering(numbers)
-  claim is_numbering(numbers), has_gained(keys(numbers), keys(old numbers), @links)
-  claim result.size == @size, result.link_count == numbers.size
-  claim identical(result.blocks, Blocks { ..@blocks, links: result.blocks.links })
-  claim name(result.blocks.links, keys(numbers), @blocks.terms)
+    name(@blocks.link_numbers, @links, @blocks.term_links),
+    is_numbering(numbering)
+  claim is_numbering(numbering), has_gained(keys(numbering), keys(old numbering), @links)
+  claim result.size == @size, result.link_count == numbering.size
+  claim identical(result.blocks, Blocks { ..@blocks, link_numbers: result.blocks.link_numbers })
+  claim name(result.blocks.link_numbers, keys(numbering), @blocks.term_links)
 
-  renumbered = numbers_of(@links, edit numbers)
-  for edit link in @blocks.links { link = renumbered[link] }
+  renumbered = numbers_of(@links, edit numbering)
+  for edit number in @blocks.link_numbers { number = renumbered[number] }
 
   Section {
     size: @size,
-    link_count: numbers.size,
+    link_count: numbering.size,
     blocks: take @blocks,
     is_scattered: @is_scattered,
   }
 }
 
-fn numbers_of(links: [Link], edit numbers: LinkNumbers) -> List<u32> {
-  proved require is_numbering(numbers)
-  claim is_numbering(numbers), has_gained(keys(numbers), keys(old numbers), links)
-  claim name(result, keys(numbers), links)
+fn numbers_of(links: [Link], edit numbering: Numbering) -> List<u32> {
+  proved require is_numbering(numbering)
+  claim is_numbering(numbering), has_gained(keys(numbering), keys(old numbering), links)
+  claim name(result, keys(numbering), links)
 
-  var named = List.filled(links.size, u32(0))
-  for i, link in links { named[i] = number_of(link, edit numbers) }
+  var numbers = List.filled(links.size, u32(0))
+  for i, link in links { numbers[i] = number_of(link, edit numbering) }
 
-  named
+  numbers
 }
 
-fn number_of(link: Link, edit numbers: LinkNumbers) -> u32 {
-  proved require is_numbering(numbers)
-  claim is_numbering(numbers), result < numbers.size, keys(numbers)[result] == link
-  claim keys(numbers) == keys(old numbers) or keys(numbers) == keys(old numbers) + [link]
+fn number_of(link: Link, edit numbering: Numbering) -> u32 {
+  proved require is_numbering(numbering)
+  claim is_numbering(numbering), result < numbering.size, keys(numbering)[result] == link
+  claim keys(numbering) == keys(old numbering) or keys(numbering) == keys(old numbering) + [link]
 
-  next = u32(numbers.size)
-  numbers.get_or_insert(link, next)
+  next = u32(numbering.size)
+  numbering.get_or_insert(link, next)
 }
 
 fn cut_into_blocks(order: [u16], group_of: ProofOnly<List<u16>>) -> List<Targets> {
@@ -165,28 +169,35 @@ fn cut_into_blocks(order: [u16], group_of: ProofOnly<List<u16>>) -> List<Targets
 }
 
 // Adds all the links that the members have between them, in rising order.
-fn add_terms(members: Targets, groups: Groups, edit terms: List<Link>, edit spare: List<Link>) {
+fn add_terms(
+  members: Targets,
+  groups: Groups,
+  edit term_links: List<Link>,
+  edit spare: List<Link>,
+) {
   proved require groups.is_sound(), is_run(members, groups.group_of)
-  claim terms.size > old terms.size, terms[..old terms.size] == old terms
-  claim cover(terms[old terms.size..], members, groups)
-  claim every link in terms[old terms.size..] { groups.have(link) }
+  claim term_links.size > old term_links.size, term_links[..old term_links.size] == old term_links
+  claim cover(term_links[old term_links.size..], members, groups)
+  claim every link in term_links[old term_links.size..] { groups.have(link) }
 
-  first = terms.size
-  terms.extend(groups.links_of(members[0]))
+  first = term_links.size
+  term_links.extend(groups.links_of(members[0]))
   for lane in 1..lanes {
-    invariant terms.size > first, terms[..first] == old terms, is_rising(terms[first..])
-    invariant every done in 0..lane { has_all(terms[first..], groups.links_at(members[done])) }
-    invariant every link in terms[first..] { groups.have(link) }
+    invariant term_links.size > first,
+      term_links[..first] == old term_links,
+      is_rising(term_links[first..])
+    invariant every done in 0..lane { has_all(term_links[first..], groups.links_at(members[done])) }
+    invariant every link in term_links[first..] { groups.have(link) }
     invariant if is_uniform(members, groups.group_of) {
-      terms[first..] == groups.links_at(members[0])
+      term_links[first..] == groups.links_at(members[0])
     }
 
     if groups.group_of[members[lane]] == groups.group_of[members[lane - 1]] { continue }
 
-    merge(terms[first..], groups.links_of(members[lane]), edit spare)
-    terms.truncate(first)
-    terms.extend(spare)
-    prove terms[first..] == spare
+    merge(term_links[first..], groups.links_of(members[lane]), edit spare)
+    term_links.truncate(first)
+    term_links.extend(spare)
+    prove term_links[first..] == spare
   }
 }
 
@@ -214,34 +225,34 @@ fn merge(old_links: [Link], new_links: [Link], edit both: List<Link>) {
 fn add_weight_rows(
   targets: [Targets],
   starts: [Size],
-  terms: [Link],
+  term_links: [Link],
   groups: Groups,
   edit rows: List<Row>,
 ) {
   proved require groups.is_sound(), starts.size == targets.size + 1
-  proved require are_terms(terms, starts, targets, groups, targets.size)
-  claim rows.size == terms.size
+  proved require are_terms(term_links, starts, targets, groups, targets.size)
+  claim rows.size == term_links.size
   claim every block, members in targets {
     (start, end) = (starts[block], starts[block + 1])
-    are_rows(rows[start..end], terms[start..end], members, groups)
+    are_rows(rows[start..end], term_links[start..end], members, groups)
   }
 
   rows.clear()
-  rows.reserve_exact(terms.size)
-  rows.grow_to(terms.size, [F32(0); lanes])
+  rows.reserve_exact(term_links.size)
+  rows.grow_to(term_links.size, [F32(0); lanes])
   for block, members in targets {
-    invariant rows.size == terms.size,
+    invariant rows.size == term_links.size,
       every term in starts[block]..rows.size { is_blank(rows[term]) }
     invariant every done in 0..block {
       (from, to) = (starts[done], starts[done + 1])
-      to <= starts[block] and are_rows(rows[from..to], terms[from..to], targets[done], groups)
+      to <= starts[block] and are_rows(rows[from..to], term_links[from..to], targets[done], groups)
     }
 
     (start, end) = (starts[block], starts[block + 1])
     if is_one_group(members, groups) {
-      fill_rows(members, groups, proof_only(terms[start..end]), edit rows[start..end])
+      fill_rows(members, groups, proof_only(term_links[start..end]), edit rows[start..end])
     } else {
-      fill_mixed_rows(members, groups, terms[start..end], edit rows[start..end])
+      fill_mixed_rows(members, groups, term_links[start..end], edit rows[start..end])
     }
   }
 }
@@ -257,25 +268,25 @@ inline fn is_one_group(members: Targets, groups: Groups) -> Bool {
 inline fn fill_rows(
   members: Targets,
   groups: Groups,
-  terms: ProofOnly<List<Link>>,
+  term_links: ProofOnly<List<Link>>,
   edit rows: [Row],
 ) {
-  proved require groups.is_sound(), rows.size == terms.size
+  proved require groups.is_sound(), rows.size == term_links.size
   proved require every vertex in members {
-    vertex < groups.group_of.size and groups.links_at(vertex) == terms
+    vertex < groups.group_of.size and groups.links_at(vertex) == term_links
   }
 
-  claim are_rows(rows, terms, members, groups)
+  claim are_rows(rows, term_links, members, groups)
 
   for term, edit row in rows {
     for lane, vertex in members { row[lane] = groups.weight(vertex, term) }
   }
 }
 
-fn fill_mixed_rows(members: Targets, groups: Groups, terms: [Link], edit rows: [Row]) {
-  proved require groups.is_sound(), cover(terms, members, groups), rows.size == terms.size
+fn fill_mixed_rows(members: Targets, groups: Groups, term_links: [Link], edit rows: [Row]) {
+  proved require groups.is_sound(), cover(term_links, members, groups), rows.size == term_links.size
   proved require every row in rows { is_blank(row) }
-  claim are_rows(rows, terms, members, groups)
+  claim are_rows(rows, term_links, members, groups)
 
   for lane, vertex in members {
     invariant every row in rows {
@@ -285,15 +296,15 @@ fn fill_mixed_rows(members: Targets, groups: Groups, terms: [Link], edit rows: [
     links = groups.links_of(vertex)
     var term = 0
     for i, link in links {
-      invariant 0 <= term <= terms.size,
-        i == links.size or every t in 0..term { terms[t].is_before(links[i]) }
+      invariant 0 <= term <= term_links.size,
+        i == links.size or every t in 0..term { term_links[t].is_before(links[i]) }
 
-      invariant is_column(rows, lane, terms, links[..i], groups.weights_at(vertex)[..i])
+      invariant is_column(rows, lane, term_links, links[..i], groups.weights_at(vertex)[..i])
 
-      while terms[term] != link {
+      while term_links[term] != link {
         // Importers need this to show that the search stays in range.
-        invariant 0 <= term, any t in term..terms.size { terms[t] == link }
-        decreases terms.size - term
+        invariant 0 <= term, any t in term..term_links.size { term_links[t] == link }
+        decreases term_links.size - term
 
         term += 1
       }
@@ -311,7 +322,7 @@ fn add_rest_rows(targets: [Targets], vertices: [WeightedVertex], edit rest: List
 
   claim rest.size == targets.size
   claim every block, members in targets {
-    every lane, index in members { is_at_rest(rest[block], lane, vertices[index]) }
+    every lane, index in members { is_in_lane(rest[block], lane, vertices[index]) }
   }
 
   rest.clear()

@@ -8,15 +8,15 @@ fn on_bones(bones: [Int]) -> WeightedVertex {
   WeightedVertex { position: Vec3<F32>.zero(), normal: Vec3<F32>.zero(), influences }
 }
 
-fn numbered(vertices: [WeightedVertex], edit links: LinkNumbers) -> Section {
+fn numbered(vertices: [WeightedVertex], edit numbering: Numbering) -> Section {
   var section = Packed.with_room(vertices.size)
   section.fill(vertices, Groups.of(vertices, 0, 64))
-  section.into_section(edit links)
+  section.into_section(edit numbering)
 }
 
 fn packed(vertices: [WeightedVertex]) -> Section {
-  var links = LinkNumbers()
-  numbered(vertices, edit links)
+  var numbering = Numbering()
+  numbered(vertices, edit numbering)
 }
 
 test "vertices that share their bones come together, wherever they are in the mesh" {
@@ -28,28 +28,29 @@ test "vertices that share their bones come together, wherever they are in the me
 }
 
 test "small groups share a block, with no weight on each other's bones" {
-  var links = LinkNumbers()
-  section = numbered([on_bones([1, 2]), on_bones([1, 0])], edit links)
+  var numbering = Numbering()
+  section = numbered([on_bones([1, 2]), on_bones([1, 0])], edit numbering)
   expect section.blocks.rest.size == 1
   expect section.blocks.targets[0][..3] == [1, 0, 0]
-  expect section.blocks.links.map(link => links.keys()[link].bone) == [0, 1, 2]
+  expect section.blocks.link_numbers.map(number => numbering.keys()[number].bone) == [0, 1, 2]
   expect section.blocks.weights.map(row => row[0]) == [0.25, 0.75, 0.0]
   expect section.blocks.weights.map(row => row[1]) == [0.0, 0.75, 0.25]
 }
 
 test "vertices with different heaviest bones share a block, with a link for each sign" {
-  var links = LinkNumbers()
-  section = numbered([on_bones([1, 0]), on_bones([0, 1])], edit links)
+  var numbering = Numbering()
+  section = numbered([on_bones([1, 0]), on_bones([0, 1])], edit numbering)
   expect section.blocks.targets.map(row => (row[0], row[1])) == [(1, 0)]
-  expect links.keys().map(link => (link.heaviest, link.bone)) == [(0, 0), (0, 1), (1, 0), (1, 1)]
+  expect numbering.keys().map(link => (link.heaviest, link.bone))
+    == [(0, 0), (0, 1), (1, 0), (1, 1)]
   expect section.blocks.weights.map(row => row[0]) == [0.75, 0.25, 0.0, 0.0]
   expect section.blocks.weights.map(row => row[1]) == [0.0, 0.0, 0.25, 0.75]
 }
 
 test "sections share the numbers of the links that they have in common" {
-  var links = LinkNumbers()
-  expect numbered([on_bones([1, 2])], edit links).blocks.links == [0, 1]
-  expect numbered([on_bones([1, 0])], edit links).blocks.links == [2, 0]
+  var numbering = Numbering()
+  expect numbered([on_bones([1, 2])], edit numbering).blocks.link_numbers == [0, 1]
+  expect numbered([on_bones([1, 0])], edit numbering).blocks.link_numbers == [2, 0]
 }
 
 test "blocks go in the order of the output, and not of their bones" {

@@ -17,7 +17,7 @@ import ./records { Influence, WeightedVertex }
 // The mesh is cut into sections of consecutive vertices, which are grouped separately so that each
 // core writes its own part of the output. This is the most vertices that one can have. Smaller
 // sections would break up more groups, and larger ones would be harder to share out evenly.
-pub const section_size = 4096
+pub const max_section_size = 4096
 
 // A group is the vertices that have the same links. Its links are in rising order, and each of its
 // vertices has a weight for each.
@@ -31,12 +31,12 @@ pub type Groups {
   weights: List<F32>,
 }
   claim @weight_starts.size == @group_of.size, @catalog.room == @group_of.size
-  claim 1 <= @group_of.size <= section_size, @weights.size >= slot_count * @group_of.size
+  claim 1 <= @group_of.size <= max_section_size, @weights.size >= slot_count * @group_of.size
 
 // `first` is the first vertex's place in the mesh.
 pub fn Groups.of(vertices: [WeightedVertex], first: Size, bone_count: Size) -> Groups
     fails Problem {
-  require 1 <= vertices.size <= section_size
+  require 1 <= vertices.size <= max_section_size
   claim succeeds == every vertex in vertices { mesh.is_valid(vertex, bone_count) }
   claim if succeeds { result.is_sound() and result.stand_for(vertices) }
   claim if succeeds {
@@ -94,7 +94,7 @@ pub fn Groups.of(vertices: [WeightedVertex], first: Size, bone_count: Size) -> G
 }
 
 fn Groups.with_room(count: Size) -> Groups {
-  require 1 <= count <= section_size
+  require 1 <= count <= max_section_size
   claim result.group_of.size == count, result.catalog.lists.size == 0
 
   Groups {
@@ -185,7 +185,7 @@ internal fn Groups.order(self) -> List<u16> {
 
 // This is a counting sort. `sorted` has each group's number once.
 fn order_by_group(group_of: [u16], sorted: [u16]) -> List<u16> {
-  require group_of.size <= section_size
+  require group_of.size <= max_section_size
   proved require every group in group_of { group < sorted.size }, is_shuffle(sorted)
   claim is_order_of(result, group_of)
 

@@ -22,19 +22,19 @@ internal simd fn deform_section(
   require section.link_count <= palette.size, section.size == out.size
   require shape.size == section.blocks.rest.size
   proved require section.blocks.have_shape(out.size),
-    section.blocks.links.size == section.blocks.terms.size
+    section.blocks.link_numbers.size == section.blocks.term_links.size
   proved require reach_all(section.blocks.targets, out.size)
   claim every place, vertex in out { is_result(section.blocks, shape, palette, place, vertex) }
 
   blocks = section.blocks
   var end = blocks.term_starts[1]
-  var moved = transform(blend(blocks.weights[..end], blocks.links[..end], palette), shape[0])
+  var moved = transform(blend(blocks.weights[..end], blocks.link_numbers[..end], palette), shape[0])
 
   // A block is stored after the next one is blended, so that its stores needn't wait for it.
   for block in 1..blocks.rest.size {
     invariant end == blocks.term_starts[block],
       are_results(moved, blocks, shape, palette, block - 1)
-    invariant are_stored(out, blocks, shape, palette, block - 1)
+    invariant are_blocks_stored(out, blocks, shape, palette, block - 1)
 
     if section.is_scattered {
       prefetch_targets(blocks.targets[block], out)
@@ -44,7 +44,7 @@ internal simd fn deform_section(
 
     start = end
     end = blocks.term_starts[block + 1]
-    sum = blend(blocks.weights[start..end], blocks.links[start..end], palette)
+    sum = blend(blocks.weights[start..end], blocks.link_numbers[start..end], palette)
     scatter(moved, blocks.targets[block - 1], edit out)
     moved = transform(sum, shape[block])
   }
@@ -65,21 +65,23 @@ inline fn prefetch_run(start: Size, out: [Vertex]) {
 
 // Returns a row for each part of the vertices' weighted sums. The first four terms are written out,
 // since most blocks have no more, and a loop would add a third to their instructions.
-inline fn blend(weights: [Row], links: [u32], palette: [DualQuat]) -> [Row; 8] {
+inline fn blend(weights: [Row], link_numbers: [u32], palette: [DualQuat]) -> [Row; 8] {
   proved require weights.size > 0,
-    links.size == weights.size,
-    every link in links { link < palette.size }
-  claim are_sums(result, weights, links, palette, weights.size)
+    link_numbers.size == weights.size,
+    every number in link_numbers { number < palette.size }
+  claim are_sums(result, weights, link_numbers, palette, weights.size)
 
   var sum = [[F32(0); lanes]; 8]
-  add_term(edit sum, weights[0], palette[links[0]])
+  add_term(edit sum, weights[0], palette[link_numbers[0]])
   if weights.size == 1 { return sum }
-  add_term(edit sum, weights[1], palette[links[1]])
+  add_term(edit sum, weights[1], palette[link_numbers[1]])
   if weights.size == 2 { return sum }
-  add_term(edit sum, weights[2], palette[links[2]])
+  add_term(edit sum, weights[2], palette[link_numbers[2]])
   if weights.size == 3 { return sum }
-  add_term(edit sum, weights[3], palette[links[3]])
-  for term in 4..weights.size { add_term(edit sum, weights[term], palette[links[term]]) }
+  add_term(edit sum, weights[3], palette[link_numbers[3]])
+  for term in 4..weights.size {
+    add_term(edit sum, weights[term], palette[link_numbers[term]])
+  }
 
   sum
 }
@@ -99,27 +101,27 @@ inline fn add_term(edit sum: [Row; 8], weights: Row, bone: DualQuat) {
 // Every product here has two factors from the sum, so dividing by its squared length normalizes it,
 // with no square root. That length is at least the heaviest bone's weight less 1e-6, since no other
 // bone points away from that one by more than that.
-inline fn transform(sum: [Row; 8], rest: [Row; 6]) -> [Row; 6] {
+inline fn transform(sum: [Row; 8], shape: [Row; 6]) -> [Row; 6] {
   claim every k in 0..lanes {
-    identical(vertex_in(result, k), carried_in(motion_in(sum, k), rest, k))
+    identical(vertex_in(result, k), carried_in(motion_in(sum, k), shape, k))
   }
 
   var moved = [[F32(0); lanes]; 6]
   for k in 0..lanes {
     invariant every done in 0..k {
-      identical(vertex_in(moved, done), carried_in(motion_in(sum, done), rest, done))
+      identical(vertex_in(moved, done), carried_in(motion_in(sum, done), shape, done))
     }
 
     (axis, w) = (vec3(sum[0][k], sum[1][k], sum[2][k]), sum[3][k])
     (dual, dual_w) = (vec3(sum[4][k], sum[5][k], sum[6][k]), sum[7][k])
     scale = 2.0 / w.mul_add(w, axis.z.mul_add(axis.z, axis.y.mul_add(axis.y, axis.x * axis.x)))
 
-    position = vec3(rest[0][k], rest[1][k], rest[2][k])
+    position = vec3(shape[0][k], shape[1][k], shape[2][k])
     lever = cross_add(axis, position, scale_add(position, w, dual))
     shift = cross_add(axis, lever, scale_add(dual, w, -(axis * dual_w)))
     p = scale_add(shift, scale, position)
 
-    normal = vec3(rest[3][k], rest[4][k], rest[5][k])
+    normal = vec3(shape[3][k], shape[4][k], shape[5][k])
     turn = cross_add(axis, cross_add(axis, normal, normal * w), Vec3<F32>.zero())
     n = scale_add(turn, scale, normal)
 
@@ -148,7 +150,7 @@ inline fn cross_add(a: Vec3<F32>, b: Vec3<F32>, plus: Vec3<F32>) -> Vec3<F32> {
 // rows first, and then writes each vertex with two stores.
 inline fn scatter(moved: [Row; 6], targets: Targets, edit out: [Vertex]) {
   proved require every target in targets { target < out.size }
-  claim is_scattered(out, old out, moved, targets, lanes)
+  claim are_lanes_stored(out, old out, moved, targets, lanes)
 
   var fours = [F32(0); 4 * lanes], twos = [F32(0); 2 * lanes]
   for k in 0..lanes {
@@ -162,7 +164,7 @@ inline fn scatter(moved: [Row; 6], targets: Targets, edit out: [Vertex]) {
 
   for k in 0..lanes {
     // Only the targets of the lanes so far have changed.
-    invariant is_scattered(out, old out, moved, targets, k)
+    invariant are_lanes_stored(out, old out, moved, targets, k)
 
     edit parts = out[targets[k]].parts
     parts[..4].copy_from(fours[4 * k..4 * k + 4])

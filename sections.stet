@@ -2,7 +2,7 @@
 
 import parallel
 import ./blocks { Packed, lanes }
-import ./groups { Groups, section_size }
+import ./groups { Groups, max_section_size }
 import ./mesh
 import ./problem { Problem }
 import ./records { WeightedVertex }
@@ -59,7 +59,7 @@ fn pack_section(
   bone_count: Size,
   edit section: Packed,
 ) -> Problem? {
-  require first < vertices.size, 1 <= size <= section_size
+  require first < vertices.size, 1 <= size <= max_section_size
   claim (result is none) == are_valid(vertices, first, size, bone_count)
   claim if result is none {
     section.holds(vertices[first..min(first + size, vertices.size)], bone_count)
@@ -74,11 +74,11 @@ fn pack_section(
 // A pose takes as long as its busiest core, so this aims for a multiple of four sections that are
 // all about the same size. It's a whole number of blocks, so that no two share a cache line.
 pub fn even_section_size(vertex_count: Size) -> Size {
-  claim lanes <= result <= section_size, result % lanes == 0
+  claim lanes <= result <= max_section_size, result % lanes == 0
 
-  if vertex_count <= section_size { return section_size }
+  if vertex_count <= max_section_size { return max_section_size }
 
-  count = vertex_count.ceil_div(section_size).round_up(4)
+  count = vertex_count.ceil_div(max_section_size).round_up(4)
   vertex_count.ceil_div(count).round_up(lanes)
 }
 

@@ -1,6 +1,6 @@
 fn is_fair_cut(vertex_count: Size) -> Bool {
   size = even_section_size(vertex_count)
-  size % lanes == 0 and lanes <= size <= section_size
+  size % lanes == 0 and lanes <= size <= max_section_size
 }
 
 test "a section is a whole number of blocks, and is never too large" (vertex_count: Size) {
@@ -9,6 +9,6 @@ test "a section is a whole number of blocks, and is never too large" (vertex_cou
 
 test "that holds on both sides of each point where a mesh gets more sections" {
   for sections in 1..3000 {
-    for extra in -1..=1 { expect is_fair_cut(sections * section_size + extra) }
+    for extra in -1..=1 { expect is_fair_cut(sections * max_section_size + extra) }
   }
 }

@@ -4,7 +4,7 @@ pub module
 
 must not panic
 
-import ./blocks { LinkNumbers, Section, is_numbering, keys }
+import ./blocks { Numbering, Section, is_numbering, keys }
 import ./catalog { Link }
 import ./dual_quat { DualQuat, are_opposed }
 import ./groups
@@ -38,8 +38,8 @@ pub type Morph = records.Morph
 pub type MorphEntry = records.MorphEntry
 pub type Driver = records.Driver
 
-// A mesh with more vertices than this is deformed on several cores.
-pub const section_size = groups.section_size
+// The most vertices that a section can hold. A mesh with more is deformed on several cores.
+pub const section_size = groups.max_section_size
 
 // A mesh that's bound to a skeleton, with its vertices grouped and ready for any pose.
 pub type Skin {
@@ -81,19 +81,21 @@ pub fn Skin.new(take skeleton: Skeleton, vertices: [WeightedVertex], morphs: [Mo
   packed = pack_sections(vertices, skeleton.bones.size)
   bound_morphs =
     bind_morphs(morphs, vertices.size, skeleton.bones.size, even_section_size(vertices.size))
-  var links = LinkNumbers(), sections = List<Section>()
+  var numbering = Numbering(), sections = List<Section>()
   for number, section in take packed {
-    invariant is_numbering(links), sections.size == number
-    invariant every link in keys(links) { link.is_within(bone_count) }
-    invariant every done, each in sections { each.holds(section_of(vertices, done), keys(links)) }
+    invariant is_numbering(numbering), sections.size == number
+    invariant every link in keys(numbering) { link.is_within(bone_count) }
+    invariant every done, each in sections {
+      each.holds(section_of(vertices, done), keys(numbering))
+    }
 
-    sections.push(section.into_section(edit links))
+    sections.push(section.into_section(edit numbering))
   }
 
   Skin {
     skeleton,
     vertex_count: vertices.size,
-    links: links.keys(),
+    links: numbering.keys(),
     sections,
     bound_morphs,
     vertices: proof_only(vertices),

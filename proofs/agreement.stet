@@ -5,7 +5,7 @@
 
 import vectors { Vec3, vec3 }
 import extra/space { Pose }
-import ../blocks { Row, Section, is_at_rest, is_column, lanes }
+import ../blocks { Row, Section, is_in_lane, is_column, lanes }
 import ../catalog { Link }
 import ../dual_quat { DualQuat }
 import ../groups { is_rising, links_are_sound, links_from, weights_of }
@@ -67,18 +67,23 @@ proof fn a_share_adds_alike(a: Motion, b: Motion, weight: F32, motion: Motion) {
 }
 
 // The first `own` of the links are the ones that are among the first `count` terms.
-spec fn are_level(terms: [Link], count: Int, links: [Link], own: Int) -> Bool {
-  0 <= count <= terms.size and 0 <= own <= links.size and every i, link in links {
-    (i < own) == any t in 0..count { terms[t] == link }
+spec fn are_level(term_links: [Link], count: Int, links: [Link], own: Int) -> Bool {
+  0 <= count <= term_links.size and 0 <= own <= links.size and every i, link in links {
+    (i < own) == any t in 0..count { term_links[t] == link }
   }
 }
 
-proof fn level_before(terms: [Link], count: Int, links: [Link], own: Int) {
-  require is_rising(terms), is_rising(links), are_level(terms, count, links, own), count > 0
-  claim if links.has(terms[count - 1]) {
-    own > 0 and links[own - 1] == terms[count - 1] and are_level(terms, count - 1, links, own - 1)
+proof fn level_before(term_links: [Link], count: Int, links: [Link], own: Int) {
+  require is_rising(term_links),
+    is_rising(links),
+    are_level(term_links, count, links, own),
+    count > 0
+  claim if links.has(term_links[count - 1]) {
+    own > 0
+      and links[own - 1] == term_links[count - 1]
+      and are_level(term_links, count - 1, links, own - 1)
   } else {
-    are_level(terms, count - 1, links, own)
+    are_level(term_links, count - 1, links, own)
   }
 }
 
@@ -87,7 +92,7 @@ proof fn sums_agree(
   numbers: [u32],
   palette: [DualQuat],
   lane: Int,
-  terms: [Link],
+  term_links: [Link],
   count: Int,
   influences: [Influence],
   own: Int,
@@ -98,15 +103,15 @@ proof fn sums_agree(
   spec links = links_from(influences)
 
   require 0 <= lane < lanes, are_shares(shares), are_in_scale(motions)
-  require is_rising(terms), is_rising(links), are_level(terms, count, links, own)
-  require is_column(rows, lane, terms, links, weights_of(shares))
-  require numbers.size == terms.size,
+  require is_rising(term_links), is_rising(links), are_level(term_links, count, links, own)
+  require is_column(rows, lane, term_links, links, weights_of(shares))
+  require numbers.size == term_links.size,
     every t, number in numbers {
       number < palette.size
-        and terms[t].is_within(motions.size)
+        and term_links[t].is_within(motions.size)
         and identical(
           palette[number].parts,
-          model.aligned(motions, terms[t].bone, terms[t].heaviest),
+          model.aligned(motions, term_links[t].bone, term_links[t].heaviest),
         )
     }
 
@@ -120,16 +125,16 @@ proof fn sums_agree(
   if count == 0 { return }
 
   (term, weight, motion) =
-    (terms[count - 1], rows[count - 1][lane], palette[numbers[count - 1]].parts)
+    (term_links[count - 1], rows[count - 1][lane], palette[numbers[count - 1]].parts)
   so_far = sum_in(rows, numbers, palette, count - 1, lane)
-  level_before(terms, count, links, own)
+  level_before(term_links, count, links, own)
   aligning_keeps_size(motions, term.bone, term.heaviest)
   if links.has(term) {
-    sums_agree(rows, numbers, palette, lane, terms, count - 1, influences, own - 1, motions)
+    sums_agree(rows, numbers, palette, lane, term_links, count - 1, influences, own - 1, motions)
     plain = weighted_sum(shares[..own - 1], motions, heaviest)
     a_share_adds_alike(so_far, plain, weight, motion)
   } else {
-    sums_agree(rows, numbers, palette, lane, terms, count - 1, influences, own, motions)
+    sums_agree(rows, numbers, palette, lane, term_links, count - 1, influences, own, motions)
     padding_adds_nothing(so_far, weighted_sum(shares[..own], motions, heaviest), weight, motion)
   }
 }
@@ -257,7 +262,7 @@ pub spec fn is_shaped(
     and every block, targets in section.blocks.targets {
       every lane, target in targets {
         target < vertices.size
-          and is_at_rest(shape[block], lane, morphed(vertices[target], offsets[target]))
+          and is_in_lane(shape[block], lane, morphed(vertices[target], offsets[target]))
       }
     }
 }
@@ -320,11 +325,11 @@ proof fn lane_is_right(
   vertex = morphed(vertices[place], offsets[place])
   if morph_model.is_in_scale(vertex) and model.is_in_scale(vertex, motions) {
     (start, end) = (blocks.term_starts[block], blocks.term_starts[block + 1])
-    (rows, numbers, terms) =
-      (blocks.weights[start..end], blocks.links[start..end], blocks.terms[start..end])
+    (rows, numbers, term_links) =
+      (blocks.weights[start..end], blocks.link_numbers[start..end], blocks.term_links[start..end])
     (influences, own) = (vertex.influences, model.shares(vertex.influences).size)
     links_are_sound(vertices[place], motions.size)
-    sums_agree(rows, numbers, palette, lane, terms, end - start, influences, own, motions)
+    sums_agree(rows, numbers, palette, lane, term_links, end - start, influences, own, motions)
     sum = sum_in(rows, numbers, palette, end - start, lane)
     prove identical(
       result_in(blocks, shape, palette, block, lane),

@@ -8,9 +8,9 @@ pub spec fn Blocks.have_shape(self, size: Int) -> Bool {
     and @targets.size == @rest.size
     and @term_starts.size == @rest.size + 1
     and @term_starts[0] == 0
-    and @weights.size == @terms.size
+    and @weights.size == @term_links.size
     and every block, members in @targets {
-      @term_starts[block] < @term_starts[block + 1] <= @terms.size
+      @term_starts[block] < @term_starts[block + 1] <= @term_links.size
         and every target in members { target < size }
     }
 }
@@ -22,8 +22,8 @@ pub spec fn Blocks.hold(self, vertices: [WeightedVertex]) -> Bool {
     and every block, members in @targets {
       (start, end) = (@term_starts[block], @term_starts[block + 1])
       every lane, target in members {
-        is_at_rest(@rest[block], lane, vertices[target])
-          and is_weighted_as(@weights[start..end], lane, @terms[start..end], vertices[target])
+        is_in_lane(@rest[block], lane, vertices[target])
+          and is_weighted_as(@weights[start..end], lane, @term_links[start..end], vertices[target])
       }
     }
 }
@@ -31,7 +31,7 @@ pub spec fn Blocks.hold(self, vertices: [WeightedVertex]) -> Bool {
 pub spec fn Packed.holds(self, vertices: [WeightedVertex], bone_count: Int) -> Bool {
   @size == vertices.size
     and @blocks.hold(vertices)
-    and name(@blocks.links, @links, @blocks.terms)
+    and name(@blocks.link_numbers, @links, @blocks.term_links)
     and every link in @links { link.is_within(bone_count) }
 }
 
@@ -40,7 +40,7 @@ pub spec fn Section.holds(self, vertices: [WeightedVertex], links: [Link]) -> Bo
   @size == vertices.size
     and @link_count <= links.size
     and @blocks.hold(vertices)
-    and name(@blocks.links, links, @blocks.terms)
+    and name(@blocks.link_numbers, links, @blocks.term_links)
 }
 
 pub spec fn reach_all(targets: [Targets], size: Int) -> Bool {
@@ -51,52 +51,58 @@ pub spec fn reach_all(targets: [Targets], size: Int) -> Bool {
   }
 }
 
-pub spec fn is_at_rest(rows: [Row; 6], lane: Int, vertex: WeightedVertex) -> Bool {
+// Whether the lane has the vertex's position and normal.
+pub spec fn is_in_lane(rows: [Row; 6], lane: Int, vertex: WeightedVertex) -> Bool {
   require 0 <= lane < lanes
 
   identical(vec3(rows[0][lane], rows[1][lane], rows[2][lane]), vertex.position)
     and identical(vec3(rows[3][lane], rows[4][lane], rows[5][lane]), vertex.normal)
 }
 
-pub spec fn is_weighted_as(rows: [Row], lane: Int, terms: [Link], vertex: WeightedVertex) -> Bool {
+pub spec fn is_weighted_as(
+  rows: [Row],
+  lane: Int,
+  term_links: [Link],
+  vertex: WeightedVertex,
+) -> Bool {
   require 0 <= lane < lanes
 
   shares = model.shares(vertex.influences)
-  is_rising(terms)
-    and has_all(terms, links_from(vertex.influences))
-    and is_column(rows, lane, terms, links_from(vertex.influences), weights_of(shares))
+  is_rising(term_links)
+    and has_all(term_links, links_from(vertex.influences))
+    and is_column(rows, lane, term_links, links_from(vertex.influences), weights_of(shares))
 }
 
 // Whether the lane has each link's weight in that link's row, and 0 in every other row.
 pub spec fn is_column(
   rows: [Row],
   lane: Int,
-  terms: [Link],
+  term_links: [Link],
   links: [Link],
   weights: [F32],
 ) -> Bool {
   require 0 <= lane < lanes
 
-  rows.size == terms.size and weights.size == links.size and every t, term in terms {
+  rows.size == term_links.size and weights.size == links.size and every t, term in term_links {
     (links.has(term) or rows[t][lane] == 0.0)
       and every i, link in links { link != term or identical(rows[t][lane], weights[i]) }
   }
 }
 
-pub spec fn has_all(terms: [Link], links: [Link]) -> Bool {
-  every link in links { terms.has(link) }
+pub spec fn has_all(term_links: [Link], links: [Link]) -> Bool {
+  every link in links { term_links.has(link) }
 }
 
 // Whether each number is the place in `links` of its term.
-pub spec fn name(numbers: [u32], links: [Link], terms: [Link]) -> Bool {
-  numbers.size == terms.size
-    and every t, number in numbers { number < links.size and links[number] == terms[t] }
+pub spec fn name(numbers: [u32], links: [Link], term_links: [Link]) -> Bool {
+  numbers.size == term_links.size
+    and every t, number in numbers { number < links.size and links[number] == term_links[t] }
 }
 
-pub spec fn keys(numbers: LinkNumbers) -> [Link] { numbers.entry_list().map(entry => entry.key) }
+pub spec fn keys(numbering: Numbering) -> [Link] { numbering.entry_list().map(entry => entry.key) }
 
-pub spec fn is_numbering(numbers: LinkNumbers) -> Bool {
-  every i, entry in numbers.entry_list() { entry.value == i }
+pub spec fn is_numbering(numbering: Numbering) -> Bool {
+  every i, entry in numbering.entry_list() { entry.value == i }
 }
 
 // Whether `now` is `before` and then some of `links`.
@@ -139,16 +145,16 @@ proof fn cuts_are_runs(cuts: [Targets], order: [u16], group_of: [u16]) {
 }
 
 // Whether the terms have all of the members' links, and nothing more if those are of one group.
-spec fn cover(terms: [Link], members: Targets, groups: Groups) -> Bool {
+spec fn cover(term_links: [Link], members: Targets, groups: Groups) -> Bool {
   is_run(members, groups.group_of)
-    and is_rising(terms)
-    and (every vertex in members { has_all(terms, groups.links_at(vertex)) })
-    and if is_uniform(members, groups.group_of) { terms == groups.links_at(members[0]) }
+    and is_rising(term_links)
+    and (every vertex in members { has_all(term_links, groups.links_at(vertex)) })
+    and if is_uniform(members, groups.group_of) { term_links == groups.links_at(members[0]) }
 }
 
 // Whether the first `count` blocks have their terms.
 spec fn are_terms(
-  terms: [Link],
+  term_links: [Link],
   starts: [Size],
   targets: [Targets],
   groups: Groups,
@@ -157,14 +163,14 @@ spec fn are_terms(
   require 0 <= count <= targets.size, starts.size == targets.size + 1
 
   starts[0] == 0 and every block in 0..count {
-    starts[block] < starts[block + 1] <= terms.size
-      and cover(terms[starts[block]..starts[block + 1]], targets[block], groups)
+    starts[block] < starts[block + 1] <= term_links.size
+      and cover(term_links[starts[block]..starts[block + 1]], targets[block], groups)
   }
 }
 
-spec fn are_rows(rows: [Row], terms: [Link], members: Targets, groups: Groups) -> Bool {
+spec fn are_rows(rows: [Row], term_links: [Link], members: Targets, groups: Groups) -> Bool {
   every lane, vertex in members {
-    is_column(rows, lane, terms, groups.links_at(vertex), groups.weights_at(vertex))
+    is_column(rows, lane, term_links, groups.links_at(vertex), groups.weights_at(vertex))
   }
 }
 

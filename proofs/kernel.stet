@@ -33,36 +33,38 @@ pub spec fn result_in(
   }
 
   (start, end) = (blocks.term_starts[block], blocks.term_starts[block + 1])
-  if not (start <= end <= min(blocks.weights.size, blocks.links.size)) {
+  if not (start <= end <= min(blocks.weights.size, blocks.link_numbers.size)) {
     return Vertex { parts: [0.0; 6] }
   }
 
-  sum = sum_in(blocks.weights[start..end], blocks.links[start..end], palette, end - start, lane)
+  (weights, link_numbers) = (blocks.weights[start..end], blocks.link_numbers[start..end])
+  sum = sum_in(weights, link_numbers, palette, end - start, lane)
   carried_in(sum, shape[block], lane)
 }
 
 // The lane's sum of the first `count` terms, including those that it has no weight for.
 pub spec fn sum_in(
   weights: [Row],
-  links: [u32],
+  link_numbers: [u32],
   palette: [DualQuat],
   count: Int,
   lane: Int,
 ) -> Motion {
-  require 0 <= lane < lanes, 0 <= count <= min(weights.size, links.size)
+  require 0 <= lane < lanes, 0 <= count <= min(weights.size, link_numbers.size)
 
   if count == 0 { return [0.0; 8] }
-  motion = if links[count - 1] < palette.size { palette[links[count - 1]].parts } else { [0.0; 8] }
-  model.plus(sum_in(weights, links, palette, count - 1, lane), weights[count - 1][lane], motion)
+  (weight, number) = (weights[count - 1][lane], link_numbers[count - 1])
+  motion = if number < palette.size { palette[number].parts } else { [0.0; 8] }
+  model.plus(sum_in(weights, link_numbers, palette, count - 1, lane), weight, motion)
 }
 
-pub spec fn carried_in(sum: Motion, rest: [Row; 6], k: Int) -> Vertex {
+pub spec fn carried_in(sum: Motion, shape: [Row; 6], k: Int) -> Vertex {
   require 0 <= k < lanes
 
   model.carried(
     sum,
-    vec3(rest[0][k], rest[1][k], rest[2][k]),
-    vec3(rest[3][k], rest[4][k], rest[5][k]),
+    vec3(shape[0][k], shape[1][k], shape[2][k]),
+    vec3(shape[3][k], shape[4][k], shape[5][k]),
   )
 }
 
@@ -96,14 +98,14 @@ spec fn interleaved(fours: [F32; 4 * lanes], twos: [F32; 2 * lanes], k: Int) -> 
 spec fn are_sums(
   sum: [Row; 8],
   weights: [Row],
-  links: [u32],
+  link_numbers: [u32],
   palette: [DualQuat],
   count: Int,
 ) -> Bool {
-  require 0 <= count <= min(weights.size, links.size)
+  require 0 <= count <= min(weights.size, link_numbers.size)
 
   every k in 0..lanes {
-    identical(motion_in(sum, k), sum_in(weights, links, palette, count, k))
+    identical(motion_in(sum, k), sum_in(weights, link_numbers, palette, count, k))
   }
 }
 
@@ -121,7 +123,7 @@ spec fn are_results(
 
 // Whether each target of the first `count` lanes has one of those lanes' results, and no other
 // place has changed.
-spec fn is_scattered(
+spec fn are_lanes_stored(
   out: [Vertex],
   before: [Vertex],
   moved: [Row; 6],
@@ -138,7 +140,7 @@ spec fn is_scattered(
 }
 
 // Whether every place that the first `count` blocks write to has its result.
-spec fn are_stored(
+spec fn are_blocks_stored(
   out: [Vertex],
   blocks: Blocks,
   shape: [[Row; 6]],
