@@ -13,8 +13,16 @@ import ./morphs { Pull, nudged, pulled, stay_within }
 // Few morphs stay in the cache from one pose to the next, so they're prefetched this far ahead.
 const nudges_ahead = 64
 
-// Returns the rows of each block. `first` is the place in the mesh of the section's first vertex.
-internal simd fn morph_section(section: Section, first: Size, pulls: [Pull]) -> List<[Row; 6]> {
+// Returns the rows of each block, or none if no morph pulls on the section, whose rest rows then
+// serve as they are. `first` is the place in the mesh of the section's first vertex.
+internal inline fn morphed_shape(section: Section, first: Size, pulls: [Pull]) -> List<[Row; 6]>? {
+  proved require stay_within(pulls, first, first + section.size)
+  claim is_shape_of(result else section.blocks.rest, section.blocks, first, pulls)
+
+  if pulls.is_empty() { none } else { morph_section(section, first, pulls) }
+}
+
+simd fn morph_section(section: Section, first: Size, pulls: [Pull]) -> List<[Row; 6]> {
   proved require stay_within(pulls, first, first + section.size)
   claim is_morphed(result, section.blocks, first, pulls)
 

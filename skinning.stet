@@ -4,26 +4,28 @@ pub module
 
 must not panic
 
-import ./blocks { Numbering, Section, is_numbering, keys }
+part proofs/skinning
+
+import extra/space { Pose }
+import ./blocks { Numbering, Row, Section, is_numbering, keys }
 import ./catalog { Link }
-import ./dual_quat { DualQuat, are_opposed }
+import ./dual_quat { DualQuat, is_palette }
 import ./groups
 import ./kernel
 import ./mesh
 import ./model
 import ./morph_model { is_listed, is_right }
 import ./morphs as morphing {
-  BoundMorph, are_bound, are_valid_amounts, bind_morphs, is_valid_morph, pulls_are_right,
-  pulls_by_section, unlisted_has_no_offset,
+  BoundMorph, Pull, are_bound, are_pulls, are_valid_amounts, bind_morphs, is_valid_morph,
+  pulls_are_right, pulls_by_section, stay_within, unlisted_has_no_offset,
 }
 import ./problem
 import ./proofs/agreement {
-  are_offsets, is_palette, morphing_shapes, no_offset_changes_nothing, rest_is_shaped,
-  section_is_right,
+  are_offsets, morphing_shapes, no_offset_changes_nothing, rest_is_shaped, section_is_right,
 }
 import ./records
 import ./sections { even_section_size, pack_sections, section_count, section_of }
-import ./shape { morph_section }
+import ./shape { is_shape_of, morphed_shape }
 import ./skeleton as skeletons
 import ./transforms { is_valid_pose }
 
@@ -128,69 +130,30 @@ pub fn Skin.deform_into(self, pose: [Transform], edit out: List<Vertex>, amounts
     == (is_valid_pose(pose, @skeleton.bones.size) and are_valid_amounts(amounts, @morphs.size))
   claim if succeeds { @is_deformed_with(pose, amounts, out) } else { identical(out, old out) }
 
+  // These two check the pose and the amounts, so nothing after them fails.
   motions = skeletons.motions(@skeleton, pose)
   strengths = morphing.strengths(@bound_morphs, @skeleton.bones, pose, amounts)
+  palette = dual_quat.palette(@links, motions)
   pulls = pulls_by_section(@bound_morphs, strengths, @sections.size)
-  bones = motions.map(motion => DualQuat.of(motion))
-  palette = @links.map(link => {
-    bones[link.bone].negated_if(are_opposed(motions, link.bone, link.heaviest))
-  })
-
-  prove identical(motions, model.motions(@skeleton.bones, pose))
-  prove identical(strengths, morph_model.strengths(@morphs, @skeleton.bones, pose, amounts))
-  prove is_palette(palette, @links, motions)
 
   out.truncate(@vertex_count)
   out.grow_to(@vertex_count, Vertex { parts: [0.0; 6] })
+
+  // In each section, the morphs shape the vertices, and then the bones move them.
   size = even_section_size(@vertex_count)
-  spec offsets = morph_model.offsets(@morphs, strengths, @vertex_count)
   out.parallel_chunks(size, (start, edit part) => {
-    invariant out.size == @vertex_count
-    invariant every i in 0..min(start, out.size) {
-      is_right(out[i], @vertices[i], offsets[i], motions)
-    }
+    invariant @is_right_up_to(start, out, motions, strengths)
 
     number = start / size
-    spec vertices = section_of(@vertices, number)
-    spec own = offsets[start..start + part.size]
-    prove number < @sections.size, identical(vertices, @vertices[start..start + part.size])
-    prove @sections[number].holds(vertices, @links)
-    proof pulls_are_right(
-      pulls[number],
-      @bound_morphs,
-      @morphs,
-      strengths,
-      @morphs.size,
-      @vertex_count,
-      number,
-      size,
-    )
-    prove start == number * size, start + part.size == min(start + size, @vertex_count)
-    prove are_offsets(own, pulls[number], start)
-
+    proof section_is_ready(self, number, pulls[number], strengths)
     section = @sections[number]
-    if pulls[number].is_empty() {
-      kernel.deform_section(section, section.blocks.rest, palette, edit part)
-      proof rest_is_shaped(section, vertices, own, @links)
-      proof section_is_right(
-        section, section.blocks.rest, vertices, own, @links, palette, motions, part,
-      )
-    } else {
-      shape = morph_section(section, start, pulls[number])
-      kernel.deform_section(section, shape, palette, edit part)
-      proof morphing_shapes(shape, section, vertices, own, @links, pulls[number], start)
-      proof section_is_right(section, shape, vertices, own, @links, palette, motions, part)
-    }
+    morphed = morphed_shape(section, start, pulls[number])
+    shape = morphed else section.blocks.rest
+    kernel.deform_section(section, shape, palette, edit part)
+    proof part_is_right(self, number, pulls[number], shape, palette, motions, strengths, part)
   })
 
-  prove every i, vertex in @vertices {
-    is_listed(@morphs, strengths, i) or model.is_right(out[i], vertex, motions)
-  } by {
-    if not is_listed(@morphs, strengths, i) {
-      unlisted_has_no_offset(@morphs, strengths, @morphs.size, i)
-      no_offset_changes_nothing(out[i], vertex, motions)
-    }
-  }
+  proof all_is_right(self, pose, amounts, motions, strengths, out)
 }
 
 // Whether `out` has a result for each vertex, in the caller's order. Each is finite and equals the

@@ -7,7 +7,7 @@ import vectors { Vec3, vec3 }
 import extra/space { Pose }
 import ../blocks { Row, Section, is_in_lane, is_column, lanes }
 import ../catalog { Link }
-import ../dual_quat { DualQuat }
+import ../dual_quat { DualQuat, is_palette }
 import ../groups { is_rising, links_are_sound, links_from, weights_of }
 import ../kernel { is_result, result_in, sum_in }
 import ../mesh
@@ -20,14 +20,6 @@ import ../morphs { Pull, pulled }
 import ../records { Influence, Vertex, WeightedVertex }
 import ../shape as shapes { is_morphed }
 import ./shares as share_proofs { are_shares }
-
-// Whether the palette has the model's motion for each link.
-pub spec fn is_palette(palette: [DualQuat], links: [Link], motions: [Pose<F64>]) -> Bool {
-  palette.size == links.size and every i, link in links {
-    link.is_within(motions.size)
-      and identical(palette[i].parts, model.aligned(motions, link.bone, link.heaviest))
-  }
-}
 
 spec fn is_small(motion: Motion) -> Bool {
   every part in motion { part.abs() <= 1e30 }

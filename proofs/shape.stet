@@ -2,6 +2,15 @@
 
 part of shape
 
+// Whether these are the rows that the bones should move.
+pub spec fn is_shape_of(shape: [[Row; 6]], blocks: Blocks, first: Int, pulls: [Pull]) -> Bool {
+  if pulls.size == 0 {
+    identical(shape, blocks.rest)
+  } else {
+    is_morphed(shape, blocks, first, pulls)
+  }
+}
+
 // Whether each lane has its own vertex, morphed by what the pulls add to it.
 pub spec fn is_morphed(shape: [[Row; 6]], blocks: Blocks, first: Int, pulls: [Pull]) -> Bool {
   shape.size == blocks.rest.size == blocks.targets.size and every block, targets in blocks.targets {
