@@ -1,6 +1,7 @@
 import random
-import vectors { Vec3, vec3 }
+import vectors { vec3 }
 import extra/space { Quat }
+import ./tests/checks { is_near }
 
 fn shift(x: F32) -> Transform { Pose { turn: Quat.identity(), at: vec3(x, 0.0, 0.0) } }
 
@@ -8,7 +9,8 @@ fn with_parents(parents: [Int?]) -> Skeleton {
   Skeleton(parents.map(parent => Bone { parent, rest: shift(1.0) }))
 }
 
-fn is_near(a: Vec3<F64>, b: Vec3<F64>) -> Bool { (a - b).length() < 1e-12 }
+// Bones are worked out in F64s.
+const tolerance = 1e-12
 
 // Each is a quarter turn about z. Only its direction matters, and not its length.
 fn quarter_turn(size: F32) -> Quat<F32> { Quat { parts: [0.0, 0.0, size, size] } }
@@ -19,16 +21,17 @@ test "turning a bone carries its children, even those that are listed before it"
   pose[2].turn = quarter_turn(each(1.0, -1.0, 1e-44, 3e38))
 
   moved = motions(arm, pose).map(motion => motion.transform_point(vec3(4.0, 0.0, 0.0)))
-  expect is_near(moved[1], vec3(4.0, 0.0, 0.0))
-  expect is_near(moved[2], vec3(2.0, 2.0, 0.0))
-  expect is_near(moved[0], vec3(2.0, 2.0, 0.0))
+  expect is_near(moved[1], vec3(4.0, 0.0, 0.0), tolerance)
+  expect is_near(moved[2], vec3(2.0, 2.0, 0.0), tolerance)
+  expect is_near(moved[0], vec3(2.0, 2.0, 0.0), tolerance)
 }
 
 test "the rest pose moves nothing, even where bones rest at an angle" {
   rest = Pose { turn: quarter_turn(1.0), at: vec3(F32(1), 2.0, 3.0) }
   arm = Skeleton([Bone { parent: none, rest }, Bone { parent: 0, rest }])
   point = vec3(4.0, 5.0, 6.0)
-  expect motions(arm, arm.rest_pose()).all(motion => is_near(motion.transform_point(point), point))
+  moved = motions(arm, arm.rest_pose()).map(motion => motion.transform_point(point))
+  expect moved.all(at => is_near(at, point, tolerance))
 }
 
 test "a skeleton's parents have to lead to a root" {

@@ -1,6 +1,7 @@
 // The results are in the caller's order, and are exactly those of the plain version.
 
 import skinning { Bone, Skeleton, Skin, Vertex, section_size }
+import ./checks { is_finite }
 import ./scenes { Scene }
 
 test "every vertex equals the plain version's" (seed: u64) {
@@ -12,7 +13,7 @@ test "so does every vertex of an odd scene, and it's finite" (seed: u64, size: u
   scene = Scene.odd(seed, size % 50)
   moved = scene.deformed()
   expect moved == scene.deformed_plainly()
-  expect moved.all(vertex => vertex.parts.all(part => part.is_finite()))
+  expect moved.all(is_finite)
 }
 
 test "and of a scene whose signs are close calls" (seed: u64) {

@@ -6,35 +6,16 @@ import skinning { Bone, Problem, Skeleton, Skin, Transform }
 import vectors { Vec3, vec3 }
 import extra/space { Quat }
 import ./arm { arm, bent, turned }
+import ./checks { bits, is_finite, radians_between }
 import ./scenes { Scene }
+import ./turns { about, random_quaternion, scaled, unit }
 
 fn turn_at(first: Quat<F32>, second: Quat<F32>, fraction: F32) -> Quat<F32> {
   arm().pose_between(turned(first.parts), turned(second.parts), fraction)[1].turn
 }
 
-fn unit(turn: Quat<F32>) -> Quat<F64> {
-  [x, y, z, w] = turn.parts
-  Quat { parts: [F64(x), F64(y), F64(z), F64(w)] }.normalize() else panic("no rotation")
-}
-
-fn scaled(turn: Quat<F32>, factor: F32) -> Quat<F32> {
-  [x, y, z, w] = turn.parts
-  Quat { parts: [x * factor, y * factor, z * factor, w * factor] }
-}
-
-fn about(axis: Vec3<F64>, angle: F64) -> Quat<F64> {
-  Quat.from_axis_angle(axis, angle) else panic("no axis")
-}
-
-// To within a few of an F32's rounding errors, in radians.
-fn is_same_turn(actual: Quat<F32>, expected: Quat<F64>) -> Bool {
-  unit(actual).inverse().times(expected).to_rotation_vector().length() <= 1e-6
-}
-
-fn random_turn(edit rng: Rng) -> Quat<F32> {
-  ((x, y), (z, w)) = (rng.normal32_pair(), rng.normal32_pair())
-  Quat { parts: [x, y, z, w] }
-}
+// This is a few of an F32's rounding errors, in radians.
+const tolerance = 1e-6
 
 const fractions: [F32; 7] = [1e-45, 1e-7, 0.1, 0.4, 0.5, 0.75, 0.99999994]
 
@@ -43,13 +24,14 @@ test "a bone turns steadily about one axis, whatever its quaternions' lengths an
   seed: u64,
 ) {
   var rng = random.new(seed)
-  (first, [x, y, z, _]) = (random_turn(edit rng), unit(random_turn(edit rng)).parts)
-  angle = each(rng.float() * 3.14, 1e-5, pi - 1e-5)
-  second = unit(first).times(about(vec3(x, y, z), angle)).to_f32()
+  (first, [x, y, z, _]) = (random_quaternion(edit rng), unit(random_quaternion(edit rng)).parts)
+  degrees = each(rng.float() * 3.14, 1e-5, pi - 1e-5).to_degrees()
+  second = unit(first).times(about(vec3(x, y, z), degrees)).to_f32()
   (a, b) = each((F32(1), F32(1)), (F32(-0.3), F32(7)), (F32(1e-30), F32(-3e38)))
   for fraction in fractions {
-    expected = unit(first).times(about(vec3(x, y, z), angle * F64(fraction)))
-    expect is_same_turn(turn_at(scaled(first, a), scaled(second, b), fraction), expected)
+    expected = unit(first).times(about(vec3(x, y, z), degrees * F64(fraction)))
+    actual = turn_at(scaled(first, a), scaled(second, b), fraction)
+    expect radians_between(actual, expected) <= tolerance
   }
 }
 
@@ -58,7 +40,7 @@ test "a bone takes the short way around" {
   cases = [(0.0, 270.0, -45.0), (170.0, -170.0, 180.0), (0.0, 180.0, 90.0), (0.0, 180.5, -89.75)]
   for (from, to, middle) in cases {
     pose = arm().pose_between(bent(F32(from)), bent(F32(to)), 0.5)
-    expect is_same_turn(pose[1].turn, about(vec3(0.0, 0.0, 1.0), middle.to_radians()))
+    expect radians_between(pose[1].turn, about(vec3(0.0, 0.0, 1.0), middle)) <= tolerance
   }
 }
 
@@ -66,7 +48,7 @@ test "at exactly half a turn from unturned, a bone goes forward about the axis" 
   axis: Vec3<F32> = each(vec3(1.0, -2.0, -3.0), vec3(0.0, 1.0, -1.0), vec3(0.0, 0.0, 1.0))
   half_turn = scaled(Quat { parts: [axis.x, axis.y, axis.z, 0.0] }, each(1.0, -1.0))
   first = scaled(Quat.identity(), each(1.0, -1.0))
-  expect is_same_turn(turn_at(first, half_turn, 0.25), about(axis.to_f64(), pi / 4.0))
+  expect radians_between(turn_at(first, half_turn, 0.25), about(axis.to_f64(), 45.0)) <= tolerance
 }
 
 test "at half a turn, a bone only keeps a key's own rotation within 2e-6 of that key" {
@@ -74,8 +56,8 @@ test "at half a turn, a bone only keeps a key's own rotation within 2e-6 of that
   expect turn_at(first, second, 1.9e-6) == first
   expect turn_at(first, second, 0.9999981) == second
   for fraction in [F32(2.1e-6), 0.1, 0.9999979] {
-    expected = about(vec3(0.0, 0.0, 1.0), pi * F64(fraction))
-    expect is_same_turn(turn_at(first, second, fraction), expected)
+    expected = about(vec3(0.0, 0.0, 1.0), 180.0 * F64(fraction))
+    expect radians_between(turn_at(first, second, fraction), expected) <= tolerance
   }
 }
 
@@ -88,11 +70,11 @@ test "at exactly half a turn, no length, sign or swap of the poses changes the p
   if second.parts == [0.0; 4] { return }
 
   expected = unit(turn_at(first, second, 0.25))
-  expect (unit(first).inverse().times(expected).to_rotation_vector().length() - pi / 4.0).abs()
-    < 1e-6
+  expect (radians_between(first, expected) - pi / 4.0).abs() < 1e-6
   for (a, b) in [(F32(-1), F32(1)), (F32(3), F32(-7)), (F32(-1e-45), F32(-300))] {
-    expect is_same_turn(turn_at(scaled(first, a), scaled(second, b), 0.25), expected)
-    expect is_same_turn(turn_at(scaled(second, b), scaled(first, a), 0.75), expected)
+    (start, end) = (scaled(first, a), scaled(second, b))
+    expect radians_between(turn_at(start, end, 0.25), expected) <= tolerance
+    expect radians_between(turn_at(end, start, 0.75), expected) <= tolerance
   }
 }
 
@@ -100,7 +82,7 @@ test "a bone that doesn't turn keeps its very quaternion, so its morphs stay exa
   seed: u64,
 ) {
   var rng = random.new(seed)
-  first = random_turn(edit rng)
+  first = random_quaternion(edit rng)
   for fraction in fractions {
     for factor in [F32(1), -1.0, 0.25] {
       expect turn_at(first, scaled(first, factor), fraction) == first
@@ -138,16 +120,13 @@ test "a pose between odd poses is accepted and finite, and the ends have their v
   (skin, first) = (Skin(skeleton, scene.vertices, scene.morphs), skeleton.rest_pose())
   for fraction in fractions {
     moved = skin.deform(skeleton.pose_between(first, scene.pose, fraction))
-    expect moved.all(vertex => vertex.parts.all(part => part.is_finite()))
+    expect moved.all(is_finite)
   }
 
   for (fraction, end) in [(F32(0), first), (F32(1), scene.pose)] {
-    expect bits(skin, skeleton.pose_between(first, scene.pose, fraction)) == bits(skin, end)
+    pose = skeleton.pose_between(first, scene.pose, fraction)
+    expect skin.deform(pose).map(bits) == skin.deform(end).map(bits)
   }
-}
-
-fn bits(skin: Skin, pose: [Transform]) -> List<u32> {
-  skin.deform(pose).flat_map(vertex => vertex.parts.map(part => part.bits()))
 }
 
 test "negating quaternions in either pose changes nothing in the mesh" (seed: u64) {

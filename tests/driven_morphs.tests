@@ -6,7 +6,9 @@ import skinning {
 }
 import vectors { Vec3, vec3 }
 import extra/space { Quat }
-import ./arm { arm, bent, elbow, is_near, turned }
+import ./arm { arm, bent, elbow, turned }
+import ./checks { is_roughly }
+import ./turns { random_quaternion }
 
 fn about_z(start: F32, full: F32) -> Driver {
   Driver { bone: 1, axis: vec3(0.0, 0.0, 2.0), start: start.to_radians(), full: full.to_radians() }
@@ -28,7 +30,7 @@ fn gauge(driver: Driver = about_z(30.0, 90.0), rest: [F32; 4] = [0.0, 0.0, 0.0, 
 }
 
 fn reads(skin: Skin, pose: [Transform], z: F64) -> Bool {
-  is_near(skin.deform(pose)[0].position(), 0.0, 0.0, z)
+  is_roughly(skin.deform(pose)[0].position(), 0.0, 0.0, z)
 }
 
 test "a driven morph rises from its start to its full angle, and is held there" {
@@ -38,7 +40,7 @@ test "a driven morph rises from its start to its full angle, and is held there" 
 }
 
 test "its amount multiplies its factor" {
-  expect is_near(gauge().deform(bent(60.0), [0.5])[0].position(), 0.0, 0.0, 0.25)
+  expect is_roughly(gauge().deform(bent(60.0), [0.5])[0].position(), 0.0, 0.0, 0.25)
 }
 
 test "a root may drive a morph of its own vertex, with a negative amount" {
@@ -50,7 +52,7 @@ test "a root may drive a morph of its own vertex, with a negative amount" {
   var pose = arm().rest_pose()
   pose[0].turn = bent(45.0)[1].turn
   moved = Skin(arm(), [vertex], [morph]).deform(pose, [-2.0])
-  expect is_near(moved[0].position(), 0.707, 0.707, -1.0)
+  expect is_roughly(moved[0].position(), 0.707, 0.707, -1.0)
 }
 
 test "a bad amount is refused even where the factor is 0" {
@@ -81,7 +83,7 @@ test "the angle is from the bone's rest, and the axis is in its own frame" {
 test "the parent's turn doesn't count" {
   var pose = bent(60.0)
   pose[0].turn = Quat.from_rotation_vector(vec3(0.0, F32(90).to_radians(), 0.0))
-  expect is_near(gauge().deform(pose)[0].position(), 0.5, 0.0, 0.0)
+  expect is_roughly(gauge().deform(pose)[0].position(), 0.5, 0.0, 0.0)
 }
 
 test "for an even range, half a turn is +180 degrees with either sign, or 0 if it's about another axis" {
@@ -126,14 +128,9 @@ test "angles may be as close together or as far apart as F32s can be" {
   expect reads(gauge(Driver { ..driver, start: -3.4e38, full: 3.4e38 }), bent(1.0), 0.5)
 }
 
-fn random_parts(edit rng: random.Rng) -> [F32; 4] {
-  ((x, y), (z, w)) = (rng.normal32_pair(), rng.normal32_pair())
-  [x, y, z, w]
-}
-
 test "a morph that starts at 0 is exactly off at rest, however the bone rests" (seed: u64) {
   var rng = random.new(seed)
-  (rest, axis) = (random_parts(edit rng), random_parts(edit rng))
+  (rest, axis) = (random_quaternion(edit rng).parts, random_quaternion(edit rng).parts)
   driver = Driver {
     bone: 1,
     axis: vec3(axis[0], axis[1], axis[2]),
@@ -147,7 +144,7 @@ test "a morph that starts at 0 is exactly off at rest, however the bone rests" (
 // This builds the pose from its answer, so it shares no formula with the package.
 test "a bend about any axis is found under any swing across it, from any rest" (seed: u64) {
   var rng = random.new(seed)
-  (rest, [x, y, z, _]) = (random_parts(edit rng), random_parts(edit rng))
+  (rest, [x, y, z, _]) = (random_quaternion(edit rng).parts, random_quaternion(edit rng).parts)
   axis = vec3(x, y, z)
   (angle, swing) = (F32(rng.float() * 6.2 - 3.1), F32(rng.float() * 3.0))
   across = axis.unit_perpendicular() else panic("no axis")
@@ -160,7 +157,7 @@ test "a bend about any axis is found under any swing across it, from any rest" (
 
 // Its angles aren't evenly on both sides of 0, and one in three is an end of a dial.
 fn lopsided_driver(edit rng: random.Rng) -> Driver {
-  [x, y, z, _] = random_parts(edit rng)
+  [x, y, z, _] = random_quaternion(edit rng).parts
   (start, full) = (F32(rng.float() * 6.0 - 3.0), F32(rng.float() * 6.0 - 3.0))
   end = if full < 0.0 { F32(-180).to_radians() } else { F32(180).to_radians() }
   Driver { bone: 1, axis: vec3(x, y, z), start, full: if rng.below(3) == 0 { end } else { full } }
@@ -173,7 +170,7 @@ fn strength_at(driver: Driver, rest: [F32; 4], degrees: F32) -> F32 {
 
 test "a driver's mirror image is as far on in the mirrored pose, even at half a turn" (seed: u64) {
   var rng = random.new(seed)
-  (driver, rest) = (lopsided_driver(edit rng), random_parts(edit rng))
+  (driver, rest) = (lopsided_driver(edit rng), random_quaternion(edit rng).parts)
   mirrored = Driver { ..driver, start: -driver.start, full: -driver.full }
   for degrees in [F32(180), -180.0, F32(rng.float() * 360.0 - 180.0)] {
     difference = strength_at(driver, rest, degrees) - strength_at(mirrored, rest, -degrees)
@@ -183,7 +180,7 @@ test "a driver's mirror image is as far on in the mirrored pose, even at half a 
 
 test "no morph snaps as its joint reaches half a turn on the side that it's meant for" (seed: u64) {
   var rng = random.new(seed)
-  (driver, rest) = (lopsided_driver(edit rng), random_parts(edit rng))
+  (driver, rest) = (lopsided_driver(edit rng), random_quaternion(edit rng).parts)
   side: F32 = if driver.start + driver.full < 0.0 { -1.0 } else { 1.0 }
   step = strength_at(driver, rest, side * 180.0) - strength_at(driver, rest, side * 179.99)
   expect step.abs() < 0.002

@@ -4,26 +4,17 @@
 import skinning { Bone, Influence, Transform, Vertex, WeightedVertex }
 import vectors { Vec3, vec3 }
 import extra/space { Pose, Quat }
+import ./checks { is_near }
 import ./plain
 import ./scenes { Scene }
-
-const x_axis: Vec3<F32> = vec3(1.0, 0.0, 0.0)
-const y_axis: Vec3<F32> = vec3(0.0, 1.0, 0.0)
-const z_axis: Vec3<F32> = vec3(0.0, 0.0, 1.0)
+import ./turns { rotation, scaled, x_axis, y_axis, z_axis }
 
 // The scenes reach some 10 units from the origin, where F32s are 1e-6 apart.
-fn is_near(actual: Vec3<F32>, expected: Vec3<F64>) -> Bool {
-  (actual.to_f64() - expected).length() < 1e-5
-}
+const tolerance = 1e-5
 
 fn follows(moved: Vertex, vertex: WeightedVertex, motion: Pose<F64>) -> Bool {
-  is_near(moved.position(), motion.transform_point(vertex.position.to_f64()))
-    and is_near(moved.normal(), motion.turn.rotate(vertex.normal.to_f64()))
-}
-
-fn turned(axis: Vec3<F32>, degrees: F32) -> Transform {
-  turn = Quat.from_axis_angle(axis, degrees.to_radians()) else panic("no axis")
-  Pose { turn, at: Vec3<F32>.zero() }
+  is_near(moved.position(), motion.transform_point(vertex.position.to_f64()), tolerance)
+    and is_near(moved.normal(), motion.turn.rotate(vertex.normal.to_f64()), tolerance)
 }
 
 // Moves one point among bones that all rest at the origin, and that each have one of the weights.
@@ -57,25 +48,26 @@ test "a joint keeps its full radius, however far it's bent or twisted" {
   for degrees in -360..=360 by 15 {
     for tenths in 0..=10 {
       weight = F32(tenths) / 10.0
-      moved = blended(y_axis, [1.0 - weight, weight], [Pose.identity(), turned(axis, F32(degrees))])
+      moved =
+        blended(y_axis, [1.0 - weight, weight], [Pose.identity(), rotation(axis, F32(degrees))])
       expect moved.position().length().is_near(1.0, 1e-6)
       expect moved.position().dot(axis).abs() < 1e-6
-      expect is_near(moved.normal(), moved.position().to_f64())
+      expect is_near(moved.normal(), moved.position().to_f64(), tolerance)
     }
   }
 }
 
 test "an even blend goes halfway along a screw motion" {
-  screw = Pose { ..turned(z_axis, 120.0), at: z_axis * 4.0 }
+  screw = Pose { ..rotation(z_axis, 120.0), at: z_axis * 4.0 }
   moved = blended(x_axis, [1.0, 1.0], [Pose.identity(), screw])
-  expect is_near(moved.position(), vec3(0.5, 0.75.sqrt(), 2.0))
-  expect is_near(moved.normal(), vec3(0.5, 0.75.sqrt(), 0.0))
+  expect is_near(moved.position(), vec3(0.5, 0.75.sqrt(), 2.0), tolerance)
+  expect is_near(moved.normal(), vec3(0.5, 0.75.sqrt(), 0.0), tolerance)
 }
 
 test "a blend takes the short way around, even past a far bone with hardly any weight" {
-  pose: List<Transform> = [Pose.identity(), turned(z_axis, 170.0), turned(z_axis, -170.0)]
+  pose: List<Transform> = [Pose.identity(), rotation(z_axis, 170.0), rotation(z_axis, -170.0)]
   moved = blended(x_axis, [each(0.0, 1e-6), 1.0, 1.0], pose)
-  expect is_near(moved.position(), vec3(-1.0, 0.0, 0.0))
+  expect is_near(moved.position(), vec3(-1.0, 0.0, 0.0), tolerance)
 }
 
 // The bones are a third of a turn apart, so the blend lands where the one that decides would put
@@ -83,13 +75,14 @@ test "a blend takes the short way around, even past a far bone with hardly any w
 fn among_thirds(weights: [(Int, F32)]) -> Vec3<F32> {
   influences = weights.map(((bone, weight)) => Influence { bone, weight })
   bones = List.filled(3, Bone { parent: none, rest: Pose.identity() })
-  pose = List.filled_by(3, bone => turned(x_axis, F32(120 * bone)))
+  pose = List.filled_by(3, bone => rotation(x_axis, F32(120 * bone)))
   vertex = WeightedVertex { position: y_axis, normal: y_axis, influences }
   Scene { bones, vertices: [vertex], pose }.deformed()[0].position()
 }
 
 test "the heaviest bone decides between a quaternion and its negative" {
-  expect is_near(among_thirds([(0, 1.0), (1, 2.0), (2, 1.0)]), vec3(0.0, -0.5, 0.75.sqrt()))
+  moved = among_thirds([(0, 1.0), (1, 2.0), (2, 1.0)])
+  expect is_near(moved, vec3(0.0, -0.5, 0.75.sqrt()), tolerance)
 }
 
 test "it does so however slightly it's the heaviest" {
@@ -100,10 +93,11 @@ test "it does so however slightly it's the heaviest" {
 }
 
 test "of bones that tie, the one with the lowest index decides, wherever it's listed" {
-  expect is_near(among_thirds([(2, 1.0), (1, 1.0), (0, 1.0)]), vec3(0.0, 1.0, 0.0))
+  expect is_near(among_thirds([(2, 1.0), (1, 1.0), (0, 1.0)]), vec3(0.0, 1.0, 0.0), tolerance)
 
   // A vertex that lists a bone twice isn't handled in a batch.
-  expect is_near(among_thirds([(2, 1.0), (1, 0.5), (1, 0.5), (0, 1.0)]), vec3(0.0, 1.0, 0.0))
+  moved = among_thirds([(2, 1.0), (1, 0.5), (1, 0.5), (0, 1.0)])
+  expect is_near(moved, vec3(0.0, 1.0, 0.0), tolerance)
 }
 
 test "each of a vertex's bones pulls on it, however large the skeleton is" {
@@ -117,16 +111,14 @@ test "each of a vertex's bones pulls on it, however large the skeleton is" {
   expect (moved.position() - (x_axis + z_axis)).length() < 0.01
 }
 
-fn negate(edit transform: Transform) {
-  for edit part in transform.turn.parts { part = -part }
-}
-
 test "negating any of the quaternions changes nothing" (seed: u64, at_rest: u16, posed: u16) {
   scene = Scene.random(seed)
   var negated = copy scene
   for bone in 0..scene.bones.size {
-    if ((at_rest >> bone) & 1) == 1 { negate(edit negated.bones[bone].rest) }
-    if ((posed >> bone) & 1) == 1 { negate(edit negated.pose[bone]) }
+    edit rest = negated.bones[bone].rest.turn
+    if ((at_rest >> bone) & 1) == 1 { rest = scaled(rest, -1.0) }
+    edit turn = negated.pose[bone].turn
+    if ((posed >> bone) & 1) == 1 { turn = scaled(turn, -1.0) }
   }
 
   expect negated.deformed() == scene.deformed()
@@ -137,7 +129,7 @@ test "nor does negating exactly half a turn, where both ways around are as short
   var half_turn = Pose { turn: Quat { parts: [axis.x, axis.y, axis.z, 0.0] }, at: x_axis }
   point: Vec3<F32> = vec3(1.0, 2.0, 3.0)
   before = blended(point, [1.0, 1.0], [Pose.identity(), half_turn])
-  negate(edit half_turn)
+  half_turn.turn = scaled(half_turn.turn, -1.0)
   expect blended(point, [1.0, 1.0], [Pose.identity(), half_turn]) == before
 }
 
@@ -149,12 +141,12 @@ test "at exactly half a turn, both sides of a joint go forward about the axis" {
   // The heavier bone differs, and the blends are 74 and 106 degrees around.
   (weights, along) = each(([F32(4), 3.0], 0.28), ([F32(3), 4.0], -0.28))
   expected = across.to_f64() * along + axis.cross(across).to_f64() * 0.96
-  expect is_near(blended(across, weights, pose).position(), expected)
+  expect is_near(blended(across, weights, pose).position(), expected, tolerance)
 }
 
 test "an elbow that's twisted half a turn keeps to one side of the arm as the shoulder turns" {
-  half_turn = each(Quat { parts: [F32(1), 0.0, 0.0, 0.0] }, turned(x_axis, 180.0).turn)
-  shoulder = each(Transform.identity(), turned(vec3(3.0, 2.0, -7.0), 45.0))
+  half_turn = each(Quat { parts: [F32(1), 0.0, 0.0, 0.0] }, rotation(x_axis, 180.0).turn)
+  shoulder = each(Transform.identity(), rotation(vec3(3.0, 2.0, -7.0), 45.0))
   influences = List.filled_by(2, bone => Influence { bone, weight: 0.5 })
   position = shoulder.transform_point(x_axis + y_axis)
   var arm = Scene {
@@ -167,9 +159,9 @@ test "an elbow that's twisted half a turn keeps to one side of the arm as the sh
   }
 
   for degrees in -180..=180 {
-    arm.pose[0] = turned(vec3(1.0, 2.0, 3.0), F32(degrees)).times(shoulder)
+    arm.pose[0] = rotation(vec3(1.0, 2.0, 3.0), F32(degrees)).times(shoulder)
     on_arm = arm.pose[0].inverse().transform_point(arm.deformed()[0].position())
-    expect is_near(on_arm, vec3(1.0, 0.0, 1.0))
+    expect is_near(on_arm, vec3(1.0, 0.0, 1.0), tolerance)
   }
 }
 

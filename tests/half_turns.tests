@@ -4,8 +4,10 @@ import random { Rng }
 import skinning { Bone, Influence, Skeleton, Skin, Transform, WeightedVertex }
 import vectors { Vec3, vec3 }
 import extra/space { Quat }
-import ./arm { arm, elbow, is_near, turned }
-import ./joints { Joint, about, random_axis, random_turn }
+import ./arm { arm, elbow, turned }
+import ./checks { is_roughly, radians_between }
+import ./joints { Joint }
+import ./turns { about, random_axis, random_turn, unit }
 
 fn arm_with_rest(bone: Int, parts: [F32; 4]) -> Skeleton {
   var bones = arm().bones
@@ -33,23 +35,23 @@ test "a twisted elbow glides as it bends, though the forearm rests at an angle" 
   })
 
   for step in 1..path.size { expect (path[step] - path[step - 1]).length() <= 0.02 }
-  expect is_near(path[0], 1.099, 0.0, 0.490)
-  expect is_near(path[2], 1.107, 0.0, 0.488)
-  expect is_near(path[50], 1.265, 0.073, 0.418)
-  expect is_near(path[100], 1.315, 0.250, 0.297)
+  expect is_roughly(path[0], 1.099, 0.0, 0.490)
+  expect is_roughly(path[2], 1.107, 0.0, 0.488)
+  expect is_roughly(path[50], 1.265, 0.073, 0.418)
+  expect is_roughly(path[100], 1.315, 0.250, 0.297)
 }
 
 test "an F32's 180 degrees is half a turn, and 180.001 is over" {
   for (degrees, z) in [(F32(179.999), 0.5), (180.0, 0.5), (-180.0, 0.5), (180.001, -0.5)] {
-    expect is_near(elbow_in(arm(), turned(twist(degrees))), 1.0, 0.0, z)
+    expect is_roughly(elbow_in(arm(), turned(twist(degrees))), 1.0, 0.0, z)
   }
 }
 
 test "a part of the axis that's within 1e-6 of zero counts as zero" {
   position: Vec3<F32> = vec3(1.0, 0.0, 0.5)
-  expect is_near(elbow_in(arm(), turned([0.0, 1.0, 0.0, 0.0]), position), 1.5, 0.0, 0.0)
-  expect is_near(elbow_in(arm(), turned([-1e-7, 1.0, 0.0, -1e-7]), position), 1.5, 0.0, 0.0)
-  expect is_near(elbow_in(arm(), turned([-1e-5, 1.0, 0.0, 0.0]), position), 0.5, 0.0, 0.0)
+  expect is_roughly(elbow_in(arm(), turned([0.0, 1.0, 0.0, 0.0]), position), 1.5, 0.0, 0.0)
+  expect is_roughly(elbow_in(arm(), turned([-1e-7, 1.0, 0.0, -1e-7]), position), 1.5, 0.0, 0.0)
+  expect is_roughly(elbow_in(arm(), turned([-1e-5, 1.0, 0.0, 0.0]), position), 0.5, 0.0, 0.0)
 }
 
 const up_to_the_end: [F32; 3] = [0.5, 0.999, 1.0]
@@ -65,28 +67,29 @@ fn twisting(skeleton: Skeleton, forearm: Int, position: Vec3<F32>) -> List<Vec3<
 
 test "a left arm twists to half a turn without a jump" {
   path = twisting(arm_with_rest(0, [0.0, 0.0, 1.0, 0.0]), 1, vec3(-1.0, -0.5, 0.0))
-  expect is_near(path[0], -1.0, -0.354, -0.354)
-  expect path[1..].all(at => is_near(at, -1.0, 0.0, -0.5))
+  expect is_roughly(path[0], -1.0, -0.354, -0.354)
+  expect path[1..].all(at => is_roughly(at, -1.0, 0.0, -0.5))
 }
 
 test "so does a right arm" {
   path = twisting(arm(), 1, elbow().position)
-  expect is_near(path[0], 1.0, 0.354, 0.354)
-  expect path[1..].all(at => is_near(at, 1.0, 0.0, 0.5))
+  expect is_roughly(path[0], 1.0, 0.354, 0.354)
+  expect path[1..].all(at => is_roughly(at, 1.0, 0.0, 0.5))
 }
 
 test "so does a forearm that's numbered before its shoulder" {
   [shoulder, forearm] = arm().bones else panic("an arm has two bones")
   path = twisting(Skeleton([Bone { ..forearm, parent: 1 }, shoulder]), 0, elbow().position)
-  expect is_near(path[0], 1.0, 0.354, -0.354)
-  expect path[1..].all(at => is_near(at, 1.0, 0.0, -0.5))
+  expect is_roughly(path[0], 1.0, 0.354, -0.354)
+  expect path[1..].all(at => is_roughly(at, 1.0, 0.0, -0.5))
 }
 
 test "between quarter turns on either side of its rest, a forearm passes through its rest" {
   skeleton = arm_with_rest(1, [1.0, 0.0, 0.0, 0.0])
   (first, second) = (turned([1.0, 0.0, 0.0, 1.0]), turned([-1.0, 0.0, 0.0, 1.0]))
-  expect is_near(elbow_in(skeleton, skeleton.pose_between(first, second, 0.25)), 1.0, 0.462, -0.191)
-  expect is_near(elbow_in(skeleton, skeleton.pose_between(first, second, 0.5)), 1.0, 0.5, 0.0)
+  for (fraction, y, z) in [(F32(0.25), 0.462, -0.191), (0.5, 0.5, 0.0)] {
+    expect is_roughly(elbow_in(skeleton, skeleton.pose_between(first, second, fraction)), 1.0, y, z)
+  }
 }
 
 test "each bone between two poses goes its own way, whether or not its parent turns half a turn" {
@@ -94,7 +97,8 @@ test "each bone between two poses goes its own way, whether or not its parent tu
     each(([F32(0), 0.0, 1.0, 1.0], 0.457, 0.957), ([F32(0), 0.0, 1.0, 0.0], -0.354, 1.0))
   var second = turned([1.0, 0.0, 0.0, 0.0])
   second[0].turn.parts = shoulder
-  expect is_near(elbow_in(arm(), arm().pose_between(arm().rest_pose(), second, 0.5)), x, y, 0.354)
+  pose = arm().pose_between(arm().rest_pose(), second, 0.5)
+  expect is_roughly(elbow_in(arm(), pose), x, y, 0.354)
 }
 
 test "just beside a key at half a turn, a bone keeps that key's rotation but still moves" {
@@ -116,7 +120,7 @@ test "so does a lone root" {
   skin = Skin(skeleton, [WeightedVertex { ..elbow(), position: vec3(0.0, 1.0, 0.0), influences }])
   (fraction, y, z) = each((F32(0.25), 0.707, -0.707), (F32(0.5), 1.0, 0.0))
   pose = skeleton.pose_between([first], [second], fraction)
-  expect is_near(skin.deform(pose)[0].position(), 0.0, y, z)
+  expect is_roughly(skin.deform(pose)[0].position(), 0.0, y, z)
 }
 
 // The angles that a dial at its end may give, in degrees. The last two are an F32's.
@@ -203,12 +207,8 @@ test "nor between any two keys that are half a turn apart, and swapping them ret
 
     there = joint.skeleton.pose_between(first, second, 0.25)
     back = joint.skeleton.pose_between(second, first, 0.75)
-    expect is_same_turn(there[joint.child], back[joint.child])
+    expect radians_between(there[joint.child].turn, unit(back[joint.child].turn)) < 1e-5
   }
-}
-
-fn is_same_turn(a: Transform, b: Transform) -> Bool {
-  a.turn.inverse().times(b.turn).to_rotation_vector().length() < 1e-5
 }
 
 test "any root goes as if it had a parent that keeps still and is numbered before it" (seed: u64) {

@@ -4,12 +4,12 @@ import random { Rng }
 import skinning { Bone, Influence, Skeleton, Skin, Transform, WeightedVertex }
 import vectors { Vec3, vec3 }
 import extra/space { Quat }
+import ./checks { is_near }
 import ./plain
+import ./turns { axes, random_turn }
 
 // The skin's vertices have equal weights on the two, and their normals are the x, y and z axes.
 pub data Joint { skeleton: Skeleton, skin: Skin, parent: Int, child: Int }
-
-const axes: [Vec3<F64>; 3] = [vec3(1.0, 0.0, 0.0), vec3(0.0, 1.0, 0.0), vec3(0.0, 0.0, 1.0)]
 
 // The parent hangs from a third bone, and the three are numbered in any order.
 pub fn Joint.random(edit rng: Rng) -> Joint {
@@ -33,26 +33,6 @@ pub fn Joint.random(edit rng: Rng) -> Joint {
   Joint { skeleton, skin: Skin(skeleton, vertices), parent, child }
 }
 
-// Half are along x, y or z, as a person would choose.
-pub fn random_axis(edit rng: Rng) -> Vec3<F64> {
-  if rng.chance(0.5) {
-    return axes[rng.below(3)] * (if rng.chance(0.5) { 1.0 } else { -1.0 })
-  }
-
-  ((x, y), (z, _)) = (rng.normal32_pair(), rng.normal32_pair())
-  vec3(x, y, z).to_f64().normalize() else panic("no axis")
-}
-
-// Half are by a whole number of right angles.
-pub fn random_turn(edit rng: Rng) -> Quat<F64> {
-  degrees = if rng.chance(0.5) { 90.0 * F64(rng.below(8)) } else { 720.0 * rng.float() }
-  about(random_axis(edit rng), degrees)
-}
-
-pub fn about(axis: Vec3<F64>, degrees: F64) -> Quat<F64> {
-  Quat.from_rotation_vector(axis * degrees.to_radians())
-}
-
 // Returns the pose that turns the child from its rest, in its own frame.
 pub fn Joint.turned(self, turn: Quat<F64>) -> List<Transform> {
   var pose = @skeleton.rest_pose()
@@ -64,7 +44,7 @@ pub fn Joint.turned(self, turn: Quat<F64>) -> List<Transform> {
 // Whether the skin has turned by this much, about an axis in the mesh at rest.
 pub fn Joint.has_turned(self, pose: [Transform], turn: Quat<F64>) -> Bool {
   moved = @skin.deform(pose)
-  [0, 1, 2].all(i => (moved[i].normal().to_f64() - turn.rotate(axes[i])).length() < 1e-4)
+  [0, 1, 2].all(i => is_near(moved[i].normal(), turn.rotate(axes[i]), 1e-4))
 }
 
 // Returns where an axis in the child's own frame lies in the mesh at rest.

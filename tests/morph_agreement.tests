@@ -1,6 +1,7 @@
 // Morphs on generated scenes.
 
 import skinning { Morph, MorphEntry, Skeleton, Skin, Vertex, section_size }
+import ./checks { bits, is_finite }
 import ./scenes { Scene }
 
 test "every morphed vertex equals the plain version's" (seed: u64) {
@@ -12,7 +13,7 @@ test "so does every vertex of an odd scene with odd morphs, and it's finite" (se
   scene = Scene.odd(seed, size % 50).with_odd_morphs(seed)
   moved = scene.deformed()
   expect moved == scene.deformed_plainly()
-  expect moved.all(vertex => vertex.parts.all(part => part.is_finite()))
+  expect moved.all(is_finite)
 }
 
 test "a morph may list every vertex of a mesh that ends near the edge of a section" {
@@ -66,8 +67,6 @@ test "earlier poses make no difference, even those with the largest amounts" (se
   skin.deform_into(scene.pose, edit out, scene.amounts)
   expect out.map(bits) == scene.deformed().map(bits)
 }
-
-fn bits(vertex: Vertex) -> List<u32> { vertex.parts.map(part => part.bits()) }
 
 test "a vertex that no morph in use lists has the very bits that it has with no morphs" (
   seed: u64,

@@ -2,7 +2,8 @@
 
 import skinning { Driver, Morph, MorphEntry, Problem, Skin, WeightedVertex }
 import vectors { Vec3, vec3 }
-import ./arm { arm, bent, elbow, is_near, with_two_morphs }
+import ./arm { arm, bent, elbow, with_two_morphs }
+import ./checks { is_roughly }
 
 // Binds the morph as number 1, after one that's empty and before one that's at fault.
 fn refusal(take morph: Morph, vertex: WeightedVertex = elbow()) -> Problem {
@@ -91,7 +92,7 @@ test "an amount has to be within 1,000, and the first that isn't is named" {
 
 test "the largest amounts are accepted" {
   moved = with_two_morphs().deform(bent(0.0), [1000.0, -1000.0])
-  expect is_near(moved[0].position(), -399.0, 500.5, 0.0)
+  expect is_roughly(moved[0].position(), -399.0, 500.5, 0.0)
 }
 
 test "a fault in the transforms is named before one in the amounts" {

@@ -6,6 +6,7 @@ import skinning {
 }
 import vectors { vec3 }
 import extra/space { Pose, Quat }
+import ./checks { is_finite }
 import ./scenes { Scene }
 
 const still: Transform = Pose.identity()
@@ -14,8 +15,6 @@ fn vertex_on(bone: Int) -> WeightedVertex {
   influences: List<Influence> = [Influence { bone, weight: 1.0 }]
   WeightedVertex { position: vec3(1.0, 2.0, 3.0), normal: vec3(0.0, 1.0, 0.0), influences }
 }
-
-fn is_finite(vertex: Vertex) -> Bool { vertex.parts.all(part => part.is_finite()) }
 
 test "a refused mesh names the vertex at fault" {
   skeleton = Skeleton([Bone { parent: none, rest: still }])

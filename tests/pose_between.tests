@@ -4,7 +4,8 @@ import skinning {
   Driver, Influence, Morph, MorphEntry, Problem, Skin, Transform, Vertex, WeightedVertex,
 }
 import vectors { vec3 }
-import ./arm { arm, bent, elbow, is_near, turned }
+import ./arm { arm, bent, elbow, turned }
+import ./checks { is_roughly }
 
 fn hand_in(pose: [Transform]) -> Vertex {
   hand = WeightedVertex {
@@ -18,13 +19,13 @@ fn hand_in(pose: [Transform]) -> Vertex {
 
 test "half of the way to a right angle is 45 degrees" {
   pose = arm().pose_between(arm().rest_pose(), bent(90.0), 0.5)
-  expect is_near(hand_in(pose).position(), 1.707, 0.707, 0.0)
+  expect is_roughly(hand_in(pose).position(), 1.707, 0.707, 0.0)
 }
 
 test "a quarter of the fraction gives a quarter of the angle, from either end" {
   (rest, raised) = (arm().rest_pose(), bent(160.0))
   pose = each(arm().pose_between(rest, raised, 0.25), arm().pose_between(raised, rest, 0.75))
-  expect is_near(hand_in(pose).position(), 1.766, 0.643, 0.0)
+  expect is_roughly(hand_in(pose).position(), 1.766, 0.643, 0.0)
 }
 
 test "each bone is worked out relative to its parent" {
@@ -33,12 +34,12 @@ test "each bone is worked out relative to its parent" {
   pose = arm().pose_between(arm().rest_pose(), second, 0.5)
   expect pose[0].at == vec3(2.0, 0.0, 1.0)
   expect pose[1].at == vec3(1.0, 0.0, 0.0)
-  expect is_near(hand_in(pose).position(), 2.707, 1.707, 1.0)
+  expect is_roughly(hand_in(pose).position(), 2.707, 1.707, 1.0)
 }
 
 test "the quaternions may be of any length, and the ends are exact" {
   (first, second) = (turned([1.0, 0.0, 0.0, 1.0]), turned([0.0, 0.0, 300.0, 300.0]))
-  expect is_near(hand_in(arm().pose_between(first, second, 0.5)).position(), 1.667, 0.667, 0.333)
+  expect is_roughly(hand_in(arm().pose_between(first, second, 0.5)).position(), 1.667, 0.667, 0.333)
   expect hand_in(arm().pose_between(first, second, each(0.0, -0.0))) == hand_in(first)
   expect hand_in(arm().pose_between(first, second, 1.0)) == hand_in(second)
 }
@@ -58,7 +59,7 @@ test "a driven morph follows the new pose" {
 
   (fraction, z) = each((F32(0.25), 0.0), (F32(0.5), 0.5), (F32(0.75), 1.0))
   pose = arm().pose_between(arm().rest_pose(), bent(120.0), fraction)
-  expect is_near(Skin(arm(), [vertex], [morph]).deform(pose)[0].position(), 0.0, 0.0, z)
+  expect is_roughly(Skin(arm(), [vertex], [morph]).deform(pose)[0].position(), 0.0, 0.0, z)
 }
 
 test "a fraction that isn't from 0 to 1 is refused" {

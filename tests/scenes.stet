@@ -8,6 +8,7 @@ import vectors { Vec3, vec3 }
 import extra/space { Pose, Quat }
 import ./plain
 import ./plain_morphs
+import ./turns { random_quaternion }
 
 pub data Scene {
   bones: List<Bone>,
@@ -202,8 +203,7 @@ fn random_vertex(edit rng: Rng, bone_count: Size, influence_count: Size) -> Weig
 }
 
 fn random_transform(edit rng: Rng) -> Transform {
-  ((x, y), (z, w)) = (rng.normal32_pair(), rng.normal32_pair())
-  Pose { turn: Quat { parts: [x, y, z, w] }, at: random_point(edit rng) }
+  Pose { turn: random_quaternion(edit rng), at: random_point(edit rng) }
 }
 
 // The tiny part is what an F32 makes of the cosine of 90 degrees.

@@ -4,11 +4,12 @@
 import parallel
 import skinning { Bone, Morph, MorphEntry, Skeleton, Skin, Transform, Vertex, section_size }
 import vectors { vec3 }
+import ../checks { is_finite }
 import ../scenes { Scene }
 
-data Disagreement { title: Text }
+data WrongResults { title: Text }
 
-Disagreement is Shown {
+WrongResults is Shown {
   fn text(self) -> Text { "the results are wrong for {@title}" }
 }
 
@@ -59,8 +60,7 @@ fn compare(title: Str, scene: Scene) {
   skin = Skin(Skeleton(scene.bones), scene.vertices, scene.morphs)
   skin.deform_into(scene.pose, edit actual, scene.amounts)
 
-  is_finite = actual.all(vertex => vertex.parts.all(part => part.is_finite()))
-  if not is_finite or actual != scene.deformed_plainly() { fail Disagreement { title } }
+  if not actual.all(is_finite) or actual != scene.deformed_plainly() { fail WrongResults { title } }
 }
 
 // This is beyond the scale that the proofs cover. A vertex's 255 bones nearly cancel, and half of
@@ -79,9 +79,7 @@ fn check_largest_numbers() {
     }
 
     for bone in 0..root / 2 { scene.bones[bone].parent = scene.bones.size - 1 }
-    if not scene.deformed()[0].parts.all(part => part.is_finite()) {
-      fail Disagreement { title: "the end of a long chain" }
-    }
+    if not is_finite(scene.deformed()[0]) { fail WrongResults { title: "the end of a long chain" } }
   }
 }
 
@@ -108,7 +106,7 @@ fn check_poses_at_once() {
   for i, moved in results {
     scene.amounts = amounts[i]
     if moved != scene.deformed_plainly() or (i > 0 and moved == results[i - 1]) {
-      fail Disagreement { title: "poses that are taken at once" }
+      fail WrongResults { title: "poses that are taken at once" }
     }
   }
 }
@@ -126,7 +124,7 @@ fn check_refusal() {
     }
 
     if named != first {
-      fail Disagreement { title: "a mesh whose first bad vertex is {first}" }
+      fail WrongResults { title: "a mesh whose first bad vertex is {first}" }
     }
   }
 }

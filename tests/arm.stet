@@ -1,7 +1,7 @@
-// An arm of two bones, for the tests of morphs and of poses between poses.
+// An arm of two bones, for the tests of morphs, poses between poses and half a turn.
 
 import skinning { Bone, Influence, Morph, MorphEntry, Skeleton, Skin, Transform, WeightedVertex }
-import vectors { Vec3, vec3 }
+import vectors { vec3 }
 import extra/space { Quat }
 
 pub fn arm() -> Skeleton {
@@ -38,8 +38,4 @@ pub fn turned(parts: [F32; 4]) -> List<Transform> {
   var pose = bent(0.0)
   pose[1].turn.parts = parts
   pose
-}
-
-pub fn is_near(actual: Vec3<F32>, x: F64, y: F64, z: F64) -> Bool {
-  (actual.to_f64() - vec3(x, y, z)).max_abs_component() <= 0.001 and actual.is_finite()
 }
