@@ -39,3 +39,8 @@ pub fn turned(parts: [F32; 4]) -> List<Transform> {
   pose[1].turn.parts = parts
   pose
 }
+
+// Returns bone 1's quaternion part of the way between these two.
+pub fn turn_at(first: Quat<F32>, second: Quat<F32>, fraction: F32) -> Quat<F32> {
+  arm().pose_between(turned(first.parts), turned(second.parts), fraction)[1].turn
+}

@@ -5,14 +5,10 @@ import random { Rng }
 import skinning { Bone, Problem, Skeleton, Skin, Transform }
 import vectors { Vec3, vec3 }
 import extra/space { Quat }
-import ./arm { arm, bent, turned }
+import ./arm { arm, bent, turn_at }
 import ./checks { bits, is_finite, radians_between }
 import ./scenes { Scene }
 import ./turns { about, random_quaternion, scaled, unit }
-
-fn turn_at(first: Quat<F32>, second: Quat<F32>, fraction: F32) -> Quat<F32> {
-  arm().pose_between(turned(first.parts), turned(second.parts), fraction)[1].turn
-}
 
 // This is a few of an F32's rounding errors, in radians.
 const tolerance = 1e-6
@@ -41,40 +37,6 @@ test "a bone takes the short way around" {
   for (from, to, middle) in cases {
     pose = arm().pose_between(bent(F32(from)), bent(F32(to)), 0.5)
     expect radians_between(pose[1].turn, about(vec3(0.0, 0.0, 1.0), middle)) <= tolerance
-  }
-}
-
-test "at exactly half a turn from unturned, a bone goes forward about the axis" {
-  axis: Vec3<F32> = each(vec3(1.0, -2.0, -3.0), vec3(0.0, 1.0, -1.0), vec3(0.0, 0.0, 1.0))
-  half_turn = scaled(Quat { parts: [axis.x, axis.y, axis.z, 0.0] }, each(1.0, -1.0))
-  first = scaled(Quat.identity(), each(1.0, -1.0))
-  expect radians_between(turn_at(first, half_turn, 0.25), about(axis.to_f64(), 45.0)) <= tolerance
-}
-
-test "at half a turn, a bone only keeps a key's own rotation within 2e-6 of that key" {
-  (first, second) = (Quat<F32>.identity(), Quat { parts: [F32(0), 0.0, 1.0, 0.0] })
-  expect turn_at(first, second, 1.9e-6) == first
-  expect turn_at(first, second, 0.9999981) == second
-  for fraction in [F32(2.1e-6), 0.1, 0.9999979] {
-    expected = about(vec3(0.0, 0.0, 1.0), 180.0 * F64(fraction))
-    expect radians_between(turn_at(first, second, fraction), expected) <= tolerance
-  }
-}
-
-// Small whole numbers scale exactly, so these stay exactly half a turn apart.
-test "at exactly half a turn, no length, sign or swap of the poses changes the path" (seed: u64) {
-  var rng = random.new(seed)
-  whole = List.filled_by(7, _ => F32(rng.below(9) - 4))
-  first = Quat { parts: [whole[0], whole[1], whole[2], whole[3]] }
-  second = first.times(Quat { parts: [whole[4], whole[5], whole[6], 0.0] })
-  if second.parts == [0.0; 4] { return }
-
-  expected = unit(turn_at(first, second, 0.25))
-  expect (radians_between(first, expected) - pi / 4.0).abs() < 1e-6
-  for (a, b) in [(F32(-1), F32(1)), (F32(3), F32(-7)), (F32(-1e-45), F32(-300))] {
-    (start, end) = (scaled(first, a), scaled(second, b))
-    expect radians_between(turn_at(start, end, 0.25), expected) <= tolerance
-    expect radians_between(turn_at(end, start, 0.75), expected) <= tolerance
   }
 }
 

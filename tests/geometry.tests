@@ -6,7 +6,7 @@ import vectors { Vec3, vec3 }
 import extra/space { Pose, Quat }
 import ./checks { is_near }
 import ./plain
-import ./scenes { Scene }
+import ./scenes { Scene, blended }
 import ./turns { rotation, scaled, x_axis, y_axis, z_axis }
 
 // The scenes reach some 10 units from the origin, where F32s are 1e-6 apart.
@@ -15,14 +15,6 @@ const tolerance = 1e-5
 fn follows(moved: Vertex, vertex: WeightedVertex, motion: Pose<F64>) -> Bool {
   is_near(moved.position(), motion.transform_point(vertex.position.to_f64()), tolerance)
     and is_near(moved.normal(), motion.turn.rotate(vertex.normal.to_f64()), tolerance)
-}
-
-// Moves one point among bones that all rest at the origin, and that each have one of the weights.
-fn blended(point: Vec3<F32>, weights: [F32], take pose: List<Transform>) -> Vertex {
-  influences = List.filled_by(weights.size, bone => Influence { bone, weight: weights[bone] })
-  bones = List.filled(weights.size, Bone { parent: none, rest: Pose.identity() })
-  vertex = WeightedVertex { position: point, normal: point, influences }
-  Scene { bones, vertices: [vertex], pose }.deformed()[0]
 }
 
 test "a vertex that's tied to one bone follows it rigidly" (seed: u64) {
@@ -122,47 +114,6 @@ test "negating any of the quaternions changes nothing" (seed: u64, at_rest: u16,
   }
 
   expect negated.deformed() == scene.deformed()
-}
-
-test "nor does negating exactly half a turn, where both ways around are as short" {
-  axis = each(x_axis, y_axis, z_axis)
-  var half_turn = Pose { turn: Quat { parts: [axis.x, axis.y, axis.z, 0.0] }, at: x_axis }
-  point: Vec3<F32> = vec3(1.0, 2.0, 3.0)
-  before = blended(point, [1.0, 1.0], [Pose.identity(), half_turn])
-  half_turn.turn = scaled(half_turn.turn, -1.0)
-  expect blended(point, [1.0, 1.0], [Pose.identity(), half_turn]) == before
-}
-
-test "at exactly half a turn, both sides of a joint go forward about the axis" {
-  (axis, across) = each((x_axis, y_axis), (y_axis, z_axis), (z_axis, x_axis))
-  half_turn = Quat { parts: [axis.x, axis.y, axis.z, 0.0] }
-  pose: List<Transform> = [Pose.identity(), Pose { ..Pose.identity(), turn: half_turn }]
-
-  // The heavier bone differs, and the blends are 74 and 106 degrees around.
-  (weights, along) = each(([F32(4), 3.0], 0.28), ([F32(3), 4.0], -0.28))
-  expected = across.to_f64() * along + axis.cross(across).to_f64() * 0.96
-  expect is_near(blended(across, weights, pose).position(), expected, tolerance)
-}
-
-test "an elbow that's twisted half a turn keeps to one side of the arm as the shoulder turns" {
-  half_turn = each(Quat { parts: [F32(1), 0.0, 0.0, 0.0] }, rotation(x_axis, 180.0).turn)
-  shoulder = each(Transform.identity(), rotation(vec3(3.0, 2.0, -7.0), 45.0))
-  influences = List.filled_by(2, bone => Influence { bone, weight: 0.5 })
-  position = shoulder.transform_point(x_axis + y_axis)
-  var arm = Scene {
-    bones: [
-      Bone { parent: none, rest: shoulder },
-      Bone { parent: 0, rest: Pose { turn: Quat.identity(), at: x_axis } },
-    ],
-    vertices: [WeightedVertex { position, normal: y_axis, influences }],
-    pose: [shoulder, Pose { turn: half_turn, at: x_axis }],
-  }
-
-  for degrees in -180..=180 {
-    arm.pose[0] = rotation(vec3(1.0, 2.0, 3.0), F32(degrees)).times(shoulder)
-    on_arm = arm.pose[0].inverse().transform_point(arm.deformed()[0].position())
-    expect is_near(on_arm, vec3(1.0, 0.0, 1.0), tolerance)
-  }
 }
 
 test "moving the whole figure changes no joint's shape" (seed: u64) {

@@ -1,13 +1,16 @@
-// What a joint does at half a turn, where both ways around are as short.
+// What blends and poses between poses do at half a turn, where both ways around are as short.
+// What a driver does there is tested with the other drivers, in driven_morphs.tests.
 
+import math { pi }
 import random { Rng }
 import skinning { Bone, Influence, Skeleton, Skin, Transform, WeightedVertex }
 import vectors { Vec3, vec3 }
 import extra/space { Quat }
-import ./arm { arm, elbow, turned }
-import ./checks { is_roughly, radians_between }
+import ./arm { arm, elbow, turn_at, turned }
+import ./checks { is_near, is_roughly, radians_between }
 import ./joints { Joint }
-import ./turns { about, random_axis, random_turn, unit }
+import ./scenes { Scene, blended }
+import ./turns { about, random_axis, random_turn, rotation, scaled, unit, x_axis, y_axis, z_axis }
 
 fn arm_with_rest(bone: Int, parts: [F32; 4]) -> Skeleton {
   var bones = arm().bones
@@ -54,6 +57,84 @@ test "a part of the axis that's within 1e-6 of zero counts as zero" {
   expect is_roughly(elbow_in(arm(), turned([-1e-5, 1.0, 0.0, 0.0]), position), 0.5, 0.0, 0.0)
 }
 
+test "nor does negating exactly half a turn, where both ways around are as short" {
+  axis = each(x_axis, y_axis, z_axis)
+  var half_turn = Transform { turn: Quat { parts: [axis.x, axis.y, axis.z, 0.0] }, at: x_axis }
+  point: Vec3<F32> = vec3(1.0, 2.0, 3.0)
+  before = blended(point, [1.0, 1.0], [Transform.identity(), half_turn])
+  half_turn.turn = scaled(half_turn.turn, -1.0)
+  expect blended(point, [1.0, 1.0], [Transform.identity(), half_turn]) == before
+}
+
+test "at exactly half a turn, both sides of a joint go forward about the axis" {
+  (axis, across) = each((x_axis, y_axis), (y_axis, z_axis), (z_axis, x_axis))
+  half_turn = Quat { parts: [axis.x, axis.y, axis.z, 0.0] }
+  pose: List<Transform> = [
+    Transform.identity(),
+    Transform { ..Transform.identity(), turn: half_turn },
+  ]
+
+  // The heavier bone differs, and the blends are 74 and 106 degrees around.
+  (weights, along) = each(([F32(4), 3.0], 0.28), ([F32(3), 4.0], -0.28))
+  expected = across.to_f64() * along + axis.cross(across).to_f64() * 0.96
+  expect is_near(blended(across, weights, pose).position(), expected, 1e-5)
+}
+
+test "an elbow that's twisted half a turn keeps to one side of the arm as the shoulder turns" {
+  half_turn = each(Quat { parts: [F32(1), 0.0, 0.0, 0.0] }, rotation(x_axis, 180.0).turn)
+  shoulder = each(Transform.identity(), rotation(vec3(3.0, 2.0, -7.0), 45.0))
+  influences = List.filled_by(2, bone => Influence { bone, weight: 0.5 })
+  position = shoulder.transform_point(x_axis + y_axis)
+  var scene = Scene {
+    bones: [
+      Bone { parent: none, rest: shoulder },
+      Bone { parent: 0, rest: Transform { turn: Quat.identity(), at: x_axis } },
+    ],
+    vertices: [WeightedVertex { position, normal: y_axis, influences }],
+    pose: [shoulder, Transform { turn: half_turn, at: x_axis }],
+  }
+
+  for degrees in -180..=180 {
+    scene.pose[0] = rotation(vec3(1.0, 2.0, 3.0), F32(degrees)).times(shoulder)
+    on_arm = scene.pose[0].inverse().transform_point(scene.deformed()[0].position())
+    expect is_near(on_arm, vec3(1.0, 0.0, 1.0), 1e-5)
+  }
+}
+
+test "at exactly half a turn from unturned, a bone goes forward about the axis" {
+  axis: Vec3<F32> = each(vec3(1.0, -2.0, -3.0), vec3(0.0, 1.0, -1.0), vec3(0.0, 0.0, 1.0))
+  half_turn = scaled(Quat { parts: [axis.x, axis.y, axis.z, 0.0] }, each(1.0, -1.0))
+  first = scaled(Quat.identity(), each(1.0, -1.0))
+  expect radians_between(turn_at(first, half_turn, 0.25), about(axis.to_f64(), 45.0)) <= 1e-6
+}
+
+test "at half a turn, a bone only keeps a key's own rotation within 2e-6 of that key" {
+  (first, second) = (Quat<F32>.identity(), Quat { parts: [F32(0), 0.0, 1.0, 0.0] })
+  expect turn_at(first, second, 1.9e-6) == first
+  expect turn_at(first, second, 0.9999981) == second
+  for fraction in [F32(2.1e-6), 0.1, 0.9999979] {
+    expected = about(vec3(0.0, 0.0, 1.0), 180.0 * F64(fraction))
+    expect radians_between(turn_at(first, second, fraction), expected) <= 1e-6
+  }
+}
+
+// Small whole numbers scale exactly, so these stay exactly half a turn apart.
+test "at exactly half a turn, no length, sign or swap of the poses changes the path" (seed: u64) {
+  var rng = random.new(seed)
+  whole = List.filled_by(7, _ => F32(rng.below(9) - 4))
+  first = Quat { parts: [whole[0], whole[1], whole[2], whole[3]] }
+  second = first.times(Quat { parts: [whole[4], whole[5], whole[6], 0.0] })
+  if second.parts == [0.0; 4] { return }
+
+  expected = unit(turn_at(first, second, 0.25))
+  expect (radians_between(first, expected) - pi / 4.0).abs() < 1e-6
+  for (a, b) in [(F32(-1), F32(1)), (F32(3), F32(-7)), (F32(-1e-45), F32(-300))] {
+    (start, end) = (scaled(first, a), scaled(second, b))
+    expect radians_between(turn_at(start, end, 0.25), expected) <= 1e-6
+    expect radians_between(turn_at(end, start, 0.75), expected) <= 1e-6
+  }
+}
+
 const up_to_the_end: [F32; 3] = [0.5, 0.999, 1.0]
 
 // Where the elbow is at each of those fractions, as the forearm goes from its rest to half a turn.
@@ -92,6 +173,20 @@ test "between quarter turns on either side of its rest, a forearm passes through
   }
 }
 
+fn at_origin(parts: [F32; 4]) -> Transform {
+  Transform { ..Transform.identity(), turn: Quat { parts } }
+}
+
+test "so does a lone root" {
+  skeleton = Skeleton([Bone { parent: none, rest: at_origin([1.0, 0.0, 0.0, 0.0]) }])
+  (first, second) = (at_origin([1.0, 0.0, 0.0, 1.0]), at_origin([-1.0, 0.0, 0.0, 1.0]))
+  influences: List<Influence> = [Influence { bone: 0, weight: 1.0 }]
+  skin = Skin(skeleton, [WeightedVertex { ..elbow(), position: vec3(0.0, 1.0, 0.0), influences }])
+  (fraction, y, z) = each((F32(0.25), 0.707, -0.707), (F32(0.5), 1.0, 0.0))
+  pose = skeleton.pose_between([first], [second], fraction)
+  expect is_roughly(skin.deform(pose)[0].position(), 0.0, y, z)
+}
+
 test "each bone between two poses goes its own way, whether or not its parent turns half a turn" {
   (shoulder, x, y) =
     each(([F32(0), 0.0, 1.0, 1.0], 0.457, 0.957), ([F32(0), 0.0, 1.0, 0.0], -0.354, 1.0))
@@ -107,20 +202,6 @@ test "just beside a key at half a turn, a bone keeps that key's rotation but sti
   forearm = arm().pose_between(arm().rest_pose(), second, 1e-6)[1]
   expect forearm.turn.parts == [0.0, 0.0, 0.0, 1.0]
   expect (forearm.at.to_f64() - vec3(1.001, 0.0, 0.0)).length() <= 1e-6
-}
-
-fn at_origin(parts: [F32; 4]) -> Transform {
-  Transform { ..Transform.identity(), turn: Quat { parts } }
-}
-
-test "so does a lone root" {
-  skeleton = Skeleton([Bone { parent: none, rest: at_origin([1.0, 0.0, 0.0, 0.0]) }])
-  (first, second) = (at_origin([1.0, 0.0, 0.0, 1.0]), at_origin([-1.0, 0.0, 0.0, 1.0]))
-  influences: List<Influence> = [Influence { bone: 0, weight: 1.0 }]
-  skin = Skin(skeleton, [WeightedVertex { ..elbow(), position: vec3(0.0, 1.0, 0.0), influences }])
-  (fraction, y, z) = each((F32(0.25), 0.707, -0.707), (F32(0.5), 1.0, 0.0))
-  pose = skeleton.pose_between([first], [second], fraction)
-  expect is_roughly(skin.deform(pose)[0].position(), 0.0, y, z)
 }
 
 // The angles that a dial at its end may give, in degrees. The last two are an F32's.

@@ -179,6 +179,14 @@ pub fn Scene.deformed_plainly(self) -> List<Vertex> {
   out
 }
 
+// Moves one point among bones that all rest at the origin, and that each have one of the weights.
+pub fn blended(point: Vec3<F32>, weights: [F32], take pose: List<Transform>) -> Vertex {
+  influences = List.filled_by(weights.size, bone => Influence { bone, weight: weights[bone] })
+  bones = List.filled(weights.size, Bone { parent: none, rest: Pose.identity() })
+  vertex = WeightedVertex { position: point, normal: point, influences }
+  Scene { bones, vertices: [vertex], pose }.deformed()[0]
+}
+
 // A parent is as likely to come after its child as before it.
 fn random_bones(edit rng: Rng, count: Size) -> List<Bone> {
   var order = List.filled_by(count, bone => bone)
