@@ -34,7 +34,7 @@ test "a vertex gives back its position and its normal" {
   expect vertex.normal() == vec3(4.0, 5.0, 6.0)
 }
 
-test "a tie goes to the first bone, however large or small the weights are" {
+test "a tie for the heaviest goes to the lowest bone, however large or small the weights are" {
   weight: F32 = each(1.0, 3e38, 1e-45)
   (shares, heaviest) = bound([(2, weight), (1, weight)])
   expect shares == influences([(1, 0.5), (2, 0.5)])

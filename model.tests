@@ -20,11 +20,11 @@ test "an ordinary scene is in scale, and the two plain versions agree on it" (se
   expect deformed_plainly(Scene.with_size(seed, 5)) is not none
 }
 
-test "so it is with an odd scene" (seed: u64) {
+test "an odd scene is in scale, and the two plain versions agree on it" (seed: u64) {
   expect deformed_plainly(Scene.odd(seed, 5)) is not none
 }
 
-test "and with a vertex that has many bones" {
+test "a vertex that has many bones is in scale, and the two plain versions agree on it" {
   set_time_limit(120s)
   expect deformed_plainly(Scene.with_many_bones(1, 40)) is not none
 }

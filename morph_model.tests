@@ -26,6 +26,6 @@ test "a morphed scene is in scale, and the two plain versions agree on it" (seed
   expect morphed_plainly(Scene.with_size(seed, 5).with_morphs(seed)) is not none
 }
 
-test "so it is with odd morphs" (seed: u64) {
+test "a scene with odd morphs is in scale, and the two plain versions agree on it" (seed: u64) {
   expect morphed_plainly(Scene.odd(seed, 5).with_odd_morphs(seed)) is not none
 }

@@ -7,7 +7,7 @@ test "a section is a whole number of blocks, and is never too large" (vertex_cou
   expect is_fair_cut(vertex_count)
 }
 
-test "that holds on both sides of each point where a mesh gets more sections" {
+test "a section is whole blocks and not too large, on both sides of where a mesh gets more" {
   for sections in 1..3000 {
     for extra in -1..=1 { expect is_fair_cut(sections * max_section_size + extra) }
   }

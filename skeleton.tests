@@ -73,7 +73,7 @@ test "a pose needs one transform for each bone" {
   expect motions(with_parents([none, 0]), pose) fails :wrong_pose_size
 }
 
-test "the message says what's wrong with that bone" {
+test "the message for a loop of parents says that the bone is its own ancestor" {
   expect "{Problem.no_root(2)}" == "bone 2 is on a loop of parents, so it's its own ancestor"
 }
 

@@ -9,14 +9,17 @@ test "every vertex equals the plain version's" (seed: u64) {
   expect scene.deformed() == scene.deformed_plainly()
 }
 
-test "so does every vertex of an odd scene, and it's finite" (seed: u64, size: u8) {
+test "every vertex of an odd scene is finite, and equals the plain version's" (
+  seed: u64,
+  size: u8,
+) {
   scene = Scene.odd(seed, size % 50)
   moved = scene.deformed()
   expect moved == scene.deformed_plainly()
   expect moved.all(is_finite)
 }
 
-test "and of a scene whose signs are close calls" (seed: u64) {
+test "every vertex equals the plain version's, even where the signs are close calls" (seed: u64) {
   scene = each(Scene.with_round_turns(seed), Scene.with_close_weights(seed))
   expect scene.deformed() == scene.deformed_plainly()
 }

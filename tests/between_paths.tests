@@ -61,7 +61,9 @@ fn odd_scene(seed: u64) -> (Skeleton, Scene) {
   (Skeleton(scene.bones), scene)
 }
 
-test "a translation is that far along the line, and never beyond either end" (seed: u64) {
+test "a translation is the fraction of the way along its line, and never beyond either end" (
+  seed: u64,
+) {
   (skeleton, scene) = odd_scene(seed)
   first = skeleton.rest_pose()
   for fraction in fractions {
@@ -116,7 +118,7 @@ fn damaged(take pose: List<Transform>, edit rng: Rng) -> List<Transform> {
   pose
 }
 
-test "a pose is refused with the problem that posing a mesh gives" (seed: u64) {
+test "pose_between refuses a pose with the problem that posing a mesh gives" (seed: u64) {
   var rng = random.new(seed)
   scene = Scene.with_size(seed, 0)
   skeleton = Skeleton(scene.bones)
@@ -140,7 +142,7 @@ test "a pose is refused with the problem that posing a mesh gives" (seed: u64) {
   expect actual == expected
 }
 
-test "a skeleton may have no bones" {
+test "a skeleton with no bones has empty poses between its poses" {
   expect Skeleton([]).pose_between([], [], each(0.0, 0.5, 1.0)).is_empty()
   expect Skeleton([]).pose_between([], [], 2.0) fails :bad_fraction
 }

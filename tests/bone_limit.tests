@@ -38,7 +38,7 @@ test "a vertex with thousands of bones is refused, since rounding would put it i
   expect outcome == "vertex 0 is weighted to more than 256 bones"
 }
 
-test "with 255 bones that cancel in the same way, it lands where it should" {
+test "a vertex with 255 bones that nearly cancel lands where it should" {
   scene = on_runs([
     (1, [0.6, 0.0, 0.0, 0.8], 1.0),
     (127, [-0.8, 0.0, 0.0, 0.600002], 1.0),
@@ -48,7 +48,7 @@ test "with 255 bones that cancel in the same way, it lands where it should" {
   expect (scene.deformed()[0].position() - vec3(F32(0), 0.28, 0.96)).length() < 0.001
 }
 
-test "within 1e-6 of half a turn from the first bone, they all pull forward instead" {
+test "254 bones that are within 1e-6 of half a turn from the first all pull forward" {
   scene = on_runs([
     (1, [0.6, 0.0, 0.0, 0.8], 1.0),
     (127, [-0.8, 0.0, 0.0, 0.600001], 1.0),
@@ -82,7 +82,7 @@ test "256 bones are accepted, however often they're listed, and a weight of 0 do
   expect on_roots(ladder(257), [vertex]).deformed()[0].position() == vec3(1.0, 0.0, 127.5)
 }
 
-test "one more is refused however light it is, even if its share would round to 0" {
+test "a 257th bone is refused however light it is, even if its share would round to 0" {
   set_time_limit(120s)
   vertex = on_x_axis(evenly(256) + [Influence { bone: 256, weight: each(1.0, 1e-30, 1e-45) }])
   vertices = List.filled(5000, on_x_axis(evenly(1))) + [vertex]

@@ -39,7 +39,7 @@ test "a driven morph rises from its start to its full angle, and is held there" 
   }
 }
 
-test "its amount multiplies its factor" {
+test "a driven morph's amount multiplies its factor" {
   expect is_roughly(gauge().deform(bent(60.0), [0.5])[0].position(), 0.0, 0.0, 0.25)
 }
 
@@ -59,34 +59,34 @@ test "a bad amount is refused even where the factor is 0" {
   expect gauge().deform(bent(0.0), [each(F32(1001), F32.nan())]) fails :bad_amount(0)
 }
 
-test "the start may be the larger angle" {
+test "a driver's start may be the larger of its angles" {
   expect reads(gauge(about_z(-30.0, -90.0)), bent(-60.0), 0.5)
   expect reads(gauge(about_z(-30.0, -90.0)), bent(60.0), 0.0)
 }
 
-test "a twist about another axis doesn't count, and nor does the quaternion's sign or length" {
+test "a driver ignores a twist about another axis, and the quaternion's sign and length" {
   s = each(F32(1), -1.0, 1e-30, -1e38)
   expect reads(gauge(), turned([0.6124 * s, 0.3536 * s, 0.3536 * s, 0.6124 * s]), 0.5)
 }
 
-test "the axis may be of any length" {
+test "a driver's axis may be of any length" {
   axis: Vec3<F32> = vec3(0.0, 0.0, each(1e-45, 3.4e38))
   expect reads(gauge(Driver { ..about_z(30.0, 90.0), axis }), bent(60.0), 0.5)
 }
 
-test "the angle is from the bone's rest, and the axis is in its own frame" {
+test "a driver's angle is from the bone's rest, and its axis is in the bone's own frame" {
   skin = gauge(rest: [1.0, 0.0, 0.0, 1.0])
   expect reads(skin, turned([1.0, 0.0, 0.0, 1.0]), 0.0)
   expect reads(skin, turned([0.6124, -0.3536, 0.3536, 0.6124]), 0.5)
 }
 
-test "the parent's turn doesn't count" {
+test "a driver ignores the turn of its bone's parent" {
   var pose = bent(60.0)
   pose[0].turn = Quat.from_rotation_vector(vec3(0.0, F32(90).to_radians(), 0.0))
   expect is_roughly(gauge().deform(pose)[0].position(), 0.5, 0.0, 0.0)
 }
 
-test "for an even range, half a turn is +180 degrees with either sign, or 0 if it's about another axis" {
+test "to a driver with an even range, half a turn is +180 degrees, or 0 about another axis" {
   skin = gauge(about_z(-90.0, 90.0))
   w = each(F32(0), 9e-7, -9e-7)
   expect reads(skin, turned([0.0, 0.0, each(1.0, -1.0), w]), 1.0)
@@ -115,13 +115,13 @@ test "a morph follows its joint all the way from rest to an F32's 180 degrees" {
   expect reads(gauge(about_z(0.0, 180.0)), pose, F64(fraction))
 }
 
-test "just outside of 1e-6, the usual rule is back" {
+test "a driver takes a turn that's just outside 1e-6 of half a turn the short way around" {
   skin = gauge(about_z(-90.0, 90.0))
   expect reads(skin, turned([0.0, 0.0, -1.0, 1.1e-6]), 0.0)
   expect reads(skin, turned([1.0, 0.0, -1.1e-6, 0.0]), 1.0)
 }
 
-test "angles may be as close together or as far apart as F32s can be" {
+test "a driver's angles may be as close together or as far apart as F32s can be" {
   driver = about_z(0.0, 90.0)
   expect reads(gauge(Driver { ..driver, full: 1e-45 }), bent(1.0), 1.0)
   expect reads(gauge(Driver { ..driver, full: 1e-45 }), bent(0.0), 0.0)

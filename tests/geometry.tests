@@ -77,14 +77,14 @@ test "the heaviest bone decides between a quaternion and its negative" {
   expect is_near(moved, vec3(0.0, -0.5, 0.75.sqrt()), tolerance)
 }
 
-test "it does so however slightly it's the heaviest" {
+test "the heaviest bone decides the signs, however slightly it's the heaviest" {
   // With the second ending, the vertex isn't handled in a batch.
   ending: List<(Int, F32)> = each([(2, 0.3)], [(2, 0.15), (2, 0.15)])
   slightly = among_thirds([(0, 0.42), (1, 0.42000002)] + ending)
   expect (slightly - vec3(F32(0), -0.256, 0.967)).length() < 0.001
 }
 
-test "of bones that tie, the one with the lowest index decides, wherever it's listed" {
+test "of bones that tie, the one with the lowest index decides the signs, wherever it's listed" {
   expect is_near(among_thirds([(2, 1.0), (1, 1.0), (0, 1.0)]), vec3(0.0, 1.0, 0.0), tolerance)
 
   // A vertex that lists a bone twice isn't handled in a batch.
@@ -176,7 +176,7 @@ test "every vertex is near the textbook's answer" (seed: u64) {
   }
 }
 
-test "so is any vertex that's accepted, however many bones it has and however they cancel" (
+test "an accepted vertex is near the textbook's answer, however many of its bones cancel" (
   seed: u64,
 ) {
   set_time_limit(120s)

@@ -57,7 +57,7 @@ test "a part of the axis that's within 1e-6 of zero counts as zero" {
   expect is_roughly(elbow_in(arm(), turned([-1e-5, 1.0, 0.0, 0.0]), position), 0.5, 0.0, 0.0)
 }
 
-test "nor does negating exactly half a turn, where both ways around are as short" {
+test "negating a quaternion of exactly half a turn changes nothing" {
   axis = each(x_axis, y_axis, z_axis)
   var half_turn = Transform { turn: Quat { parts: [axis.x, axis.y, axis.z, 0.0] }, at: x_axis }
   point: Vec3<F32> = vec3(1.0, 2.0, 3.0)
@@ -152,13 +152,13 @@ test "a left arm twists to half a turn without a jump" {
   expect path[1..].all(at => is_roughly(at, -1.0, 0.0, -0.5))
 }
 
-test "so does a right arm" {
+test "a right arm twists to half a turn without a jump" {
   path = twisting(arm(), 1, elbow().position)
   expect is_roughly(path[0], 1.0, 0.354, 0.354)
   expect path[1..].all(at => is_roughly(at, 1.0, 0.0, 0.5))
 }
 
-test "so does a forearm that's numbered before its shoulder" {
+test "a forearm that's numbered before its shoulder twists to half a turn without a jump" {
   [shoulder, forearm] = arm().bones else panic("an arm has two bones")
   path = twisting(Skeleton([Bone { ..forearm, parent: 1 }, shoulder]), 0, elbow().position)
   expect is_roughly(path[0], 1.0, 0.354, -0.354)
@@ -177,7 +177,7 @@ fn at_origin(parts: [F32; 4]) -> Transform {
   Transform { ..Transform.identity(), turn: Quat { parts } }
 }
 
-test "so does a lone root" {
+test "between quarter turns on either side of its rest, a lone root passes through its rest" {
   skeleton = Skeleton([Bone { parent: none, rest: at_origin([1.0, 0.0, 0.0, 0.0]) }])
   (first, second) = (at_origin([1.0, 0.0, 0.0, 1.0]), at_origin([-1.0, 0.0, 0.0, 1.0]))
   influences: List<Influence> = [Influence { bone: 0, weight: 1.0 }]
@@ -262,7 +262,7 @@ test "no joint jumps between its rest and half a turn from it" (seed: u64) {
   }
 }
 
-test "nor where a part of the axis is so near 1e-6 that rounding could carry it across" (
+test "no joint jumps on its way to half a turn, even about an axis with a part very near 1e-6" (
   seed: u64,
 ) {
   var rng = random.new(seed)
@@ -275,7 +275,7 @@ test "nor where a part of the axis is so near 1e-6 that rounding could carry it 
   expect joint.count_jumps(frames(joint, twisted, rest)) == 0
 }
 
-test "nor between any two keys that are half a turn apart, and swapping them retraces the path" (
+test "no joint jumps between keys half a turn apart, and swapping them retraces the path" (
   seed: u64,
 ) {
   var rng = random.new(seed)

@@ -9,7 +9,10 @@ test "every morphed vertex equals the plain version's" (seed: u64) {
   expect scene.deformed() == scene.deformed_plainly()
 }
 
-test "so does every vertex of an odd scene with odd morphs, and it's finite" (seed: u64, size: u8) {
+test "every vertex of an odd scene with odd morphs is finite, and equals the plain version's" (
+  seed: u64,
+  size: u8,
+) {
   scene = Scene.odd(seed, size % 50).with_odd_morphs(seed)
   moved = scene.deformed()
   expect moved == scene.deformed_plainly()

@@ -29,7 +29,7 @@ test "an offset has to be within 1e18" {
   expect "{problem}" == "morph 1 has an offset that isn't within 1e18 of zero"
 }
 
-test "the largest offsets are accepted, so the next morph is named" {
+test "a morph with the largest offsets is accepted" {
   far: Vec3<F32> = vec3(1e18, -1e18, 1e18)
   entry = MorphEntry { vertex: 0, position: far, normal: -far }
   expect refusal(listing(entry)) == :unknown_morph_vertex(2)
@@ -46,7 +46,7 @@ test "a morph can't be driven by a bone that doesn't exist" {
   expect "{problem}" == "morph 1 is driven by a bone that isn't in the skeleton"
 }
 
-test "an axis has to be finite, and not zero" {
+test "a driver's axis has to be finite, and not zero" {
   bad = each(F32(0), -0.0, F32.nan(), F32.infinity())
   axis: Vec3<F32> = each(vec3(bad, 0.0, 0.0), vec3(0.0, bad, 0.0), vec3(0.0, 0.0, bad))
   problem = refusal(driven(Driver { ..hinge, axis }))
@@ -54,7 +54,7 @@ test "an axis has to be finite, and not zero" {
   expect "{problem}" == "morph 1's axis is zero or isn't finite"
 }
 
-test "the angles have to be finite, and different" {
+test "a driver's angles have to be finite, and different" {
   (angle, bad) = (F32(30).to_radians(), each(F32.nan(), F32.infinity(), -F32.infinity()))
   (start, full) = each((angle, angle), (0.0, -0.0), (bad, angle), (angle, bad))
   problem = refusal(driven(Driver { ..hinge, start, full }))
@@ -62,7 +62,7 @@ test "the angles have to be finite, and different" {
   expect "{problem}" == "morph 1's angles are equal or aren't finite"
 }
 
-test "a fault in the mesh is named first" {
+test "a fault in the mesh is named before one in a morph" {
   var vertex = elbow()
   vertex.influences[0].weight = -1.0
   expect refusal(listing(MorphEntry { vertex: 1 }), vertex) == :bad_weight(0)

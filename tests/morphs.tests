@@ -41,7 +41,7 @@ test "a morphed normal is scaled to the length of the vertex's own" {
   expect morphed_normal(up * 0.0, vec3(2.0, 0.0, 0.0), 1.0) == Vec3<F32>.zero()
 }
 
-test "that holds for normals whose squares an F32 can't hold" {
+test "a morphed normal keeps its length, even if an F32 can't hold its square" {
   (own, offset) = each((F32(1e-30), F32(1e-30)), (1e-30, 1e18), (1e18, 1e18))
   scaled = morphed_normal(up * own, vec3(offset, 0.0, 0.0), 1000.0)
   expect is_roughly(scaled / own, 1.0, if own == offset { 0.001 } else { 0.0 }, 0.0)

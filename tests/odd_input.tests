@@ -72,7 +72,11 @@ test "any one number is refused, or gives finite results" (seed: u64, field: u8,
   expect moved == scene.deformed_plainly()
 }
 
-test "so it is with any one number of a morph" (seed: u64, field: u8, number: F32) {
+test "any one number of a morph is refused, or gives finite results" (
+  seed: u64,
+  field: u8,
+  number: F32,
+) {
   var scene = Scene.with_size(seed, 3), amount = F32(1000)
   var entry = MorphEntry { vertex: 0, position: vec3(1.0, 0.0, 0.0), normal: vec3(1.0, 0.0, 0.0) }
   var driver = Driver { bone: 0, axis: vec3(0.0, 0.0, 1.0), start: -4.0, full: 4.0 }

@@ -28,7 +28,7 @@ test "a quarter of the fraction gives a quarter of the angle, from either end" {
   expect is_roughly(hand_in(pose).position(), 1.766, 0.643, 0.0)
 }
 
-test "each bone is worked out relative to its parent" {
+test "between two poses, each bone is worked out relative to its parent" {
   var second = bent(90.0)
   second[0] = Transform { turn: second[1].turn, at: vec3(4.0, 0.0, 2.0) }
   pose = arm().pose_between(arm().rest_pose(), second, 0.5)
@@ -37,14 +37,14 @@ test "each bone is worked out relative to its parent" {
   expect is_roughly(hand_in(pose).position(), 2.707, 1.707, 1.0)
 }
 
-test "the quaternions may be of any length, and the ends are exact" {
+test "two keys' quaternions may be of any length, and the fractions 0 and 1 are exact" {
   (first, second) = (turned([1.0, 0.0, 0.0, 1.0]), turned([0.0, 0.0, 300.0, 300.0]))
   expect is_roughly(hand_in(arm().pose_between(first, second, 0.5)).position(), 1.667, 0.667, 0.333)
   expect hand_in(arm().pose_between(first, second, each(0.0, -0.0))) == hand_in(first)
   expect hand_in(arm().pose_between(first, second, 1.0)) == hand_in(second)
 }
 
-test "a driven morph follows the new pose" {
+test "a driven morph follows a pose that's between two others" {
   vertex = WeightedVertex {
     position: vec3(0.0, 0.0, 0.0),
     normal: vec3(0.0, 1.0, 0.0),
