@@ -302,7 +302,8 @@ fn fill_mixed_rows(members: Targets, groups: Groups, term_links: [Link], edit ro
       invariant is_column(rows, lane, term_links, links[..i], groups.weights_at(vertex)[..i])
 
       while term_links[term] != link {
-        // Importers need this to show that the search stays in range.
+        // The link is still ahead, so the search stays in range. This project's proof finds that by
+        // itself, but the stricter one in a program that imports the package doesn't.
         invariant 0 <= term, any t in term..term_links.size { term_links[t] == link }
         decreases term_links.size - term
 

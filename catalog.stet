@@ -18,8 +18,9 @@ pub spec fn Link.is_within(self, bone_count: Int) -> Bool {
   0 <= @heaviest < bone_count and 0 <= @bone < bone_count
 }
 
-// A proof's Ints have no limits and a Link's do, so importers need the `require`. Its limits are
-// written out for the same reason as model.is_finite's.
+// A proof's Ints have no limits and a Link's do, so a program that imports the package can't prove
+// this without the `require`. It doesn't call `Int.min_value` or `Int.max_value`, since a program
+// that ran those too couldn't then prove the package's guards.
 pub spec fn links_for(heaviest: Int, shares: [Influence]) -> [Link] {
   require -(1 << 63) <= heaviest < 1 << 63
 

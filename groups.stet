@@ -178,7 +178,8 @@ internal fn Groups.order(self) -> List<u16> {
 
   var sorted = List.filled_by(@catalog.count(), group => u16(group))
 
-  // With `sort_with`, importers couldn't prove this function's claim.
+  // `sort_with` would sort as well, but the stricter proof in a program that imports the package
+  // couldn't then show this function's claim.
   sorted.sort_by(group => @catalog.links_of(group))
   order_by_group(@group_of, sorted)
 }

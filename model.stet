@@ -16,8 +16,8 @@ pub spec fn is_right(moved: Vertex, vertex: WeightedVertex, motions: [Pose<F64>]
   }
 }
 
-// This stands in for F32's own. If a spec function calls that, and a program runs it too, the
-// program can't prove the package's guards.
+// Claims use this in place of `F32.is_finite`. If they called that, a program that imports the
+// package and runs it too couldn't prove the package's guards.
 pub spec fn is_finite(x: F32) -> Bool { x.abs() <= 3.4028235e38 }
 
 // Where the bones' motions take a vertex.

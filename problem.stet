@@ -1,6 +1,7 @@
 // Why a skeleton, a mesh, a morph, a pose or a fraction is refused.
 //
-// This is a pub module for the same reason as records.stet.
+// Callers use skinning.stet's name for a Problem. But a library can only pass one on to Python,
+// Rust or Go if it's declared in a pub module, and an alias isn't enough.
 
 pub module
 

@@ -117,7 +117,8 @@ fn order_parents_first(bones: [Bone]) -> List<Int> fails Problem {
   for index, bone in bones {
     invariant every parent in 0..bones.size { are_children(children[parent], bones, parent, index) }
 
-    // Importers need this to show that the search for a loop stays in range.
+    // Every parent exists, so the search for a loop stays in range. This project's proof finds that
+    // by itself, but the stricter one in a program that imports the package doesn't.
     invariant every done in 0..index {
       if bones[done].parent is some(parent) { 0 <= parent < bones.size }
     }

@@ -171,7 +171,7 @@ pub spec fn Skin.is_deformed_with(self, pose: [Transform], amounts: [F32]?, out:
   }
 }
 
-// The same, for a pose that's given no amounts.
+// This is `is_deformed_with`, for a pose that's given no amounts.
 pub spec fn Skin.is_deformed(self, pose: [Transform], out: [Vertex]) -> Bool {
   @is_deformed_with(pose, none, out)
 }

@@ -146,8 +146,14 @@ proof fn lengths_agree(a: Motion, b: Motion) {
   (one, other_one) = (a[0] * a[0], b[0] * b[0])
   (two, other_two) = (a[1].mul_add(a[1], one), b[1].mul_add(b[1], other_one))
   (three, other_three) = (a[2].mul_add(a[2], two), b[2].mul_add(b[2], other_two))
-  scales_alike(b[1], a[1], b[1], a[1], other_one, one)  // Each square needs the same step.
-  scales_alike(b[2], a[2], b[2], a[2], other_two, two)  // So does this one.
+
+  // Adding the second square keeps the two sums equal.
+  scales_alike(b[1], a[1], b[1], a[1], other_one, one)
+
+  // Adding the third square keeps them equal.
+  scales_alike(b[2], a[2], b[2], a[2], other_two, two)
+
+  // Adding the last square gives the squared lengths.
   scales_alike(b[3], a[3], b[3], a[3], other_three, three)
 }
 

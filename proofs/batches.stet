@@ -298,7 +298,9 @@ proof fn unused_slots_add_nothing(slots: Slots, count: Int) {
   prove identical(model.total(slots[..3]), model.total(slots[..2]) + F64(slots[2].weight))
   prove identical(model.total(slots[..4]), model.total(slots[..3]) + F64(slots[3].weight))
 
-  total_is_largest(slots[..count], 0, 0)  // Importers need this step and the next.
+  // This project's proof manages without the next two steps, but the stricter one in a program that
+  // imports the package doesn't. The first bounds the sum.
+  total_is_largest(slots[..count], 0, 0)
 
   // An unused slot leaves the sum's bits as they are.
   prove every i in count..slot_count {

@@ -32,7 +32,8 @@ spec fn is_unit(q: Vec4<F64>, error: F64) -> Bool {
   is_within(q, 1.1) and 1.0 - error <= dot(q, q) <= 1.0 + error
 }
 
-// This stands in for Vec4's own, for the same reason as `model.is_finite`.
+// Claims use this in place of `Vec4.dot`. If they called that, a program that imports the package
+// and runs it too couldn't prove the package's guards.
 spec fn dot(a: Vec4<F64>, b: Vec4<F64>) -> F64 { a.x * b.x + a.y * b.y + a.z * b.z + a.w * b.w }
 
 proof fn cosine_is_in_range(a: Vec4<F64>, b: Vec4<F64>) {

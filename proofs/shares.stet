@@ -143,7 +143,7 @@ proof fn weighted_bones_are_listed_once(influences: [Influence]) {
   }
 }
 
-// So counting the shares counts the bones, even those whose shares round to 0.
+// Counting the shares counts the bones, even those whose shares round to 0.
 pub proof fn one_share_for_each_bone(influences: [Influence]) {
   require are_weights(influences), any influence in influences { influence.weight > 0.0 }
   claim shares(influences).size == weighted_bones(influences).size
