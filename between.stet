@@ -43,20 +43,16 @@ internal fn pose(
     is_on_the_line(transform, first[bone], second[bone], fraction)
   }
 
-  // Each bone's sign is 1 to keep its short arc, or -1 to reverse it. The second loop is only
+  // A bone's sign is 1 to keep its short arc, or -1 to ask for the reverse. The second loop is only
   // vector code, and three times as fast, if the signs are found apart from it and aren't Bools. A
   // list of the arcs themselves is slower too. bench/between.stet times this.
   var signs = List.filled(bones.size, 1.0)
   for bone, start in first {
-    invariant signs.size == bones.size,
-      every i, sign in signs {
-        if sign < 0.0 { short_arc(first[i].turn, second[i].turn).is_half_a_turn() }
-      }
-
-    if not may_be_half_a_turn(start.turn, second[bone].turn) { continue }
-    joint = Joint.of(bone, bones[bone].parent, inverse_rest)
-    arc = short_arc(start.turn, second[bone].turn)
-    signs[bone] = if arc.is_half_a_turn() and joint.jumps_along(arc) { -1.0 } else { 1.0 }
+    if may_be_half_a_turn(start.turn, second[bone].turn) {
+      joint = Joint.of(bone, bones[bone].parent, inverse_rest)
+      is_smooth = joint.is_smooth_along(short_arc(start.turn, second[bone].turn))
+      signs[bone] = if is_smooth { 1.0 } else { -1.0 }
+    }
   }
 
   var middle = List<Transform>()
@@ -68,7 +64,7 @@ internal fn pose(
     }
 
     var arc = short_arc(start.turn, second[bone].turn)
-    if signs[bone] < 0.0 { arc.reverse() }
+    if arc.is_half_a_turn() and signs[bone] < 0.0 { arc.reverse() }
     middle.push(transform(start, second[bone], arc, fraction))
   }
 
@@ -87,7 +83,7 @@ inline fn short_arc(first: Quat<F32>, second: Quat<F32>) -> Arc {
 fn Arc.is_half_a_turn(self) -> Bool { @from.dot(@to).abs() <= half_turn.tolerance }
 
 inline fn Arc.reverse(edit self) {
-  proved require @is_short(), @is_half_a_turn()
+  proved require @is_short(), dot(@from, @to) <= half_turn.tolerance
   claim @is_short()
 
   proof negating_keeps_length(@to)
@@ -115,7 +111,7 @@ inline fn Joint.of(bone: Int, parent: Int?, inverse_rests: [Pose<F64>]) -> Joint
 
 // A joint jumps where its blend starts or stops negating. If the blend treats both ends of an arc
 // alike, it treats all that's between them alike too.
-inline fn Joint.jumps_along(self, arc: Arc) -> Bool { @negates(arc.from) != @negates(arc.to) }
+inline fn Joint.is_smooth_along(self, arc: Arc) -> Bool { @negates(arc.from) == @negates(arc.to) }
 
 // Whether the blend negates this unit quaternion of the bone's. The parent's pose cancels out.
 inline fn Joint.negates(self, q: Vec4<F64>) -> Bool {

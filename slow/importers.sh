@@ -13,7 +13,8 @@
 #   removing it.
 #
 # A report may blame a caller for a helper's claim, or say only that a call "may panic". Suspect a
-# spec function that calls ordinary code, or a closure that calls a function with a `proved require`.
+# spec function, a `proved require` or an invariant that calls ordinary code, or a closure that calls
+# a function with a `proved require`.
 set -eu
 
 package=$(cd "$(dirname "$0")/.." && pwd)
