@@ -58,7 +58,10 @@ internal fn pose(
   var middle = List<Transform>()
   middle.reserve_exact(bones.size)
   for bone, start in first {
+    // The bones so far have valid transforms.
     invariant is_valid_pose(middle, bone)
+
+    // Their translations are on their lines.
     invariant every done in 0..bone {
       is_on_the_line(middle[done], first[done], second[done], fraction)
     }
@@ -189,8 +192,10 @@ fn mixed(a: Vec4<F64>, a_share: F64, b: Vec4<F64>, b_share: F64) -> Quat<F32> {
 
   sum = a * a_share + b * b_share
 
-  // The sum reaches at least its share along each of them, and one share is large.
+  // The sum reaches at least `a`'s share along `a`.
   prove dot(sum, a) >= 0.99 * a_share - 1e-5
+
+  // It reaches `b`'s share along `b` too, and one of the shares is large.
   prove dot(sum, b) >= 0.99 * b_share - 1e-5
   Quat { parts: [F32(sum.x), F32(sum.y), F32(sum.z), F32(sum.w)] }
 }
@@ -204,12 +209,14 @@ fn standardized(turn: Quat<F32>) -> Vec4<F64> {
   [x, y, z, w] = widened(turn)
   leading = if w != 0.0 { w } else if x != 0.0 { x } else if y != 0.0 { y } else { z }
   largest = max(max(x.abs(), y.abs()), max(z.abs(), w.abs()))
-  prove 1e-46 <= largest <= 4e38
+  prove 1e-46 <= largest <= 4e38  // It was a finite F32, and not zero.
   scaled = vec4(x / largest, y / largest, z / largest, w / largest)
   proof is_a_ratio(x, largest)
   proof is_a_ratio(y, largest)
   proof is_a_ratio(z, largest)
   proof is_a_ratio(w, largest)
+
+  // The largest part is now 1 or -1.
   prove is_within(scaled, 1.0001), not is_within(scaled, 0.999)
   if leading < 0.0 { -scaled } else { scaled }
 }
@@ -219,7 +226,7 @@ fn normalized(q: Vec4<F64>) -> Vec4<F64> {
   claim is_unit(result, 1e-6)
 
   square = q.x * q.x + q.y * q.y + q.z * q.z + q.w * q.w
-  proof has_length(q)
+  proof has_length(q)  // The square is far from zero, so its root is safe to divide by.
   scale = 1.0 / square.sqrt()
   proof undoes_its_length(square)
   proof scaling_squares(q, square, scale)

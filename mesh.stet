@@ -91,6 +91,8 @@ internal fn standardize(influences: [Influence], index: Int, edit shares: List<I
     }
 
     sum += F64(shares[i].weight)
+
+    // This influence joins the earlier ones on its bone.
     prove identical(
       model.on_bone(listed[..i + 1], listed[i].bone),
       model.on_bone(listed[..i], listed[i].bone) + [listed[i]],

@@ -142,6 +142,7 @@ pub fn Skin.deform_into(self, pose: [Transform], edit out: List<Vertex>, amounts
   // In each section, the morphs shape the vertices, and then the bones move them.
   size = even_section_size(@vertex_count)
   out.parallel_chunks(size, (start, edit part) => {
+    // The earlier sections have their results.
     invariant @is_right_up_to(start, out, motions, strengths)
 
     number = start / size

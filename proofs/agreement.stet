@@ -329,6 +329,8 @@ proof fn lane_is_right(
     links_are_sound(vertices[place], motions.size)
     sums_agree(rows, numbers, palette, lane, term_links, end - start, influences, own, motions)
     sum = sum_in(rows, numbers, palette, end - start, lane)
+
+    // The lane's result is its own sum, applied to the morphed vertex.
     prove identical(
       result_in(blocks, shape, palette, block, lane),
       carried(sum, vertex.position, vertex.normal),

@@ -35,7 +35,6 @@ proof fn section_is_ready(skin: Skin, number: Int, pulls: [Pull], strengths: [F6
   )
 
   (bound, morphs) = (skin.bound_morphs, skin.morphs)
-  prove identical(section_of(skin.vertices, number), skin.vertices[start..end])
   pulls_are_right(pulls, bound, morphs, strengths, morphs.size, skin.vertex_count, number, size)
 }
 
@@ -71,6 +70,7 @@ proof fn part_is_right(
   section_is_ready(skin, number, pulls, strengths)
   (vertices, own) = (skin.vertices[start..start + part.size], offsets[start..start + part.size])
   if pulls.size == 0 {
+    // With no pulls, every offset is zero.
     rest_is_shaped(section, vertices, own, skin.links)
   } else {
     morphing_shapes(shape, section, vertices, own, skin.links, pulls, start)
