@@ -187,4 +187,4 @@ The proofs hold for meshes and skeletons of any size. They assume that std works
 ## Changing the package
 Read skinning.stet first. `Skin.new` shows how a mesh is bound, `Skin.deform_into` shows how a pose is made, and each file that they lead to begins by saying what it's for. NOTES.md has the rules that must always hold. The plain versions and the spec functions look like copies of the code that they check, and have to stay apart from it.
 
-Run `stet test` as you work, and `stet prove --thorough` and `stet test --thorough --scripts` before a change lands. After any change to the package's code or proofs, including `stet prove --prune`, also run slow/importers.sh, which takes over five minutes. A program that imports the package proves it by stricter rules, so that script can fail when everything else passes.
+Run `stet test` as you work, and `stet prove --thorough` and `stet test --thorough --scripts` before a change lands. After any change to the package's code or proofs, including `stet prove --prune`, also run slow/importers.sh, which takes about five minutes. A program that imports the package proves it by stricter rules, so that script can fail when everything else passes.
